@@ -1,0 +1,38 @@
+// Who may call. The station's people have tokens that are listed in the settings.
+import settings
+import server/auth
+import server/config
+import server/http
+import server/verbs
+
+const worker_role = 1
+const manager_role = 2
+
+// A stock worker or a manager.
+pub type Worker = verbs.HasRole<Text, worker_role>
+pub type Manager = verbs.HasRole<Text, manager_role>
+
+pub type People { managers: config.Tokens, workers: config.Tokens }
+
+pub fn People.from_settings() -> People {
+  managers = config.tokens_from_env("MANAGER_TOKENS")
+  workers = if settings.has("WORKER_TOKENS") {
+    config.tokens_from_env("WORKER_TOKENS")
+  } else {
+    config.empty_tokens()
+  }
+
+  if managers.overlaps(workers) {
+    fail settings.invalid("WORKER_TOKENS", "overlaps with MANAGER_TOKENS")
+  }
+
+  People { managers, workers }
+}
+
+pub fn sign_in(people: People, request: http.SignInRequest) -> auth.SignIn<Text> {
+  if auth.verify_token(request.bearer(), people.managers) is some(proof) {
+    return auth.by_proof(proof, manager_role)
+  }
+
+  auth.by_proof(auth.verify_token(request.bearer(), people.workers), worker_role)
+}
