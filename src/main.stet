@@ -9,10 +9,12 @@ import server/http
 import server/saved_state
 import ./access
 import ./paddocks
+import ./platforms
 import ./state { database }
 
 fn add_routes(edit router: http.Router<Text>) {
   paddocks.add_routes(edit router)
+  platforms.add_routes(edit router)
   router.health("/healthz", () => true)
 }
 

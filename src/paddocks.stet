@@ -4,11 +4,18 @@ import json { Json }
 import server/http { Created, Reply, Request, Response }
 import server/verbs { Verbs }
 import ./access { Manager, Worker }
-import ./state { database, Paddock, PaddockName }
+import ./state { database, Paddock, PaddockName, State }
 
 pub fn add_routes(edit router: http.Router<Text>) {
   router.write("POST /paddocks", add)
   router.read("GET /paddocks", list)
+}
+
+// Refuses a request whose `field` names a paddock that hasn't been added.
+pub fn check_exists(state: State, field: Str, name: Str) {
+  if not state.paddocks.has(name) {
+    fail error.with_field(error.new(422, "there's no such paddock", code: "no_such_paddock"), field)
+  }
 }
 
 data NewPaddock is Json { name: PaddockName }

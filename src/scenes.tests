@@ -21,3 +21,17 @@ pub fn worker() -> TestClient {
 pub fn add_paddock(name: Str) {
   expect manager().post("/paddocks", json.object().put("name", name).finish()).status() == 201
 }
+
+pub data TestPlatform { id: Text, client: TestClient }
+
+// Adds a platform that has been in service since well before the scene began.
+pub fn add_platform(paddock: Str) -> TestPlatform {
+  body =
+    json.object().put("name", "trough").put("paddock", paddock).put("since", "2026-01-01T00:00:00Z")
+  added = manager().post("/platforms", body.finish())
+  id = added.text_at("id")
+  TestPlatform {
+    id,
+    client: as_user(id).with_header("authorization", "Bearer {added.text_at("key")}"),
+  }
+}

@@ -1,4 +1,5 @@
 // The stored data, and the rules that every change to it follows.
+import error
 import server/saved_state { Tx }
 import server/store
 
@@ -11,16 +12,53 @@ pub type PaddockName = Text
 
 pub data Paddock { added_at: Moment }
 
-pub type State { pub paddocks: store.Table<Text, Paddock> = store.Table() }
+pub type PlatformName = Text where 1 <= it.char_count() <= 100
+
+// A platform at one trough. If it's carted to another paddock, it's retired and added again.
+pub data Platform {
+  name: PlatformName,
+  paddock: PaddockName,
+  since: Moment,
+  retired_at: Moment? = none,
+  key_hash: Text,
+}
+
+pub data PlatformIndexes { working_key: store.Index<Text> }
+
+PlatformIndexes is store.Indexes<Text, Platform> {
+  fn add_keys(edit self, _id: Text, platform: Platform) {
+    if platform.retired_at is none { @working_key.add_unique(platform.key_hash) }
+  }
+}
+
+pub type State {
+  pub paddocks: store.Table<Text, Paddock> = store.Table(),
+  pub platforms: store.Table<Text, Platform, store.InMemory, PlatformIndexes> = store.Table(),
+}
+
 pub State is store.Tables
 
 pub const database = saved_state.Database<State>.new()
 
 pub State is saved_state.Stored {
+  // A platform may be retired while its request is under way.
+  fn check_caller(self, user: saved_state.AppUser, _now: Moment) {
+    hash = user.key_hash else return
+    if @platforms.find(it => it.working_key, hash) is none { fail error.new(401, code: "retired") }
+  }
+
   fn rules(before: State, after: State, edit tx: Tx) {
     // A new table won't compile until it's listed here.
-    State { paddocks } = after
+    State { paddocks, platforms } = after
 
     tx.guard_rule("a paddock is never removed", paddocks.all_old_rows(before.paddocks, _ => false))
+
+    stays_put = platforms.all_changes(before.platforms, (_, old_platform, new_platform) => {
+      platform = new_platform else return false
+      paddocks.has(platform.paddock)
+        and (old_platform?.paddock else platform.paddock) == platform.paddock
+    })
+
+    tx.guard_rule("a platform stays in one known paddock", stays_put)
   }
 }

@@ -1,0 +1,69 @@
+// The routes that put a platform into service and take it out again.
+import codec
+import error
+import json { Json }
+import server/auth
+import server/http { Request, Response }
+import server/verbs { Verbs }
+import ./access { Manager, Worker }
+import ./calendar
+import ./paddocks
+import ./state { database, PaddockName, Platform, PlatformName }
+
+pub fn add_routes(edit router: http.Router<Text>) {
+  router.write("POST /platforms", add)
+  router.read("GET /platforms", list)
+  router.write("POST /platforms/:id/retire", retire)
+}
+
+data PlatformView { id: Text, name: Text, paddock: Text, since: Moment, retired_at: Moment? }
+PlatformView is Json { writes_null = true }
+
+fn view(id: Str, platform: Platform) -> PlatformView {
+  PlatformView {
+    id,
+    name: platform.name,
+    paddock: platform.paddock,
+    since: platform.since,
+    retired_at: platform.retired_at,
+  }
+}
+
+data NewPlatform is Json { name: PlatformName, paddock: PaddockName, since: Moment? }
+
+// The reply has the platform's key, which is never shown again.
+fn add(manager: Manager, request: Request, new: NewPlatform) -> Response {
+  key = auth.new_token()
+  database.write(request, manager.caller, (state, tx) => {
+    paddocks.check_exists(state, "paddock", new.paddock)
+    since = new.since else tx.now
+    calendar.check_past("since", since, tx.now)
+    id = tx.new_id()
+    platform = Platform {
+      name: new.name,
+      paddock: new.paddock,
+      since,
+      key_hash: codec.hex(key.hash),
+    }
+
+    state.platforms.insert(id, platform)
+    http.json_of(201, view(id, platform)).with_token("key", key)
+  })
+}
+
+data Platforms is Json { platforms: List<PlatformView> }
+
+fn list(_: Worker, request: Request) -> Platforms {
+  database.read(request, state => {
+    Platforms { platforms: state.platforms.all().map(row => view(row.key(), row.value())) }
+  })
+}
+
+fn retire(manager: Manager, request: Request, id: Str) -> Response {
+  database.write(request, manager.caller, (state, tx) => {
+    var platform = error.found(state.platforms.get(id))
+    if platform.retired_at is none { platform.retired_at = tx.now }
+    state.platforms.put(id, platform)
+    http.json_of(200, view(id, platform))
+  })
+}
