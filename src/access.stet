@@ -19,6 +19,11 @@ pub type Manager = verbs.HasRole<Text, manager_role>
 // This keeps the platforms' ids apart from people's names.
 const platform_prefix = "platform:"
 
+// For a route whose `caller_kinds` accept only platforms.
+pub fn platform_id(caller: http.SignedIn<Text>) -> Text {
+  caller.id.strip_prefix(platform_prefix) else panic("the route accepts only platforms")
+}
+
 pub type People { managers: config.Tokens, workers: config.Tokens }
 
 pub fn People.from_settings() -> People {

@@ -1,6 +1,6 @@
 // Helpers for tests that run the real server on a simulated network, disk and clock.
-import json
-import server/scenarios { TestClient, as_user }
+import json { Json }
+import server/scenarios { Reply, TestClient, as_user }
 import ./main
 
 const tokens: [Str] = [
@@ -34,4 +34,22 @@ pub fn add_platform(paddock: Str) -> TestPlatform {
     id,
     client: as_user(id).with_header("authorization", "Bearer {added.text_at("key")}"),
   }
+}
+
+// Every scene begins at 09:00 UTC on 2027-03-01. This counts back from then.
+pub fn ago(time: Duration) -> Moment { Moment.from_seconds(1_803_891_600) - time }
+
+pub data TestCrossing is Json { tag: Text, at: Moment, kg: F64 }
+
+pub fn TestPlatform.report(self, from: Moment, to: Moment, crossings: List<TestCrossing>) -> Reply {
+  @client.post(
+    "/reports",
+    json.object().put("from", from).put("to", to).put("crossings", crossings).finish(),
+  )
+}
+
+// Reports the crossings, as a platform would that watched from the first of them to the last.
+pub fn TestPlatform.send(self, crossings: List<TestCrossing>) {
+  times = crossings.map(crossing => crossing.at).sorted()
+  expect @report(times[0], times[times.size - 1], crossings).status() == 200
 }

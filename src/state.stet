@@ -2,6 +2,8 @@
 import error
 import server/saved_state { Tx }
 import server/store
+import ./sightings { Seen }
+import ./units { Kg }
 
 const name_characters = ascii_set_where(c => c is 'a'..='z' | '0'..='9' | '-')
 
@@ -31,9 +33,17 @@ PlatformIndexes is store.Indexes<Text, Platform> {
   }
 }
 
+// What a platform sent, good or bad. It has no weight if the platform gave none that can be stored.
+pub data Crossing { kg: Kg? }
+
+pub data Animal { seen: Seen? = none }
+
 pub type State {
   pub paddocks: store.Table<Text, Paddock> = store.Table(),
   pub platforms: store.Table<Text, Platform, store.InMemory, PlatformIndexes> = store.Table(),
+  pub animals: store.Table<Text, Animal> = store.Table(),  // by tag
+  // By tag, time and platform. A large herd adds millions a year.
+  pub crossings: store.Table<(Text, Moment, Text), Crossing, store.OnDisk> = store.Table(),
 }
 
 pub State is store.Tables
@@ -49,7 +59,7 @@ pub State is saved_state.Stored {
 
   fn rules(before: State, after: State, edit tx: Tx) {
     // A new table won't compile until it's listed here.
-    State { paddocks, platforms } = after
+    State { paddocks, platforms, animals, crossings } = after
 
     tx.guard_rule("a paddock is never removed", paddocks.all_old_rows(before.paddocks, _ => false))
 
@@ -60,5 +70,26 @@ pub State is saved_state.Stored {
     })
 
     tx.guard_rule("a platform stays in one known paddock", stays_put)
+    tx.guard_rule(
+      "a crossing is never changed",
+      crossings.all_old_rows(before.crossings, _ => false),
+    )
+
+    all_sighted = crossings.all_changes(before.crossings, ((tag, at, _), _, _) => {
+      is_seen_since(animals.get(tag), at)
+    })
+
+    tx.guard_rule("every crossing counts as a sighting", all_sighted)
+
+    none_forgotten = animals.all_changes(before.animals, (_, old_animal, new_animal) => {
+      was = old_animal?.seen else return true
+      is_seen_since(new_animal, was.last.at)
+    })
+
+    tx.guard_rule("a sighting is never forgotten", none_forgotten)
   }
+}
+
+fn is_seen_since(animal: Animal?, at: Moment) -> Bool {
+  animal?.seen is some(seen) and at <= seen.last.at
 }

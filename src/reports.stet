@@ -1,0 +1,71 @@
+// The route by which a platform reports what crossed it.
+import error
+import json { Json }
+import server/http { Request, Response, SignedIn }
+import server/verbs { Verbs }
+import ./access
+import ./calendar
+import ./sightings { Sighting }
+import ./state { Animal, Crossing, database, State }
+import ./tags { read_tag, Tag }
+import ./units { Kg }
+
+// A platform with a longer backlog sends several reports.
+const max_crossings = 5_000
+
+pub fn add_routes(edit router: http.Router<Text>) {
+  options = http.Options { caller_kinds: ["platform"], max_body: 1 << 20, cpu: 2s }
+  router.with(options, group => group.write("POST /reports", receive))
+}
+
+// A platform may fail to read the tag or the weight, and that mustn't hold up the other crossings.
+data SentCrossing { tag: Text?, at: Moment, kg: F64? }
+type SentCrossings = List<SentCrossing> where it.size <= max_crossings, "has too many crossings"
+
+// Everything that crossed while the platform watched, without a break, between `from` and `to`.
+data Report is Json { from: Moment, to: Moment, crossings: SentCrossings }
+
+data Receipt is Json { saved: Int = 0, repeated: Int = 0, without_tag: Int = 0 }
+
+fn receive(caller: SignedIn<Text>, request: Request, report: Report) -> Response {
+  platform_id = access.platform_id(caller)
+  error.check(report.from <= report.to, "the report ends before it begins")
+  error.check(
+    report.crossings.all(crossing => report.from <= crossing.at <= report.to),
+    "a crossing is outside the report's span",
+  )
+
+  database.write(request, caller, (state, tx) => {
+    calendar.check_past("to", report.to, tx.now)
+    http.json_of(200, save(edit state, platform_id, report))
+  })
+}
+
+fn save(edit state: State, platform_id: Str, report: Report) -> Receipt {
+  platform = state.platforms.get(platform_id) else panic("platforms are never removed")
+  var receipt = Receipt {}
+  for sent in report.crossings {
+    tag = read_tag(sent.tag else "") else {
+      receipt.without_tag += 1
+      continue
+    }
+
+    if state.crossings.has((tag, sent.at, platform_id)) {
+      receipt.repeated += 1
+      continue
+    }
+
+    kg = if sent.kg is some(number) { Kg.from_float(number, :half_up) } else { none }
+    state.crossings.insert((tag, sent.at, platform_id), Crossing { kg })
+    note_sighting(edit state, tag, Sighting { at: sent.at, paddock: platform.paddock })
+    receipt.saved += 1
+  }
+
+  receipt
+}
+
+fn note_sighting(edit state: State, tag: Tag, sighting: Sighting) {
+  var animal = state.animals.get(tag) else Animal {}
+  animal.seen = sightings.including(animal.seen, sighting)
+  state.animals.put(tag, animal)
+}

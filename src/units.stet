@@ -1,0 +1,3 @@
+// The units of weight.
+
+pub type Kg = Decimal(1)
