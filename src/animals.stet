@@ -1,22 +1,59 @@
 // The routes that show single animals.
 import error
+import format
 import json { Json }
 import server/http { Request }
 import server/verbs { Verbs }
 import ./access { Worker }
+import ./paddocks { HerdPage }
 import ./sightings { Sighting }
-import ./state { database }
+import ./state { Animal, database, State }
+import ./stays { current_stay, Departure }
 import ./tags { read_tag }
 
-pub fn add_routes(edit router: http.Router<Text>) { router.read("GET /animals/:tag", show) }
+pub fn add_routes(edit router: http.Router<Text>) {
+  router.read("GET /animals", list)
+  router.read("GET /animals/:tag", show)
+}
 
-data AnimalView { tag: Text, last_seen: Sighting? }
-AnimalView is Json { writes_null = true }
+// An animal that has left the station has no paddock.
+data Summary { tag: Text, paddock: Text?, last_seen: Sighting? }
+Summary is Json { writes_null = true }
 
-fn show(_: Worker, request: Request, tag: Str) -> AnimalView {
+fn summary(state: State, tag: Str, animal: Animal) -> Summary {
+  Summary { tag, paddock: current_stay(state.stays(tag))?.paddock, last_seen: animal.seen?.last }
+}
+
+data Animals { animals: List<Summary>, next: Text? }
+Animals is Json { writes_null = true }
+
+fn list(_: Worker, request: Request, wanted: HerdPage) -> Animals {
+  database.read(request, state => {
+    if wanted.paddock is some(name) { paddocks.check_exists(state, "paddock", name) }
+    page = state.animals.all().page(wanted.cursor, wanted.limit, (tag, animal) => {
+      item = summary(state, tag, animal)
+      if wanted.includes(item.paddock) { some(item) } else { none }
+    })
+
+    Animals { animals: page.items, next: page.next }
+  })
+}
+
+data MoveView is Json { id: Text, at: Moment, to: Text? = none, left: Departure? = none, by: Text }
+data Details is Json { summary: format.Flat<Summary>, moves: List<MoveView> }
+
+fn show(_: Worker, request: Request, tag: Str) -> Details {
   known_tag = error.found(read_tag(tag))
   database.read(request, state => {
     animal = error.found(state.animals.get(known_tag))
-    AnimalView { tag: known_tag, last_seen: animal.seen?.last }
+    moves = state.moves.all()
+      .under(known_tag)
+      .to_list()
+      .map((((_, at, id), move)) => match move.to {
+        :paddock(name) => MoveView { id, at, to: name, by: move.by }
+        :left(departure) => MoveView { id, at, left: departure, by: move.by }
+      })
+
+    Details { summary: format.Flat(summary(state, known_tag, animal)), moves }
   })
 }

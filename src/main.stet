@@ -10,6 +10,7 @@ import server/saved_state
 import server/saved_state_disk
 import ./access
 import ./animals
+import ./moves
 import ./paddocks
 import ./platforms
 import ./reports
@@ -19,6 +20,7 @@ fn add_routes(edit router: http.Router<Text>) {
   paddocks.add_routes(edit router)
   platforms.add_routes(edit router)
   reports.add_routes(edit router)
+  moves.add_routes(edit router)
   animals.add_routes(edit router)
   router.health("/healthz", () => true)
 }

@@ -18,6 +18,16 @@ pub fn check_exists(state: State, field: Str, name: Str) {
   }
 }
 
+type PageSize = Int where 1 <= it <= 1_000
+
+// A page of the animals that are on the station, or in one paddock.
+pub data HerdPage { paddock: PaddockName?, cursor: Text = "", limit: PageSize = 200 }
+pub HerdPage is http.Query
+
+pub fn HerdPage.includes(self, paddock: Text?) -> Bool {
+  paddock is some(name) and (@paddock else name) == name
+}
+
 data NewPaddock is Json { name: PaddockName }
 
 fn add(manager: Manager, request: Request, new: NewPaddock) -> Response {

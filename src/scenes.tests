@@ -53,3 +53,13 @@ pub fn TestPlatform.send(self, crossings: List<TestCrossing>) {
   times = crossings.map(crossing => crossing.at).sorted()
   expect @report(times[0], times[times.size - 1], crossings).status() == 200
 }
+
+pub fn move(tags: List<Text>, to: Str, at: Moment) {
+  body = json.object().put("tags", tags).put("to", to).put("at", at)
+  expect worker().post("/moves", body.finish()).status() == 201
+}
+
+pub fn sell(tags: List<Text>, at: Moment) {
+  body = json.object().put("tags", tags).put("left", "sold").put("at", at)
+  expect worker().post("/moves", body.finish()).status() == 201
+}

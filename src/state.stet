@@ -3,6 +3,7 @@ import error
 import server/saved_state { Tx }
 import server/store
 import ./sightings { Seen }
+import ./stays { Destination, Move, Stay }
 import ./units { Kg }
 
 const name_characters = ascii_set_where(c => c is 'a'..='z' | '0'..='9' | '-')
@@ -38,10 +39,21 @@ pub data Crossing { kg: Kg? }
 
 pub data Animal { seen: Seen? = none }
 
+pub data PostedMove { to: Destination, by: Text }
+
+pub data MoveIndexes { id: store.Index<Text> }
+
+MoveIndexes is store.Indexes<(Text, Moment, Text), PostedMove> {
+  fn add_keys(edit self, key: (Text, Moment, Text), _move: PostedMove) { @id.add(key.2) }
+}
+
 pub type State {
   pub paddocks: store.Table<Text, Paddock> = store.Table(),
   pub platforms: store.Table<Text, Platform, store.InMemory, PlatformIndexes> = store.Table(),
   pub animals: store.Table<Text, Animal> = store.Table(),  // by tag
+  // By tag, time and the move's id. Ids go up, so moves at the same time are in the order posted.
+  pub moves: store.Table<(Text, Moment, Text), PostedMove, store.InMemory, MoveIndexes> =
+    store.Table(),
   // By tag, time and platform. A large herd adds millions a year.
   pub crossings: store.Table<(Text, Moment, Text), Crossing, store.OnDisk> = store.Table(),
 }
@@ -49,6 +61,12 @@ pub type State {
 pub State is store.Tables
 
 pub const database = saved_state.Database<State>.new()
+
+// Stays are worked out when they're needed, so a move that's posted late or undone corrects them.
+pub fn State.stays(self, tag: Str) -> List<Stay> {
+  moves = @moves.all().under(tag).map(row => Move { at: row.key().1, to: row.value().to })
+  stays.stays_of(@animals.get(tag)?.seen?.first, moves)
+}
 
 pub State is saved_state.Stored {
   // A platform may be retired while its request is under way.
@@ -59,7 +77,7 @@ pub State is saved_state.Stored {
 
   fn rules(before: State, after: State, edit tx: Tx) {
     // A new table won't compile until it's listed here.
-    State { paddocks, platforms, animals, crossings } = after
+    State { paddocks, platforms, animals, moves, crossings } = after
 
     tx.guard_rule("a paddock is never removed", paddocks.all_old_rows(before.paddocks, _ => false))
 
@@ -87,6 +105,14 @@ pub State is saved_state.Stored {
     })
 
     tx.guard_rule("a sighting is never forgotten", none_forgotten)
+
+    all_known = moves.all_changes(before.moves, ((tag, _, _), _, new_move) => {
+      move = new_move else return true
+      if move.to is :paddock(name) and not paddocks.has(name) { return false }
+      animals.has(tag)
+    })
+
+    tx.guard_rule("a move takes a known animal to a known place", all_known)
   }
 }
 

@@ -43,3 +43,13 @@ test "every crossing counts as a sighting, for good" {
   expect not is_allowed(state => cross(edit state, noon - 1h, noon - 1h))
   expect not is_allowed(state => state.animals.remove("A"))
 }
+
+test "a move takes a known animal to a known place" {
+  to_south = PostedMove { to: :paddock("south"), by: "will" }
+  expect is_allowed(state => state.moves.put(("A", noon, "m"), to_south))
+  expect not is_allowed(state => state.moves.put(("B", noon, "m"), to_south))
+  expect not is_allowed(state => state.moves.put(("A", noon, "m"), PostedMove {
+    ..to_south,
+    to: :paddock("east"),
+  }))
+}

@@ -1,0 +1,106 @@
+// The routes by which stock workers post moves, sales and deaths.
+import error
+import json { Json }
+import server/http { Created, Reply, Request, Response }
+import server/verbs { Verbs }
+import ./access { Worker }
+import ./calendar
+import ./paddocks
+import ./state { Animal, database, PaddockName, PostedMove, State }
+import ./stays { Departure, Destination, stay_at }
+import ./tags { read_tag, Tag }
+
+const max_tags = 10_000
+
+pub fn add_routes(edit router: http.Router<Text>) {
+  router.with(http.Options { max_body: 1 << 20, cpu: 2s }, group => {
+    group.write("POST /moves", add)
+    group.write("DELETE /moves/:id", undo)
+  })
+}
+
+type SentTags = List<Text> where 1 <= it.size <= max_tags, "must have 1 to 10,000 tags"
+
+// It moves either `tags` or all that were in the paddock `from`. They either go `to` a paddock, or
+// have `left` the station.
+data NewMove is Json {
+  tags: SentTags?,
+  from: PaddockName?,
+  to: PaddockName?,
+  left: Departure?,
+  at: Moment?,
+}
+
+// `new_tags` lets the worker spot a number that was mistyped.
+data Moved is Json { id: Text, head: Int, new_tags: List<Text> }
+
+fn add(worker: Worker, request: Request, new: NewMove) -> Response {
+  database.write(request, worker.caller, (state, tx) => {
+    at = new.at else tx.now
+    calendar.check_past("at", at, tx.now)
+    to = destination(state, new)
+    mob = tags_moved(state, new, at)
+    id = tx.new_id()
+    new_tags = mob.filter(tag => not state.animals.has(tag))
+    for tag in new_tags { state.animals.insert(tag, Animal {}) }
+    for tag in mob {
+      state.moves.insert((tag, at, id), PostedMove { to, by: tx.user_id })
+    }
+
+    Created(Moved { id, head: mob.size, new_tags }).respond()
+  })
+}
+
+fn destination(state: State, new: NewMove) -> Destination {
+  match (new.to, new.left) {
+    (some(paddock), none) => {
+      paddocks.check_exists(state, "to", paddock)
+      :paddock(paddock)
+    }
+    (none, some(departure)) => :left(departure)
+    else => fail error.bad_request("give either `to` or `left`")
+  }
+}
+
+fn tags_moved(state: State, new: NewMove, at: Moment) -> List<Text> {
+  match (new.tags, new.from) {
+    (some(written), none) => {
+      var mob = Set<Text>()
+      for index, text in written {
+        mob.add(error.check_field("tags[{index}]", read_tag(text), "isn't a tag"))
+      }
+
+      mob.keys()
+    }
+    (none, some(paddock)) => {
+      paddocks.check_exists(state, "from", paddock)
+      mob = state.animals.all()
+        .keys()
+        .filter(tag => stay_at(state.stays(tag), at)?.paddock == paddock)
+      if mob.is_empty() {
+        fail error.conflict("that paddock was empty", code: "empty_paddock")
+      }
+
+      mob
+    }
+    else => fail error.bad_request("give either `tags` or `from`")
+  }
+}
+
+fn undo(worker: Worker, request: Request, id: Str) -> Response {
+  database.write(request, worker.caller, (state, _) => {
+    keys = state.moves.all_with_key(it => it.id, id).keys()
+    if keys.is_empty() { fail error.not_found() }
+    for key in keys {
+      state.moves.remove(key)
+
+      // A mistyped tag leaves no animal behind.
+      tag = key.0
+      if state.animals.get(tag)?.seen is none and state.moves.count_under(tag) == 0 {
+        state.animals.remove(tag)
+      }
+    }
+
+    http.empty(204)
+  })
+}

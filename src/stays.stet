@@ -1,0 +1,46 @@
+// Where an animal was at each time, going by the moves that were posted for it.
+import ./sightings { Sighting }
+import ./spans { end_of_time, Span }
+
+pub type Departure = sold | died
+pub type Destination = paddock(Text) | left(Departure)
+
+// One animal's part in a move.
+pub data Move { at: Moment, to: Destination }
+
+// An unbroken time in one paddock.
+pub data Stay { paddock: Text, during: Span }
+
+// `moves` are in order of time, and of several at the same time the last one counts. Until its
+// first move, an animal is where it was first seen.
+pub fn stays_of(first_seen: Sighting?, moves: [Move]) -> List<Stay> {
+  var stays = List<Stay>(), current: Stay? = none
+  if first_seen is some(seen) and moves.all(move => seen.at < move.at) {
+    current = Stay { paddock: seen.paddock, during: Span { from: seen.at, to: end_of_time } }
+  }
+
+  for index, move in moves {
+    if moves.get(index + 1)?.at == move.at { continue }
+    if current is some(stay) {
+      if move.to == :paddock(stay.paddock) { continue }
+      stays.push(Stay { ..stay, during: Span { from: stay.during.from, to: move.at } })
+    }
+
+    current = match move.to {
+      :paddock(paddock) => Stay { paddock, during: Span { from: move.at, to: end_of_time } }
+      :left(_) => none
+    }
+  }
+
+  if current is some(stay) { stays.push(stay) }
+  stays
+}
+
+pub fn stay_at(stays: [Stay], moment: Moment) -> Stay? {
+  stays.first_where(stay => stay.during.has(moment))
+}
+
+// Returns none if the animal has left the station.
+pub fn current_stay(stays: [Stay]) -> Stay? {
+  stays.last_where(stay => stay.during.to == end_of_time)
+}
