@@ -1,3 +1,17 @@
-// The units of weight.
+// The units of weight. Callers send and see kilograms, and the arithmetic is in whole grams.
 
 pub type Kg = Decimal(1)
+
+// What cattle can weigh, from a newborn calf to the largest bull.
+pub type Grams = Int where 15_000 <= it <= 1_800_000
+
+// Returns none for a weight that no animal has.
+pub fn grams_of(kg: Kg) -> Grams? { Grams.of(try kg.units.checked_mul(100)) }
+
+pub fn kg_of(grams: Int) -> Kg {
+  Kg.from_ratio(grams, 1_000, :half_even) else panic("a kg is more than a gram")
+}
+
+expect grams_of(312.5) == 312_500
+expect grams_of(14.9) is none and grams_of(1_800.1) is none and grams_of(-300) is none
+expect kg_of(312_460) == 312.5

@@ -1,0 +1,114 @@
+// Tells an animal's good weights from its spoiled ones, by its own trend.
+//
+// Each day has a trend of its own, which is a line through the visits around it. The line is fitted
+// with medians, so a spoiled weight can't pull it, however far out it is or however early it came.
+import time { DayNumber }
+import ./units { Grams }
+
+// A day's trend rests on this many days before it, and as many after.
+pub const reach_days = 14
+
+// A drink or a feed moves a weight by a few percent. A second animal or a hoof on the ground moves
+// it by more.
+const tolerance_percent = 6
+
+const min_agreeing_visits = 3
+
+// In grams a day. Cattle don't gain or lose faster than this for weeks on end.
+const steepest_slope = 3_000
+
+// One crossing. It has no weight if the platform gave none that an animal could have.
+pub data Reading { at: Moment, day: DayNumber, grams: Grams? }
+
+pub type Verdict = accepted | too_heavy | too_light | impossible | unconfirmed
+
+pub fn verdict(grams: Grams?, trend: Grams?) -> Verdict {
+  claim (result == :accepted)
+    == (grams is some(weight)
+      and trend is some(expected)
+      and 94 * expected <= 100 * weight <= 106 * expected)
+
+  weight = grams else return :impossible
+  expected = trend else return :unconfirmed
+  if is_near(weight, expected) {
+    :accepted
+  } else if weight > expected {
+    :too_heavy
+  } else {
+    :too_light
+  }
+}
+
+fn is_near(grams: Int, expected: Int) -> Bool {
+  (grams - expected).abs() * 100 <= expected * tolerance_percent
+}
+
+// A day on which the animal crossed. It has no trend if too few visits agree on one.
+pub data JudgedDay { day: DayNumber, trend: Grams?, readings: List<Reading> }
+
+// Judges the days from `first` to `last`. `readings` are in order of time, and should go
+// `reach_days` beyond each end.
+pub fn judge(readings: [Reading], first: Int, last: Int) -> List<JudgedDay> {
+  visits = visits_in(readings)
+  var days = List<JudgedDay>()
+  for of_day in readings.chunks_by(reading => reading.day) {
+    day = of_day[0].day
+    if not (first <= day <= last) { continue }
+    start = visits.partition_point(visit => visit.day < day - reach_days)
+    end = visits.partition_point(visit => visit.day <= day + reach_days)
+    days.push(JudgedDay { day, trend: trend_on(day, visits[start..end]), readings: copy of_day })
+  }
+
+  days
+}
+
+data Visit { day: DayNumber, grams: Grams }
+
+// The readings in one hour are one visit, so that a pair who stand on the platform and are weighed
+// again and again can't outvote the rest.
+fn visits_in(readings: [Reading]) -> List<Visit> {
+  var visits = List<Visit>()
+  for of_hour in readings.chunks_by(reading => (reading.day, reading.at.round_down(1h))) {
+    if median(of_hour.filter_map(reading => reading.grams)) is some(grams) {
+      visits.push(Visit { day: of_hour[0].day, grams })
+    }
+  }
+
+  visits
+}
+
+// Returns none unless most of the visits agree with the line.
+fn trend_on(day: DayNumber, visits: [Visit]) -> Grams? {
+  slope = slope_of(visits)
+  carried_to_day = visits.map(visit => visit.grams + slope * (day - visit.day))
+  level = try median(carried_to_day)
+  agreeing = carried_to_day.count(grams => is_near(grams, level))
+  if agreeing < min_agreeing_visits or agreeing * 2 <= visits.size { return none }
+  Grams.of(level)
+}
+
+// Pairs each visit in the first half with one in the second, leaves out the pairs that growth can't
+// explain, and takes the median of the others' slopes.
+fn slope_of(visits: [Visit]) -> Int {
+  apart = visits.size / 2
+  var slopes = List<Int>()
+  for index in 0..visits.size - apart {
+    (earlier, later) = (visits[index], visits[index + apart])
+    (days, change) = (later.day - earlier.day, later.grams - earlier.grams)
+    if days > 0
+        and change.abs() <= steepest_slope * days + earlier.grams * tolerance_percent / 100 {
+      slopes.push(change / days)
+    }
+  }
+
+  // With nothing to show growth, the line is level.
+  (median(slopes) else 0).clamp(-steepest_slope, steepest_slope)
+}
+
+// Of an even number it's the lower middle one, since the mean of a good weight and a spoiled one is
+// neither.
+fn median<T: Ordered + Copy + Owned>(take values: List<T>) -> T? {
+  if values.is_empty() { return none }
+  values.sort()
+  values[(values.size - 1) / 2]
+}

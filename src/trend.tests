@@ -1,0 +1,89 @@
+import random
+
+fn reading(day: DayNumber, hour: Int, grams: Int) -> Reading {
+  Reading { at: Moment.epoch() + 24h * day + 1h * hour, day, grams: Grams.of(grams) }
+}
+
+fn verdicts(readings: [Reading]) -> List<Verdict> {
+  judge(readings, 0, 1_000)
+    .flat_map(day => day.readings.map(each => verdict(each.grams, day.trend)))
+}
+
+fn daily_verdicts(kgs: [Int]) -> List<Verdict> {
+  verdicts(List.filled_by(kgs.size, day => reading(day, 6, kgs[day] * 1_000)))
+}
+
+test "two animals together, half an animal and a faulty scale are all rejected" {
+  expect daily_verdicts([300, 302, 590, 301, 170, 304, 0, 305])
+    == [:accepted, :accepted, :too_heavy, :accepted, :too_light, :accepted, :impossible, :accepted]
+}
+
+test "a spoiled first weight doesn't set the trend" {
+  expect daily_verdicts([600, 300, 301, 302]) == [:too_heavy, :accepted, :accepted, :accepted]
+}
+
+test "nothing is believed until three visits agree, and they're most of the visits" {
+  expect daily_verdicts([]).is_empty()
+  for kgs in [[300], [300, 301], [300, 301, 600], [300, 600, 301, 601, 302, 602]] {
+    expect daily_verdicts(kgs).all(each => each == :unconfirmed)
+  }
+}
+
+test "a pair who linger on the platform count as one visit" {
+  var readings = List.filled_by(3, day => reading(day, 6, 300_000))
+  for minute in 0..40 {
+    readings.push(Reading { ..reading(3, 6, 600_000), at: reading(3, 6, 0).at + 1m * minute })
+  }
+
+  expect verdicts(readings) == List.filled(3, Verdict.accepted) + List.filled(40, Verdict.too_heavy)
+}
+
+test "a fast-growing calf and a cow that's failing are both followed" {
+  expect daily_verdicts(List.filled_by(60, day => 40 + day * 3 / 2)).all(each => each == :accepted)
+  expect daily_verdicts(List.filled_by(60, day => 500 - 2 * day)).all(each => each == :accepted)
+}
+
+test "the trend follows a lasting drop, as at calving" {
+  judged = daily_verdicts(List.filled_by(60, day => if day < 30 { 520 } else { 455 }))
+  expect judged[..25].all(each => each == :accepted) and judged[35..].all(each => each == :accepted)
+}
+
+test "an animal that's back after months away starts a new trend" {
+  readings = [0, 1, 2, 200, 201, 202].map(day => reading(day, 6, 200_000 + 900 * day))
+  expect verdicts(readings).all(each => each == :accepted)
+}
+
+test "a day's verdicts don't depend on which other days are asked for" (kgs: List<u16>, day: u8) {
+  readings = List.filled_by(min(kgs.size, 200), index => reading(index, 6, 280_000 + kgs[index]))
+  nearby = readings.filter(each => (each.day - day).abs() <= reach_days)
+  expect judge(nearby, day, day) == judge(readings, 0, 1_000).filter(each => each.day == day)
+}
+
+// Each of 200 animals crosses twice a day for 60 days. Its gut fill varies by 3% either way, and a
+// quarter of its weights are spoiled, by 15% or more.
+test "in a simulated herd, no spoiled weight is accepted and 99% of the good ones are" {
+  var rng = random.new(1), good = 0, kept = 0
+  for _ in 0..200 {
+    (start, gain) = (150_000 + rng.below(400_000), rng.below(2_000) - 500)
+    percents = List.filled_by(120, _ => match rng.below(8) {
+      0 => 130 + rng.below(90)
+      1 => 30 + rng.below(56)
+      else => 97 + rng.below(7)
+    })
+
+    readings = List.filled_by(120, index => {
+      reading(index / 2, 6 + index % 2 * 10, (start + gain * (index / 2)) * percents[index] / 100)
+    })
+
+    for index, judged in verdicts(readings) {
+      if 97 <= percents[index] <= 103 {
+        good += 1
+        if judged == :accepted { kept += 1 }
+      } else {
+        expect judged != :accepted
+      }
+    }
+  }
+
+  expect kept * 100 >= good * 99
+}
