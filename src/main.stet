@@ -10,6 +10,8 @@ import server/saved_state
 import server/saved_state_disk
 import ./access
 import ./animals
+import ./calendar { Calendar }
+import ./curves
 import ./moves
 import ./paddocks
 import ./platforms
@@ -22,6 +24,7 @@ fn add_routes(edit router: http.Router<Text>) {
   reports.add_routes(edit router)
   moves.add_routes(edit router)
   animals.add_routes(edit router)
+  curves.add_routes(edit router)
   router.health("/healthz", () => true)
 }
 
@@ -30,11 +33,13 @@ pub fn main() {
   host = settings.host("HOST") else "127.0.0.1"
   port = settings.port("PORT") else 8080
   people = access.People.from_settings()
+  calendar = Calendar.from_settings()
   http_config = http.Config { max_body: 65_536 }
 
   // Check the settings first, since opening the data may upgrade it, and that can't be undone.
   http_config.validate(host)
-  with saved_state.Store = saved_state_disk.open(database) {
+  with saved_state.Store = saved_state_disk.open(database),
+      settings.Given = settings.give(calendar) {
     cores.each(config.core_count(port), _ => {
       http.serve(
         host,

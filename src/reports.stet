@@ -36,6 +36,7 @@ fn receive(caller: SignedIn<Text>, request: Request, report: Report) -> Response
   )
 
   database.write(request, caller, (state, tx) => {
+    calendar.check_past("from", report.from, tx.now)
     calendar.check_past("to", report.to, tx.now)
     http.json_of(200, save(edit state, platform_id, report))
   })

@@ -54,6 +54,7 @@ test "a report whose times can't be right is refused whole" {
     platform = platform_in_north()
     crossings = [TestCrossing { tag: "A", at: ago(1h), kg: 300.0 }]
     expect platform.report(ago(2h), ago(-1h), crossings).text_at("error") == "future"
+    expect platform.report(Moment.epoch(), ago(0s), crossings).text_at("error") == "unset_clock"
     expect platform.report(ago(3h), ago(2h), crossings).status() == 400
     expect platform.report(ago(1h), ago(2h), []).status() == 400
     expect worker().get("/animals/A").status() == 404

@@ -8,7 +8,11 @@ const tokens: [Str] = [
   "WORKER_TOKENS=will:[REDACTED]",
 ]
 
-pub fn with_server(scene: fn()) { scenarios.run(main.main, settings: tokens, scene) }
+pub fn with_settings(settings: [Str], scene: fn()) {
+  scenarios.run(main.main, settings: tokens + settings, scene)
+}
+
+pub fn with_server(scene: fn()) { with_settings([], scene) }
 
 pub fn manager() -> TestClient {
   as_user("meg").with_header("authorization", "Bearer [REDACTED]")
@@ -62,4 +66,17 @@ pub fn move(tags: List<Text>, to: Str, at: Moment) {
 pub fn sell(tags: List<Text>, at: Moment) {
   body = json.object().put("tags", tags).put("left", "sold").put("at", at)
   expect worker().post("/moves", body.finish()).status() == 201
+}
+
+// An animal's crossings at 08:00 UTC each day, from `first` days ago to `last` days ago.
+pub fn growing(
+  tag: Str,
+  start_kg: F64,
+  kg_per_day: F64,
+  first: Int,
+  last: Int,
+) -> List<TestCrossing> {
+  List.filled_by(first - last + 1, day => {
+    TestCrossing { tag, at: ago(24h * (first - day) + 1h), kg: start_kg + kg_per_day * F64(day) }
+  })
 }

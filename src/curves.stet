@@ -1,0 +1,77 @@
+// An animal's growth curve, and the route that shows it.
+import error
+import json { Json }
+import settings
+import time { Date }
+import server/http { Request }
+import server/verbs { Verbs }
+import ./access { Worker }
+import ./calendar { Calendar }
+import ./spans { all_time }
+import ./state { database, State }
+import ./tags { read_tag }
+import ./trend { JudgedDay, Reading, reach_days, Verdict }
+import ./units { grams_of, Kg, kg_of }
+import ./weights
+
+pub fn add_routes(edit router: http.Router<Text>) { router.read("GET /animals/:tag/curve", show) }
+
+// Judges an animal's crossings on the days from `first` to `last`. Verdicts aren't stored, so a
+// report that comes late corrects the ones around it.
+pub fn judged_days(
+  state: State,
+  calendar: Calendar,
+  tag: Str,
+  first: Int,
+  last: Int,
+) -> List<JudgedDay> {
+  rows = state.crossings.all()
+    .from((tag, calendar.start_of(first - reach_days)))
+    .before((tag, calendar.start_of(last + reach_days + 1)))
+
+  readings = rows.map(row => {
+    at = row.key().1
+    Reading {
+      at,
+      day: calendar.day_of(at),
+      grams: if row.value().kg is some(kg) { grams_of(kg) } else { none },
+    }
+  })
+
+  trend.judge(readings, first, last)
+}
+
+const usual_days = 90
+
+data Wanted is http.Query { from: Date?, to: Date? }
+
+data ReadingView { at: Moment, kg: Kg?, verdict: Verdict }
+data DayView { date: Date, kg: Kg?, trend_kg: Kg?, readings: List<ReadingView> }
+data Curve is Json { tag: Text, days: List<DayView> }
+ReadingView is Json { writes_null = true }
+DayView is Json { writes_null = true }
+
+fn show(_: Worker, request: Request, tag: Str, wanted: Wanted) -> Curve {
+  calendar = settings.Given<Calendar>.get()
+  known_tag = error.found(read_tag(tag))
+  last = calendar.day_or_today(wanted.to, Clock.now())
+  first: Int = wanted.from?.day_number() else (last - usual_days + 1)
+  error.check(first <= last, "`from` is after `to`")
+  database.read(request, state => {
+    if not state.animals.has(known_tag) { fail error.not_found() }
+    Curve { tag: known_tag, days: judged_days(state, calendar, known_tag, first, last).map(view) }
+  })
+}
+
+fn view(day: JudgedDay) -> DayView {
+  DayView {
+    date: Date.from_day_number(day.day),
+    kg: weights.weight_on(day, all_time).map(grams => kg_of(grams)),
+    trend_kg: day.trend.map(grams => kg_of(grams)),
+    readings: day.readings.map(reading => ReadingView {
+      at: reading.at,
+      kg: reading.grams.map(grams => kg_of(grams)),
+      verdict: trend.verdict(reading.grams, day.trend),
+    }),
+  }
+}

@@ -1,0 +1,27 @@
+// The believable weights that are left once the spoiled ones are gone.
+import ./spans { Span }
+import ./trend { JudgedDay, verdict }
+import ./units { Grams }
+
+// The mean of the day's accepted weights, of those that were taken `during` that span.
+pub fn weight_on(day: JudgedDay, during: Span) -> Grams? {
+  // It's none only if no such weight was accepted.
+  claim (result is not none) == day.readings.any(reading => {
+    during.has(reading.at) and verdict(reading.grams, day.trend) == :accepted
+  })
+
+  // However wild the day's readings were, its weight is close to the trend.
+  claim if result is some(grams) {
+    day.trend is some(expected) and 94 * expected <= 100 * grams <= 106 * expected
+  }
+
+  var total = 0, count = 0
+  for reading in day.readings {
+    if during.has(reading.at) and verdict(reading.grams, day.trend) == :accepted {
+      total += reading.grams else panic("an accepted reading has a weight")
+      count += 1
+    }
+  }
+
+  if count == 0 { none } else { total / count }
+}
