@@ -12,6 +12,7 @@ import ./access
 import ./animals
 import ./calendar { Calendar }
 import ./curves
+import ./gain_report
 import ./moves
 import ./paddocks
 import ./platforms
@@ -25,6 +26,7 @@ fn add_routes(edit router: http.Router<Text>) {
   moves.add_routes(edit router)
   animals.add_routes(edit router)
   curves.add_routes(edit router)
+  gain_report.add_routes(edit router)
   router.health("/healthz", () => true)
 }
 

@@ -1,6 +1,7 @@
 // The units of weight. Callers send and see kilograms, and the arithmetic is in whole grams.
 
 pub type Kg = Decimal(1)
+pub type KgPerDay = Decimal(2)
 
 // What cattle can weigh, from a newborn calf to the largest bull.
 pub type Grams = Int where 15_000 <= it <= 1_800_000

@@ -1,4 +1,5 @@
 // The believable weights that are left once the spoiled ones are gone.
+import time { DayNumber }
 import ./spans { Span }
 import ./trend { JudgedDay, verdict }
 import ./units { Grams }
@@ -24,4 +25,11 @@ pub fn weight_on(day: JudgedDay, during: Span) -> Grams? {
   }
 
   if count == 0 { none } else { total / count }
+}
+
+pub data DayWeight { day: DayNumber, grams: Grams }
+
+// A day counts once, however often the animal crossed on it.
+pub fn daily_weights(days: [JudgedDay], during: Span) -> List<DayWeight> {
+  days.filter_map(day => DayWeight { day: day.day, grams: try weight_on(day, during) })
 }
