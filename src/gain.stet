@@ -55,6 +55,5 @@ pub fn Gain.per_day(self) -> KgPerDay? {
   claim if result is some(rate) and @later_grams >= @earlier_grams { rate >= 0 }
 
   if @hours <= 0 { return none }
-  KgPerDay.from_ratio((@later_grams - @earlier_grams) * 24, @hours * 1_000, :half_even)
-    else panic("cattle don't grow that fast")
+  units.kg_per_day(@later_grams - @earlier_grams, @hours)
 }

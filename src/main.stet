@@ -17,6 +17,7 @@ import ./moves
 import ./paddocks
 import ./platforms
 import ./reports
+import ./sale_report
 import ./state { database }
 
 fn add_routes(edit router: http.Router<Text>) {
@@ -27,6 +28,7 @@ fn add_routes(edit router: http.Router<Text>) {
   animals.add_routes(edit router)
   curves.add_routes(edit router)
   gain_report.add_routes(edit router)
+  sale_report.add_routes(edit router)
   router.health("/healthz", () => true)
 }
 

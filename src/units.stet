@@ -13,6 +13,13 @@ pub fn kg_of(grams: Int) -> Kg {
   Kg.from_ratio(grams, 1_000, :half_even) else panic("a kg is more than a gram")
 }
 
+pub fn kg_per_day(grams: Int, hours: Int) -> KgPerDay {
+  require hours > 0
+
+  KgPerDay.from_ratio(grams * 24, hours * 1_000, :half_even)
+    else panic("cattle don't grow that fast")
+}
+
 expect grams_of(312.5) == 312_500
 expect grams_of(14.9) is none and grams_of(1_800.1) is none and grams_of(-300) is none
 expect kg_of(312_460) == 312.5

@@ -1,0 +1,43 @@
+import server/scenarios
+import ./scenes { add_paddock, add_platform, ago, growing, manager, move, sell, with_server }
+
+with scenarios
+
+test "each animal on the station has a likely date, or a reason that it has none" {
+  with_server(() => {
+    for name in ["north", "south"] { add_paddock(name) }
+    north = add_platform("north")
+    var crossings = growing("A", 400.0, 1.0, 30, 0)
+    crossings[30].kg = 800.0  // A second animal on the platform doesn't make it ready.
+    north.send(crossings)
+    north.send(growing("B", 440.0, 1.0, 30, 0))
+    north.send(growing("C", 400.0, -0.5, 30, 0))
+    north.send(growing("D", 200.0, 0.1, 30, 0))
+    north.send(growing("E", 400.0, 1.0, 5, 0))
+    north.send(growing("SOLD", 500.0, 1.0, 30, 1))
+    sell(["SOLD"], ago(2h))
+    move(["F"], "south", ago(2h))
+
+    report = manager().get("/sale-dates?sale_kg=450")
+    expect List.filled_by(
+      report.int_at("animals.size"),
+      index => report.text_at("animals.{index}.status"),
+    ) == ["on_track", "ready", "not_gaining", "too_slow", "too_few_weights", "too_few_weights"]
+
+    expect report.text_at("animals.0.likely_date") == "2027-03-21"
+    expect report.json_at("animals.0.kg") == "429.0"
+      and report.text_at("animals.0.weighed_on") == "2027-02-28"
+    expect report.json_at("animals.2.kg_per_day") == "-0.50"
+    expect manager().get("/sale-dates?sale_kg=450&paddock=south").int_at("animals.size") == 1
+  })
+}
+
+test "a sale weight has to be one that an animal could reach, in a paddock that exists" {
+  with_server(() => {
+    for query in ["", "sale_kg=0", "sale_kg=5000"] {
+      expect manager().get("/sale-dates?{query}").status() == 400
+    }
+
+    expect manager().get("/sale-dates?sale_kg=450&paddock=east").status() == 422
+  })
+}
