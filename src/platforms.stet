@@ -8,7 +8,7 @@ import server/verbs { Verbs }
 import ./access { Manager, Worker }
 import ./calendar
 import ./paddocks
-import ./state { database, PaddockName, Platform, PlatformName }
+import ./state { database, PaddockName, Platform, PlatformName, State }
 
 pub fn add_routes(edit router: http.Router<Text>) {
   router.write("POST /platforms", add)
@@ -16,16 +16,25 @@ pub fn add_routes(edit router: http.Router<Text>) {
   router.write("POST /platforms/:id/retire", retire)
 }
 
-data PlatformView { id: Text, name: Text, paddock: Text, since: Moment, retired_at: Moment? }
+data PlatformView {
+  id: Text,
+  name: Text,
+  paddock: Text,
+  since: Moment,
+  retired_at: Moment?,
+  watched_until: Moment?,
+}
+
 PlatformView is Json { writes_null = true }
 
-fn view(id: Str, platform: Platform) -> PlatformView {
+fn view(state: State, id: Str, platform: Platform) -> PlatformView {
   PlatformView {
     id,
     name: platform.name,
     paddock: platform.paddock,
     since: platform.since,
     retired_at: platform.retired_at,
+    watched_until: state.uptime.watched_until(id),
   }
 }
 
@@ -47,7 +56,7 @@ fn add(manager: Manager, request: Request, new: NewPlatform) -> Response {
     }
 
     state.platforms.insert(id, platform)
-    http.json_of(201, view(id, platform)).with_token("key", key)
+    http.json_of(201, view(state, id, platform)).with_token("key", key)
   })
 }
 
@@ -55,7 +64,7 @@ data Platforms is Json { platforms: List<PlatformView> }
 
 fn list(_: Worker, request: Request) -> Platforms {
   database.read(request, state => {
-    Platforms { platforms: state.platforms.all().map(row => view(row.key(), row.value())) }
+    Platforms { platforms: state.platforms.all().map(row => view(state, row.key(), row.value())) }
   })
 }
 
@@ -64,6 +73,6 @@ fn retire(manager: Manager, request: Request, id: Str) -> Response {
     var platform = error.found(state.platforms.get(id))
     if platform.retired_at is none { platform.retired_at = tx.now }
     state.platforms.put(id, platform)
-    http.json_of(200, view(id, platform))
+    http.json_of(200, view(state, id, platform))
   })
 }

@@ -1,5 +1,5 @@
 import server/scenarios { day, wait }
-import ./scenes { add_paddock, add_platform, manager, with_server, worker }
+import ./scenes { add_paddock, add_platform, ago, manager, with_server, worker }
 
 with scenarios
 
@@ -39,5 +39,16 @@ test "retiring a platform again keeps the first time" {
     retired_at = manager().post(path, "").text_at("retired_at")
     wait(day)
     expect manager().post(path, "").text_at("retired_at") == retired_at
+  })
+}
+
+test "the list shows how far each platform's reports have got" {
+  with_server(() => {
+    add_paddock("north")
+    platform = add_platform("north")
+    expect worker().get("/platforms").json_at("platforms.0.watched_until") == "null"
+    expect platform.report(ago(2h), ago(1h), []).status() == 200
+    expect platform.report(ago(9h), ago(8h), []).status() == 200
+    expect worker().get("/platforms").text_at("platforms.0.watched_until") == "{ago(1h)}"
   })
 }

@@ -6,6 +6,7 @@ import server/verbs { Verbs }
 import ./access
 import ./calendar
 import ./sightings { Sighting }
+import ./spans { Span }
 import ./state { Animal, Crossing, database, State }
 import ./tags { read_tag, Tag }
 import ./units { Kg }
@@ -44,6 +45,7 @@ fn receive(caller: SignedIn<Text>, request: Request, report: Report) -> Response
 
 fn save(edit state: State, platform_id: Str, report: Report) -> Receipt {
   platform = state.platforms.get(platform_id) else panic("platforms are never removed")
+  state.uptime.add(platform_id, Span { from: report.from, to: report.to })
   var receipt = Receipt {}
   for sent in report.crossings {
     tag = read_tag(sent.tag else "") else {

@@ -5,6 +5,7 @@ import server/store
 import ./sightings { Seen }
 import ./stays { Destination, Move, Stay }
 import ./units { Kg }
+import ./uptime { Uptime }
 
 const name_characters = ascii_set_where(c => c is 'a'..='z' | '0'..='9' | '-')
 
@@ -50,6 +51,7 @@ MoveIndexes is store.Indexes<(Text, Moment, Text), PostedMove> {
 pub type State {
   pub paddocks: store.Table<Text, Paddock> = store.Table(),
   pub platforms: store.Table<Text, Platform, store.InMemory, PlatformIndexes> = store.Table(),
+  pub uptime: Uptime = Uptime(),
   pub animals: store.Table<Text, Animal> = store.Table(),  // by tag
   // By tag, time and the move's id. Ids go up, so moves at the same time are in the order posted.
   pub moves: store.Table<(Text, Moment, Text), PostedMove, store.InMemory, MoveIndexes> =
@@ -77,7 +79,7 @@ pub State is saved_state.Stored {
 
   fn rules(before: State, after: State, edit tx: Tx) {
     // A new table won't compile until it's listed here.
-    State { paddocks, platforms, animals, moves, crossings } = after
+    State { paddocks, platforms, uptime: _, animals, moves, crossings } = after
 
     tx.guard_rule("a paddock is never removed", paddocks.all_old_rows(before.paddocks, _ => false))
 
