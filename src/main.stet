@@ -14,6 +14,7 @@ import ./calendar { Calendar }
 import ./curves
 import ./gain_report
 import ./moves
+import ./overdue_report
 import ./paddocks
 import ./platforms
 import ./reports
@@ -29,6 +30,7 @@ fn add_routes(edit router: http.Router<Text>) {
   curves.add_routes(edit router)
   gain_report.add_routes(edit router)
   sale_report.add_routes(edit router)
+  overdue_report.add_routes(edit router)
   router.health("/healthz", () => true)
 }
 
@@ -38,12 +40,14 @@ pub fn main() {
   port = settings.port("PORT") else 8080
   people = access.People.from_settings()
   calendar = Calendar.from_settings()
+  overdue_limit = overdue_report.Limit.from_settings()
   http_config = http.Config { max_body: 65_536 }
 
   // Check the settings first, since opening the data may upgrade it, and that can't be undone.
   http_config.validate(host)
   with saved_state.Store = saved_state_disk.open(database),
-      settings.Given = settings.give(calendar) {
+      settings.Given = settings.give(calendar),
+      settings.Given = settings.give(overdue_limit) {
     cores.each(config.core_count(port), _ => {
       http.serve(
         host,

@@ -27,10 +27,11 @@ pub data Platform {
   key_hash: Text,
 }
 
-pub data PlatformIndexes { working_key: store.Index<Text> }
+pub data PlatformIndexes { working_key: store.Index<Text>, paddock: store.Index<Text> }
 
 PlatformIndexes is store.Indexes<Text, Platform> {
   fn add_keys(edit self, _id: Text, platform: Platform) {
+    @paddock.add(platform.paddock)
     if platform.retired_at is none { @working_key.add_unique(platform.key_hash) }
   }
 }

@@ -1,0 +1,119 @@
+import server/scenarios { day, kill, start, wait }
+import ./scenes {
+  add_paddock, add_platform, ago, manager, move, sell, TestCrossing, TestPlatform, with_server,
+  worker,
+}
+
+with scenarios
+
+// A and B were both seen in the north 100 hours ago.
+fn with_herd(scene: fn(TestPlatform, TestPlatform)) {
+  with_server(() => {
+    for name in ["north", "south"] { add_paddock(name) }
+    north = add_platform("north")
+    north.send([seen("A", 100), seen("B", 100)])
+    scene(north, add_platform("south"))
+  })
+}
+
+fn seen(tag: Str, hours_ago: Int) -> TestCrossing {
+  TestCrossing { tag, at: ago(1h * hours_ago), kg: 300.0 }
+}
+
+fn watch(platform: TestPlatform, from: Int, to: Int, crossings: List<TestCrossing> = []) {
+  expect platform.report(ago(1h * from), ago(1h * to), crossings).status() == 200
+}
+
+fn listed(list: Str) -> List<Text> {
+  reply = worker().get("/overdue")
+  List.filled_by(reply.int_at("{list}.size"), index => reply.text_at("{list}.{index}.tag"))
+}
+
+test "an animal that stays away is overdue, and one whose weight was rejected isn't" {
+  with_herd((north, _) => {
+    watch(north, 100, 0, [TestCrossing { ..seen("B", 5), kg: 3.0 }])
+    kill()
+    start([])
+    expect listed("overdue") == ["A"] and listed("unknown").is_empty()
+    expect worker().get("/overdue").int_at("overdue.0.hours_unseen") == 100
+  })
+}
+
+test "a platform that's back online makes nobody overdue until its backlog shows it" {
+  with_herd((north, _) => {
+    expect listed("overdue").is_empty() and listed("unknown") == ["A", "B"]
+    watch(north, 1, 0)
+    expect listed("overdue").is_empty() and listed("unknown") == ["A", "B"]
+    watch(north, 100, 1, [seen("B", 20)])
+    expect listed("overdue") == ["A"] and listed("unknown").is_empty()
+  })
+}
+
+test "an animal stays overdue when its platform then fails, and the others become unknown" {
+  with_herd((north, _) => {
+    watch(north, 100, 0, [seen("B", 0)])
+    wait(3 * day)
+    expect listed("overdue") == ["A"] and listed("unknown") == ["B"]
+  })
+}
+
+test "a second trough's platform has to be watching too, until it's retired" {
+  with_herd((north, _) => {
+    second = add_platform("north")
+    watch(north, 100, 0)
+    expect listed("overdue").is_empty()
+    expect manager().post("/platforms/{second.id}/retire", "").status() == 200
+    expect listed("overdue").is_empty()
+    wait(3 * day)
+    watch(north, 0, -72)
+    expect listed("overdue") == ["A", "B"]
+  })
+}
+
+test "an animal that was moved is judged by its new paddock's platform" {
+  with_herd((north, south) => {
+    move(["A"], "south", ago(90h))
+    watch(north, 100, 0)
+    expect listed("overdue") == ["B"] and listed("unknown") == ["A"]
+    watch(south, 90, 0)
+    expect listed("overdue") == ["A", "B"]
+  })
+}
+
+test "a stray isn't overdue while the platform on either side of the fence is offline" {
+  with_herd((north, south) => {
+    south.send([seen("A", 90)])
+    watch(each(north, south), 100, 0)
+    expect not listed("overdue").has("A") and listed("unknown").has("A")
+    for platform in [north, south] { watch(platform, 100, 0) }
+    expect listed("overdue") == ["B", "A"]
+  })
+}
+
+test "moving the mob doesn't hide an overdue animal, but selling it ends the watch" {
+  with_herd((north, _) => {
+    watch(north, 100, 0)
+    expect worker().post("/moves", `{"from":"north","to":"south"}`).status() == 201
+    expect listed("overdue") == ["A", "B"]
+    sell(["A"], ago(-1m))
+    expect listed("overdue") == ["B"] and listed("unknown").is_empty()
+  })
+}
+
+test "a new or returned animal is counted from when it arrived" {
+  with_herd((north, _) => {
+    watch(north, 100, 0, [seen("B", 0)])
+    sell(["A"], ago(99h))
+    move(["A", "NEW"], "north", ago(47h))
+    move(["NEVER-SEEN"], "north", ago(48h))
+    expect listed("overdue") == ["NEVER-SEEN"] and listed("unknown").is_empty()
+  })
+}
+
+test "the limit is a setting" {
+  scenes.with_settings(["OVERDUE_HOURS=24"], () => {
+    add_paddock("north")
+    watch(add_platform("north"), 30, 0, [seen("A", 25), seen("B", 23)])
+    expect listed("overdue") == ["A"]
+  })
+}
