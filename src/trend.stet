@@ -77,14 +77,31 @@ fn visits_in(readings: [Reading]) -> List<Visit> {
   visits
 }
 
-// Returns none unless most of the visits agree with the line.
+// Good weights bunch together and spoiled ones scatter, so the trend is the middle of the largest
+// bunch. Returns none unless that has most of the visits, or twice as many as any other.
 fn trend_on(day: DayNumber, visits: [Visit]) -> Grams? {
   slope = slope_of(visits)
-  carried_to_day = visits.map(visit => visit.grams + slope * (day - visit.day))
-  level = try median(carried_to_day)
-  agreeing = carried_to_day.count(grams => is_near(grams, level))
-  if agreeing < min_agreeing_visits or agreeing * 2 <= visits.size { return none }
-  Grams.of(level)
+  carried_to_day = visits.map(visit => visit.grams + slope * (day - visit.day)).sorted()
+  level = try median(copy largest_bunch(carried_to_day))
+  others = carried_to_day.filter(grams => not is_near(grams, level))
+  agreeing = visits.size - others.size
+  stands_out = agreeing > others.size or agreeing >= 2 * largest_bunch(others).size
+  if agreeing >= min_agreeing_visits and stands_out { Grams.of(level) } else { none }
+}
+
+// The longest run of these sorted weights that could all be near one trend.
+fn largest_bunch(sorted: [Int]) -> [Int] {
+  var start = 0, best = sorted[..0]
+  for end, heaviest in sorted {
+    while start < end
+        and heaviest * (100 - tolerance_percent) > sorted[start] * (100 + tolerance_percent) {
+      start += 1
+    }
+
+    if end + 1 - start > best.size { best = sorted[start..end + 1] }
+  }
+
+  best
 }
 
 // Pairs each visit in the first half with one in the second, leaves out the pairs that growth can't

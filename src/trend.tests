@@ -22,11 +22,23 @@ test "a spoiled first weight doesn't set the trend" {
   expect daily_verdicts([600, 300, 301, 302]) == [:too_heavy, :accepted, :accepted, :accepted]
 }
 
-test "nothing is believed until three visits agree, and they're most of the visits" {
+test "nothing is believed until three visits agree, and no rival weight is as common" {
   expect daily_verdicts([]).is_empty()
   for kgs in [[300], [300, 301], [300, 301, 600], [300, 600, 301, 601, 302, 602]] {
     expect daily_verdicts(kgs).all(each => each == :unconfirmed)
   }
+}
+
+test "an animal whose weights are mostly spoiled still has a trend, if they scatter" {
+  kgs = [333, 588, 244, 331, 466, 648, 338, 194, 711, 336, 150, 540, 334, 104, 335]
+  for index, judged in daily_verdicts(kgs) {
+    expect (judged == :accepted) == (330 <= kgs[index] <= 340)
+  }
+}
+
+test "a scale that gives only noise gives no trend" {
+  var rng = random.new(1)
+  expect not daily_verdicts(List.filled_by(60, _ => 100 + rng.below(600))).has(:accepted)
 }
 
 test "a pair who linger on the platform count as one visit" {

@@ -1,0 +1,128 @@
+// Runs a simulated station through the built server, in the largest reports and moves that it
+// takes, kills it, and checks the manager's answers against what the cattle really did. HEAD and
+// DAYS make the station larger. PROGRAM is the built server, and URL is its address.
+import exec
+import json { Json }
+import random
+import settings
+import web
+
+const manager_token: Literal = "the-managers-long-token"
+const max_crossings = 5_000
+const max_tags = 10_000
+
+data Crossing { tag: Text, at: Moment, kg: F64 }
+data Report is Json { from: Moment, to: Moment, crossings: List<Crossing> }
+
+fn start() -> exec.Child {
+  program = settings.program("PROGRAM") else panic("PROGRAM isn't set")
+  options = exec.Start {
+    output: :pipe,
+    settings: [exec.EnvVar { name: "MANAGER_TOKENS", value: "meg:{manager_token}" }],
+    overrides: exec.any_environment(),
+  }
+
+  :started(server) = exec.start(program, options) else panic("the server didn't start")
+  if Exec.stream(server, :output)?.next() is none { panic("the server didn't start") }
+  server
+}
+
+fn client(token: Str) -> web.Client {
+  url = settings.url("URL") else panic("URL isn't set")
+  web.Client { site: web.site(url), auth: web.bearer_from_secret(token, url), timeout: 120s }
+}
+
+fn timed_get(api: web.Client, path: Url) -> json.Doc {
+  began = Clock.monotonic()
+  reply = api.get(path).json()
+  Console.print("GET {Str(path)} took {Clock.monotonic() - began}")
+  reply
+}
+
+fn tag(animal: Int) -> Text { "982 {animal.zero_pad(12)}" }
+
+// Every animal gains 0.8 kg a day, give or take a drink, and a quarter of its weights are spoiled.
+fn weigh(animal: Int, days: F64, edit rng: random.Rng) -> F64 {
+  factor = match rng.below(8) {
+    0 => 1.3 + 0.9 * rng.float()
+    1 => 0.3 + 0.55 * rng.float()
+    else => 0.97 + 0.06 * rng.float()
+  }
+
+  (200.0 + F64(animal % 200) + 0.8 * days) * factor
+}
+
+// Each animal crosses twice a day, except that the first stops three days before the end.
+fn graze(platform: web.Client, head: Int, began: Moment, now: Moment) {
+  var rng = random.new(1), report = Report { from: began, to: began, crossings: [] }
+  for round in 0..(now - began) / 12h {
+    for animal in 0..head {
+      at = began + 12h * round + 12h * animal / head
+      if animal == 0 and at > now - 72h { continue }
+      report.crossings.push(Crossing {
+        tag: tag(animal),
+        at,
+        kg: weigh(animal, F64(round) / 2.0, edit rng),
+      })
+
+      if report.crossings.size == max_crossings { send(platform, edit report, at) }
+    }
+  }
+
+  send(platform, edit report, now)
+}
+
+fn send(platform: web.Client, edit report: Report, to: Moment) {
+  report.to = to
+  saved = platform.post("/reports", :json(json.encode(report))).json().at("saved").int()
+  if saved != report.crossings.size { panic("some crossings weren't saved") }
+  report = Report { from: to, to, crossings: [] }
+}
+
+fn check_answers(manager: web.Client, head: Int) {
+  for days in [14, 90] {
+    gain = timed_get(manager, "/gain?days={days}")
+    if days > 14 { continue }
+    rate = gain.at("paddocks").item(0).at("kg_per_day").float()
+    if not (0.77 <= rate <= 0.83) { panic("the gain is {rate}, and not 0.8") }
+    if gain.at("herd").at("head").int() != head { panic("some animals aren't in the gain") }
+  }
+
+  sales = timed_get(manager, "/sale-dates?sale_kg=700&limit=1000")
+  on_track = sales.at("animals")
+    .items()
+    .map(each => each.at("status").text())
+    .count(status => status == "on_track")
+  if on_track * 100 < min(head, 1_000) * 99 { panic("only {on_track} animals are on track") }
+
+  overdue = timed_get(manager, "/overdue").at("overdue").items().map(each => each.at("tag").text())
+  if overdue != ["982000000000000"] { panic("the wrong animals are overdue") }
+  _ = timed_get(manager, "/animals/982000000000001/curve?from=2001-01-01")
+}
+
+fn main() {
+  (head, days) =
+    (settings.int("HEAD", 1_000, max_tags) else 1_000, settings.int("DAYS", 45) else 45)
+  now = Clock.now().round_down(1s)
+  began = now - 24h * days
+  var server = start()
+  manager = client(manager_token)
+  _ = manager.post("/paddocks", :json(`{"name":"north"}`))
+  platform = json.object().put("name", "trough").put("paddock", "north").put("since", began)
+  key = manager.post("/platforms", :json(platform.finish())).json().at("key").text()
+  graze(client(key), head, began, now)
+  Console.print("{head * days * 2} crossings took {Clock.now() - now}")
+
+  _ = exec.stop(server, :kill, 0s)
+  server = start()
+  check_answers(manager, head)
+
+  _ = manager.post("/paddocks", :json(`{"name":"south"}`))
+  everyone = json.object().put("tags", List.filled_by(max_tags, tag)).put("to", "south")
+  _ = manager.post("/moves", :json(everyone.finish()))
+  back = manager.post("/moves", :json(`{"from":"south","to":"north"}`)).json()
+  if back.at("head").int() != max_tags { panic("some animals were left behind") }
+  _ = manager.request("/moves/{back.at("id").text()}", web.Request { method: "DELETE" })
+
+  if exec.stop(server, :term, 10s) is not :exited(0) { panic("the server didn't stop cleanly") }
+}
