@@ -41,11 +41,36 @@ spec fn never_falls(weights: [DayWeight]) -> Bool {
 data Mean { grams: Int, hour: Int }
 
 fn mean(weights: [DayWeight]) -> Mean? {
+  claim (result is none) == weights.is_empty()
+
+  // Each mean is between the least and the greatest of its values.
+  claim if result is some(middle) {
+    weights.any(weight => weight.grams <= middle.grams)
+      and weights.any(weight => weight.grams >= middle.grams)
+  }
+
+  claim if result is some(middle) {
+    weights.any(weight => 24 * weight.day <= middle.hour)
+      and weights.any(weight => 24 * weight.day >= middle.hour)
+  }
+
   if weights.is_empty() { return none }
+  proof mean_is_between(weights, weight => weight.grams)
+  proof mean_is_between(weights, weight => 24 * weight.day)
   Mean {
     grams: weights.sum(weight => weight.grams).floor_div(weights.size),
     hour: weights.sum(weight => 24 * weight.day).floor_div(weights.size),
   }
+}
+
+proof fn mean_is_between(weights: [DayWeight], value: fn(DayWeight) -> Int) {
+  require weights.size > 0
+  claim any weight in weights { value(weight) <= weights.sum(value).floor_div(weights.size) }
+  claim any weight in weights { value(weight) >= weights.sum(value).floor_div(weights.size) }
+
+  middle = weights.sum(value).floor_div(weights.size)
+  if every weight in weights { value(weight) > middle } { sum_le(weights, _ => middle + 1, value) }
+  if every weight in weights { value(weight) < middle } { sum_le(weights, value, _ => middle - 1) }
 }
 
 // All the weight gained, over all the time that it took. A mean of the animals' own rates would let

@@ -16,10 +16,34 @@ pub fn Span.overlap(self, other: Span) -> Span {
   Span { from: max(@from, other.from), to: min(@to, other.to) }
 }
 
+pub spec fn covers(spans: [Span], moment: Moment) -> Bool {
+  any span in spans { span.has(moment) }
+}
+
+pub spec fn Span.contains(self, other: Span) -> Bool { @from <= other.from and other.to <= @to }
+
 // The unbroken parts of `within` that none of the spans has, in order of time.
 pub fn gaps(spans: [Span], within: Span) -> List<Span> {
+  claim every gap in result { gap.from < gap.to and within.contains(gap) }
+  claim every moment: Moment {
+    covers(result, moment) == (within.has(moment) and not covers(spans, moment))
+  }
+
+  // A gap ends only where `within` does, or where one of the spans begins.
+  claim every gap in result { gap.to == within.to or covers(spans, gap.to) }
+
   var found = List<Span>(), reached = within.from
-  for span in spans.sorted_by(span => span.from) {
+  in_order = spans.sorted_by(span => span.from)
+  for index, span in in_order {
+    invariant reached >= within.from
+    invariant every gap in found { gap.from < gap.to and within.contains(gap) }
+    invariant every gap in found { gap.to == within.to or covers(spans, gap.to) }
+    invariant every done in in_order[..index] { done.to <= done.from or done.to <= reached }
+    invariant every moment: Moment {
+      covers(found, moment)
+        == (within.has(moment) and moment < reached and not covers(in_order, moment))
+    }
+
     if span.to <= span.from { continue }
     end = min(span.from, within.to)
     if reached < end { found.push(Span { from: reached, to: end }) }

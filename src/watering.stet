@@ -2,7 +2,7 @@
 //
 // Watched time is never added up across an outage. A solar platform that's down each night would
 // soon reach any total, for an animal that drinks each night.
-import ./spans { gaps, Span }
+import ./spans { covers, gaps, Span }
 
 // One platform: when it was in service, and when it reported that it was watching.
 pub data Watch { service: Span, watched: List<Span> }
@@ -14,8 +14,39 @@ pub data Presence { during: Span, platforms: List<Watch> }
 // drunk while nothing was watching.
 pub type Standing = fine | overdue(Span) | unknown
 
+// Whether the animal would have been seen, had it come to water at that moment.
+pub spec fn is_watched(presences: [Presence], moment: Moment) -> Bool {
+  (any presence in presences { presence.during.has(moment) }) and every presence in presences {
+    if presence.during.has(moment) { all_watching(presence.platforms, moment) }
+  }
+}
+
+spec fn all_watching(platforms: [Watch], moment: Moment) -> Bool {
+  (any platform in platforms { platform.service.has(moment) }) and every platform in platforms {
+    if platform.service.has(moment) { covers(platform.watched, moment) }
+  }
+}
+
+// The span is long enough, and the animal was watched for and unseen throughout.
+pub spec fn shows_thirst(span: Span, unseen: Span, presences: [Presence], limit: Duration) -> Bool {
+  unseen.contains(span) and span.to - span.from >= limit and every moment: Moment {
+    if span.has(moment) { is_watched(presences, moment) }
+  }
+}
+
 // The animal wasn't seen at any time in `unseen`.
 pub fn standing(unseen: Span, presences: [Presence], limit: Duration) -> Standing {
+  require limit > 0s
+
+  // No outage takes an animal off both lists.
+  claim (result is :fine) == (unseen.to - unseen.from < limit)
+
+  // It's overdue exactly when there's a span that shows it.
+  claim if result is :overdue(span) { shows_thirst(span, unseen, presences, limit) }
+  claim if result is :unknown {
+    every span: Span { not shows_thirst(span, unseen, presences, limit) }
+  }
+
   if unseen.length() < limit { return :fine }
   for span in gaps(blind_spans(unseen, presences), unseen) {
     if span.length() >= limit { return :overdue(span) }
@@ -26,6 +57,10 @@ pub fn standing(unseen: Span, presences: [Presence], limit: Duration) -> Standin
 
 // The times when the animal could have drunk unseen.
 fn blind_spans(unseen: Span, presences: [Presence]) -> List<Span> {
+  claim every moment: Moment {
+    if unseen.has(moment) { covers(result, moment) == not is_watched(presences, moment) }
+  }
+
   var blind = gaps(presences.map(presence => presence.during), unseen)
   for presence in presences { blind.append(blind_in_paddock(presence)) }
   blind
@@ -33,10 +68,37 @@ fn blind_spans(unseen: Span, presences: [Presence]) -> List<Span> {
 
 // The animal may use any trough, so one platform that's offline leaves its paddock blind.
 fn blind_in_paddock(presence: Presence) -> List<Span> {
+  claim every moment: Moment {
+    covers(result, moment)
+      == (presence.during.has(moment) and not all_watching(presence.platforms, moment))
+  }
+
   var blind = gaps(presence.platforms.map(platform => platform.service), presence.during)
   for platform in presence.platforms {
     blind.append(gaps(platform.watched, platform.service.overlap(presence.during)))
   }
 
   blind
+}
+
+// An animal that drinks at least once in every `limit` is never overdue, whenever the platforms
+// fail. It's enough that they report the drinks that they watch: an unseen one wasn't watched.
+pub proof fn drinker_is_never_overdue(
+  unseen: Span,
+  presences: [Presence],
+  limit: Duration,
+  drinks: [Moment],
+) {
+  require limit > 0s
+  require every drink in drinks {
+    if unseen.has(drink) { not is_watched(presences, drink) }
+  }
+
+  require every span: Span {
+    if unseen.contains(span) and span.to - span.from >= limit {
+      any drink in drinks { span.has(drink) }
+    }
+  }
+
+  claim standing(unseen, presences, limit) is not :overdue(_)
 }
