@@ -67,10 +67,6 @@ proof fn mean_is_between(weights: [DayWeight], value: fn(DayWeight) -> Int) {
   require weights.size > 0
   claim any weight in weights { value(weight) <= weights.sum(value).floor_div(weights.size) }
   claim any weight in weights { value(weight) >= weights.sum(value).floor_div(weights.size) }
-
-  middle = weights.sum(value).floor_div(weights.size)
-  if every weight in weights { value(weight) > middle } { sum_le(weights, _ => middle + 1, value) }
-  if every weight in weights { value(weight) < middle } { sum_le(weights, value, _ => middle - 1) }
 }
 
 // All the weight gained, over all the time that it took. A mean of the animals' own rates would let

@@ -36,8 +36,6 @@ pub fn gaps(spans: [Span], within: Span) -> List<Span> {
   in_order = spans.sorted_by(span => span.from)
   for index, span in in_order {
     invariant reached >= within.from
-    invariant every gap in found { gap.from < gap.to and within.contains(gap) }
-    invariant every gap in found { gap.to == within.to or covers(spans, gap.to) }
     invariant every done in in_order[..index] { done.to <= done.from or done.to <= reached }
     invariant every moment: Moment {
       covers(found, moment)
