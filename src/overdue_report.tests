@@ -117,3 +117,34 @@ test "the limit is a setting" {
     expect listed("overdue") == ["A"]
   })
 }
+
+type Hours = Int where 1 <= it <= 47
+type Step = Int where 0 <= it < 10
+
+// The proofs take the platforms' spans as given. This goes from the reports to the list. The cow is
+// moved south at some point, and each platform loses the ten-hour reports that it was offline for.
+test "whatever the outages, an animal that keeps drinking is never overdue" (
+  first_drink: Hours,
+  between_drinks: Hours,
+  moved: Step,
+  outages: List<(Bool, Step)>,
+) {
+  set_time_limit(120s)
+  with_herd((north, south) => {
+    moved_ago = 95 - 10 * moved
+    move(["A"], "south", ago(1h * moved_ago))
+    drinks = List.filled_by(100, index => 100 - first_drink - between_drinks * index)
+    for (is_south, platform) in [(false, north), (true, south)] {
+      for step in 0..10 {
+        if outages.has((is_south, step)) { continue }
+        (from, to) = (100 - 10 * step, 90 - 10 * step)
+        here = drinks.filter(drink => from >= drink >= to and (drink <= moved_ago) == is_south)
+        watch(platform, from, to, here.map(drink => seen("A", drink)))
+      }
+    }
+
+    overdue = listed("overdue")
+    expect not overdue.has("A")
+    expect overdue.has("B") != listed("unknown").has("B")  // B never drank, so it's on one list.
+  })
+}
