@@ -15,5 +15,33 @@ SPEC.md is a brief, so these were decided without the owner.
 3. An animal is never listed as overdue solely because its platform was offline.
 4. An animal that hasn't been seen for too long is always brought to my attention, even if its platform was offline.
 5. A weight that's far from the animal's own trend never reaches its curve, a gain or a sale date.
-6. A report that was acknowledged is never lost, and sending it again or late changes no answer.
+6. A report that was acknowledged is never lost, and sending it twice or out of order gives the same curves.
 7. Only our own platforms post weights, and only our own people move stock or see the herd.
+
+## Other rules
+Reports
+- Spaces and letter case in a tag don't matter. A tag has 1 to 32 letters, digits and hyphens.
+- A crossing with no readable tag is dropped, and counted in the reply. One with no weight, or one outside 15 to 1,800 kg, is a sighting, and the curve shows it as `impossible` with no weight.
+- A crossing is a repeat if its tag, time and platform are the same, and the first weight is kept.
+- A time before 2001, or over five minutes ahead, is refused. A report with such a time, or with a crossing outside its own span, is refused whole.
+
+Weights
+- A day's trend comes from the 14 days before and after it, so a verdict may change until those are in. An hour's readings count as one visit.
+- Weights are `unconfirmed`, and unused, until at least three visits agree. Those have to be most of the visits, or twice as many as agree on any other weight.
+- A day's weight is the mean of its accepted ones.
+
+Moves
+- Until its first move, an animal is in the paddock where it was first seen. After that only moves change its paddock, even if it's seen elsewhere or after it was posted as sold.
+- Moves count in order of `at`. Of two at the same time, the later one posted wins.
+- A move `from` a paddock takes the animals known to have been there when it's posted. News that comes later doesn't add to it.
+
+Gain and sale dates
+- Gain is the animals' total change in mean weight, over the total time between those means.
+- A paddock's gain uses only weights from an unbroken stay there that spans both periods. The herd's ignores moves. An animal that has left still counts for the periods when it was weighed.
+- A sale date follows a straight line through the last 42 days. It needs weights on five days, spread over at least 14, with the latest in the last 14. A date over two years off is `too_slow`.
+
+Water
+- Hours unseen run from the last sighting, or from arriving on the station if that's later. A move between paddocks doesn't reset them.
+- An animal is watched only while its paddock has a platform in service, and all of those are watching. If it was last seen in another paddock, the same goes for that one until it's next moved.
+- Retiring a platform says that its trough is out of use. If cattle still drink there, add the replacement first, or they may be listed as overdue.
+- An overdue animal stays so if its platform then fails, until it's seen or has left.
