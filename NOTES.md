@@ -43,5 +43,6 @@ Gain and sale dates
 Water
 - Hours unseen run from the last sighting, or from arriving on the station if that's later. A move between paddocks doesn't reset them.
 - An animal is watched only while its paddock has a platform in service, and all of those are watching. If it was last seen in another paddock, the same goes for that one until it's next moved.
+- A platform is in service from its `since`, or from the start of its earliest report if that's earlier.
 - Retiring a platform says that its trough is out of use. If cattle still drink there, add the replacement first, or they may be listed as overdue.
 - An overdue animal stays so if its platform then fails, until it's seen or has left.

@@ -6,7 +6,7 @@ import server/verbs { Verbs }
 import ./access { Worker }
 import ./sightings { Sighting }
 import ./spans { end_of_time, Span }
-import ./state { database, State }
+import ./state { database, Platform, State }
 import ./stays { current_stay, Stay, stay_at }
 import ./watering { Presence, Watch }
 
@@ -88,7 +88,15 @@ fn presences(state: State, stays: [Stay], last_seen: Sighting?, unseen: Span) ->
 
 fn watches(state: State, paddock: Str, during: Span) -> List<Watch> {
   state.platforms.all_with_key(it => it.paddock, paddock).to_list().map(((id, platform)) => Watch {
-    service: Span { from: platform.since, to: platform.retired_at else end_of_time },
+    service: service(platform, state.uptime.watched_from(id)),
     watched: state.uptime.touching(id, during),
   })
+}
+
+// A platform may be added after it began work, so its reports count as well as its `since`.
+fn service(platform: Platform, first_report: Moment?) -> Span {
+  Span {
+    from: min(platform.since, first_report else platform.since),
+    to: platform.retired_at else end_of_time,
+  }
 }

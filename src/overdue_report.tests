@@ -1,7 +1,7 @@
 import server/scenarios { day, kill, start, wait }
 import ./scenes {
-  add_paddock, add_platform, ago, manager, move, sell, TestCrossing, TestPlatform, with_server,
-  worker,
+  add_paddock, add_platform, add_platform_since, ago, manager, move, sell, TestCrossing,
+  TestPlatform, with_server, worker,
 }
 
 with scenarios
@@ -66,6 +66,31 @@ test "a second trough's platform has to be watching too, until it's retired" {
     expect listed("overdue").is_empty()
     wait(3 * day)
     watch(north, 0, -72)
+    expect listed("overdue") == ["A", "B"]
+  })
+}
+
+test "a platform is in service from its earliest report, though it was added later" {
+  with_server(() => {
+    add_paddock("a")
+    watch(add_platform("a"), 20 * 24, 0)
+    second = add_platform_since("a", none)
+    if each(true, false) {
+      watch(second, 20 * 24, 5 * 24, List.filled_by(16, days => seen("X", 24 * (5 + days))))
+    } else {
+      second.send([seen("X", 5 * 24)])  // This report's span has no length.
+    }
+
+    expect listed("overdue").is_empty() and listed("unknown") == ["X"]
+    watch(second, 5 * 24, 0)
+    expect listed("overdue") == ["X"]
+  })
+}
+
+test "a new platform doesn't take an animal off the overdue list" {
+  with_herd((north, _) => {
+    watch(north, 100, 0)
+    watch(add_platform_since("north", none), 1, 0)
     expect listed("overdue") == ["A", "B"]
   })
 }

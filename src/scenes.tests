@@ -29,9 +29,10 @@ pub fn add_paddock(name: Str) {
 pub data TestPlatform { id: Text, client: TestClient }
 
 // Adds a platform that has been in service since well before the scene began.
-pub fn add_platform(paddock: Str) -> TestPlatform {
-  body =
-    json.object().put("name", "trough").put("paddock", paddock).put("since", "2026-01-01T00:00:00Z")
+pub fn add_platform(paddock: Str) -> TestPlatform { add_platform_since(paddock, ago(24h * 400)) }
+
+pub fn add_platform_since(paddock: Str, since: Moment?) -> TestPlatform {
+  body = json.object().put("name", "trough").put("paddock", paddock).put("since", since)
   added = manager().post("/platforms", body.finish())
   id = added.text_at("id")
   TestPlatform {

@@ -11,7 +11,8 @@ pub Uptime is store.Tables
 pub fn Uptime.new() -> Uptime { Uptime {} }
 
 pub fn Uptime.add(edit self, platform: Str, span: Span) {
-  if span.to <= span.from { return }
+  // A span with no length is kept, since it shows that the platform was in service by then.
+  if span.to < span.from { return }
   var joined = span
   for other in @touching(platform, span) {
     @ends.remove((platform, other.from))
@@ -30,6 +31,10 @@ pub fn Uptime.touching(self, platform: Str, span: Span) -> List<Span> {
   }
 
   found
+}
+
+pub fn Uptime.watched_from(self, platform: Str) -> Moment? {
+  @ends.all().under(platform).limit(1).keys().first()?.1
 }
 
 pub fn Uptime.watched_until(self, platform: Str) -> Moment? {

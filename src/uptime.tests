@@ -19,5 +19,13 @@ test "the record has just the hours that were reported, in spans that don't touc
   }
 
   for index in 1..recorded.size { expect recorded[index].to < recorded[index - 1].from }
+  expect uptime.watched_from("ours")
+    == reports
+      .filter_map(((is_ours, from, to)) => if is_ours and from <= to {
+        some(at(from))
+      } else {
+        none
+      })
+      .min()
   expect uptime.watched_until("ours") == recorded.first()?.to
 }
