@@ -6,6 +6,7 @@ SPEC.md is a brief, so these were decided without the owner.
 - **How does the service know that a platform was online?** Each report says which span of time the platform watched, and lists every crossing in it. Time that no report covers is offline. A platform has to report even when nothing crossed.
 - **How long is overdue?** 48 hours, unless `OVERDUE_HOURS` says otherwise. In summer that may be too long.
 - **Does a short outage restart that count?** Yes, since the animal may have drunk just then. So that a flaky platform can't hide a thirsty animal, such animals go in a second list, `unknown`.
+- **Where may an unseen animal be?** In any paddock where it drank in the 14 days before it went missing, as well as the one on the books (see Water). One that gets through a fence unseen, to a trough that it hasn't used in that time, can still be listed as overdue while that trough's platform is offline. Only waiting for every platform on the station would rule that out.
 - **How far from its trend is a weight spoiled?** More than 6%. That was chosen on simulated cattle, and should be checked against a real station's readings.
 - **What is sale weight?** It differs by buyer and by class of stock, so the manager gives it with each request.
 
@@ -42,7 +43,10 @@ Gain and sale dates
 
 Water
 - Hours unseen run from the last sighting, or from arriving on the station if that's later. A move between paddocks doesn't reset them.
-- An animal is watched only while its paddock has a platform in service, and all of those are watching. If it was last seen in another paddock, the same goes for that one until it's next moved.
+- An animal is watched only while its paddock has a platform in service, and all of those are watching. The same goes for every other paddock that it may be in:
+  - one where it was seen in the 14 days up to its last sighting;
+  - one that a whole mob was moved to, from a paddock that it may have been in.
+- A move that lists its tag rules those out. A move `from` its paddock rules that one out only if it could have been nowhere else.
 - A platform is in service from its `since`, or from the start of its earliest report if that's earlier.
 - Retiring a platform says that its trough is out of use. If cattle still drink there, add the replacement first, or they may be listed as overdue.
 - An overdue animal stays so if its platform then fails, until it's seen or has left.

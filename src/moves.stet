@@ -6,7 +6,7 @@ import server/verbs { Verbs }
 import ./access { Worker }
 import ./calendar
 import ./paddocks
-import ./state { Animal, database, PaddockName, PostedMove, State }
+import ./state { Animal, database, MobMove, PaddockName, PostedMove, State }
 import ./stays { Departure, Destination, stay_at }
 import ./tags { read_tag, Tag }
 
@@ -44,8 +44,14 @@ fn add(worker: Worker, request: Request, new: NewMove) -> Response {
     new_tags = mob.filter(tag => not state.animals.has(tag))
     for tag in new_tags { state.animals.insert(tag, Animal {}) }
     for tag in mob {
-      state.moves.insert((tag, at, id), PostedMove { to, by: tx.user_id })
+      state.moves.insert((tag, at, id), PostedMove {
+        to,
+        by: tx.user_id,
+        names_it: new.from is none,
+      })
     }
+
+    if new.from is some(from) { state.mob_moves.insert((at, id), MobMove { from, to }) }
 
     Created(Moved { id, head: mob.size, new_tags }).respond()
   })
@@ -90,7 +96,8 @@ fn tags_moved(state: State, new: NewMove, at: Moment) -> List<Text> {
 fn undo(worker: Worker, request: Request, id: Str) -> Response {
   database.write(request, worker.caller, (state, _) => {
     keys = state.moves.all_with_key(it => it.id, id).keys()
-    if keys.is_empty() { fail error.not_found() }
+    (_, at, _) = error.found(keys.first())
+    state.mob_moves.remove((at, id))
     for key in keys {
       state.moves.remove(key)
 

@@ -9,6 +9,7 @@ import ./spans { end_of_time, Span }
 import ./state { database, Platform, State }
 import ./stays { current_stay, Stay, stay_at }
 import ./watering { Presence, Watch }
+import ./whereabouts { Clue, News }
 
 pub fn add_routes(edit router: http.Router<Text>) {
   router.with(http.Options { time_limit: 120s }, group => group.read("GET /overdue", list))
@@ -18,6 +19,9 @@ pub fn add_routes(edit router: http.Router<Text>) {
 pub data Limit { hours: Int }
 
 pub fn Limit.from_settings() -> Limit { Limit { hours: settings.int("OVERDUE_HOURS", 1) else 48 } }
+
+// An animal may go back to any trough that it used in this time before it was last seen.
+const straying_remembered = 14 * 24h
 
 data Unseen {
   tag: Text,
@@ -44,8 +48,13 @@ fn report(state: State, limit: Limit, now: Moment) -> Report {
     stays = state.stays(tag)
     paddock = current_stay(stays)?.paddock else continue
     unseen = Span { from: unseen_since(stays, last_seen), to: now }
+    if unseen.length() < 1h * limit.hours { continue }  // So most animals' crossings aren't read.
+
     animal = Unseen { tag, paddock, last_seen, hours_unseen: unseen.length() / 1h }
-    match watering.standing(unseen, presences(state, stays, last_seen, unseen), 1h * limit.hours) {
+    start = unseen.from - straying_remembered
+    places =
+      whereabouts.possible_stays(start, stay_at(stays, start)?.paddock, clues(state, tag, start))
+    match watering.standing(unseen, presences(state, places, unseen), 1h * limit.hours) {
       :fine => {}
       :overdue(watched) => found.overdue.push(Unseen { ..animal, watched })
       :unknown => found.unknown.push(animal)
@@ -69,16 +78,29 @@ fn unseen_since(stays: [Stay], last_seen: Sighting?) -> Moment {
   max(arrived, last_seen?.at else arrived)
 }
 
-fn presences(state: State, stays: [Stay], last_seen: Sighting?, unseen: Span) -> List<Presence> {
-  var places = copy stays
-
-  // An animal that was last seen through the fence may be on either side, until it's next moved.
-  if last_seen is some(seen)
-      and stay_at(stays, seen.at) is some(stay)
-      and stay.paddock != seen.paddock {
-    places.push(Stay { paddock: seen.paddock, during: stay.during })
+// What has been heard of the animal since `start`. Moves at the same time are in the order posted,
+// and come before a sighting at that time, as they do in the books.
+fn clues(state: State, tag: Str, start: Moment) -> List<Clue> {
+  var moves = List<((Moment, Text), News)>()
+  for ((_, at, id), move) in state.moves.all().under(tag).from((tag, start)).to_list() {
+    from = state.mob_moves.get((at, id))?.from
+    moves.push(((at, id), if move.names_it { :named(move.to) } else { :with_mob(from, move.to) }))
   }
 
+  for ((at, id), mob) in state.mob_moves.all().from(start).to_list() {
+    if not state.moves.has((tag, at, id)) { moves.push(((at, id), :without_it(mob.from, mob.to))) }
+  }
+
+  var found = moves.sorted_by(((key, _)) => key).map((((at, _), news)) => Clue { at, news })
+  for (_, at, id) in state.crossings.all().under(tag).from((tag, start)).keys() {
+    platform = state.platforms.get(id) else panic("platforms are never removed")
+    found.push(Clue { at, news: :seen_in(platform.paddock) })
+  }
+
+  found.sorted_by(clue => clue.at)
+}
+
+fn presences(state: State, places: [Stay], unseen: Span) -> List<Presence> {
   places.filter_map(place => {
     during = place.during.overlap(unseen)
     if during.to <= during.from { return none }

@@ -1,6 +1,6 @@
 import server/scenarios { day, kill, start, wait }
 import ./scenes {
-  add_paddock, add_platform, add_platform_since, ago, manager, move, sell, TestCrossing,
+  add_paddock, add_platform, add_platform_since, ago, manager, move, move_mob, sell, TestCrossing,
   TestPlatform, with_server, worker,
 }
 
@@ -112,6 +112,97 @@ test "a stray isn't overdue while the platform on either side of the fence is of
     expect not listed("overdue").has("A") and listed("unknown").has("A")
     for platform in [north, south] { watch(platform, 100, 0) }
     expect listed("overdue") == ["B", "A"]
+  })
+}
+
+// X is on the books in a, and the platforms in a, b and c haven't reported yet.
+fn with_three_paddocks(scene: fn(TestPlatform, TestPlatform, TestPlatform)) {
+  with_server(() => {
+    for name in ["a", "b", "c"] { add_paddock(name) }
+    move(["X"], "a", ago(24h * 20))
+    scene(add_platform("a"), add_platform("b"), add_platform("c"))
+  })
+}
+
+// X crossed b's platform daily, until that went offline five days ago.
+fn with_stray(scene: fn(TestPlatform, TestPlatform, TestPlatform)) {
+  with_three_paddocks((a, b, c) => {
+    watch(b, 20 * 24, 5 * 24, List.filled_by(10, days => seen("X", 24 * (5 + days))))
+    watch(a, 20 * 24, 0)
+    scene(a, b, c)
+  })
+}
+
+fn is_unknown(tag: Str) -> Bool {
+  listed("unknown").has(tag) and not listed("overdue").has(tag)
+}
+
+test "moving a stray's mob doesn't stop its own platform from counting" {
+  with_stray((_, b, c) => {
+    watch(c, 20 * 24, 0)
+    expect is_unknown("X")
+    expect move_mob("a", "c", ago(24h * 4)).int_at("head") == 1
+    expect is_unknown("X")
+    watch(b, 5 * 24, 0)
+    expect listed("overdue") == ["X"]
+  })
+}
+
+test "a move that names a stray settles where it is" {
+  with_stray((_, _, c) => {
+    watch(c, 20 * 24, 0)
+    move(["X"], each("a", "c"), ago(24h * 4))
+    expect listed("overdue") == ["X"]
+  })
+}
+
+test "a stray may have gone with the mob that it was among, unless that move is undone" {
+  with_stray((_, b, _) => {
+    watch(b, 5 * 24, 0)
+    move(["Y"], "b", ago(24h * 20))
+    moved = move_mob("b", "c", ago(24h * 4))
+    expect is_unknown("X")
+    expect worker().delete("/moves/{moved.text_at("id")}").status() == 204
+    expect listed("overdue").has("X")
+  })
+}
+
+test "one drink at home doesn't rule out a trough that it used in the two weeks before" {
+  with_stray((a, _, _) => {
+    a.send([seen("X", 5 * 24 - 1)])
+    expect is_unknown("X")
+    wait(12 * day)
+    watch(a, 0, -12 * 24, [seen("X", -9 * 24 - 1)])
+    expect listed("overdue") == ["X"]
+  })
+}
+
+test "an animal may have gone with its mob, though news of it came too late for the books" {
+  with_three_paddocks((a, _, c) => {
+    expect move_mob("a", "c", ago(24h * 4)).int_at("head") == 1
+    watch(a, 20 * 24, 0, [seen("LATE", 5 * 24)])
+    expect is_unknown("LATE")
+    watch(c, 20 * 24, 0)
+    expect listed("overdue").has("LATE")
+  })
+}
+
+test "an animal that had left its mob isn't taken to be with it, though the books say so" {
+  with_three_paddocks((a, _, c) => {
+    for platform in [a, c] { watch(platform, 20 * 24, 0) }
+    a.send([seen("X", 6 * 24)])
+    expect move_mob("a", "c", ago(24h * 4)).int_at("head") == 1
+    move(["X"], "b", ago(24h * 5))
+    expect is_unknown("X")
+  })
+}
+
+test "the paddock that a mob has left needn't be watched" {
+  with_three_paddocks((a, _, c) => {
+    a.send([seen("X", 5 * 24)])
+    expect move_mob("a", "c", ago(24h * 4)).int_at("head") == 1
+    watch(c, 4 * 24, 0)
+    expect listed("overdue") == ["X"]
   })
 }
 

@@ -64,6 +64,10 @@ pub fn move(tags: List<Text>, to: Str, at: Moment) {
   expect worker().post("/moves", body.finish()).status() == 201
 }
 
+pub fn move_mob(from: Str, to: Str, at: Moment) -> Reply {
+  worker().post("/moves", json.object().put("from", from).put("to", to).put("at", at).finish())
+}
+
 pub fn sell(tags: List<Text>, at: Moment) {
   body = json.object().put("tags", tags).put("left", "sold").put("at", at)
   expect worker().post("/moves", body.finish()).status() == 201

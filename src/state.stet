@@ -41,7 +41,12 @@ pub data Crossing { kg: Kg? }
 
 pub data Animal { seen: Seen? = none }
 
-pub data PostedMove { to: Destination, by: Text }
+// `names_it` is true if the worker listed the animal's tag. It's false for every move that was
+// saved before it was added, since those don't say.
+pub data PostedMove { to: Destination, by: Text, names_it: Bool = false }
+
+// A move of all that were in a paddock.
+pub data MobMove { from: PaddockName, to: Destination }
 
 pub data MoveIndexes { id: store.Index<Text> }
 
@@ -57,6 +62,7 @@ pub type State {
   // By tag, time and the move's id. Ids go up, so moves at the same time are in the order posted.
   pub moves: store.Table<(Text, Moment, Text), PostedMove, store.InMemory, MoveIndexes> =
     store.Table(),
+  pub mob_moves: store.Table<(Moment, Text), MobMove> = store.Table(),  // by time and the move's id
   // By tag, time and platform. A large herd adds millions a year.
   pub crossings: store.Table<(Text, Moment, Text), Crossing, store.OnDisk> = store.Table(),
 }
@@ -80,7 +86,7 @@ pub State is saved_state.Stored {
 
   fn rules(before: State, after: State, edit tx: Tx) {
     // A new table won't compile until it's listed here.
-    State { paddocks, platforms, uptime: _, animals, moves, crossings } = after
+    State { paddocks, platforms, uptime: _, animals, moves, mob_moves: _, crossings } = after
 
     tx.guard_rule("a paddock is never removed", paddocks.all_old_rows(before.paddocks, _ => false))
 
