@@ -1,0 +1,198 @@
+// Plays out a month of purchases, sales and moves in some time zone, and checks `GET /gain` against
+// a plain model. The model uses none of the server's code for days, stays or sums.
+import json
+import random
+import time
+import server/scenarios { Reply }
+import ./scenes {
+  add_paddock, add_platform, ago, manager, move, move_mob, sell, TestCrossing, with_settings,
+  worker,
+}
+import ./units { Kg, KgPerDay }
+
+with scenarios
+
+// Cattle gain weight in the first two, and only hold it in the last.
+const paddocks: List<Text> = ["good", "lush", "poor"]
+const grams_per_turn = [200, 400, 0]
+const head = 12
+const days = 30
+
+// Cattle cross and are moved at these times of day, so some do both at once, and at midnight.
+const turns = [0s, 6h, 18h, 24h - 1s]
+
+type QuarterHours = Int where -48 <= it <= 56
+
+// `stay` goes up each time that the animal changes paddock.
+data Weighing { at: Moment, day: Int, grams: Int, paddock: Int, stay: Int }
+data Beast { tag: Text, grams: Int, paddock: Int?, stay: Int = 0, weighings: List<Weighing> = [] }
+
+fn Beast.go_to(edit self, paddock: Int?) {
+  if @paddock != paddock { @stay += 1 }
+  @paddock = paddock
+}
+
+// The month's days count from 0, which is 2027-01-29 on the station.
+fn midnight(day: Int, offset: Duration) -> Moment { ago(9h + 24h * (31 - day)) - offset }
+
+fn date_of(day: Int) -> Text { time.format(midnight(day, 0s)).first_bytes(10) }
+
+fn trade_or_move(edit herd: List<Beast>, at: Moment, edit rng: random.Rng) {
+  (chosen, to) = (rng.below(head), rng.below(paddocks.size))
+  match (rng.below(12), herd[chosen].paddock) {
+    (0 | 1, _) => {
+      move([herd[chosen].tag], paddocks[to], at)
+      herd[chosen].go_to(to)
+    }
+    (2, some(_)) => {
+      sell([herd[chosen].tag], at)
+      herd[chosen].go_to(none)
+    }
+    (3, some(from)) if rng.below(2) == 0 => {
+      expect move_mob(paddocks[from], paddocks[to], at).status() == 201
+      for edit beast in herd {
+        if beast.paddock == from { beast.go_to(to) }
+      }
+    }
+    else => {}
+  }
+}
+
+// Half of the herd is there from the start, and is known only from crossing a platform. The others
+// may be bought. One weight in seven is spoiled, and some are from a neighboring paddock's
+// platform.
+fn play(offset: Duration, edit rng: random.Rng) -> List<Beast> {
+  for name in paddocks { add_paddock(name) }
+  platforms = paddocks.map(name => add_platform(name))
+  var herd = List.filled_by(head, number => Beast {
+    tag: "B{number}",
+    grams: 200_000 + 1_000 * rng.below(500),
+    paddock: if number % 2 == 0 { some(rng.below(paddocks.size)) } else { none },
+  })
+
+  for beast in herd {
+    paddock = beast.paddock else continue
+    platforms[paddock].send([TestCrossing { tag: beast.tag, at: midnight(-1, offset), kg: 0.0 }])
+  }
+
+  var crossings = paddocks.map(_ => List<TestCrossing>())
+  for day in 0..days {
+    for turn in turns {
+      at = midnight(day, offset) + turn
+      trade_or_move(edit herd, at, edit rng)
+      for number, edit beast in herd {
+        paddock = beast.paddock else continue
+        if rng.below(2 + number) == 0 {
+          grams = if beast.weighings.size % 7 == 5 { 2 * beast.grams } else { beast.grams }
+          beast.weighings.push(Weighing { at, day, grams, paddock, stay: beast.stay })
+          crossings[if rng.below(10) == 0 { rng.below(paddocks.size) } else { paddock }].push(
+            TestCrossing { tag: beast.tag, at, kg: F64(grams) / 1_000.0 }
+          )
+        }
+
+        beast.grams += grams_per_turn[paddock]
+      }
+    }
+  }
+
+  for index, platform in platforms {
+    expect platform.report(midnight(0, offset), ago(0s), crossings[index]).status() == 200
+  }
+
+  herd
+}
+
+// The weighings that the animal's curve shows as accepted.
+fn accepted(beast: Beast) -> List<Weighing> {
+  if beast.weighings.is_empty() { return [] }
+  var times = List<Moment?>()
+  for day in json.parse(worker().get("/animals/{beast.tag}/curve").body).at("days").items() {
+    for reading in day.at("readings").items() {
+      if reading.at("verdict").text() == "accepted" {
+        times.push(time.parse(reading.at("at").text()))
+      }
+    }
+  }
+
+  beast.weighings.filter(weighing => times.has(weighing.at))
+}
+
+// The mean of the days' weights, and their mean time in hours, for the days from `first` on.
+fn period_mean(weighings: [Weighing], first: Int, length: Int) -> (Int, Int)? {
+  var grams = 0, hours = 0, days_weighed = 0
+  for day in first..first + length {
+    on_day = weighings.filter(weighing => weighing.day == day)
+    if on_day.is_empty() { continue }
+    grams += on_day.sum(weighing => weighing.grams) / on_day.size
+    hours += 24 * day
+    days_weighed += 1
+  }
+
+  if days_weighed == 0 { none } else { (grams / days_weighed, hours / days_weighed) }
+}
+
+// Each group of weighings is from one animal, and counts if it has some in both periods.
+fn expect_gain(reply: Reply, path: Str, groups: [List<Weighing>], split: Int, length: Int) {
+  var counted = 0, earlier = 0, later = 0, hours = 0
+  for group in groups {
+    before = period_mean(group, split - length, length) else continue
+    after = period_mean(group, split, length) else continue
+    counted += 1
+    earlier += before.0
+    later += after.0
+    hours += after.1 - before.1
+  }
+
+  expect reply.int_at("{path}.head") == counted
+  if counted == 0 {
+    expect reply.json_at("{path}.kg_per_day") == "null"
+    return
+  }
+
+  rate = KgPerDay.from_ratio((later - earlier) * 24, hours * 1_000, :half_even)
+  expect reply.json_at("{path}.kg_per_day") == rate?.text()
+  for (name, total) in [("earlier", earlier), ("later", later)] {
+    mean = Kg.from_ratio(total / counted, 1_000, :half_even)
+    expect reply.json_at("{path}.{name}_mean_kg") == mean?.text()
+  }
+}
+
+test "gain is that of a plain model, whatever is bought, sold or moved, in any time zone" (
+  zone: QuarterHours,
+  seed: u32,
+) {
+  set_time_limit(5m)
+  with_settings(["UTC_OFFSET_MINUTES={15 * zone}"], () => {
+    var rng = random.new(seed)
+    herd = play(15m * zone, edit rng).map(accepted)
+    for length in [1, 2, 7, 1 + rng.below(20)] {
+      split = 1 + rng.below(days - 1)
+      reply = manager().get("/gain?days={length}&to={date_of(split + length - 1)}")
+      expect_gain(reply, "herd", herd, split, length)
+      stays = herd.flat_map(weighings => weighings.group_by(weighing => weighing.stay).values())
+      for paddock in 0..paddocks.size {
+        here = stays.filter(stay => stay[0].paddock == paddock)
+        expect_gain(reply, "paddocks.{paddock}", here, split, length)
+      }
+    }
+  })
+}
+
+test "trading and moving cattle never looks like a loss, or like gain where none grew" (
+  zone: QuarterHours,
+  seed: u32,
+) {
+  set_time_limit(5m)
+  with_settings(["UTC_OFFSET_MINUTES={15 * zone}"], () => {
+    var rng = random.new(seed)
+    _ = play(15m * zone, edit rng)
+    for split in 1..days {
+      length = 1 + rng.below(14)
+      reply = manager().get("/gain?days={length}&to={date_of(split + length - 1)}")
+      expect reply.json_at("paddocks.2.kg_per_day") is "0.00" | "null"
+      for path in ["herd", "paddocks.0", "paddocks.1"] {
+        expect not reply.json_at("{path}.kg_per_day").starts_with("-")
+      }
+    }
+  })
+}
