@@ -90,3 +90,49 @@ test "whatever fails, acknowledged crossings are kept, and retries save each one
     expect last_seen("A") == ago(0s)
   })
 }
+
+test "whatever fails, a platform never counts as having watched without its crossings" {
+  set_time_limit(120s)
+  with_server(() => {
+    platform = platform_in_north()
+    platform.send([TestCrossing { tag: "A", at: ago(100h), kg: 300.0 }])
+    drinks = [70h, 40h, 10h].map(time => TestCrossing { tag: "A", at: ago(time), kg: 300.0 })
+    reply = simulate(() => platform.report(ago(100h), ago(0s), drinks))
+    expect worker().get("/overdue").int_at("overdue.size") == 0
+
+    is_saved = last_seen("A") == ago(10h)
+    expect is_saved or reply.end is not :status(200)
+    expect worker().get("/platforms").text_at("platforms.0.watched_until")
+      == "{if is_saved { ago(0s) } else { ago(100h) }}"
+  })
+}
+
+type Turn = Int where 0 <= it < 12
+type Crossed = List<(Bool, Turn)> where 1 <= it.size <= 16
+
+// A and B cross the same platforms at the same times, but B's reports are each sent twice, and all
+// at once. Both platforms may see an animal at the same time.
+test "the order of reports, and repeats of them, make no difference" (crossed: Crossed) {
+  set_time_limit(120s)
+  with_server(() => {
+    north = platform_in_north()
+    add_paddock("south")
+    south = add_platform("south")
+    reports = crossed.map(((is_north, turn)) => {
+      kg = if turn % 5 == 0 { 600.0 } else if is_north { 300.0 + F64(turn) } else { 305.0 }
+      (if is_north { north } else { south }, TestCrossing { tag: "A", at: ago(7h * turn), kg })
+    })
+
+    for (platform, crossing) in reports { platform.send([crossing]) }
+    _ = tasks.map(reports.reversed() + reports, ((platform, crossing)) => {
+      platform.send([TestCrossing { ..crossing, tag: "B" }])
+    })
+
+    scenarios.power_loss()
+    start([])
+    for (path, field) in [("/curve", "days"), ("", "paddock"), ("", "last_seen")] {
+      expect worker().get("/animals/B{path}").json_at(field)
+        == worker().get("/animals/A{path}").json_at(field)
+    }
+  })
+}
