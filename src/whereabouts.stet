@@ -11,14 +11,58 @@ pub type News =
 
 pub data Clue { at: Moment, news: News }
 
+// Whether an animal that was really in one paddock could be in the other after this. None is off
+// the station.
+spec fn could_follow(before: Text?, news: News, after: Text?) -> Bool {
+  match news {
+    :seen_in(paddock) => after == paddock
+    :named(to) => is_at(after, to)
+    :with_mob(from, to) => is_at(after, to) or (after == before and before != from)
+    :without_it(from, to) => after == before or (is_at(after, to) and before == from)
+  }
+}
+
+spec fn is_at(place: Text?, destination: Destination) -> Bool {
+  if destination is :paddock(name) { place == name } else { place is none }
+}
+
+// Whether the animal could really have gone this way. `path` has where it was at first, and then
+// after each clue.
+pub spec fn fits(path: [Text?], first: Text?, clues: [Clue]) -> Bool {
+  path.size == clues.size + 1
+    and path[0] == first
+    and every index, clue in clues { could_follow(path[index], clue.news, path[index + 1]) }
+}
+
+// The time that it spent at one place on its path.
+pub spec fn leg(start: Moment, clues: [Clue], index: Int) -> Span {
+  Span { from: clues.get(index - 1)?.at else start, to: clues.get(index)?.at else end_of_time }
+}
+
 // Where it may be once this has happened, given where it may have been.
 fn places_after(take places: List<Text>, news: News) -> List<Text> {
+  // Wherever it really went is kept.
+  claim every before: Text? {
+    every after: Text {
+      if is_among(before, old places) and could_follow(before, news, after) { result.has(after) }
+    }
+  }
+
+  // A worker who names the animal is believed.
+  claim if news is :named(to) {
+    every paddock in result { is_at(paddock, to) }
+  }
+
   match news {
     :seen_in(paddock) => also_in(places, :paddock(paddock))
     :named(to) => also_in([], to)
     :with_mob(from, to) => also_in(if places.all(each => each == from) { [] } else { places }, to)
     :without_it(from, to) => if places.has(from) { also_in(places, to) } else { places }
   }
+}
+
+spec fn is_among(place: Text?, places: [Text]) -> Bool {
+  if place is some(paddock) { places.has(paddock) } else { true }
 }
 
 fn also_in(take places: List<Text>, destination: Destination) -> List<Text> {
@@ -29,9 +73,35 @@ fn also_in(take places: List<Text>, destination: Destination) -> List<Text> {
 // Every stay that it may have made since `start`, when it was in the paddock `first` or wasn't on
 // the station. `clues` are in order of time.
 pub fn possible_stays(start: Moment, first: Text?, clues: [Clue]) -> List<Stay> {
+  // However it really went, each of its stays is among them.
+  claim every path: List<Text?> {
+    if fits(path, first, clues) {
+      every index, place in path {
+        if place is some(paddock) {
+          result.has(Stay { paddock, during: leg(start, clues, index) })
+        }
+      }
+    }
+  }
+
   var stays = List<Stay>(), places = List<Text>(), from = start
   if first is some(paddock) { places.push(paddock) }
-  for clue in clues {
+  for done, clue in clues {
+    invariant from == leg(start, clues, done).from
+    invariant every path: List<Text?> {
+      if fits(path, first, clues) { is_among(path[done], places) }
+    }
+
+    invariant every path: List<Text?> {
+      if fits(path, first, clues) {
+        every index in 0..done {
+          if path[index] is some(paddock) {
+            stays.has(Stay { paddock, during: leg(start, clues, index) })
+          }
+        }
+      }
+    }
+
     stays.append(stays_in(places, Span { from, to: clue.at }))
     places = places_after(places, clue.news)
     from = clue.at
@@ -41,5 +111,7 @@ pub fn possible_stays(start: Moment, first: Text?, clues: [Clue]) -> List<Stay> 
 }
 
 fn stays_in(places: [Text], during: Span) -> List<Stay> {
+  claim every paddock in places { result.has(Stay { paddock, during }) }
+
   places.map(paddock => Stay { paddock, during })
 }
