@@ -8,8 +8,8 @@ import ./sightings { Sighting }
 import ./spans { end_of_time, Span }
 import ./state { database, Platform, State }
 import ./stays { current_stay, Stay, stay_at }
-import ./watering { Presence, Watch }
-import ./whereabouts { Clue, News }
+import ./watering { all_watching, is_watched, Presence, Standing, Watch }
+import ./whereabouts { Clue, fits, leg, News, Trail }
 
 pub fn add_routes(edit router: http.Router<Text>) {
   router.with(http.Options { time_limit: 120s }, group => group.read("GET /overdue", list))
@@ -52,9 +52,8 @@ fn report(state: State, limit: Limit, now: Moment) -> Report {
 
     animal = Unseen { tag, paddock, last_seen, hours_unseen: unseen.length() / 1h }
     start = unseen.from - straying_remembered
-    places =
-      whereabouts.possible_stays(start, stay_at(stays, start)?.paddock, clues(state, tag, start))
-    match watering.standing(unseen, presences(state, places, unseen), 1h * limit.hours) {
+    trail = Trail { start, first: stay_at(stays, start)?.paddock, clues: clues(state, tag, start) }
+    match standing(state, trail, unseen, 1h * limit.hours) {
       :fine => {}
       :overdue(watched) => found.overdue.push(Unseen { ..animal, watched })
       :unknown => found.unknown.push(animal)
@@ -64,6 +63,43 @@ fn report(state: State, limit: Limit, now: Moment) -> Report {
   found.overdue.sort_by(animal => -animal.hours_unseen)
   found.unknown.sort_by(animal => -animal.hours_unseen)
   found
+}
+
+fn standing(state: State, trail: Trail, unseen: Span, limit: Duration) -> Standing {
+  require limit > 0s
+  claim (result is :fine) == (unseen.to - unseen.from < limit)
+  claim if result is :overdue(span) { unseen.contains(span) and span.to - span.from >= limit }
+
+  // Wherever the animal really was in that span, it couldn't have drunk there unseen.
+  claim if result is :overdue(span) {
+    every path: List<Text?> {
+      if fits(path, trail) {
+        every index, place in path {
+          every moment: Moment {
+            if place is some(paddock) and leg(trail, index).has(moment) and span.has(moment) {
+              is_paddock_watched(state, paddock, moment)
+            }
+          }
+        }
+      }
+    }
+  }
+
+  watering.standing(unseen, presences(state, whereabouts.possible_stays(trail), unseen), limit)
+}
+
+// The paddock had a platform in service, and every such platform has reported on that moment.
+spec fn is_paddock_watched(state: State, paddock: Str, moment: Moment) -> Bool {
+  (any id: Text { is_serving(state, id, paddock, moment) }) and every id: Text {
+    if is_serving(state, id, paddock, moment) { state.uptime.was_watching(id, moment) }
+  }
+}
+
+spec fn is_serving(state: State, id: Str, paddock: Str, moment: Moment) -> Bool {
+  state.platforms.row(id) is some(platform)
+    and platform.paddock == paddock
+    and (platform.since <= moment or state.uptime.had_begun(id, moment))
+    and moment < (platform.retired_at else end_of_time)
 }
 
 // The last sighting, or when the animal came to the station if that's later. A move between
@@ -101,6 +137,14 @@ fn clues(state: State, tag: Str, start: Moment) -> List<Clue> {
 }
 
 fn presences(state: State, places: [Stay], unseen: Span) -> List<Presence> {
+  claim every place in places {
+    every moment: Moment {
+      if place.during.has(moment) and unseen.has(moment) and is_watched(result, moment) {
+        is_paddock_watched(state, place.paddock, moment)
+      }
+    }
+  }
+
   places.filter_map(place => {
     during = place.during.overlap(unseen)
     if during.to <= during.from { return none }
@@ -109,6 +153,10 @@ fn presences(state: State, places: [Stay], unseen: Span) -> List<Presence> {
 }
 
 fn watches(state: State, paddock: Str, during: Span) -> List<Watch> {
+  claim every moment: Moment {
+    if all_watching(result, moment) { is_paddock_watched(state, paddock, moment) }
+  }
+
   state.platforms.all_with_key(it => it.paddock, paddock).to_list().map(((id, platform)) => Watch {
     service: service(platform, state.uptime.watched_from(id)),
     watched: state.uptime.touching(id, during),

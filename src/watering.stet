@@ -21,7 +21,7 @@ pub spec fn is_watched(presences: [Presence], moment: Moment) -> Bool {
   }
 }
 
-spec fn all_watching(platforms: [Watch], moment: Moment) -> Bool {
+pub spec fn all_watching(platforms: [Watch], moment: Moment) -> Bool {
   (any platform in platforms { platform.service.has(moment) }) and every platform in platforms {
     if platform.service.has(moment) { covers(platform.watched, moment) }
   }

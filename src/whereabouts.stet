@@ -11,6 +11,10 @@ pub type News =
 
 pub data Clue { at: Moment, news: News }
 
+// At `start` the animal was in the paddock `first`, or wasn't on the station. `clues` has what was
+// heard from then on, in order of time.
+pub data Trail { start: Moment, first: Text?, clues: List<Clue> }
+
 // Whether an animal that was really in one paddock could be in the other after this. None is off
 // the station.
 spec fn could_follow(before: Text?, news: News, after: Text?) -> Bool {
@@ -28,15 +32,18 @@ spec fn is_at(place: Text?, destination: Destination) -> Bool {
 
 // Whether the animal could really have gone this way. `path` has where it was at first, and then
 // after each clue.
-pub spec fn fits(path: [Text?], first: Text?, clues: [Clue]) -> Bool {
-  path.size == clues.size + 1
-    and path[0] == first
-    and every index, clue in clues { could_follow(path[index], clue.news, path[index + 1]) }
+pub spec fn fits(path: [Text?], trail: Trail) -> Bool {
+  path.size == trail.clues.size + 1
+    and path[0] == trail.first
+    and every index, clue in trail.clues { could_follow(path[index], clue.news, path[index + 1]) }
 }
 
 // The time that it spent at one place on its path.
-pub spec fn leg(start: Moment, clues: [Clue], index: Int) -> Span {
-  Span { from: clues.get(index - 1)?.at else start, to: clues.get(index)?.at else end_of_time }
+pub spec fn leg(trail: Trail, index: Int) -> Span {
+  Span {
+    from: trail.clues.get(index - 1)?.at else trail.start,
+    to: trail.clues.get(index)?.at else end_of_time,
+  }
 }
 
 // Where it may be once this has happened, given where it may have been.
@@ -70,34 +77,29 @@ fn also_in(take places: List<Text>, destination: Destination) -> List<Text> {
   places
 }
 
-// Every stay that it may have made since `start`, when it was in the paddock `first` or wasn't on
-// the station. `clues` are in order of time.
-pub fn possible_stays(start: Moment, first: Text?, clues: [Clue]) -> List<Stay> {
+// Every stay that it may have made since the trail's start.
+pub fn possible_stays(trail: Trail) -> List<Stay> {
   // However it really went, each of its stays is among them.
   claim every path: List<Text?> {
-    if fits(path, first, clues) {
+    if fits(path, trail) {
       every index, place in path {
-        if place is some(paddock) {
-          result.has(Stay { paddock, during: leg(start, clues, index) })
-        }
+        if place is some(paddock) { result.has(Stay { paddock, during: leg(trail, index) }) }
       }
     }
   }
 
-  var stays = List<Stay>(), places = List<Text>(), from = start
-  if first is some(paddock) { places.push(paddock) }
-  for done, clue in clues {
-    invariant from == leg(start, clues, done).from
+  var stays = List<Stay>(), places = List<Text>(), from = trail.start
+  if trail.first is some(paddock) { places.push(paddock) }
+  for done, clue in trail.clues {
+    invariant from == leg(trail, done).from
     invariant every path: List<Text?> {
-      if fits(path, first, clues) { is_among(path[done], places) }
+      if fits(path, trail) { is_among(path[done], places) }
     }
 
     invariant every path: List<Text?> {
-      if fits(path, first, clues) {
+      if fits(path, trail) {
         every index in 0..done {
-          if path[index] is some(paddock) {
-            stays.has(Stay { paddock, during: leg(start, clues, index) })
-          }
+          if path[index] is some(paddock) { stays.has(Stay { paddock, during: leg(trail, index) }) }
         }
       }
     }
