@@ -1,5 +1,7 @@
+import ./samples { weighed }
+
 fn on_line(days: [Int], grams_per_day: Int) -> List<DayWeight> {
-  days.map(day => DayWeight { day, grams: 300_000 + grams_per_day * day })
+  days.map(day => weighed(day, 300_000 + grams_per_day * day))
 }
 
 type Slope = Int where -3_000 <= it <= 3_000
@@ -16,7 +18,7 @@ test "weights on a line give that line, however they're spaced" (
 
 test "a full belly on the last day moves the line only a little" {
   var weights = on_line(List.filled_by(42, day => day), 1_000)
-  weights[41].grams += 15_000
+  weights[41] = weighed(41, weights[41].grams + 15_000)
   expect growth_of(weights, 41) == Growth { day: 41, grams: 342_361, grams_per_day: 1_049 }
 }
 

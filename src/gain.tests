@@ -1,7 +1,9 @@
+import ./samples { weighed }
+
 fn gain_of(herd: [List<(Int, Int)>]) -> Gain {
   var gain = Gain {}
   for animal in herd {
-    gain.add(animal.map(((day, kg)) => DayWeight { day, grams: kg * 1_000 }), 7)
+    gain.add(animal.map(((day, kg)) => weighed(day, kg * 1_000)), 7)
   }
 
   gain
