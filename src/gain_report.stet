@@ -10,11 +10,12 @@ import ./access { Manager }
 import ./calendar { Calendar }
 import ./curves
 import ./gain { Gain }
-import ./spans { all_time }
+import ./spans { all_time, Span }
 import ./state { database, State }
-import ./stays { stay_at }
+import ./stays { Stay, stay_at }
+import ./trend { JudgedDay }
 import ./units { Kg, kg_of, KgPerDay }
-import ./weights { daily_weights }
+import ./weights { accepted_on, daily_weights }
 
 pub fn add_routes(edit router: http.Router<Text>) {
   router.with(http.Options { time_limit: 120s }, group => group.read("GET /gain", show))
@@ -53,8 +54,6 @@ fn period(first: Int, days: Int) -> Period {
 
 data Gains { herd: Gain = Gain {}, paddocks: Map<Text, Gain> }
 
-// A paddock is credited only with weights from one unbroken stay in it. Of an animal's stays, only
-// the one at the split can have weights from both periods.
 fn add_up(state: State, calendar: Calendar, split: Int, period_days: Int) -> Gains {
   var gains = Gains { paddocks: Map.of(state.paddocks.all().keys(), name => (name, Gain {})) }
   for row in state.animals.all() {
@@ -63,14 +62,41 @@ fn add_up(state: State, calendar: Calendar, split: Int, period_days: Int) -> Gai
     if not (seen.first.at < calendar.start_of(split) <= seen.last.at) { continue }
 
     days = curves.judged_days(state, calendar, tag, split - period_days, split + period_days - 1)
-    gains.herd.add(daily_weights(days, all_time), split)
-    if stay_at(state.stays(tag), calendar.start_of(split)) is some(stay) {
-      edit in_paddock = gains.paddocks.get(stay.paddock) else panic("paddocks are never removed")
-      in_paddock.add(daily_weights(days, stay.during), split)
-    }
+    gains.add(days, stay_at(state.stays(tag), calendar.start_of(split)), split)
   }
 
   gains
+}
+
+// Adds one animal. A paddock is credited only with weights from one unbroken stay in it. Of an
+// animal's stays, only the one at the split can have weights from both periods.
+fn Gains.add(edit self, days: [JudgedDay], stay_at_split: Stay?, split: Int) {
+  claim if is_weighed_in_both(days, all_time, split) {
+    @herd.head == old @herd.head + 1
+  } else {
+    @herd == old @herd
+  }
+
+  claim every paddock, before in old @paddocks {
+    if stay_at_split is some(stay)
+        and stay.paddock == paddock
+        and is_weighed_in_both(days, stay.during, split) {
+      @paddocks.get(paddock)?.head == before.head + 1
+    } else {
+      @paddocks.get(paddock) == before
+    }
+  }
+
+  @herd.add(daily_weights(days, all_time), split)
+  stay = stay_at_split else return
+  edit in_paddock = @paddocks.get(stay.paddock) else panic("paddocks are never removed")
+  in_paddock.add(daily_weights(days, stay.during), split)
+}
+
+// Whether it has an accepted weight from that span on each side of the split.
+spec fn is_weighed_in_both(days: [JudgedDay], during: Span, split: Int) -> Bool {
+  (any day in days { day.day < split and not accepted_on(day, during).is_empty() })
+    and any day in days { day.day >= split and not accepted_on(day, during).is_empty() }
 }
 
 fn view(gain: Gain) -> GainView {

@@ -14,12 +14,25 @@ pub data Stay { paddock: Text, during: Span }
 // `moves` are in order of time, and of several at the same time the last one counts. Until its
 // first move, an animal is where it was first seen.
 pub fn stays_of(first_seen: Sighting?, moves: [Move]) -> List<Stay> {
+  // No move to anywhere else falls within a stay, unless it was corrected at once.
+  claim if is_in_order(moves) {
+    every stay in result { is_unbroken(stay, moves, moves.size) }
+  }
+
   var stays = List<Stay>(), current: Stay? = none
   if first_seen is some(seen) and moves.all(move => seen.at < move.at) {
     current = Stay { paddock: seen.paddock, during: Span { from: seen.at, to: end_of_time } }
   }
 
   for index, move in moves {
+    invariant if is_in_order(moves) {
+      every stay in stays { is_unbroken(stay, moves, moves.size) }
+    }
+
+    invariant if is_in_order(moves) and current is some(stay) {
+      stay.during.to == end_of_time and is_unbroken(stay, moves, index)
+    }
+
     if moves.get(index + 1)?.at == move.at { continue }
     if current is some(stay) {
       if move.to == :paddock(stay.paddock) { continue }
@@ -34,6 +47,21 @@ pub fn stays_of(first_seen: Sighting?, moves: [Move]) -> List<Stay> {
 
   if current is some(stay) { stays.push(stay) }
   stays
+}
+
+spec fn is_in_order(moves: [Move]) -> Bool {
+  every later in 0..moves.size {
+    moves[later].at < end_of_time
+      and every earlier in 0..later { moves[earlier].at <= moves[later].at }
+  }
+}
+
+spec fn is_unbroken(stay: Stay, moves: [Move], count: Int) -> Bool {
+  every index, move in moves {
+    if index < count and stay.during.has(move.at) and moves.get(index + 1)?.at != move.at {
+      move.to == :paddock(stay.paddock)
+    }
+  }
 }
 
 pub fn stay_at(stays: [Stay], moment: Moment) -> Stay? {

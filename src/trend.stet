@@ -49,6 +49,11 @@ pub data JudgedDay { day: DayNumber, trend: Grams?, readings: List<Reading> }
 // Judges the days from `first` to `last`. `readings` are in order of time, and should go
 // `reach_days` beyond each end.
 pub fn judge(readings: [Reading], first: Int, last: Int) -> List<JudgedDay> {
+  // Each day has only its own readings, and none is from outside the days that were asked for.
+  claim every day in result {
+    first <= day.day <= last and every reading in day.readings { reading.day == day.day }
+  }
+
   visits = visits_in(readings)
   var days = List<JudgedDay>()
   for of_day in readings.chunks_by(reading => reading.day) {
