@@ -7,7 +7,7 @@ import ./access
 import ./calendar
 import ./sightings { Sighting }
 import ./spans { Span }
-import ./state { Animal, Crossing, database, State }
+import ./state { Animal, Crossing, database, is_seen_since, State }
 import ./tags { read_tag, Tag }
 import ./units { Kg }
 
@@ -44,10 +44,21 @@ fn receive(caller: SignedIn<Text>, request: Request, report: Report) -> Response
 }
 
 fn save(edit state: State, platform_id: Str, report: Report) -> Receipt {
+  // Every crossing with a tag is kept, whatever its weight. `State.rules` makes each a sighting.
+  claim every sent in report.crossings {
+    if read_tag(sent.tag else "") is some(tag) {
+      state.crossings.row((tag, sent.at, platform_id)) is not none
+    }
+  }
+
+  claim only_adds_sightings(old state, state)
+
   platform = state.platforms.get(platform_id) else panic("platforms are never removed")
   state.uptime.add(platform_id, Span { from: report.from, to: report.to })
   var receipt = Receipt {}
   for sent in report.crossings {
+    invariant only_adds_sightings(old state, state)
+
     tag = read_tag(sent.tag else "") else {
       receipt.without_tag += 1
       continue
@@ -65,6 +76,19 @@ fn save(edit state: State, platform_id: Str, report: Report) -> Receipt {
   }
 
   receipt
+}
+
+// No crossing is changed, each new one is a sighting, and no animal's last sighting goes back.
+spec fn only_adds_sightings(before: State, after: State) -> Bool {
+  (every key: (Text, Moment, Text) {
+    after.crossings.row(key) == before.crossings.row(key)
+      or (before.crossings.row(key) is none and is_seen_since(after.animals.row(key.0), key.1))
+  })
+    and every tag: Text {
+      if before.animals.row(tag)?.seen is some(was) {
+        is_seen_since(after.animals.row(tag), was.last.at)
+      }
+    }
 }
 
 fn note_sighting(edit state: State, tag: Tag, sighting: Sighting) {

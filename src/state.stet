@@ -97,23 +97,25 @@ pub State is saved_state.Stored {
     })
 
     tx.guard_rule("a platform stays in one known paddock", stays_put)
-    tx.guard_rule(
-      "a crossing is never changed",
-      crossings.all_old_rows(before.crossings, _ => false),
-    )
+
+    none_changed = crossings.all_old_rows(before.crossings, _ => false)
+    kept_none_changed = tx.keeps_rule("a crossing is never changed", none_changed)
+    proved require kept_none_changed
 
     all_sighted = crossings.all_changes(before.crossings, ((tag, at, _), _, _) => {
       is_seen_since(animals.get(tag), at)
     })
 
-    tx.guard_rule("every crossing counts as a sighting", all_sighted)
+    kept_all_sighted = tx.keeps_rule("every crossing counts as a sighting", all_sighted)
+    proved require kept_all_sighted
 
     none_forgotten = animals.all_changes(before.animals, (_, old_animal, new_animal) => {
       was = old_animal?.seen else return true
       is_seen_since(new_animal, was.last.at)
     })
 
-    tx.guard_rule("a sighting is never forgotten", none_forgotten)
+    kept_none_forgotten = tx.keeps_rule("a sighting is never forgotten", none_forgotten)
+    proved require kept_none_forgotten
 
     all_known = moves.all_changes(before.moves, ((tag, _, _), _, new_move) => {
       move = new_move else return true
@@ -125,6 +127,6 @@ pub State is saved_state.Stored {
   }
 }
 
-fn is_seen_since(animal: Animal?, at: Moment) -> Bool {
+pub fn is_seen_since(animal: Animal?, at: Moment) -> Bool {
   animal?.seen is some(seen) and at <= seen.last.at
 }
