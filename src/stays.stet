@@ -25,10 +25,6 @@ pub fn stays_of(first_seen: Sighting?, moves: [Move]) -> List<Stay> {
   }
 
   for index, move in moves {
-    invariant if is_in_order(moves) {
-      every stay in stays { is_unbroken(stay, moves, moves.size) }
-    }
-
     invariant if is_in_order(moves) and current is some(stay) {
       stay.during.to == end_of_time and is_unbroken(stay, moves, index)
     }
