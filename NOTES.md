@@ -7,6 +7,11 @@ SPEC.md is a brief, so these were decided without the owner.
 - **How long is overdue?** 48 hours, unless `OVERDUE_HOURS` says otherwise. In summer that may be too long.
 - **Does a short outage restart that count?** Yes, since the animal may have drunk just then. So that a flaky platform can't hide a thirsty animal, such animals go in a second list, `unknown`.
 - **Where may an unseen animal be?** In any paddock where it drank in the 14 days before it went missing, as well as the one on the books (see Water). One that gets through a fence unseen, to a trough that it hasn't used in that time, can still be listed as overdue while that trough's platform is offline. Only waiting for every platform on the station would rule that out.
+- **What about a trough that was in use before its platform was added?** The service can't know of that time until it's given a `since` or a report on it. Until then, an animal that drank there may be listed as overdue.
+- **Does selling a whole paddock sell a stray?** Today it does, if the books have it there. It's then on neither list, even if it's seen again, until a worker moves it back by its tag. Rule 4 may call for listing animals that are seen after they've left.
+- **Should a sale that's posted late override a later move of the mob?** Today it doesn't. The move brings the animal back on the books, where it becomes overdue, until it's posted as sold again.
+- **Is a tag ever used again?** It's taken to be one animal for life. If a sold animal's tag goes on a new one, their weights are compared, and that looks like gain or loss.
+- **Can two reports give different weights for one crossing?** It's taken that they can't. If they do, the first to arrive is kept, so then their order matters.
 - **How far from its trend is a weight spoiled?** More than 6%. That was chosen on simulated cattle, and should be checked against a real station's readings.
 - **What is sale weight?** It differs by buyer and by class of stock, so the manager gives it with each request.
 
@@ -47,6 +52,7 @@ Water
   - one where it was seen in the 14 days up to its last sighting;
   - one that a whole mob was moved to, from a paddock that it may have been in.
 - A move that lists its tag rules those out. A move `from` its paddock rules that one out only if it could have been nowhere else.
+- A move that was saved before the service recorded which kind it was rules out no paddock.
 - A platform is in service from its `since`, or from the start of its earliest report if that's earlier.
 - Retiring a platform says that its trough is out of use. If cattle still drink there, add the replacement first, or they may be listed as overdue.
 - An overdue animal stays so if its platform then fails, until it's seen or has left.

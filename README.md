@@ -39,7 +39,7 @@ Callers send a bearer token, and a manager may do all that a worker may. Times a
 | Route | For | What it does |
 |-|-|-|
 | `POST /paddocks` `{name}` | Manager | Adds a paddock. A name has lower-case letters, digits and hyphens |
-| `POST /platforms` `{name, paddock, since?}` | Manager | Puts a platform in service, and shows its `key` once |
+| `POST /platforms` `{name, paddock, since?}` | Manager | Puts a platform in service, and shows its `key` once. If cattle already drink there, give `since` |
 | `POST /platforms/:id/retire` | Manager | Ends its service and its key. To cart one elsewhere, retire it and add it again |
 | `POST /reports` `{from, to, crossings: [{tag?, at, kg?}]}` | Platform | Reports up to 5,000 crossings (see below) |
 | `POST /moves` `{tags or from, to or left, at?}` | Worker | Moves up to 10,000 `tags`, or all in the paddock `from`, `to` a paddock. Or they've `left`, as `sold` or `died`. The reply's `new_tags` shows up a mistyped tag |
@@ -56,12 +56,22 @@ Callers send a bearer token, and a manager may do all that a worker may. Times a
 **A report says that the platform watched without a break from `from` to `to`, and that these are all the crossings.** So a platform should report regularly, even with no crossings, and begin each report exactly where the last one ended, unless it was switched off. After losing its link, it sends the backlog in any order. Repeats are harmless.
 
 ## How sure it is
-**Proved**
-- An animal that was weighed in only one period changes nothing in a gain, and one weighed in both is counted. An animal whose weight never fell adds no loss. Choosing a period's and a paddock's weights, and the size of the gain, are only tested.
-- An animal is overdue exactly when it went unseen for the whole limit at a stretch, while every platform where it may have been was watching. So one that drinks at least that often is never overdue, whatever the outages. Any other animal unseen for that long is `unknown`. Working out where it may have been, since when, and what each platform watched is only tested.
-- A weight is accepted exactly when it's within 6% of the day's trend, and the weight shown for a day is never further off than that. Finding the trend is only tested.
-- A likely date is the first day, from today on, when the animal's growth line is at sale weight. Fitting the line is only tested.
+The numbers are those of the rules in NOTES.md. The proofs take the store's word for how its tables work, and end before a reply is written.
 
-**Checked on every change to the data:** each crossing counts as a sighting, whatever its weight. No crossing is changed or removed, and no last sighting is turned back.
+| Rule | Proved | Only tested |
+|-|-|-|
+| 1. Turnover isn't gain | An animal that's added to a gain counts exactly when it has an accepted weight in both periods, and otherwise changes nothing. For a paddock, both have to be from one stay in it, and no move to elsewhere falls within a stay. Weights that never fall add no loss. | Going through the herd, the dates of readings and periods, picking the stay, and the size of the gain. src/gain_trial.tests compares those with a plain model, over drawn sales, purchases, moves and time zones. |
+| 2. A rejected weight is a sighting | Saving a report keeps every crossing that has a readable tag, whatever its weight. No route can save a crossing without counting it as a sighting, or turn a last sighting back. | That the lists go by that sighting. |
+| 3. Offline isn't overdue | An animal is overdue only if, for the whole limit at a stretch, every platform in service was watching wherever it really was. That holds for every path that fits its recent sightings and the moves, and counts a platform from its earliest report. A platform's watched time is exactly the spans that were recorded for it. | Gathering those sightings and moves in order, working out since when it's unseen, and saving a report's span along with its crossings. src/water_trial.tests checks the lists against what simulated cattle really did. |
+| 4. The unseen are always listed | Given how long it's been unseen, an animal is `overdue` or `unknown` exactly when that's at least the limit. Given the places and platforms, it's `overdue` whenever they show it. | Going through the herd, how long each has been unseen, and that no needless paddock or outage holds one back as `unknown`. |
+| 5. Spoiled weights go nowhere | A weight is accepted exactly when it's within 6% of the day's trend. A day's weight is the mean of just the accepted ones. The compiler lets gains and growth lines take no other kind of weight. | Finding the trend, on simulated cattle and never yet on real ones. src/spoiled_trial.tests checks that adding spoiled weights changes no day's weight, gain or sale date. |
+| 6. Reports are kept | No route can change or remove a crossing. | That acknowledged reports survive crashes, power cuts and retries, and that order and repeats make no difference. |
+| 7. Only our own | Nothing. | Who may call each route, that a stranger or a platform learns nothing of the herd, and that no key is logged or saved. |
 
-**Only tested:** the filter, on simulated cattle and never yet on real ones; following moves; who may call each route; and that acknowledged reports survive crashes, power cuts and retries. test/station.stet runs a simulated station through the built server. With 10,000 head and 4.2 million crossings, it used about 140 MB of memory and 230 MB of disk, and gain over 14 days took 1.5 seconds.
+It's also proved that a likely date is the first day, from today on, when the animal's growth line is at sale weight. Fitting the line is only tested.
+
+**Checked on every change to the data, and not proved:** paddocks and platforms are never removed, a platform stays in its paddock, and a move takes a known animal to a known place.
+
+**What nothing rules out** is among the open questions in NOTES.md. Chiefly, rule 3 can't cover an animal that gets through a fence unseen, and rule 1 takes a tag to be one animal for life.
+
+test/station.stet runs a simulated station through the built server. With 10,000 head and 4.2 million crossings, it used about 140 MB of memory and 230 MB of disk, and gain over 14 days took 1.5 seconds.

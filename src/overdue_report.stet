@@ -65,6 +65,7 @@ fn report(state: State, limit: Limit, now: Moment) -> Report {
   found
 }
 
+// An animal's standing, going by the platforms in every paddock that it may have been in.
 fn standing(state: State, trail: Trail, unseen: Span, limit: Duration) -> Standing {
   require limit > 0s
   claim (result is :fine) == (unseen.to - unseen.from < limit)

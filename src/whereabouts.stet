@@ -3,6 +3,7 @@
 import ./spans { end_of_time, Span }
 import ./stays { Destination, Stay }
 
+// `with_mob` has no `from` if the move was saved before that was recorded.
 pub type News =
   | seen_in(Text)
   | named(to: Destination)                   // A worker listed its tag in a move.
