@@ -60,7 +60,7 @@ The numbers are those of the rules in NOTES.md. The proofs take the store's word
 
 | Rule | Proved | Only tested |
 |-|-|-|
-| 1. Turnover isn't gain | An animal that's added to a gain counts exactly when it has an accepted weight in both periods, and otherwise changes nothing. For a paddock, both have to be from one stay in it, and no move to elsewhere falls within a stay. Weights that never fall add no loss. | Going through the herd, the dates of readings and periods, picking the stay, and the size of the gain. src/gain_trial.tests compares those with a plain model, over drawn sales, purchases, moves and time zones. |
+| 1. Turnover isn't gain | An animal that's added to a gain counts exactly when it has an accepted weight in both periods, and otherwise changes nothing. For a paddock, both have to be from one stay in it, and, given the moves in order, none to elsewhere falls within a stay unless it was corrected at once. Weights that never fall add no loss. | Going through the herd, the dates of readings and periods, picking the stay, and the size of the gain. src/gain_trial.tests compares those with a plain model, over drawn sales, purchases, moves and time zones. |
 | 2. A rejected weight is a sighting | Saving a report keeps every crossing that has a readable tag, whatever its weight. No route can save a crossing without counting it as a sighting, or turn a last sighting back. | That the lists go by that sighting. |
 | 3. Offline isn't overdue | An animal is overdue only if, for the whole limit at a stretch, every platform in service was watching wherever it really was. That holds for every path that fits its recent sightings and the moves, and counts a platform from its earliest report. A platform's watched time is exactly the spans that were recorded for it. | Gathering those sightings and moves in order, working out since when it's unseen, and saving a report's span along with its crossings. src/water_trial.tests checks the lists against what simulated cattle really did. |
 | 4. The unseen are always listed | Given how long it's been unseen, an animal is `overdue` or `unknown` exactly when that's at least the limit. Given the places and platforms, it's `overdue` whenever they show it. | Going through the herd, how long each has been unseen, and that no needless paddock or outage holds one back as `unknown`. |
