@@ -73,6 +73,15 @@ pub fn sell(tags: List<Text>, at: Moment) {
   expect worker().post("/moves", body.finish()).status() == 201
 }
 
+pub fn undo(moved: Reply) {
+  expect worker().delete("/moves/{moved.text_at("id")}").status() == 204
+}
+
+// One field of each item of a list in a reply.
+pub fn column(reply: Reply, list: Str, field: Str) -> List<Text> {
+  List.filled_by(reply.int_at("{list}.size"), index => reply.text_at("{list}.{index}.{field}"))
+}
+
 // An animal's crossings at 08:00 UTC each day, from `first` days ago to `last` days ago.
 pub fn growing(
   tag: Str,

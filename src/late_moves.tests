@@ -1,0 +1,170 @@
+// Musters whose moves and reports arrive out of order.
+import json
+import server/scenarios { Reply }
+import ./scenes {
+  add_paddock, add_platform_since, ago, column, manager, move, move_mob, sell, TestCrossing,
+  TestPlatform, undo, with_server, worker,
+}
+
+with scenarios
+
+// An hour of a day in December 2026. Scenes begin on what would be its 91st.
+fn december(day: Int, hour: Int) -> Moment { ago(24h * (91 - day) + 1h * (9 - hour)) }
+
+const today = 91
+const drafted = december(20, 8)
+const mustered = december(20, 10)
+
+data Platforms { north: TestPlatform, south: TestPlatform, east: TestPlatform }
+
+fn watched_paddock(name: Str) -> TestPlatform {
+  add_paddock(name)
+  platform = add_platform_since(name, december(1, 0))
+  expect platform.report(december(1, 0), ago(0s), []).status() == 200
+  platform
+}
+
+fn weigh_daily(platform: TestPlatform, tags: [Text], first: Int, last: Int) {
+  platform.send(tags.flat_map(tag => List.filled_by(last - first + 1, index => {
+    TestCrossing { tag, at: december(first + index, 6), kg: F64(300 + first + index) }
+  })))
+}
+
+// A, B and C were weighed in north from 1 to 20 December.
+fn with_station(scene: fn(Platforms)) {
+  with_server(() => {
+    north = watched_paddock("north")
+    weigh_daily(north, ["A", "B", "C"], 1, 20)
+    scene(Platforms { north, south: watched_paddock("south"), east: watched_paddock("east") })
+  })
+}
+
+fn move_the_mob() -> Reply { move_mob("north", "south", mustered) }
+
+fn sell_a(at: Moment) -> Reply {
+  worker()
+    .post("/moves", json.object().put("tags", ["A"]).put("left", "sold").put("at", at).finish())
+}
+
+fn tags_at(path: Str, list: Str = "animals") -> List<Text> {
+  column(manager().get(path), list, "tag")
+}
+
+fn tags_in(paddock: Str) -> List<Text> { tags_at("/animals?paddock={paddock}") }
+
+fn moves_of(tag: Str) -> List<Text> { column(worker().get("/animals/{tag}"), "moves", "id") }
+
+fn has_left(tag: Str) -> Bool { worker().get("/animals/{tag}").json_at("paddock") == "null" }
+
+test "a sale that's posted after the mob's move takes the animal off every list" {
+  with_station(platforms => {
+    expect move_the_mob().int_at("head") == 3
+    sale = sell_a(drafted)
+    expect sale.int_at("head") == 1
+    weigh_daily(platforms.south, ["B", "C"], 21, today)
+    expect tags_at("/animals") == ["B", "C"] and tags_in("south") == ["B", "C"]
+    expect has_left("A") and moves_of("A") == [sale.text_at("id")]
+    expect tags_at("/overdue", "overdue").is_empty() and tags_at("/overdue", "unknown").is_empty()
+    expect tags_at("/sale-dates?sale_kg=450") == ["B", "C"]
+  })
+}
+
+test "undoing a sale gives the animal to the mob's move" {
+  is_sale_first = each(false, true)
+  with_station(platforms => {
+    early_sale = if is_sale_first { some(sell_a(drafted)) } else { none }
+    moved = move_the_mob()
+    sale = early_sale else sell_a(drafted)
+    weigh_daily(platforms.south, ["B", "C"], 21, today)
+    undo(sale)
+    expect tags_in("south") == ["A", "B", "C"] and moves_of("A") == [moved.text_at("id")]
+    expect tags_at("/overdue", "overdue") == ["A"]
+  })
+}
+
+test "a draft that's posted after the mob's move stays in its own paddock, which gets its gain" {
+  with_station(platforms => {
+    _ = move_the_mob()
+    move(["A"], "east", drafted)
+    weigh_daily(platforms.east, ["A"], 21, today)
+    weigh_daily(platforms.south, ["B", "C"], 21, today)
+    expect tags_in("east") == ["A"] and moves_of("A").size == 1
+    gain = manager().get("/gain?days=2&to=2026-12-24")
+    expect column(gain, "paddocks", "paddock") == ["east", "north", "south"]
+    expect [0, 1, 2].map(index => gain.int_at("paddocks.{index}.head")) == [1, 0, 2]
+    expect gain.int_at("herd.head") == 3
+  })
+}
+
+test "an animal that's put into the paddock late goes with each of the mob's moves" {
+  with_station(_ => {
+    _ = move_the_mob()
+    _ = move_mob("south", "east", december(22, 10))
+    move(["D"], "north", drafted)
+    expect tags_in("east") == ["A", "B", "C", "D"]
+    expect ["A", "B", "C", "D"].map(tag => moves_of(tag).size) == [2, 2, 2, 3]
+  })
+}
+
+test "an animal whose first crossing arrives late goes with the mob, until an earlier one does" {
+  with_station(platforms => {
+    moved = move_the_mob()
+    weigh_daily(platforms.north, ["E"], 19, 19)
+    expect tags_in("south").has("E") and moves_of("E") == [moved.text_at("id")]
+    expect worker().get("/animals/E").text_at("moves.0.by") == "will"
+    weigh_daily(platforms.east, ["E"], 18, 18)
+    expect tags_in("east") == ["E"] and moves_of("E").is_empty()
+  })
+}
+
+test "a sale at the very time of the mob's move stands, whichever is posted first" {
+  is_sale_first = each(false, true)
+  with_station(_ => {
+    if is_sale_first { sell(["A"], mustered) }
+    expect move_the_mob().int_at("head") == if is_sale_first { 2 } else { 3 }
+    if not is_sale_first { sell(["A"], mustered) }
+    expect has_left("A") and tags_in("south") == ["B", "C"]
+  })
+}
+
+test "a move that turns out to take nobody can be undone, but not posted again" {
+  with_station(_ => {
+    moved = move_the_mob()
+    sell(["A", "B", "C"], drafted)
+    expect tags_at("/animals").is_empty()
+    undo(moved)
+    expect tags_at("/animals").is_empty()
+    again = move_the_mob()
+    expect again.status() == 409 and again.text_at("error") == "empty_paddock"
+  })
+}
+
+test "a move that lists a tag takes it, even after a sale" {
+  is_sale_first = each(false, true)
+  with_station(_ => {
+    if is_sale_first { sell(["A"], drafted) }
+    move(["A"], "south", mustered)
+    if not is_sale_first { sell(["A"], drafted) }
+    expect tags_in("south") == ["A"] and moves_of("A").size == 2
+  })
+}
+
+test "a sale of a whole paddock spares a draft that's posted late, and sells a late arrival" {
+  with_station(_ => {
+    sale = json.object().put("from", "north").put("left", "sold").put("at", mustered)
+    expect worker().post("/moves", sale.finish()).int_at("head") == 3
+    move(["A"], "east", drafted)
+    move(["D"], "north", drafted)
+    expect tags_at("/animals") == ["A"] and has_left("D")
+  })
+}
+
+test "a mistyped tag leaves no animal behind, though the mob was moved since" {
+  with_station(_ => {
+    mistake = json.object().put("tags", ["TYPO"]).put("to", "north").put("at", drafted)
+    mistyped = worker().post("/moves", mistake.finish())
+    expect move_the_mob().int_at("head") == 4
+    undo(mistyped)
+    expect worker().get("/animals/TYPO").status() == 404
+  })
+}
