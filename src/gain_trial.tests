@@ -1,12 +1,13 @@
-// Plays out a month of purchases, sales and moves in some time zone, and checks `GET /gain` against
-// a plain model. The model uses none of the server's code for days, stays or sums.
+// Plays out a month of purchases, sales and moves in some time zone, posts them in any order, and
+// checks `GET /gain` against a plain model. The model uses none of the server's code for days,
+// stays or sums.
 import json
 import random
 import time
 import server/scenarios { Reply }
 import ./scenes {
-  add_paddock, add_platform, ago, manager, move, move_mob, sell, TestCrossing, with_settings,
-  worker,
+  add_paddock, add_platform, ago, manager, move, move_mob, sell, TestCrossing, TestPlatform,
+  with_settings, worker,
 }
 import ./units { Kg, KgPerDay }
 
@@ -32,24 +33,45 @@ fn Beast.go_to(edit self, paddock: Int?) {
   @paddock = paddock
 }
 
+type Post =
+  | report(paddock: Int, from: Moment, to: Moment, crossings: List<TestCrossing>)
+  | named(tag: Text, to: Int, at: Moment)
+  | sale(tag: Text, at: Moment)
+  | mob(from: Int, to: Int, at: Moment)
+
+fn send(post: Post, platforms: [TestPlatform]) {
+  match post {
+    :report(paddock, from, to, crossings) => {
+      expect platforms[paddock].report(from, to, crossings).status() == 200
+    }
+    :named(tag, to, at) => move([tag], paddocks[to], at)
+    :sale(tag, at) => sell([tag], at)
+    :mob(from, to, at) => {
+      // The mob may not be on the books yet, so it has a lead steer, who is never weighed.
+      move(["LEAD"], paddocks[from], at)
+      expect move_mob(paddocks[from], paddocks[to], at).status() == 201
+    }
+  }
+}
+
 // The month's days count from 0, which is 2027-01-29 on the station.
 fn midnight(day: Int, offset: Duration) -> Moment { ago(9h + 24h * (31 - day)) - offset }
 
 fn date_of(day: Int) -> Text { time.format(midnight(day, 0s)).first_bytes(10) }
 
-fn trade_or_move(edit herd: List<Beast>, at: Moment, edit rng: random.Rng) {
+fn trade_or_move(edit herd: List<Beast>, edit posts: List<Post>, at: Moment, edit rng: random.Rng) {
   (chosen, to) = (rng.below(head), rng.below(paddocks.size))
   match (rng.below(12), herd[chosen].paddock) {
     (0 | 1, _) => {
-      move([herd[chosen].tag], paddocks[to], at)
+      posts.push(:named(herd[chosen].tag, to, at))
       herd[chosen].go_to(to)
     }
     (2, some(_)) => {
-      sell([herd[chosen].tag], at)
+      posts.push(:sale(herd[chosen].tag, at))
       herd[chosen].go_to(none)
     }
     (3, some(from)) if rng.below(2) == 0 => {
-      expect move_mob(paddocks[from], paddocks[to], at).status() == 201
+      posts.push(:mob(from, to, at))
       for edit beast in herd {
         if beast.paddock == from { beast.go_to(to) }
       }
@@ -70,16 +92,18 @@ fn play(offset: Duration, edit rng: random.Rng) -> List<Beast> {
     paddock: if number % 2 == 0 { some(rng.below(paddocks.size)) } else { none },
   })
 
+  var posts = List<Post>()
   for beast in herd {
     paddock = beast.paddock else continue
-    platforms[paddock].send([TestCrossing { tag: beast.tag, at: midnight(-1, offset), kg: 0.0 }])
+    at = midnight(-1, offset)
+    posts.push(:report(paddock, at, at, [TestCrossing { tag: beast.tag, at, kg: 0.0 }]))
   }
 
   var crossings = paddocks.map(_ => List<TestCrossing>())
   for day in 0..days {
     for turn in turns {
       at = midnight(day, offset) + turn
-      trade_or_move(edit herd, at, edit rng)
+      trade_or_move(edit herd, edit posts, at, edit rng)
       for number, edit beast in herd {
         paddock = beast.paddock else continue
         if rng.below(2 + number) == 0 {
@@ -95,10 +119,12 @@ fn play(offset: Duration, edit rng: random.Rng) -> List<Beast> {
     }
   }
 
-  for index, platform in platforms {
-    expect platform.report(midnight(0, offset), ago(0s), crossings[index]).status() == 200
+  for paddock, sent in crossings {
+    posts.push(:report(paddock, midnight(0, offset), ago(0s), sent))
   }
 
+  if rng.below(2) == 0 { rng.shuffle(edit posts) }
+  for post in posts { send(post, platforms) }
   herd
 }
 
