@@ -9,7 +9,6 @@ SPEC.md is a brief, so these were decided without the owner.
 - **Where may an unseen animal be?** In any paddock where it drank in the 14 days before it went missing, as well as the one on the books (see Water). One that gets through a fence unseen, to a trough that it hasn't used in that time, can still be listed as overdue while that trough's platform is offline. Only waiting for every platform on the station would rule that out.
 - **What about a trough that was in use before its platform was added?** The service can't know of that time until it's given a `since` or a report on it. Until then, an animal that drank there may be listed as overdue.
 - **Does selling a whole paddock sell a stray?** Today it does, if the books have it there. It's then on neither list, even if it's seen again, until a worker moves it back by its tag. Rule 4 may call for listing animals that are seen after they've left.
-- **Should a sale that's posted late override a later move of the mob?** Today it doesn't. The move brings the animal back on the books, where it becomes overdue, until it's posted as sold again.
 - **Is a tag ever used again?** It's taken to be one animal for life. If a sold animal's tag goes on a new one, their weights are compared, and that looks like gain or loss.
 - **Can two reports give different weights for one crossing?** It's taken that they can't. If they do, the first to arrive is kept, so then their order matters.
 - **How far from its trend is a weight spoiled?** More than 6%. That was chosen on simulated cattle, and should be checked against a real station's readings.
@@ -23,6 +22,8 @@ SPEC.md is a brief, so these were decided without the owner.
 5. A weight that's far from the animal's own trend never reaches its curve, a gain or a sale date.
 6. A report that was acknowledged is never lost, and sending it twice or out of order gives the same curves.
 7. Only our own platforms post weights, and only our own people move stock or see the herd.
+8. A move or a sale of a whole paddock takes every animal that the books have there at its time, and no other.
+9. Given the same accepted reports and moves, the books are the same whatever order they came in, except among moves or first sightings at the very same time.
 
 ## Other rules
 Reports
@@ -38,8 +39,10 @@ Weights
 
 Moves
 - Until its first move, an animal is in the paddock where it was first seen. After that only moves change its paddock, even if it's seen elsewhere or after it was posted as sold.
-- Moves count in order of `at`. Of two at the same time, the later one posted wins.
-- A move `from` a paddock takes the animals known to have been there when it's posted. News that comes later doesn't add to it.
+- Moves count in order of `at`, and those at the same time in the order posted. A first sighting counts before the moves at its very time. Of two first sightings at the same time, the paddock whose name sorts first counts.
+- An earlier move that's posted late or undone, or a first sighting that arrives late, can add to a move `from` a paddock or take from it, and to the mob's later moves in turn. Every route goes by those books, and an animal's moves are only those that take it.
+- A move that lists tags always takes them, even after a sale.
+- `head` is how many a move took when it was posted. A move from a paddock that's empty at its time is refused as `empty_paddock`. One that later turns out to take nobody is kept, and can be undone.
 
 Gain and sale dates
 - Gain is the animals' total change in mean weight, over the total time between those means.

@@ -5,9 +5,10 @@ import json { Json }
 import server/http { Request }
 import server/verbs { Verbs }
 import ./access { Worker }
+import ./books { Books }
 import ./paddocks { HerdPage }
 import ./sightings { Sighting }
-import ./state { Animal, database, State }
+import ./state { Animal, database }
 import ./stays { current_stay, Departure }
 import ./tags { read_tag }
 
@@ -20,8 +21,8 @@ pub fn add_routes(edit router: http.Router<Text>) {
 data Summary { tag: Text, paddock: Text?, last_seen: Sighting? }
 Summary is Json { writes_null = true }
 
-fn summary(state: State, tag: Str, animal: Animal) -> Summary {
-  Summary { tag, paddock: current_stay(state.stays(tag))?.paddock, last_seen: animal.seen?.last }
+fn summary(books: Books, tag: Str, animal: Animal) -> Summary {
+  Summary { tag, paddock: current_stay(books.stays(tag))?.paddock, last_seen: animal.seen?.last }
 }
 
 data Animals { animals: List<Summary>, next: Text? }
@@ -30,8 +31,9 @@ Animals is Json { writes_null = true }
 fn list(_: Worker, request: Request, wanted: HerdPage) -> Animals {
   database.read(request, state => {
     if wanted.paddock is some(name) { paddocks.check_exists(state, "paddock", name) }
+    books = Books(state)
     page = state.animals.all().page(wanted.cursor, wanted.limit, (tag, animal) => {
-      item = summary(state, tag, animal)
+      item = summary(books, tag, animal)
       if wanted.includes(item.paddock) { some(item) } else { none }
     })
 
@@ -46,14 +48,15 @@ fn show(_: Worker, request: Request, tag: Str) -> Details {
   known_tag = error.found(read_tag(tag))
   database.read(request, state => {
     animal = error.found(state.animals.get(known_tag))
-    moves = state.moves.all()
-      .under(known_tag)
-      .to_list()
-      .map((((_, at, id), move)) => match move.to {
+    books = Books(state)
+    moves = books.moves(known_tag).map(move => {
+      (at, id) = move.turn
+      match move.to {
         :paddock(name) => MoveView { id, at, to: name, by: move.by }
         :left(departure) => MoveView { id, at, left: departure, by: move.by }
-      })
+      }
+    })
 
-    Details { summary: format.Flat(summary(state, known_tag, animal)), moves }
+    Details { summary: format.Flat(summary(books, known_tag, animal)), moves }
   })
 }

@@ -7,6 +7,7 @@ import time { Date }
 import server/http { Request }
 import server/verbs { Verbs }
 import ./access { Manager }
+import ./books { Books }
 import ./calendar { Calendar }
 import ./curves
 import ./gain { Gain }
@@ -56,13 +57,14 @@ data Gains { herd: Gain = Gain {}, paddocks: Map<Text, Gain> }
 
 fn add_up(state: State, calendar: Calendar, split: Int, period_days: Int) -> Gains {
   var gains = Gains { paddocks: Map.of(state.paddocks.all().keys(), name => (name, Gain {})) }
+  books = Books(state)
   for row in state.animals.all() {
     tag = row.key()
     seen = row.value().seen else continue
     if not (seen.first.at < calendar.start_of(split) <= seen.last.at) { continue }
 
     days = curves.judged_days(state, calendar, tag, split - period_days, split + period_days - 1)
-    gains.add(days, stay_at(state.stays(tag), calendar.start_of(split)), split)
+    gains.add(days, stay_at(books.stays(tag), calendar.start_of(split)), split)
   }
 
   gains

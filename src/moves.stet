@@ -4,6 +4,7 @@ import json { Json }
 import server/http { Created, Reply, Request, Response }
 import server/verbs { Verbs }
 import ./access { Worker }
+import ./books { Books }
 import ./calendar
 import ./paddocks
 import ./state { Animal, database, MobMove, PaddockName, PostedMove, State }
@@ -43,15 +44,13 @@ fn add(worker: Worker, request: Request, new: NewMove) -> Response {
     id = tx.new_id()
     new_tags = mob.filter(tag => not state.animals.has(tag))
     for tag in new_tags { state.animals.insert(tag, Animal {}) }
-    for tag in mob {
-      state.moves.insert((tag, at, id), PostedMove {
-        to,
-        by: tx.user_id,
-        names_it: new.from is none,
-      })
+    if new.from is some(from) {
+      state.mob_moves.insert((at, id), MobMove { from, to, by: tx.user_id })
+    } else {
+      for tag in mob {
+        state.moves.insert((tag, at, id), PostedMove { to, by: tx.user_id, names_it: true })
+      }
     }
-
-    if new.from is some(from) { state.mob_moves.insert((at, id), MobMove { from, to }) }
 
     Created(Moved { id, head: mob.size, new_tags }).respond()
   })
@@ -80,9 +79,10 @@ fn tags_moved(state: State, new: NewMove, at: Moment) -> List<Text> {
     }
     (none, some(paddock)) => {
       paddocks.check_exists(state, "from", paddock)
+      books = Books(state)
       mob = state.animals.all()
         .keys()
-        .filter(tag => stay_at(state.stays(tag), at)?.paddock == paddock)
+        .filter(tag => stay_at(books.stays(tag), at)?.paddock == paddock)
       if mob.is_empty() {
         fail error.conflict("that paddock was empty", code: "empty_paddock")
       }
@@ -95,9 +95,10 @@ fn tags_moved(state: State, new: NewMove, at: Moment) -> List<Text> {
 
 fn undo(worker: Worker, request: Request, id: Str) -> Response {
   database.write(request, worker.caller, (state, _) => {
+    turns = state.mob_moves.all_with_key(it => it.id, id).keys()
     keys = state.moves.all_with_key(it => it.id, id).keys()
-    (_, at, _) = error.found(keys.first())
-    state.mob_moves.remove((at, id))
+    if turns.is_empty() and keys.is_empty() { fail error.not_found() }
+    for turn in turns { state.mob_moves.remove(turn) }
     for key in keys {
       state.moves.remove(key)
 

@@ -4,6 +4,7 @@ import settings
 import server/http { Request }
 import server/verbs { Verbs }
 import ./access { Worker }
+import ./books { Books }
 import ./sightings { Sighting }
 import ./spans { end_of_time, Span }
 import ./state { database, Platform, State }
@@ -43,16 +44,18 @@ fn list(_: Worker, request: Request) -> Report {
 
 fn report(state: State, limit: Limit, now: Moment) -> Report {
   var found = Report { limit_hours: limit.hours }
+  books = Books(state)
   for row in state.animals.all() {
     (tag, last_seen) = (row.key(), row.value().seen?.last)
-    stays = state.stays(tag)
+    stays = books.stays(tag)
     paddock = current_stay(stays)?.paddock else continue
     unseen = Span { from: unseen_since(stays, last_seen), to: now }
     if unseen.length() < 1h * limit.hours { continue }  // So most animals' crossings aren't read.
 
     animal = Unseen { tag, paddock, last_seen, hours_unseen: unseen.length() / 1h }
     start = unseen.from - straying_remembered
-    trail = Trail { start, first: stay_at(stays, start)?.paddock, clues: clues(state, tag, start) }
+    heard = clues(state, books, tag, start)
+    trail = Trail { start, first: stay_at(stays, start)?.paddock, clues: heard }
     match standing(state, trail, unseen, 1h * limit.hours) {
       :fine => {}
       :overdue(watched) => found.overdue.push(Unseen { ..animal, watched })
@@ -116,16 +119,22 @@ fn unseen_since(stays: [Stay], last_seen: Sighting?) -> Moment {
 }
 
 // What has been heard of the animal since `start`. Moves at the same time are in the order posted,
-// and come before a sighting at that time, as they do in the books.
-fn clues(state: State, tag: Str, start: Moment) -> List<Clue> {
+// and come before a sighting at that time, so that they never rule out the paddock where it drank.
+fn clues(state: State, books: Books, tag: Str, start: Moment) -> List<Clue> {
   var moves = List<((Moment, Text), News)>()
   for ((_, at, id), move) in state.moves.all().under(tag).from((tag, start)).to_list() {
-    from = state.mob_moves.get((at, id))?.from
-    moves.push(((at, id), if move.names_it { :named(move.to) } else { :with_mob(from, move.to) }))
+    moves.push(((at, id), if move.names_it { :named(move.to) } else { :with_mob(none, move.to) }))
   }
 
-  for ((at, id), mob) in state.mob_moves.all().from(start).to_list() {
-    if not state.moves.has((tag, at, id)) { moves.push(((at, id), :without_it(mob.from, mob.to))) }
+  taken = Set.of(books.moves(tag).filter(move => move.turn.0 >= start).map(move => move.turn))
+  for (turn, mob) in state.mob_moves.all().from(start).to_list() {
+    news: News = if taken.has(turn) {
+      :with_mob(mob.from, mob.to)
+    } else {
+      :without_it(mob.from, mob.to)
+    }
+
+    moves.push((turn, news))
   }
 
   var found = moves.sorted_by(((key, _)) => key).map((((at, _), news)) => Clue { at, news })

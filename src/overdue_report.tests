@@ -177,7 +177,7 @@ test "one drink at home doesn't rule out a trough that it used in the two weeks 
   })
 }
 
-test "an animal may have gone with its mob, though news of it came too late for the books" {
+test "an animal is watched for where its mob went, though news of it came after the move" {
   with_three_paddocks((a, _, c) => {
     expect move_mob("a", "c", ago(24h * 4)).int_at("head") == 1
     watch(a, 20 * 24, 0, [seen("LATE", 5 * 24)])
@@ -187,7 +187,7 @@ test "an animal may have gone with its mob, though news of it came too late for 
   })
 }
 
-test "an animal that had left its mob isn't taken to be with it, though the books say so" {
+test "an animal that had left its mob isn't taken to be with it, though that was posted late" {
   with_three_paddocks((a, _, c) => {
     for platform in [a, c] { watch(platform, 20 * 24, 0) }
     a.send([seen("X", 6 * 24)])

@@ -6,6 +6,7 @@ import time { Date, DayNumber }
 import server/http { Request }
 import server/verbs { Verbs }
 import ./access { Manager }
+import ./books { Books }
 import ./calendar { Calendar }
 import ./curves
 import ./forecast { basis_days, Growth }
@@ -44,8 +45,9 @@ fn list(_: Manager, request: Request, wanted: Wanted, herd: HerdPage) -> Prospec
   today = calendar.day_of(Clock.now())
   database.read(request, state => {
     if herd.paddock is some(name) { paddocks.check_exists(state, "paddock", name) }
+    books = Books(state)
     page = state.animals.all().page(herd.cursor, herd.limit, (tag, _) => {
-      paddock = try current_stay(state.stays(tag))?.paddock
+      paddock = try current_stay(books.stays(tag))?.paddock
       if not herd.includes(paddock) { return none }
       days = curves.judged_days(state, calendar, tag, today - basis_days + 1, today)
       some(match forecast.growth_of(daily_weights(days, all_time), today) {

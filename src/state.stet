@@ -3,7 +3,7 @@ import error
 import server/saved_state { Tx }
 import server/store
 import ./sightings { Seen }
-import ./stays { Destination, Move, Stay }
+import ./stays { Destination }
 import ./units { Kg }
 import ./uptime { Uptime }
 
@@ -41,12 +41,19 @@ pub data Crossing { kg: Kg? }
 
 pub data Animal { seen: Seen? = none }
 
-// `names_it` is true if the worker listed the animal's tag. It's false for every move that was
-// saved before it was added, since those don't say.
+// One animal's part in a move that always takes it. `names_it` is true if the worker listed the
+// animal's tag. It's false for every move that was saved before it was added, since those don't
+// say.
 pub data PostedMove { to: Destination, by: Text, names_it: Bool = false }
 
-// A move of all that were in a paddock.
-pub data MobMove { from: PaddockName, to: Destination }
+// A move of all that the books have in a paddock when its turn comes.
+pub data MobMove { from: PaddockName, to: Destination, by: Text = "" }
+
+pub data MobMoveIndexes { id: store.Index<Text> }
+
+MobMoveIndexes is store.Indexes<(Moment, Text), MobMove> {
+  fn add_keys(edit self, key: (Moment, Text), _move: MobMove) { @id.add(key.1) }
+}
 
 pub data MoveIndexes { id: store.Index<Text> }
 
@@ -62,7 +69,9 @@ pub type State {
   // By tag, time and the move's id. Ids go up, so moves at the same time are in the order posted.
   pub moves: store.Table<(Text, Moment, Text), PostedMove, store.InMemory, MoveIndexes> =
     store.Table(),
-  pub mob_moves: store.Table<(Moment, Text), MobMove> = store.Table(),  // by time and the move's id
+  // By time and the move's id.
+  pub mob_moves: store.Table<(Moment, Text), MobMove, store.InMemory, MobMoveIndexes> =
+    store.Table(),
   // By tag, time and platform. A large herd adds millions a year.
   pub crossings: store.Table<(Text, Moment, Text), Crossing, store.OnDisk> = store.Table(),
 }
@@ -70,12 +79,6 @@ pub type State {
 pub State is store.Tables
 
 pub const database = saved_state.Database<State>.new()
-
-// Stays are worked out when they're needed, so a move that's posted late or undone corrects them.
-pub fn State.stays(self, tag: Str) -> List<Stay> {
-  moves = @moves.all().under(tag).map(row => Move { at: row.key().1, to: row.value().to })
-  stays.stays_of(@animals.get(tag)?.seen?.first, moves)
-}
 
 pub State is saved_state.Stored {
   // A platform may be retired while its request is under way.
@@ -86,7 +89,7 @@ pub State is saved_state.Stored {
 
   fn rules(before: State, after: State, edit tx: Tx) {
     // A new table won't compile until it's listed here.
-    State { paddocks, platforms, uptime: _, animals, moves, mob_moves: _, crossings } = after
+    State { paddocks, platforms, uptime: _, animals, moves, mob_moves, crossings } = after
 
     tx.guard_rule("a paddock is never removed", paddocks.all_old_rows(before.paddocks, _ => false))
 
@@ -124,6 +127,14 @@ pub State is saved_state.Stored {
     })
 
     tx.guard_rule("a move takes a known animal to a known place", all_known)
+
+    between_known = mob_moves.all_changes(before.mob_moves, (_, _, new_move) => {
+      move = new_move else return true
+      if move.to is :paddock(name) and not paddocks.has(name) { return false }
+      paddocks.has(move.from)
+    })
+
+    tx.guard_rule("a mob is moved from a known paddock to a known place", between_known)
   }
 }
 

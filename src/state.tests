@@ -53,3 +53,11 @@ test "a move takes a known animal to a known place" {
     to: :paddock("east"),
   }))
 }
+
+test "a mob is moved from a known paddock to a known place" {
+  moved = MobMove { from: "north", to: :paddock("south"), by: "will" }
+  expect is_allowed(state => state.mob_moves.put((noon, "m"), moved))
+  for bad in [MobMove { ..moved, from: "east" }, MobMove { ..moved, to: :paddock("east") }] {
+    expect not is_allowed(state => state.mob_moves.put((noon, "m"), bad))
+  }
+}
