@@ -43,6 +43,7 @@ Moves
 - An earlier move that's posted late or undone, or a first sighting that arrives late, can add to a move `from` a paddock or take from it, and to the mob's later moves in turn. Every route goes by those books, and an animal's moves are only those that take it.
 - A move that lists tags always takes them, even after a sale.
 - `head` is how many a move took when it was posted. A move from a paddock that's empty at its time is refused as `empty_paddock`. One that later turns out to take nobody is kept, and can be undone.
+- Moves that an earlier build saved follow these rules too, except that one whose kind wasn't recorded keeps its animals.
 
 Gain and sale dates
 - Gain is the animals' total change in mean weight, over the total time between those means.

@@ -48,6 +48,7 @@ pub fn main() {
   with saved_state.Store = saved_state_disk.open(database),
       settings.Given = settings.give(calendar),
       settings.Given = settings.give(overdue_limit) {
+    moves.upgrade_mob_moves()
     cores.each(config.core_count(port), _ => {
       http.serve(
         host,

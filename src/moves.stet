@@ -2,6 +2,7 @@
 import error
 import json { Json }
 import server/http { Created, Reply, Request, Response }
+import server/rules
 import server/verbs { Verbs }
 import ./access { Worker }
 import ./books { Books }
@@ -96,19 +97,38 @@ fn tags_moved(state: State, new: NewMove, at: Moment) -> List<Text> {
 fn undo(worker: Worker, request: Request, id: Str) -> Response {
   database.write(request, worker.caller, (state, _) => {
     turns = state.mob_moves.all_with_key(it => it.id, id).keys()
-    keys = state.moves.all_with_key(it => it.id, id).keys()
-    if turns.is_empty() and keys.is_empty() { fail error.not_found() }
+    if turns.is_empty() and not has_saved_animals(state, id) { fail error.not_found() }
     for turn in turns { state.mob_moves.remove(turn) }
-    for key in keys {
-      state.moves.remove(key)
-
-      // A mistyped tag leaves no animal behind.
-      tag = key.0
-      if state.animals.get(tag)?.seen is none and state.moves.count_under(tag) == 0 {
-        state.animals.remove(tag)
-      }
-    }
-
+    remove_saved_animals(edit state, id)
     http.empty(204)
   })
+}
+
+fn has_saved_animals(state: State, id: Str) -> Bool { state.moves.count_by(it => it.id, id) > 0 }
+
+fn remove_saved_animals(edit state: State, id: Str) {
+  for key in state.moves.all_with_key(it => it.id, id).keys() {
+    state.moves.remove(key)
+
+    // A mistyped tag leaves no animal behind.
+    tag = key.0
+    if state.animals.get(tag)?.seen is none and state.moves.count_under(tag) == 0 {
+      state.animals.remove(tag)
+    }
+  }
+}
+
+// Earlier builds saved a mob's animals along with its move, and only their rows say who posted it.
+// Each move is a change of its own, so a start that's cut short is finished by the next.
+pub fn upgrade_mob_moves() {
+  for (at, id) in database.state().mob_moves.all().keys() {
+    if not has_saved_animals(database.state(), id) { continue }
+    database.change(rules.no_caller(), (state, _) => {
+      for saved in state.moves.all_with_key(it => it.id, id).limit(1).values() {
+        _ = state.mob_moves.update((at, id), move => { move.by = saved.by })
+      }
+
+      remove_saved_animals(edit state, id)
+    })
+  }
 }

@@ -3,7 +3,7 @@ import json { Json }
 import server/scenarios { Reply, TestClient, as_user }
 import ./main
 
-const tokens: [Str] = [
+pub const tokens: [Str] = [
   "MANAGER_TOKENS=meg:[REDACTED]",
   "WORKER_TOKENS=will:[REDACTED]",
 ]

@@ -46,7 +46,8 @@ pub data Animal { seen: Seen? = none }
 // say.
 pub data PostedMove { to: Destination, by: Text, names_it: Bool = false }
 
-// A move of all that the books have in a paddock when its turn comes.
+// A move of all that the books have in a paddock when its turn comes. `by` is empty only
+// until `moves.upgrade_mob_moves` has run.
 pub data MobMove { from: PaddockName, to: Destination, by: Text = "" }
 
 pub data MobMoveIndexes { id: store.Index<Text> }
