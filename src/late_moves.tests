@@ -1,5 +1,6 @@
 // Musters whose moves and reports arrive out of order.
 import json
+import tasks
 import server/scenarios { Reply }
 import ./scenes {
   add_paddock, add_platform_since, ago, column, manager, move, move_mob, sell, TestCrossing,
@@ -166,5 +167,19 @@ test "a mistyped tag leaves no animal behind, though the mob was moved since" {
     expect move_the_mob().int_at("head") == 4
     undo(mistyped)
     expect worker().get("/animals/TYPO").status() == 404
+  })
+}
+
+test "the mob's move, a sale and a backlog that arrive at once give the same books" {
+  with_station(platforms => {
+    simulate(only: [], () => {
+      _ = tasks.map_index(3, task => match task {
+        0 => expect move_the_mob().status() == 201
+        1 => sell(["A"], drafted)
+        else => weigh_daily(platforms.north, ["E"], 19, 19)
+      })
+    })
+
+    expect has_left("A") and tags_in("south") == ["B", "C", "E"]
   })
 }

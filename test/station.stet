@@ -100,6 +100,37 @@ fn check_answers(manager: web.Client, head: Int) {
   _ = timed_get(manager, "/animals/982000000000001/curve?from=2001-01-01")
 }
 
+fn post_move(manager: web.Client, body: Str) -> json.Doc {
+  manager.post("/moves", :json(body)).json()
+}
+
+// The largest herd is mustered weekly for a year, and one of them turns out to have been sold
+// first.
+fn muster_for_a_year(manager: web.Client, now: Moment) {
+  for name in ["east", "west"] {
+    _ = manager.post("/paddocks", :json(json.object().put("name", name).finish()))
+  }
+
+  mob = List.filled_by(max_tags, animal => tag(max_tags + animal))
+  began = now - 24h * 7 * 53
+  _ = post_move(manager, json.object().put("tags", mob).put("to", "east").put("at", began).finish())
+  for week in 1..=52 {
+    (from, to) = if week % 2 == 1 { ("east", "west") } else { ("west", "east") }
+    body = json.object().put("from", from).put("to", to).put("at", began + 24h * 7 * week)
+    if post_move(manager, body.finish()).at("head").int() != max_tags { panic("the mob has split") }
+  }
+
+  sale = json.object().put("tags", mob[..1]).put("left", "sold").put("at", began + 1h)
+  _ = post_move(manager, sale.finish())
+  unknown = timed_get(manager, "/overdue").at("unknown").items()
+  if unknown.map(each => each.at("paddock").text()).count(name => name == "east") != max_tags - 1 {
+    panic("the late sale didn't take one from the mob")
+  }
+
+  _ = timed_get(manager, "/animals?paddock=west")
+  _ = timed_get(manager, "/sale-dates?sale_kg=700&paddock=west")
+}
+
 fn main() {
   (head, days) =
     (settings.int("HEAD", 1_000, max_tags) else 1_000, settings.int("DAYS", 45) else 45)
@@ -119,10 +150,11 @@ fn main() {
 
   _ = manager.post("/paddocks", :json(`{"name":"south"}`))
   everyone = json.object().put("tags", List.filled_by(max_tags, tag)).put("to", "south")
-  _ = manager.post("/moves", :json(everyone.finish()))
-  back = manager.post("/moves", :json(`{"from":"south","to":"north"}`)).json()
+  _ = post_move(manager, everyone.finish())
+  back = post_move(manager, `{"from":"south","to":"north"}`)
   if back.at("head").int() != max_tags { panic("some animals were left behind") }
   _ = manager.request("/moves/{back.at("id").text()}", web.Request { method: "DELETE" })
+  muster_for_a_year(manager, now)
 
   if exec.stop(server, :term, 10s) is not :exited(0) { panic("the server didn't stop cleanly") }
 }
