@@ -1,18 +1,7 @@
 # Notes
 
 ## Open questions
-SPEC.md is a brief, so these were decided without the owner.
-
-- **How does the service know that a platform was online?** Each report says which span of time the platform watched, and lists every crossing in it. Time that no report covers is offline. A platform has to report even when nothing crossed.
-- **How long is overdue?** 48 hours, unless `OVERDUE_HOURS` says otherwise. In summer that may be too long.
-- **Does a short outage restart that count?** Yes, since the animal may have drunk just then. So that a flaky platform can't hide a thirsty animal, such animals go in a second list, `unknown`.
-- **Where may an unseen animal be?** In any paddock where it drank in the 14 days before it went missing, as well as the one on the books (see Water). One that gets through a fence unseen, to a trough that it hasn't used in that time, can still be listed as overdue while that trough's platform is offline. Only waiting for every platform on the station would rule that out.
-- **What about a trough that was in use before its platform was added?** The service can't know of that time until it's given a `since` or a report on it. Until then, an animal that drank there may be listed as overdue.
-- **Does selling a whole paddock sell a stray?** Today it does, if the books have it there. It's then on neither list, even if it's seen again, until a worker moves it back by its tag. Rule 4 may call for listing animals that are seen after they've left.
-- **Is a tag ever used again?** It's taken to be one animal for life. If a sold animal's tag goes on a new one, their weights are compared, and that looks like gain or loss.
-- **Can two reports give different weights for one crossing?** It's taken that they can't. If they do, the first to arrive is kept, so then their order matters.
-- **How far from its trend is a weight spoiled?** More than 6%. That was chosen on simulated cattle, and should be checked against a real station's readings.
-- **What is sale weight?** It differs by buyer and by class of stock, so the manager gives it with each request.
+None.
 
 ## Rules that must always hold
 1. Selling, moving or buying animals never looks like weight gained or lost. Herd gain uses only animals weighed in both periods.
@@ -27,12 +16,15 @@ SPEC.md is a brief, so these were decided without the owner.
 
 ## Other rules
 Reports
+- Each report says which span of time the platform watched, and lists every crossing in it. Time that no report covers is offline, so a platform has to report even when nothing crossed.
+- A tag is one animal for life. If a sold animal's tag goes on a new one, their weights are compared, and that looks like gain or loss.
 - Spaces and letter case in a tag don't matter. A tag has 1 to 32 letters, digits and hyphens.
 - A crossing with no readable tag is dropped, and counted in the reply. One with no weight, or one outside 15 to 1,800 kg, is a sighting, and the curve shows it as `impossible` with no weight.
-- A crossing is a repeat if its tag, time and platform are the same, and the first weight is kept.
+- A crossing is a repeat if its tag, time and platform are the same, and the first weight is kept. So if two reports give it different weights, their order matters.
 - A time before 2001, or over five minutes ahead, is refused. A report with such a time, or with a crossing outside its own span, is refused whole.
 
 Weights
+- A weight is spoiled if it's more than 6% from its trend. That was chosen on simulated cattle, and hasn't been checked against a real station's readings.
 - A day's trend comes from the 14 days before and after it, so a verdict may change until those are in. An hour's readings count as one visit.
 - Weights are `unconfirmed`, and unused, until at least three visits agree. Those have to be most of the visits, or twice as many as agree on any other weight.
 - A day's weight is the mean of its accepted ones.
@@ -41,6 +33,7 @@ Moves
 - Until its first move, an animal is in the paddock where it was first seen. After that only moves change its paddock, even if it's seen elsewhere or after it was posted as sold.
 - Moves count in order of `at`, and those at the same time in the order posted. A first sighting counts before the moves at its very time. Of two first sightings at the same time, the paddock whose name sorts first counts.
 - An earlier move that's posted late or undone, or a first sighting that arrives late, can add to a move `from` a paddock or take from it, and to the mob's later moves in turn. Every route goes by those books, and an animal's moves are only those that take it.
+- Selling a whole paddock sells all that the books have there, even a stray. It's then on neither list of GET /overdue, even if it's seen again, until a worker moves it back by its tag.
 - A move that lists tags always takes them, even after a sale.
 - `head` is how many a move took when it was posted. A move from a paddock that's empty at its time is refused as `empty_paddock`. One that later turns out to take nobody is kept, and can be undone.
 - Moves that an earlier build saved follow these rules too, except that one whose kind wasn't recorded keeps its animals.
@@ -48,15 +41,19 @@ Moves
 Gain and sale dates
 - Gain is the animals' total change in mean weight, over the total time between those means.
 - A paddock's gain uses only weights from an unbroken stay there that spans both periods. The herd's ignores moves. An animal that has left still counts for the periods when it was weighed.
+- Sale weight differs by buyer and by class of stock, so the manager gives it with each request.
 - A sale date follows a straight line through the last 42 days. It needs weights on five days, spread over at least 14, with the latest in the last 14. A date over two years off is `too_slow`.
 
 Water
+- An animal is overdue after 48 hours, unless `OVERDUE_HOURS` says otherwise. In summer that may be too long.
+- Even a short outage restarts that count, since the animal may have drunk just then. So that a flaky platform can't hide a thirsty animal, such animals go in a second list, `unknown`.
 - Hours unseen run from the last sighting, or from arriving on the station if that's later. A move between paddocks doesn't reset them.
 - An animal is watched only while its paddock has a platform in service, and all of those are watching. The same goes for every other paddock that it may be in:
   - one where it was seen in the 14 days up to its last sighting;
   - one that a whole mob was moved to, from a paddock that it may have been in.
+- An animal that gets through a fence unseen, to a trough that it hasn't used in those 14 days, can still be listed as overdue while that trough's platform is offline.
 - A move that lists its tag rules those out. A move `from` its paddock rules that one out only if it could have been nowhere else.
 - A move that was saved before the service recorded which kind it was rules out no paddock.
-- A platform is in service from its `since`, or from the start of its earliest report if that's earlier.
+- A platform is in service from its `since`, or from the start of its earliest report if that's earlier. The service can't know that a trough was in use before then, so an animal that drank there may be listed as overdue.
 - Retiring a platform says that its trough is out of use. If cattle still drink there, add the replacement first, or they may be listed as overdue.
 - An overdue animal stays so if its platform then fails, until it's seen or has left.

@@ -1,6 +1,6 @@
 # Walkover Cattle Weights
 
-An HTTP service for one cattle station. Platforms by the troughs post ear tags and weights, and stock workers post paddock moves. It rejects spoiled weights by each animal's own trend, and shows growth curves, daily gain by paddock, likely sale dates and animals overdue at water. NOTES.md has the open questions and the finer rules.
+An HTTP service for one cattle station. Platforms by the troughs post ear tags and weights, and stock workers post paddock moves. It rejects spoiled weights by each animal's own trend, and shows growth curves, daily gain by paddock, likely sale dates and animals overdue at water. NOTES.md has the finer rules and their limits.
 
 ## Running it
 
@@ -33,6 +33,8 @@ In another shell:
     as $MEG /overdue                                  # it stayed away after the 4th
     as $MEG /moves --json '{"tags": ["982 001"], "left": "sold"}'
 
+The first start on data from a build that saved each mob's animals converts its moves, which takes about 6 seconds for a year of 10,000 head. Take a backup first, since that build won't start on the data afterwards.
+
 ## Routes
 Callers send a bearer token, and a manager may do all that a worker may. Times are RFC 3339, and `?` marks what may be left out. A write may have an `idempotency-key` header. Errors have an `error` code and a `message`.
 
@@ -42,11 +44,11 @@ Callers send a bearer token, and a manager may do all that a worker may. Times a
 | `POST /platforms` `{name, paddock, since?}` | Manager | Puts a platform in service, and shows its `key` once. If cattle already drink there, give `since` |
 | `POST /platforms/:id/retire` | Manager | Ends its service and its key. To cart one elsewhere, retire it and add it again |
 | `POST /reports` `{from, to, crossings: [{tag?, at, kg?}]}` | Platform | Reports up to 5,000 crossings (see below) |
-| `POST /moves` `{tags or from, to or left, at?}` | Worker | Moves up to 10,000 `tags`, or all in the paddock `from`, `to` a paddock. Or they've `left`, as `sold` or `died`. The reply's `new_tags` shows up a mistyped tag |
+| `POST /moves` `{tags or from, to or left, at?}` | Worker | Moves up to 10,000 `tags`, or all in the paddock `from`, `to` a paddock. Or they've `left`, as `sold` or `died`. Moves count in order of `at`, however late they're posted. The reply's `head` is how many it took as the books then stood, and `new_tags` shows up a mistyped tag |
 | `DELETE /moves/:id` | Worker | Undoes a mistaken move |
 | `GET /paddocks`, `GET /platforms` | Worker | Lists them, with how far each platform has reported |
 | `GET /animals` `paddock? cursor? limit?` | Worker | The animals on the station. Pass `next` as the following `cursor` |
-| `GET /animals/:tag` | Worker | Its paddock, last sighting and moves |
+| `GET /animals/:tag` | Worker | Its paddock, its last sighting and the moves that take it |
 | `GET /animals/:tag/curve` `from? to?` | Worker | Each day's weight and trend, and each reading's verdict. It's the last 90 days by default |
 | `GET /overdue` | Worker | `overdue` animals were watched for and didn't come. `unknown` ones are as long unseen, but a platform wasn't watching, so check on those too |
 | `GET /gain` `days? to?` | Manager | Daily gain by paddock and for the herd. It compares the `days` (7, up to 90) that end on `to` (today) with those before |
@@ -60,18 +62,20 @@ The numbers are those of the rules in NOTES.md. The proofs take the store's word
 
 | Rule | Proved | Only tested |
 |-|-|-|
-| 1. Turnover isn't gain | An animal that's added to a gain counts exactly when it has an accepted weight in both periods, and otherwise changes nothing. For a paddock, both have to be from one stay in it, and, given the moves in order, none to elsewhere falls within a stay unless it was corrected at once. Weights that never fall add no loss. | Going through the herd, the dates of readings and periods, picking the stay, and the size of the gain. src/gain_trial.tests compares those with a plain model, over drawn sales, purchases, moves and time zones. |
+| 1. Turnover isn't gain | An animal that's added to a gain counts exactly when it has an accepted weight in both periods, and otherwise changes nothing. For a paddock, both have to be from one stay in it, and, given the moves in order, none to elsewhere falls within a stay unless it was corrected at once. Weights that never fall add no loss. | Going through the herd, the dates of readings and periods, picking the stay, and the size of the gain. src/gain_trial.tests compares those with a plain model, over drawn sales, purchases, moves, time zones and orders of arrival. |
 | 2. A rejected weight is a sighting | Saving a report keeps every crossing that has a readable tag, whatever its weight. No route can save a crossing without counting it as a sighting, or turn a last sighting back. | That the lists go by that sighting. |
 | 3. Offline isn't overdue | An animal is overdue only if, for the whole limit at a stretch, every platform in service was watching wherever it really was. That holds for every path that fits its recent sightings and the moves, and counts a platform from its earliest report. A platform's watched time is exactly the spans that were recorded for it. | Gathering those sightings and moves in order, working out since when it's unseen, and saving a report's span along with its crossings. src/water_trial.tests checks the lists against what simulated cattle really did. |
 | 4. The unseen are always listed | Given how long it's been unseen, an animal is `overdue` or `unknown` exactly when that's at least the limit. Given the places and platforms, it's `overdue` whenever they show it. | Going through the herd, how long each has been unseen, and that no needless paddock or outage holds one back as `unknown`. |
 | 5. Spoiled weights go nowhere | A weight is accepted exactly when it's within 6% of the day's trend. A day's weight is the mean of just the accepted ones. The compiler lets gains and growth lines take no other kind of weight. | Finding the trend, on simulated cattle and never yet on real ones. src/spoiled_trial.tests checks that adding spoiled weights changes no day's weight, gain or sale date. |
 | 6. Reports are kept | No route can change or remove a crossing. | That acknowledged reports survive crashes, power cuts and retries, and that order and repeats make no difference. |
 | 7. Only our own | Nothing. | Who may call each route, that a stranger or a platform learns nothing of the herd, and that no key is logged or saved. |
+| 8. A paddock's move takes who is there | Given the saved moves and an animal's first sighting, a move of a whole paddock is among its moves exactly when the earlier ones, or else that sighting, leave it in that paddock. Every move that lists it is among them too, nothing else is, and they're in order. | Saving and undoing moves, `head` and `empty_paddock`, that no move is shown twice, that each route goes by those moves, and converting an earlier build's. src/books_trial.tests compares paddocks, moves and the lists with a plain replay of the station. |
+| 9. Order of arrival doesn't matter | Nothing beyond rule 8, which goes only by what's saved. | src/books_trial.tests shuffles drawn moves and crossings, and gets the same books. |
 
 It's also proved that a likely date is the first day, from today on, when the animal's growth line is at sale weight. Fitting the line is only tested.
 
-**Checked on every change to the data, and not proved:** paddocks and platforms are never removed, a platform stays in its paddock, and a move takes a known animal to a known place.
+**Checked on every change to the data, and not proved:** paddocks and platforms are never removed, a platform stays in its paddock, and a move takes a known animal, or the mob in a known paddock, to a known place.
 
-**What nothing rules out** is among the open questions in NOTES.md. Chiefly, rule 3 can't cover an animal that gets through a fence unseen, and rule 1 takes a tag to be one animal for life.
+**What nothing rules out** is among the other rules in NOTES.md. Chiefly, rule 3 can't cover an animal that gets through a fence unseen, and rule 1 takes a tag to be one animal for life.
 
-test/station.stet runs a simulated station through the built server. With 10,000 head and 4.2 million crossings, it used about 140 MB of memory and 230 MB of disk, and gain over 14 days took 1.5 seconds.
+test/station.stet runs a simulated station through the built server. With 10,000 head and 4.2 million crossings, it used about 140 MB of memory and 230 MB of disk, and gain over 14 days took 1.5 seconds. With 10,000 head and a year of weekly mob moves, posting a move or reading the books for a list takes about 0.1 seconds. GET /overdue takes longer the more animals are unseen, and the more mobs were moved since: 2 seconds if all of ten mobs have been unseen for that year.

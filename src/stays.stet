@@ -1,4 +1,4 @@
-// Where an animal was at each time, going by the moves that were posted for it.
+// Where an animal was at each time, going by the moves that take it.
 import ./sightings { Sighting }
 import ./spans { end_of_time, Span }
 
