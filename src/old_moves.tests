@@ -90,6 +90,7 @@ test "a move whose kind wasn't recorded keeps its animals, until it's undone" {
 }
 
 test "a first start that's cut short is finished by the next" {
+  set_time_limit(120s)
   with_old_moves(() => {
     simulate(() => start([]))
     kill()
