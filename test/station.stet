@@ -14,11 +14,14 @@ const max_tags = 10_000
 data Crossing { tag: Text, at: Moment, kg: F64 }
 data Report is Json { from: Moment, to: Moment, crossings: List<Crossing> }
 
-fn start() -> exec.Child {
+fn start(folder: Setting) -> exec.Child {
   program = settings.program("PROGRAM") else panic("PROGRAM isn't set")
   options = exec.Start {
     output: :pipe,
-    settings: [exec.EnvVar { name: "MANAGER_TOKENS", value: "meg:{manager_token}" }],
+    settings: [
+      exec.EnvVar { name: "MANAGER_TOKENS", value: "meg:{manager_token}" },
+      exec.EnvVar { name: "DATA", value: folder },
+    ],
     overrides: exec.any_environment(),
   }
 
@@ -131,21 +134,80 @@ fn muster_for_a_year(manager: web.Client, now: Moment) {
   _ = timed_get(manager, "/sale-dates?sale_kg=700&paddock=west")
 }
 
+const mobs = 50
+
+// Each mob goes on to the next paddock every week, and follows another round the station.
+fn paddock_number(mob: Int, week: Int) -> Int { (2 * mob + week) % (2 * mobs) }
+
+// The mob's animals from the number `first` on.
+fn mob_drinks(platforms: [web.Client], mob: Int, week: Int, at: Moment, first: Int) {
+  var report = Report { from: at, to: at, crossings: [] }
+  for animal in first + mob..max_tags by mobs {
+    report.crossings.push(Crossing { tag: tag(animal), at, kg: 300.0 })
+  }
+
+  send(platforms[paddock_number(mob, week)], edit report, at)
+}
+
+// The largest herd is rotated in fifty mobs for a year, and a tenth of them lose their tags in the
+// second week. Each mob had drunk in its new paddock before the time that was posted for its move,
+// so there are ever more paddocks where those may be.
+fn rotate_for_a_year(manager: web.Client, now: Moment) {
+  (began, lost) = (now - 24h * 7 * 53, max_tags / 10)
+  platforms = List.filled_by(2 * mobs, number => {
+    platform = add_paddock(manager, "p{number}", began)
+    var report = Report { from: began, to: began, crossings: [] }
+    send(platform, edit report, now)
+    platform
+  })
+
+  // The herd's reports come last, since moves are quicker to post with one animal in each mob.
+  for mob in 0..mobs {
+    mob_drinks(platforms, mob, 0, began, max_tags - mobs)
+    for week in 1..=52 {
+      body = json.object()
+        .put("from", "p{paddock_number(mob, week - 1)}")
+        .put("to", "p{paddock_number(mob, week)}")
+        .put("at", began + 24h * 7 * week + 1m * mob)
+      _ = post_move(manager, body.finish())
+    }
+  }
+
+  for mob in 0..mobs {
+    mob_drinks(platforms, mob, 0, began + 1h, 0)
+    mob_drinks(platforms, mob, 1, began + 24h * 7 - 2h, 0)
+    mob_drinks(platforms, mob, 52, now, lost)
+  }
+
+  overdue = timed_get(manager, "/overdue").at("overdue").items().map(each => each.at("tag").text())
+  if overdue != List.filled_by(lost, animal => tag(animal).replace(" ", "")) {
+    panic("the wrong animals are overdue")
+  }
+}
+
+// Adds a paddock with one platform, and returns that platform's client.
+fn add_paddock(manager: web.Client, name: Str, since: Moment) -> web.Client {
+  _ = manager.post("/paddocks", :json(json.object().put("name", name).finish()))
+  platform = json.object().put("name", "trough").put("paddock", name).put("since", since)
+  client(manager.post("/platforms", :json(platform.finish())).json().at("key").text())
+}
+
+fn stop(take server: exec.Child) {
+  if exec.stop(server, :term, 10s) is not :exited(0) { panic("the server didn't stop cleanly") }
+}
+
 fn main() {
   (head, days) =
     (settings.int("HEAD", 1_000, max_tags) else 1_000, settings.int("DAYS", 45) else 45)
   now = Clock.now().round_down(1s)
   began = now - 24h * days
-  var server = start()
+  var server = start("grazing")
   manager = client(manager_token)
-  _ = manager.post("/paddocks", :json(`{"name":"north"}`))
-  platform = json.object().put("name", "trough").put("paddock", "north").put("since", began)
-  key = manager.post("/platforms", :json(platform.finish())).json().at("key").text()
-  graze(client(key), head, began, now)
+  graze(add_paddock(manager, "north", began), head, began, now)
   Console.print("{head * days * 2} crossings took {Clock.now() - now}")
 
   _ = exec.stop(server, :kill, 0s)
-  server = start()
+  server = start("grazing")
   check_answers(manager, head)
 
   _ = manager.post("/paddocks", :json(`{"name":"south"}`))
@@ -155,6 +217,9 @@ fn main() {
   if back.at("head").int() != max_tags { panic("some animals were left behind") }
   _ = manager.request("/moves/{back.at("id").text()}", web.Request { method: "DELETE" })
   muster_for_a_year(manager, now)
+  stop(server)
 
-  if exec.stop(server, :term, 10s) is not :exited(0) { panic("the server didn't stop cleanly") }
+  server = start("rotation")
+  rotate_for_a_year(manager, now)
+  stop(server)
 }
