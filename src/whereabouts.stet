@@ -89,6 +89,9 @@ pub fn possible_stays(trail: Trail) -> List<Stay> {
     }
   }
 
+  // Each stay costs a look at its paddock's platforms, so no clue may add more than one.
+  claim result.size <= trail.clues.size + 1
+
   var stays = List<Stay>(), places = List<Text>(), from = trail.start
   if trail.first is some(paddock) { places.push(paddock) }
   for done, clue in trail.clues {
