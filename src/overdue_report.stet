@@ -10,7 +10,7 @@ import ./spans { end_of_time, Span }
 import ./state { database, Platform, State }
 import ./stays { current_stay, Stay, stay_at }
 import ./watering { all_watching, is_watched, Presence, Standing, Watch }
-import ./whereabouts { Clue, fits, leg, News, Trail }
+import ./whereabouts { Clue, fits, is_in_order, leg, News, Trail }
 
 pub fn add_routes(edit router: http.Router<Text>) {
   router.with(http.Options { time_limit: 120s }, group => group.read("GET /overdue", list))
@@ -71,6 +71,7 @@ fn report(state: State, limit: Limit, now: Moment) -> Report {
 // An animal's standing, going by the platforms in every paddock that it may have been in.
 fn standing(state: State, trail: Trail, unseen: Span, limit: Duration) -> Standing {
   require limit > 0s
+  proved require is_in_order(trail.clues) and trail.start <= unseen.from
   claim (result is :fine) == (unseen.to - unseen.from < limit)
   claim if result is :overdue(span) { unseen.contains(span) and span.to - span.from >= limit }
 
@@ -89,7 +90,8 @@ fn standing(state: State, trail: Trail, unseen: Span, limit: Duration) -> Standi
     }
   }
 
-  watering.standing(unseen, presences(state, whereabouts.possible_stays(trail), unseen), limit)
+  places = whereabouts.possible_stays(trail, unseen.to)
+  watering.standing(unseen, presences(state, places, unseen), limit)
 }
 
 // The paddock had a platform in service, and every such platform has reported on that moment.
@@ -121,6 +123,8 @@ fn unseen_since(stays: [Stay], last_seen: Sighting?) -> Moment {
 // What has been heard of the animal since `start`. Moves at the same time are in the order posted,
 // and come before a sighting at that time, so that they never rule out the paddock where it drank.
 fn clues(state: State, books: Books, tag: Str, start: Moment) -> List<Clue> {
+  claim is_in_order(result)
+
   var moves = List<((Moment, Text), News)>()
   for ((_, at, id), move) in state.moves.all().under(tag).from((tag, start)).to_list() {
     moves.push(((at, id), if move.names_it { :named(move.to) } else { :with_mob(none, move.to) }))

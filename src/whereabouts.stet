@@ -47,44 +47,100 @@ pub spec fn leg(trail: Trail, index: Int) -> Span {
   }
 }
 
-// Where it may be once this has happened, given where it may have been.
-fn places_after(take places: List<Text>, news: News) -> List<Text> {
-  // Wherever it really went is kept.
+pub spec fn is_in_order(clues: [Clue]) -> Bool {
+  every later in 1..clues.size { clues[later - 1].at <= clues[later].at }
+}
+
+pub spec fn has_stay(stays: [Stay], paddock: Str, moment: Moment) -> Bool {
+  any stay in stays { stay.paddock == paddock and stay.during.has(moment) }
+}
+
+// The stays that it may have made so far. `since` has each paddock where it may still be, and when
+// that stay began.
+data Places { ended: List<Stay> = [], since: Map<Text, Moment> = Map() }
+
+spec fn Places.allow(self, place: Text?) -> Bool {
+  if place is some(paddock) { @since.has(paddock) } else { true }
+}
+
+spec fn Places.cover(self, paddock: Str, moment: Moment) -> Bool {
+  has_stay(@ended, paddock, moment) or (@since.get(paddock) is some(from) and from <= moment)
+}
+
+spec fn Places.all_began_by(self, moment: Moment) -> Bool {
+  every _, from in @since { from <= moment }
+}
+
+fn Places.hear(edit self, clue: Clue) {
+  // Wherever it really went is kept, and so is wherever it may have been before.
   claim every before: Text? {
     every after: Text {
-      if is_among(before, old places) and could_follow(before, news, after) { result.has(after) }
+      if (old self).allow(before) and could_follow(before, clue.news, after) { @since.has(after) }
+    }
+  }
+
+  claim every paddock: Text {
+    every moment: Moment {
+      if moment < clue.at and (old self).cover(paddock, moment) { @cover(paddock, moment) }
     }
   }
 
   // A worker who names the animal is believed.
-  claim if news is :named(to) {
-    every paddock in result { is_at(paddock, to) }
+  claim if clue.news is :named(to) {
+    every paddock, _ in @since { is_at(paddock, to) }
   }
 
-  match news {
-    :seen_in(paddock) => also_in(places, :paddock(paddock))
-    :named(to) => also_in([], to)
-    :with_mob(from, to) => also_in(if places.all(each => each == from) { [] } else { places }, to)
-    :without_it(from, to) => if places.has(from) { also_in(places, to) } else { places }
+  claim every moment: Moment {
+    if clue.at <= moment and (old self).all_began_by(moment) { @all_began_by(moment) }
+  }
+
+  claim @ended.size + @since.size <= old @ended.size + old @since.size + 1
+
+  match clue.news {
+    :seen_in(paddock) => @may_enter(:paddock(paddock), clue.at)
+    :named(to) => {
+      @end_all(clue.at)
+      @may_enter(to, clue.at)
+    }
+    :with_mob(from, to) => {
+      if @since.all((paddock, _) => paddock == from) { @end_all(clue.at) }
+      @may_enter(to, clue.at)
+    }
+    :without_it(from, to) => if @since.has(from) { @may_enter(to, clue.at) }
   }
 }
 
-spec fn is_among(place: Text?, places: [Text]) -> Bool {
-  if place is some(paddock) { places.has(paddock) } else { true }
+fn Places.may_enter(edit self, destination: Destination, at: Moment) {
+  if destination is :paddock(name) and not @since.has(name) { @since[name] = at }
 }
 
-fn also_in(take places: List<Text>, destination: Destination) -> List<Text> {
-  if destination is :paddock(name) { places.push_unique(name) }
-  places
+fn Places.end_all(edit self, at: Moment) {
+  claim @since.is_empty() and @ended.size == old @ended.size + old @since.size
+  claim every paddock: Text {
+    every moment: Moment {
+      if moment < at and (old self).cover(paddock, moment) { has_stay(@ended, paddock, moment) }
+    }
+  }
+
+  @ended.append(@since.map((paddock, from) => Stay { paddock, during: Span { from, to: at } }))
+  @since.clear()
 }
 
-// Every stay that it may have made since the trail's start.
-pub fn possible_stays(trail: Trail) -> List<Stay> {
-  // However it really went, each of its stays is among them.
+// Every stay that it may have made from the trail's start until `now`.
+pub fn possible_stays(trail: Trail, now: Moment) -> List<Stay> {
+  proved require is_in_order(trail.clues)
+
+  // However it really went, it was always in one of them.
   claim every path: List<Text?> {
     if fits(path, trail) {
       every index, place in path {
-        if place is some(paddock) { result.has(Stay { paddock, during: leg(trail, index) }) }
+        every moment: Moment {
+          if place is some(paddock)
+              and leg(trail, index).has(moment)
+              and trail.start <= moment < now {
+            has_stay(result, paddock, moment)
+          }
+        }
       }
     }
   }
@@ -92,32 +148,33 @@ pub fn possible_stays(trail: Trail) -> List<Stay> {
   // Each stay costs a look at its paddock's platforms, so no clue may add more than one.
   claim result.size <= trail.clues.size + 1
 
-  var stays = List<Stay>(), places = List<Text>(), from = trail.start
-  if trail.first is some(paddock) { places.push(paddock) }
+  var places = Places {}
+  if trail.first is some(paddock) { places.since[paddock] = trail.start }
   for done, clue in trail.clues {
-    invariant from == leg(trail, done).from
+    invariant places.ended.size + places.since.size <= done + 1
+    invariant places.all_began_by(max(trail.start, leg(trail, done).from))
+    invariant every index in 0..done { trail.clues[index].at <= leg(trail, done).from }
     invariant every path: List<Text?> {
-      if fits(path, trail) { is_among(path[done], places) }
+      if fits(path, trail) { places.allow(path[done]) }
     }
 
     invariant every path: List<Text?> {
       if fits(path, trail) {
         every index in 0..done {
-          if path[index] is some(paddock) { stays.has(Stay { paddock, during: leg(trail, index) }) }
+          every moment: Moment {
+            if path[index] is some(paddock)
+                and leg(trail, index).has(moment)
+                and trail.start <= moment {
+              places.cover(paddock, moment)
+            }
+          }
         }
       }
     }
 
-    stays.append(stays_in(places, Span { from, to: clue.at }))
-    places = places_after(places, clue.news)
-    from = clue.at
+    places.hear(clue)
   }
 
-  stays + stays_in(places, Span { from, to: end_of_time })
-}
-
-fn stays_in(places: [Text], during: Span) -> List<Stay> {
-  claim every paddock in places { result.has(Stay { paddock, during }) }
-
-  places.map(paddock => Stay { paddock, during })
+  places.end_all(now)
+  places.ended
 }
