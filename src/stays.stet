@@ -19,6 +19,14 @@ pub fn stays_of(first_seen: Sighting?, moves: [Move]) -> List<Stay> {
     every stay in result { is_unbroken(stay, moves, moves.size) }
   }
 
+  // An animal is on the station exactly when its last move or first sighting leaves it there.
+  claim if is_in_order(moves) {
+    every paddock: Text {
+      (any stay in result { stay.paddock == paddock and stay.during.to == end_of_time })
+        == is_left_in(paddock, first_seen, moves)
+    }
+  }
+
   var stays = List<Stay>(), current: Stay? = none
   if first_seen is some(seen) and moves.all(move => seen.at < move.at) {
     current = Stay { paddock: seen.paddock, during: Span { from: seen.at, to: end_of_time } }
@@ -27,6 +35,17 @@ pub fn stays_of(first_seen: Sighting?, moves: [Move]) -> List<Stay> {
   for index, move in moves {
     invariant if is_in_order(moves) and current is some(stay) {
       stay.during.to == end_of_time and is_unbroken(stay, moves, index)
+    }
+
+    invariant if is_in_order(moves) {
+      every stay in stays { stay.during.to < end_of_time }
+    }
+
+    invariant if index == 0 { moves.size > 0 or current?.paddock == first_seen?.paddock }
+    invariant if index > 0 and moves.get(index)?.at != moves[index - 1].at {
+      every paddock: Text {
+        (current?.paddock == paddock) == (moves[index - 1].to == :paddock(paddock))
+      }
     }
 
     if moves.get(index + 1)?.at == move.at { continue }
@@ -49,6 +68,13 @@ spec fn is_in_order(moves: [Move]) -> Bool {
   every later in 0..moves.size {
     moves[later].at < end_of_time
       and every earlier in 0..later { moves[earlier].at <= moves[later].at }
+  }
+}
+
+spec fn is_left_in(paddock: Str, first_seen: Sighting?, moves: [Move]) -> Bool {
+  match moves.last() {
+    some(last) => last.to is :paddock(name) and name == paddock
+    none => first_seen?.paddock == paddock
   }
 }
 

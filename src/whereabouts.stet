@@ -1,5 +1,5 @@
 // Which paddocks an animal may really be in. The books give it one, but it may have got through a
-// fence, and a move of a whole mob may have taken it or missed it without anyone noticing.
+// fence, and then been left by its own mob or taken with another, without anyone noticing.
 import ./spans { end_of_time, Span }
 import ./stays { Destination, Stay }
 
@@ -17,10 +17,11 @@ pub data Clue { at: Moment, news: News }
 pub data Trail { start: Moment, first: Text?, clues: List<Clue> }
 
 // Whether an animal that was really in one paddock could be in the other after this. None is off
-// the station.
+// the station. It may go straight back from a trough where it was seen. A muster is taken to miss
+// none that are really in the paddock (NOTES.md).
 spec fn could_follow(before: Text?, news: News, after: Text?) -> Bool {
   match news {
-    :seen_in(paddock) => after == paddock
+    :seen_in(paddock) => after == paddock or after == before
     :named(to) => is_at(after, to)
     :with_mob(from, to) => is_at(after, to) or (after == before and before != from)
     :without_it(from, to) => after == before or (is_at(after, to) and before == from)
