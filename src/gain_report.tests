@@ -43,6 +43,13 @@ test "a spoiled weight doesn't reach the gain" {
   })
 }
 
+test "a half step by an animal that seldom crosses doesn't look like weight loss" {
+  with_platforms((north, _) => {
+    north.send(growing("A", 300.0, 0.0, 14, 12) + growing("A", 250.0, 0.0, 0, 0))
+    expect manager().get("/gain?days=10").json_at("herd.kg_per_day") == "null"
+  })
+}
+
 test "a paddock isn't credited with weight that was gained in another" {
   with_platforms((north, south) => {
     north.send(growing("A", 300.0, 2.0, 13, 10))

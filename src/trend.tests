@@ -50,6 +50,18 @@ test "a pair who linger on the platform count as one visit" {
   expect verdicts(readings) == List.filled(3, Verdict.accepted) + List.filled(40, Verdict.too_heavy)
 }
 
+// The verdict on one weight that comes on day 14, after three of 300 kg on these days.
+fn after_a_break(days: [DayNumber], kg: Int) -> Verdict {
+  before = List.filled_by(3, index => reading(days[index], 6 + 2 * index, 300_000))
+  verdicts(before + [reading(14, 6, kg * 1_000)])[3]
+}
+
+test "one spoiled weight after a break doesn't make a trend of its own" {
+  expect after_a_break([0, 1, 2], 310) == :accepted
+  expect after_a_break([0, 1, 2], 250) == :too_light
+  expect after_a_break([0, 0, 0], each(250, 350)) != :accepted
+}
+
 test "a fast-growing calf and a cow that's failing are both followed" {
   expect daily_verdicts(List.filled_by(60, day => 40 + day * 3 / 2)).all(each => each == :accepted)
   expect daily_verdicts(List.filled_by(60, day => 500 - 2 * day)).all(each => each == :accepted)
