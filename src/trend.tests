@@ -83,6 +83,30 @@ test "a day's verdicts don't depend on which other days are asked for" (kgs: Lis
   expect judge(nearby, day, day) == judge(readings, 0, 1_000).filter(each => each.day == day)
 }
 
+// Each animal crosses only a few times, in bursts with breaks between. Its gut fill varies by 3%
+// either way, and one more weight is at least 13% outside all the others.
+test "however seldom an animal crosses, one weight far from all its others is never accepted" (
+  seed: u32,
+) {
+  var rng = random.new(seed), day = 0
+  (start, gain) = (60_000 + rng.below(500_000), rng.below(1_600) - 300)
+  var readings = List.filled_by(3 + rng.below(6), index => {
+    day += if rng.below(3) == 0 { rng.below(15) } else { rng.below(2) }
+    reading(day, 2 * index, (start + gain * day) * (97 + rng.below(7)) / 100)
+  })
+
+  index = rng.below(readings.size)
+  spoiled = readings.remove(index)
+  good = readings.filter_map(each => each.grams).sorted()
+  for percent in 13..60 {
+    for grams in [good[0] * (100 - percent) / 100, good[good.size - 1] * (100 + percent) / 100] {
+      with_it =
+        readings[..index] + [Reading { ..spoiled, grams: Grams.of(grams) }] + readings[index..]
+      expect verdicts(with_it)[index] != :accepted
+    }
+  }
+}
+
 // Each of 200 animals crosses twice a day for 60 days. Its gut fill varies by 3% either way, and a
 // quarter of its weights are spoiled, by 15% or more.
 test "in a simulated herd, no spoiled weight is accepted and 99% of the good ones are" {
