@@ -69,6 +69,8 @@ pub fn judge(readings: [Reading], first: Int, last: Int) -> List<JudgedDay> {
 
 data Visit { day: DayNumber, grams: Grams }
 
+fn Visit.carried_to(self, day: DayNumber, slope: Int) -> Int { @grams + slope * (day - @day) }
+
 // The readings in one hour are one visit, so that a pair who stand on the platform and are weighed
 // again and again can't outvote the rest.
 fn visits_in(readings: [Reading]) -> List<Visit> {
@@ -86,12 +88,20 @@ fn visits_in(readings: [Reading]) -> List<Visit> {
 // bunch. Returns none unless that has most of the visits, or twice as many as any other.
 fn trend_on(day: DayNumber, visits: [Visit]) -> Grams? {
   slope = slope_of(visits)
-  carried_to_day = visits.map(visit => visit.grams + slope * (day - visit.day)).sorted()
+  carried_to_day = visits.map(visit => visit.carried_to(day, slope)).sorted()
   level = try median(copy largest_bunch(carried_to_day))
   others = carried_to_day.filter(grams => not is_near(grams, level))
-  agreeing = visits.size - others.size
-  stands_out = agreeing > others.size or agreeing >= 2 * largest_bunch(others).size
-  if agreeing >= min_agreeing_visits and stands_out { Grams.of(level) } else { none }
+  agreeing = visits.filter(visit => is_near(visit.carried_to(day, slope), level))
+  stands_out = agreeing.size > others.size or agreeing.size >= 2 * largest_bunch(others).size
+  is_confirmed = agreeing.size >= min_agreeing_visits and is_borne_out(level, agreeing)
+  if is_confirmed and stands_out { Grams.of(level) } else { none }
+}
+
+// A slope that rests on a few visits can carry them anywhere. So two of them have to have really
+// weighed about this much or more, and two about this much or less.
+fn is_borne_out(level: Int, visits: [Visit]) -> Bool {
+  visits.count(visit => visit.grams >= level or is_near(visit.grams, level)) >= 2
+    and visits.count(visit => visit.grams <= level or is_near(visit.grams, level)) >= 2
 }
 
 // The longest run of these sorted weights that could all be near one trend.
@@ -123,8 +133,9 @@ fn slope_of(visits: [Visit]) -> Int {
     }
   }
 
-  // With nothing to show growth, the line is level.
-  (median(slopes) else 0).clamp(-steepest_slope, steepest_slope)
+  // A level line settles a tie, and is all there is if nothing shows growth.
+  if slopes.size % 2 == 0 { slopes.push(0) }
+  (median(slopes) else panic("there's an odd number")).clamp(-steepest_slope, steepest_slope)
 }
 
 // Of an even number it's the lower middle one, since the mean of a good weight and a spoiled one is
