@@ -62,6 +62,24 @@ test "one spoiled weight after a break doesn't make a trend of its own" {
   expect after_a_break([0, 0, 0], each(250, 350)) != :accepted
 }
 
+// Each day has one visit, whose readings are a minute apart.
+fn visit_verdicts(kgs: [List<Int>]) -> List<Verdict> {
+  var readings = List<Reading>()
+  for day, of_visit in kgs {
+    for minute, kg in of_visit {
+      first = reading(day, 6, kg * 1_000)
+      readings.push(Reading { ..first, at: first.at + 1m * minute })
+    }
+  }
+
+  verdicts(readings)
+}
+
+test "an animal that steps halfway on and then crosses isn't given the half weight" {
+  expect visit_verdicts([[165, 300], [166, 301], [167, 302], [303], [304]])
+    == [:too_light, :accepted, :too_light, :accepted, :too_light, :accepted, :accepted, :accepted]
+}
+
 test "a fast-growing calf and a cow that's failing are both followed" {
   expect daily_verdicts(List.filled_by(60, day => 40 + day * 3 / 2)).all(each => each == :accepted)
   expect daily_verdicts(List.filled_by(60, day => 500 - 2 * day)).all(each => each == :accepted)
