@@ -125,6 +125,30 @@ test "however seldom an animal crosses, one weight far from all its others is ne
   }
 }
 
+// An animal has a habit that spoils its weight by much the same each time, at some of its visits or
+// all. Gut fill varies by 1% either way.
+test "a weight from some visits never beats the one from all, be it lighter or heavier" (
+  seed: u32,
+) {
+  var rng = random.new(seed)
+  (kg, habit) = (200 + rng.below(400), 1 + rng.below(4))
+  percent = if rng.below(2) == 0 { 30 + rng.below(40) } else { 145 + rng.below(60) }
+  kgs = List.filled_by(3 + rng.below(30), _ => {
+    good = kg * (99 + rng.below(3)) / 100
+    var of_visit: List<Int> = [good]
+    if rng.below(4) < habit { of_visit.insert(rng.below(2), good * percent / 100) }
+    of_visit
+  })
+
+  // If every visit has both, nothing shows which is the animal's.
+  judged = visit_verdicts(kgs)
+  is_plain = kgs.size <= reach_days + 1 and kgs.any(of_visit => of_visit.size == 1)
+  for index, weight in kgs.join([]) {
+    is_good = (weight - kg).abs() * 20 < kg
+    if is_plain or not is_good { expect (judged[index] == :accepted) == is_good }
+  }
+}
+
 // Each of 200 animals crosses twice a day for 60 days. Its gut fill varies by 3% either way, and a
 // quarter of its weights are spoiled, by 15% or more.
 test "in a simulated herd, no spoiled weight is accepted and 99% of the good ones are" {
