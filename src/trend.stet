@@ -43,6 +43,11 @@ fn is_near(grams: Int, expected: Int) -> Bool {
   (grams - expected).abs() * 100 <= expected * tolerance_percent
 }
 
+// Whether both could be near one trend.
+fn could_agree(lighter: Int, heavier: Int) -> Bool {
+  heavier * (100 - tolerance_percent) <= lighter * (100 + tolerance_percent)
+}
+
 // A day on which the animal crossed. It has no trend if too few visits agree on one.
 pub data JudgedDay { day: DayNumber, trend: Grams?, readings: List<Reading> }
 
@@ -67,7 +72,9 @@ pub fn judge(readings: [Reading], first: Int, last: Int) -> List<JudgedDay> {
   days
 }
 
-data Visit { day: DayNumber, grams: Grams }
+// `rival` is a second weight with as good a claim to be the visit's, as when an animal steps
+// halfway on and then crosses.
+data Visit { day: DayNumber, grams: Grams, rival: Grams? = none }
 
 fn Visit.carried_to(self, day: DayNumber, slope: Int) -> Int { @grams + slope * (day - @day) }
 
@@ -76,22 +83,26 @@ fn Visit.carried_to(self, day: DayNumber, slope: Int) -> Int { @grams + slope * 
 fn visits_in(readings: [Reading]) -> List<Visit> {
   var visits = List<Visit>()
   for of_hour in readings.chunks_by(reading => (reading.day, reading.at.round_down(1h))) {
-    if median(of_hour.filter_map(reading => reading.grams)) is some(grams) {
-      visits.push(Visit { day: of_hour[0].day, grams })
-    }
+    weights = of_hour.filter_map(reading => reading.grams).sorted()
+    if weights.is_empty() { continue }
+    (lighter, heavier) = (weights[(weights.size - 1) / 2], weights[weights.size / 2])
+    rival = if could_agree(lighter, heavier) { none } else { some(heavier) }
+    visits.push(Visit { day: of_hour[0].day, grams: lighter, rival })
   }
 
   visits
 }
 
 // Good weights bunch together and spoiled ones scatter, so the trend is the middle of the largest
-// bunch. Returns none unless that has most of the visits, or twice as many as any other.
+// bunch. Returns none unless that has most of the visits, or twice as many as any other. A visit
+// with a rival weight counts for both.
 fn trend_on(day: DayNumber, visits: [Visit]) -> Grams? {
   slope = slope_of(visits)
-  carried_to_day = visits.map(visit => visit.carried_to(day, slope)).sorted()
+  votes = visits + visits.filter_map(visit => Visit { day: visit.day, grams: try visit.rival })
+  carried_to_day = votes.map(visit => visit.carried_to(day, slope)).sorted()
   level = try median(copy largest_bunch(carried_to_day))
   others = carried_to_day.filter(grams => not is_near(grams, level))
-  agreeing = visits.filter(visit => is_near(visit.carried_to(day, slope), level))
+  agreeing = votes.filter(visit => is_near(visit.carried_to(day, slope), level))
   stands_out = agreeing.size > others.size or agreeing.size >= 2 * largest_bunch(others).size
   is_confirmed = agreeing.size >= min_agreeing_visits and is_borne_out(level, agreeing)
   if is_confirmed and stands_out { Grams.of(level) } else { none }
@@ -108,11 +119,7 @@ fn is_borne_out(level: Int, visits: [Visit]) -> Bool {
 fn largest_bunch(sorted: [Int]) -> [Int] {
   var start = 0, best = sorted[..0]
   for end, heaviest in sorted {
-    while start < end
-        and heaviest * (100 - tolerance_percent) > sorted[start] * (100 + tolerance_percent) {
-      start += 1
-    }
-
+    while start < end and not could_agree(sorted[start], heaviest) { start += 1 }
     if end + 1 - start > best.size { best = sorted[start..end + 1] }
   }
 
