@@ -50,6 +50,17 @@ test "a pair who linger on the platform count as one visit" {
   expect verdicts(readings) == List.filled(3, Verdict.accepted) + List.filled(40, Verdict.too_heavy)
 }
 
+test "a pair who linger as the hour turns still count as one visit" {
+  pair = reading(1, 7, 600_000)
+  readings = [
+    reading(0, 6, 300_000),
+    Reading { ..pair, at: pair.at - 1m },
+    pair,
+    reading(2, 6, 600_000),
+  ]
+  expect verdicts(readings).all(each => each == :unconfirmed)
+}
+
 // The verdict on one weight that comes on day 14, after three of 300 kg on these days.
 fn after_a_break(days: [DayNumber], kg: Int) -> Verdict {
   before = List.filled_by(3, index => reading(days[index], 6 + 2 * index, 300_000))
