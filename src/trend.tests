@@ -112,6 +112,21 @@ test "a day's verdicts don't depend on which other days are asked for" (kgs: Lis
   expect judge(nearby, day, day) == judge(readings, 0, 1_000).filter(each => each.day == day)
 }
 
+type Minute = Int where 0 <= it < 180
+
+test "verdicts are the same wherever the clock's hours fall" (
+  crossed: List<(Bool, Minute, Bool)>,
+  later: Minute,
+) {
+  readings = crossed.sorted().map(((is_next_day, minute, is_pair)) => {
+    at_six = reading(if is_next_day { 1 } else { 0 }, 6, if is_pair { 600_000 } else { 300_000 })
+    Reading { ..at_six, at: at_six.at + 1m * minute }
+  })
+
+  expect verdicts(readings.map(each => Reading { ..each, at: each.at + 1m * later }))
+    == verdicts(readings)
+}
+
 // Each animal crosses only a few times, in bursts with breaks between. Its gut fill varies by 3%
 // either way, and one more weight is at least 13% outside all the others.
 test "however seldom an animal crosses, one weight far from all its others is never accepted" (
