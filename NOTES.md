@@ -25,7 +25,7 @@ Reports
 
 Weights
 - A weight is spoiled if it's more than 6% from its trend. That was chosen on simulated cattle, and hasn't been checked against a real station's readings.
-- A day's trend comes from the 14 days before and after it, so a verdict may change until those are in. An hour's readings count as one visit.
+- A day's trend comes from the 14 days before and after it, so a verdict may change until those are in. The readings in the hour from a first weight count as one visit, which ends at midnight if that's sooner.
 - Weights are `unconfirmed`, and unused, until at least three visits agree. Those have to be most of the visits, or twice as many as agree on any other weight.
 - A visit counts for its middle weight. If it has two middle ones that can't both be right, it counts for each. So an animal with the same two weights at every visit stays `unconfirmed`.
 - A trend is used only if two of those visits really weighed at least 94% of it, and two at most 106%. So the first weight after a break is `unconfirmed` if it's far from the earlier ones, until another bears it out.

@@ -78,16 +78,20 @@ data Visit { day: DayNumber, grams: Grams, rival: Grams? = none }
 
 fn Visit.carried_to(self, day: DayNumber, slope: Int) -> Int { @grams + slope * (day - @day) }
 
-// The readings in one hour are one visit, so that a pair who stand on the platform and are weighed
-// again and again can't outvote the rest.
+// A visit lasts an hour from its first weight, so that a pair who stand on the platform and are
+// weighed again and again can't outvote the rest. It ends at midnight, so that a day's visits are
+// the same whichever other days were read.
 fn visits_in(readings: [Reading]) -> List<Visit> {
-  var visits = List<Visit>()
-  for of_hour in readings.chunks_by(reading => (reading.day, reading.at.round_down(1h))) {
-    weights = of_hour.filter_map(reading => reading.grams).sorted()
-    if weights.is_empty() { continue }
-    (lighter, heavier) = (weights[(weights.size - 1) / 2], weights[weights.size / 2])
+  var visits = List<Visit>(), start = 0
+  weighed = readings.filter(reading => reading.grams is not none)
+  while weighed.get(start) is some(first) {
+    rest = weighed[start..]
+    size = rest.find_where(next => next.day != first.day or next.at - first.at >= 1h) else rest.size
+    weights = rest[..size].filter_map(reading => reading.grams).sorted()
+    (lighter, heavier) = (weights[(size - 1) / 2], weights[size / 2])
     rival = if could_agree(lighter, heavier) { none } else { some(heavier) }
-    visits.push(Visit { day: of_hour[0].day, grams: lighter, rival })
+    visits.push(Visit { day: first.day, grams: lighter, rival })
+    start += size
   }
 
   visits
