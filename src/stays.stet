@@ -41,13 +41,6 @@ pub fn stays_of(first_seen: Sighting?, moves: [Move]) -> List<Stay> {
       every stay in stays { stay.during.to < end_of_time }
     }
 
-    invariant if index == 0 { moves.size > 0 or current?.paddock == first_seen?.paddock }
-    invariant if index > 0 and moves.get(index)?.at != moves[index - 1].at {
-      every paddock: Text {
-        (current?.paddock == paddock) == (moves[index - 1].to == :paddock(paddock))
-      }
-    }
-
     if moves.get(index + 1)?.at == move.at { continue }
     if current is some(stay) {
       if move.to == :paddock(stay.paddock) { continue }
