@@ -1,7 +1,10 @@
 # Notes
 
 ## Open questions
-None.
+- **Can a muster miss an animal?** Today a move `from` a paddock is taken to get every animal that could have been nowhere else. One that's left behind is listed as overdue if the old paddock's platform is offline, though it drinks there. Watching the old paddock too, until the animal is seen in the new one, would rule that out. But an animal that died there would then be only `unknown` whenever the empty paddock's platform was switched off.
+- **Is a platform whose tag reader has failed still watching?** Today it is, so if it goes on reporting crossings with no tags, its whole mob becomes overdue. Its time could count as offline if it had crossings and none with a tag. But then one beast with no tag could keep a thirsty one in `unknown`.
+- **What becomes of the backlog of a platform that's carted?** Retiring it ends its key at once. If it sends the backlog with its new key, that time counts as watched in the new paddock, whose animals may become overdue, and new tags are booked there. So send the backlog first. The old key could be allowed to report on the time before it was retired, but a stolen one then could too.
+- **Should one garbled crossing hold up its report?** Today a `tag` that isn't text, or a `kg` such as `"ERR"`, `NaN` or `1e999`, gets 400 for the whole report, so that time stays offline until it's sent again with `null`. Such a weight could be taken as none.
 
 ## Rules that must always hold
 1. Selling, moving or buying animals never looks like weight gained or lost. Herd gain uses only animals weighed in both periods.
@@ -29,6 +32,7 @@ Weights
 - Weights are `unconfirmed`, and unused, until at least three visits agree. Those have to be most of the visits, or twice as many as agree on any other weight.
 - A visit counts for its middle weight. If it has two middle ones that can't both be right, it counts for each. So an animal with the same two weights at every visit stays `unconfirmed`.
 - A trend is used only if two of those visits really weighed at least 94% of it, and two at most 106%. So the first weight after a break is `unconfirmed` if it's far from the earlier ones, until another bears it out.
+- Spoiled weights that agree with each other, and outnumber the good ones around them, are taken for the animal's own. That's likeliest when it seldom crosses, or always in the same company.
 - A day's weight is the mean of its accepted ones.
 
 Moves

@@ -64,18 +64,27 @@ The numbers are those of the rules in NOTES.md. The proofs take the store's word
 |-|-|-|
 | 1. Turnover isn't gain | An animal that's added to a gain counts exactly when it has an accepted weight in both periods, and otherwise changes nothing. For a paddock, both have to be from one stay in it, and, given the moves in order, none to elsewhere falls within a stay unless it was corrected at once. Weights that never fall add no loss. | Going through the herd, the dates of readings and periods, picking the stay, and the size of the gain. src/gain_trial.tests compares those with a plain model, over drawn sales, purchases, moves, time zones and orders of arrival. |
 | 2. A rejected weight is a sighting | Saving a report keeps every crossing that has a readable tag, whatever its weight. No route can save a crossing without counting it as a sighting, or turn a last sighting back. | That the lists go by that sighting. |
-| 3. Offline isn't overdue | An animal is overdue only if, for the whole limit at a stretch, every platform in service was watching wherever it really was. That holds for every path that fits its recent sightings and the moves, and counts a platform from its earliest report. A platform's watched time is exactly the spans that were recorded for it. | Gathering those sightings and moves in order, working out since when it's unseen, and saving a report's span along with its crossings. src/water_trial.tests checks the lists against what simulated cattle really did. |
-| 4. The unseen are always listed | Given how long it's been unseen, an animal is `overdue` or `unknown` exactly when that's at least the limit. Given the places and platforms, it's `overdue` whenever they show it. | Going through the herd, how long each has been unseen, and that no needless paddock or outage holds one back as `unknown`. |
-| 5. Spoiled weights go nowhere | A weight is accepted exactly when it's within 6% of the day's trend. A day's weight is the mean of just the accepted ones. The compiler lets gains and growth lines take no other kind of weight. | Finding the trend, on simulated cattle and never yet on real ones. src/spoiled_trial.tests checks that adding spoiled weights changes no day's weight, gain or sale date. |
+| 3. Offline isn't overdue | An animal is overdue only if, for the whole limit at a stretch, every platform in service was watching wherever its recent sightings and the moves allow it to be. That takes it to get through a fence only to a trough where it's seen, or back again, and takes a muster to miss none that are in the paddock. A platform counts from its earliest report. A platform's watched time is exactly the spans that were recorded for it. | Gathering those sightings and moves, working out since when it's unseen, and saving a report's span along with its crossings. src/water_trial.tests checks the lists against what simulated cattle really did. |
+| 4. The unseen are always listed | Given how long it's been unseen, an animal is `overdue` or `unknown` exactly when that's at least the limit. Given the places and platforms, it's `overdue` whenever they show it. Each sighting or move adds at most one stay in a paddock to look up. | Going through the herd, how long each has been unseen, that no needless paddock or outage holds one back as `unknown`, and that the list comes in time. |
+| 5. Spoiled weights go nowhere | A weight is accepted exactly when it's within 6% of the day's trend. A day's weight is the mean of just the accepted ones. The compiler lets gains and growth lines take no other kind of weight. | Finding the trend, on simulated cattle and never yet on real ones. src/spoiled_trial.tests checks that adding spoiled weights changes no day's weight, gain or sale date, for animals that cross four times a day. For those that seldom cross, src/trend.tests checks that a single weight 13% outside all the others is never accepted. |
 | 6. Reports are kept | No route can change or remove a crossing. | That acknowledged reports survive crashes, power cuts and retries, and that order and repeats make no difference. |
 | 7. Only our own | Nothing. | Who may call each route, that a stranger or a platform learns nothing of the herd, and that no key is logged or saved. |
-| 8. A paddock's move takes who is there | Given the saved moves and an animal's first sighting, a move of a whole paddock is among its moves exactly when the earlier ones, or else that sighting, leave it in that paddock. Every move that lists it is among them too, nothing else is, and they're in order. | Saving and undoing moves, `head` and `empty_paddock`, that no move is shown twice, that each route goes by those moves, and converting an earlier build's. src/books_trial.tests compares paddocks, moves and the lists with a plain replay of the station. |
+| 8. A paddock's move takes who is there | Given the saved moves and an animal's first sighting, a move of a whole paddock is among its moves exactly when the earlier ones, or else that sighting, leave it in that paddock. Every move that lists it is among them too, nothing else is, and they're in order. Given an animal's moves in order, it has a stay that hasn't ended in just the paddock where the last of them, or else that sighting, leaves it. | Saving and undoing moves, `head` and `empty_paddock`, that no move is shown twice, that each route goes by those moves, and converting an earlier build's. src/books_trial.tests compares paddocks, moves and the lists with a plain replay of the station. |
 | 9. Order of arrival doesn't matter | Nothing beyond rule 8, which goes only by what's saved. | src/books_trial.tests shuffles drawn moves and crossings, and gets the same books. |
 
 It's also proved that a likely date is the first day, from today on, when the animal's growth line is at sale weight. Fitting the line is only tested.
 
 **Checked on every change to the data, and not proved:** paddocks and platforms are never removed, a platform stays in its paddock, and a move takes a known animal, or the mob in a known paddock, to a known place.
 
-**What nothing rules out** is among the other rules in NOTES.md. Chiefly, rule 3 can't cover an animal that gets through a fence unseen, and rule 1 takes a tag to be one animal for life.
+**What nothing rules out** is among the open questions and other rules in NOTES.md. Chiefly, rule 3 can't cover an animal that gets through a fence unseen or is missed at a muster, rule 5 can't tell spoiled weights that agree and outnumber the good ones, and rule 1 takes a tag to be one animal for life.
 
-test/station.stet runs a simulated station through the built server. With 10,000 head and 4.2 million crossings, it used about 140 MB of memory and 230 MB of disk, and gain over 14 days took 1.5 seconds. With 10,000 head and a year of weekly mob moves, posting a move or reading the books for a list takes about 0.1 seconds. GET /overdue takes longer the more animals are unseen, and the more mobs were moved since: 2 seconds if all of ten mobs have been unseen for that year.
+test/station.stet runs a simulated station through the built server. With 10,000 head and 4.2 million crossings, it used about 140 MB of memory and 230 MB of disk, and gain over 14 days took 1.5 seconds. With 10,000 head and a year of weekly mob moves, posting a move or reading the books for a list takes about 0.1 seconds. That grows with the moves, and after four years of daily ones, a move `from` a paddock is refused as `over_cpu`. A move by tags doesn't read the books.
+
+GET /overdue takes longer the more animals are unseen, and the more moves and outages there were since. It gives up after two minutes. With 10,000 head in fifty mobs that are moved weekly, it took:
+
+| Unseen | Platforms | Seconds |
+|-|-|-|
+| 300 head for a year | Always watching | 0.4 |
+| 300 head for a year | Off each night | 1.5 |
+| All for a year | Always watching | 6 |
+| All for four months | Off each night | 18 |
