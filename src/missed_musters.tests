@@ -1,0 +1,157 @@
+// Animals that a muster may have left behind.
+import server/scenarios { day, wait }
+import ./scenes {
+  add_paddock, add_platform_since, ago, column, manager, move, move_mob, TestCrossing, TestPlatform,
+  with_server, worker,
+}
+
+with scenarios
+
+// An hour of a day in a month that runs on past its 31st. The scene begins at the first muster.
+fn on(date: Int, hour: Int) -> Moment { ago(24h * (20 - date) + 1h * (10 - hour)) }
+
+const mustered = on(20, 10)
+const now = on(38, 10)
+
+fn paddock_with_platform(name: Str) -> TestPlatform {
+  add_paddock(name)
+  add_platform_since(name, on(1, 0))
+}
+
+// Those animals cross at 06:00 on each day of the span.
+fn watch(platform: TestPlatform, from: Moment, to: Moment, tags: [Text] = []) {
+  times = List.filled_by(38, days => on(1 + days, 6)).filter(at => from <= at <= to)
+  crossings = tags.flat_map(tag => times.map(at => TestCrossing { tag, at, kg: 300.0 }))
+  expect platform.report(from, to, crossings).status() == 200
+}
+
+// The list that A is on, and its paddock there.
+fn listing() -> Text {
+  reply = worker().get("/overdue")
+  for list in ["overdue", "unknown"] {
+    index = column(reply, list, "tag").find("A") else continue
+    return "{list} in {reply.text_at("{list}.{index}.paddock")}"
+  }
+
+  "neither"
+}
+
+data Platforms { north: TestPlatform, south: TestPlatform, east: TestPlatform }
+
+// A and B drank in north until the muster, and no platform has reported on the time since.
+fn before_muster() -> Platforms {
+  north = paddock_with_platform("north")
+  watch(north, on(1, 0), mustered, ["A", "B"])
+  Platforms { north, south: paddock_with_platform("south"), east: paddock_with_platform("east") }
+}
+
+fn muster(from: Str, to: Str, at: Moment) { expect move_mob(from, to, at).status() == 201 }
+
+// The mob was moved south, where only B has been seen.
+fn with_mob_in_south(scene: fn(Platforms)) {
+  with_server(() => {
+    platforms = before_muster()
+    wait(18 * day)
+    muster("north", "south", mustered)
+    watch(platforms.south, mustered, now, ["B"])
+    scene(platforms)
+  })
+}
+
+test "an animal that may have been left behind is unknown until that platform's backlog comes" {
+  is_left_behind = each(false, true)
+  with_mob_in_south(platforms => {
+    expect listing() == "unknown in south"
+    watch(platforms.north, mustered, now, if is_left_behind { ["A"] } else { [] })
+    expect listing() == if is_left_behind { "neither" } else { "overdue in south" }
+  })
+}
+
+test "a sighting anywhere rules out the paddock that the mob left" {
+  with_mob_in_south(platforms => {
+    watch(platforms.east, mustered, now)
+    watch(each(platforms.south, platforms.east), on(21, 6), on(21, 6), ["A"])
+    expect listing() == "overdue in south"
+  })
+}
+
+test "so does a move that lists its tag, in place of the mob's or after it" {
+  with_server(() => {
+    platforms = before_muster()
+    wait(18 * day)
+    watch(platforms.south, mustered, now, ["B"])
+    is_mustered = each(false, true)
+    if is_mustered { muster("north", "south", mustered) }
+    move(["A", "B"], "south", if is_mustered { on(30, 10) } else { mustered })
+    expect listing() == "overdue in south"
+    expect worker().get("/overdue").text_at("overdue.0.watched.from")
+      == "{if is_mustered { on(30, 10) } else { on(20, 6) }}"
+  })
+}
+
+test "a paddock that never had a platform holds nothing back" {
+  with_server(() => {
+    add_paddock("north")
+    south = paddock_with_platform("south")
+    move(["A", "B"], "north", on(1, 0))
+    wait(18 * day)
+    muster("north", "south", mustered)
+    watch(south, mustered, now, ["B"])
+    expect listing() == "overdue in south"
+  })
+}
+
+test "nor does one whose platform was retired as its reports ended" {
+  with_server(() => {
+    platforms = before_muster()
+    expect manager().post("/platforms/{platforms.north.id}/retire", "").status() == 200
+    wait(18 * day)
+    muster("north", "south", mustered)
+    watch(platforms.south, mustered, now, ["B"])
+    expect listing() == "overdue in south"
+  })
+}
+
+test "each muster since it was last seen may have missed it" {
+  with_server(() => {
+    Platforms { north, south, east } = before_muster()
+    wait(18 * day)
+    muster("north", "south", mustered)
+    muster("south", "east", on(21, 10))
+    watch(south, mustered, on(21, 10), ["B"])
+    watch(east, on(21, 10), now, ["B"])
+    (first, second) = each((north, south), (south, north))
+    watch(first, mustered, now)
+    expect listing() == "unknown in east"
+    watch(second, mustered, now)
+    expect listing() == "overdue in east"
+  })
+}
+
+test "a mob that passes through the yards is still watched" {
+  with_server(() => {
+    Platforms { north, south, east: _ } = before_muster()
+    add_paddock("yards")
+    wait(18 * day)
+    muster("north", "yards", mustered)
+    muster("yards", "south", on(20, 16))
+    watch(south, mustered, now, ["B"])
+    expect listing() == "unknown in south"
+    watch(north, mustered, now)
+    expect listing() == "overdue in south"
+  })
+}
+
+test "another mob may take it along, which matters only if it goes to a platform" {
+  with_mob_in_south(platforms => {
+    add_paddock("yards")
+    watch(platforms.north, mustered, now)
+    move(["C"], "north", on(20, 12))
+    muster("north", "yards", on(21, 10))
+    expect listing() == "overdue in south"
+    muster("yards", "east", on(21, 12))
+    expect listing() == "unknown in south"
+    watch(platforms.east, on(21, 12), now, ["C"])
+    expect listing() == "overdue in south"
+  })
+}
