@@ -10,7 +10,7 @@ import ./spans { end_of_time, Span }
 import ./state { database, Platform, State }
 import ./stays { current_stay, Stay, stay_at }
 import ./watering { all_watching, is_watched, Presence, Standing, Watch }
-import ./whereabouts { Clue, fits, is_in_order, leg, News, Trail }
+import ./whereabouts { Clue, fits, is_in_order, leg, News, Place, Trail }
 
 pub fn add_routes(edit router: http.Router<Text>) {
   router.with(http.Options { time_limit: 120s }, group => group.read("GET /overdue", list))
@@ -75,14 +75,18 @@ fn standing(state: State, trail: Trail, unseen: Span, limit: Duration) -> Standi
   claim (result is :fine) == (unseen.to - unseen.from < limit)
   claim if result is :overdue(span) { unseen.contains(span) and span.to - span.from >= limit }
 
-  // Wherever the animal really was in that span, it couldn't have drunk there unseen.
+  // Wherever the animal really was in that span, no platform there was offline. Unless a muster
+  // had missed it, there was a platform, so it couldn't have drunk there unseen.
   claim if result is :overdue(span) {
-    every path: List<Text?> {
+    every path: List<Place> {
       if fits(path, trail) {
         every index, place in path {
           every moment: Moment {
-            if place is some(paddock) and leg(trail, index).has(moment) and span.has(moment) {
-              is_paddock_watched(state, paddock, moment)
+            if place.paddock is some(paddock)
+                and leg(trail, index).has(moment)
+                and span.has(moment) {
+              has_none_offline(state, paddock, moment)
+                and (place.is_missed or has_platform(state, paddock, moment))
             }
           }
         }
@@ -96,7 +100,15 @@ fn standing(state: State, trail: Trail, unseen: Span, limit: Duration) -> Standi
 
 // The paddock had a platform in service, and every such platform has reported on that moment.
 spec fn is_paddock_watched(state: State, paddock: Str, moment: Moment) -> Bool {
-  (any id: Text { is_serving(state, id, paddock, moment) }) and every id: Text {
+  has_platform(state, paddock, moment) and has_none_offline(state, paddock, moment)
+}
+
+spec fn has_platform(state: State, paddock: Str, moment: Moment) -> Bool {
+  any id: Text { is_serving(state, id, paddock, moment) }
+}
+
+spec fn has_none_offline(state: State, paddock: Str, moment: Moment) -> Bool {
+  every id: Text {
     if is_serving(state, id, paddock, moment) { state.uptime.was_watching(id, moment) }
   }
 }

@@ -1,5 +1,6 @@
-// Plays out two weeks on a small station, where platforms fail and cattle stray, and posts what
-// happened in any order. The overdue list is then checked against what the cattle really did.
+// Plays out two weeks on a small station, where platforms fail, cattle stray and musters miss some,
+// and posts what happened in any order. The overdue list is then checked against what the cattle
+// really did.
 import random
 import server/scenarios
 import ./scenes {
@@ -24,6 +25,7 @@ data Cow {
   paddock: Text,
   drinks_until: Int,             // a round
   haunts: List<Text> = [],       // for a stray, the paddocks that it goes between
+  is_missed: Bool = false,       // It was left behind by a muster, and hasn't been heard of since.
   unseen_since: Moment? = none,  // It's none until the service has heard of the cow.
 }
 
@@ -41,26 +43,33 @@ fn Station.move_stock(edit self, at: Moment, edit rng: random.Rng) {
     (from, to) = (any_paddock(edit rng), any_paddock(edit rng))
     @posts.push(:mob(from, to, at))
     for edit cow in @cows {
-      is_left_behind = not cow.haunts.is_empty() and rng.below(2) == 0
-      if cow.paddock == from and not is_left_behind { cow.paddock = to }
+      if cow.paddock != from { continue }
+      is_stray = not cow.haunts.is_empty()
+      if rng.below(if is_stray { 2 } else { 4 }) > 0 {
+        cow.paddock = to
+      } else if not is_stray {
+        cow.is_missed = true
+      }
     }
   } else {
     edit cow = @cows[rng.below(head)]
     cow.paddock = any_paddock(edit rng)
     cow.haunts = []
+    cow.is_missed = false
     cow.unseen_since = cow.unseen_since else at
     @posts.push(:named(cow.tag, cow.paddock, at))
   }
 }
 
 // A cow keeps to one trough in each paddock. It gets through a fence unseen only to a paddock where
-// it has been seen before, since nothing could tell the service of any other (NOTES.md).
+// it has been seen before, since nothing could tell the service of any other (NOTES.md). So one
+// that was missed doesn't begin to stray until it's seen.
 fn Station.drink(edit self, round: Int, edit rng: random.Rng) {
   at = start_of(round) + 1h
   var crossings = trough_paddocks.map(_ => List<TestCrossing>())
   for number, edit cow in @cows {
     if round >= cow.drinks_until { continue }
-    if cow.unseen_since is not none and rng.below(15) == 0 {
+    if cow.unseen_since is not none and not cow.is_missed and rng.below(15) == 0 {
       next = any_paddock(edit rng)
       if next != cow.paddock and (cow.haunts.has(next) or @is_online[trough_in(next, number)]) {
         cow.haunts.append([cow.paddock, next])
@@ -72,6 +81,7 @@ fn Station.drink(edit self, round: Int, edit rng: random.Rng) {
     if @is_online[trough] {
       crossings[trough].push(TestCrossing { tag: cow.tag, at, kg: F64(rng.below(2_000)) })
       cow.unseen_since = at
+      cow.is_missed = false
     }
   }
 

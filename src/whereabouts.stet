@@ -16,27 +16,35 @@ pub data Clue { at: Moment, news: News }
 // heard from then on, in order of time.
 pub data Trail { start: Moment, first: Text?, clues: List<Clue> }
 
-// Whether an animal that was really in one paddock could be in the other after this. None is off
-// the station. It may go straight back from a trough where it was seen. A muster is taken to miss
-// none that are really in the paddock (NOTES.md).
-spec fn could_follow(before: Text?, news: News, after: Text?) -> Bool {
+// Where an animal really is. It has no paddock if it's off the station. `is_missed` is true if it's
+// there only because a muster missed it.
+pub data Place { paddock: Text?, is_missed: Bool }
+
+// Whether an animal that was really in one place could be in the other after this. It may go
+// straight back from a trough where it was seen, unless it had been missed. Any muster may miss it.
+spec fn could_follow(before: Place, news: News, after: Place) -> Bool {
+  has_stayed = after.paddock == before.paddock
   match news {
-    :seen_in(paddock) => after == paddock or after == before
-    :named(to) => is_at(after, to)
-    :with_mob(from, to) => is_at(after, to) or (after == before and before != from)
-    :without_it(from, to) => after == before or (is_at(after, to) and before == from)
+    :seen_in(paddock) => not after.is_missed
+      and (after.paddock == paddock or (has_stayed and not before.is_missed))
+    :named(to) => not after.is_missed and is_at(after.paddock, to)
+    :with_mob(from, to) => (not after.is_missed and is_at(after.paddock, to))
+      or (has_stayed and after.is_missed == (before.is_missed or before.paddock == from))
+    :without_it(from, to) => after.is_missed == before.is_missed
+      and (has_stayed or (is_at(after.paddock, to) and before.paddock == from))
   }
 }
 
-spec fn is_at(place: Text?, destination: Destination) -> Bool {
-  if destination is :paddock(name) { place == name } else { place is none }
+spec fn is_at(paddock: Text?, destination: Destination) -> Bool {
+  if destination is :paddock(name) { paddock == name } else { paddock is none }
 }
 
 // Whether the animal could really have gone this way. `path` has where it was at first, and then
 // after each clue.
-pub spec fn fits(path: [Text?], trail: Trail) -> Bool {
+pub spec fn fits(path: [Place], trail: Trail) -> Bool {
   path.size == trail.clues.size + 1
-    and path[0] == trail.first
+    and path[0].paddock == trail.first
+    and not path[0].is_missed
     and every index, clue in trail.clues { could_follow(path[index], clue.news, path[index + 1]) }
 }
 
@@ -60,8 +68,8 @@ pub spec fn has_stay(stays: [Stay], paddock: Str, moment: Moment) -> Bool {
 // that stay began.
 data Places { ended: List<Stay> = [], since: Map<Text, Moment> = Map() }
 
-spec fn Places.allow(self, place: Text?) -> Bool {
-  if place is some(paddock) { @since.has(paddock) } else { true }
+spec fn Places.allow(self, place: Place) -> Bool {
+  if place.paddock is some(paddock) { @since.has(paddock) } else { true }
 }
 
 spec fn Places.cover(self, paddock: Str, moment: Moment) -> Bool {
@@ -74,9 +82,9 @@ spec fn Places.all_began_by(self, moment: Moment) -> Bool {
 
 fn Places.hear(edit self, clue: Clue) {
   // Wherever it really went is kept, and so is wherever it may have been before.
-  claim every before: Text? {
-    every after: Text {
-      if (old self).allow(before) and could_follow(before, clue.news, after) { @since.has(after) }
+  claim every before: Place {
+    every after: Place {
+      if (old self).allow(before) and could_follow(before, clue.news, after) { @allow(after) }
     }
   }
 
@@ -132,11 +140,11 @@ pub fn possible_stays(trail: Trail, now: Moment) -> List<Stay> {
   proved require is_in_order(trail.clues)
 
   // However it really went, it was always in one of them.
-  claim every path: List<Text?> {
+  claim every path: List<Place> {
     if fits(path, trail) {
       every index, place in path {
         every moment: Moment {
-          if place is some(paddock)
+          if place.paddock is some(paddock)
               and leg(trail, index).has(moment)
               and trail.start <= moment < now {
             has_stay(result, paddock, moment)
@@ -155,15 +163,15 @@ pub fn possible_stays(trail: Trail, now: Moment) -> List<Stay> {
     invariant places.ended.size + places.since.size <= done + 1
     invariant places.all_began_by(max(trail.start, leg(trail, done).from))
     invariant every index in 0..done { trail.clues[index].at <= leg(trail, done).from }
-    invariant every path: List<Text?> {
+    invariant every path: List<Place> {
       if fits(path, trail) { places.allow(path[done]) }
     }
 
-    invariant every path: List<Text?> {
+    invariant every path: List<Place> {
       if fits(path, trail) {
         every index in 0..done {
           every moment: Moment {
-            if path[index] is some(paddock)
+            if path[index].paddock is some(paddock)
                 and leg(trail, index).has(moment)
                 and trail.start <= moment {
               places.cover(paddock, moment)
