@@ -1,7 +1,6 @@
 # Notes
 
 ## Open questions
-- **Can a muster miss an animal?** Today a move `from` a paddock is taken to get every animal that could have been nowhere else. One that's left behind is listed as overdue if the old paddock's platform is offline, though it drinks there. Watching the old paddock too, until the animal is seen in the new one, would rule that out. But an animal that died there would then be only `unknown` whenever the empty paddock's platform was switched off.
 - **Is a platform whose tag reader has failed still watching?** Today it is, so if it goes on reporting crossings with no tags, its whole mob becomes overdue. Its time could count as offline if it had crossings and none with a tag. But then one beast with no tag could keep a thirsty one in `unknown`.
 - **What becomes of the backlog of a platform that's carted?** Retiring it ends its key at once. If it sends the backlog with its new key, that time counts as watched in the new paddock, whose animals may become overdue, and new tags are booked there. So send the backlog first. The old key could be allowed to report on the time before it was retired, but a stolen one then could too.
 - **Should one garbled crossing hold up its report?** Today a `tag` that isn't text, or a `kg` such as `"ERR"`, `NaN` or `1e999`, gets 400 for the whole report, so that time stays offline until it's sent again with `null`. Such a weight could be taken as none.
@@ -9,7 +8,7 @@
 ## Rules that must always hold
 1. Selling, moving or buying animals never looks like weight gained or lost. Herd gain uses only animals weighed in both periods.
 2. A rejected weight still counts as a sighting.
-3. An animal is never listed as overdue solely because its platform was offline.
+3. An animal is never listed as overdue solely because its platform was offline, even if a muster missed it.
 4. An animal that hasn't been seen for too long is always brought to my attention, even if its platform was offline.
 5. A weight that's far from the animal's own trend never reaches its curve, a gain or a sale date.
 6. A report that was acknowledged is never lost, and sending it twice or out of order gives the same curves.
@@ -58,7 +57,9 @@ Water
   - one where it was seen in the 14 days up to its last sighting;
   - one that a whole mob was moved to, from a paddock that it may have been in.
 - An animal that gets through a fence unseen, to a trough that it hasn't used in those 14 days, can still be listed as overdue while that trough's platform is offline.
-- A move that lists its tag rules those out. A move `from` its paddock rules that one out only if it could have been nowhere else.
+- A move that lists its tag rules those out. If it may be in more than one of them, a move `from` its paddock rules none out.
+- Any muster may miss an animal. So after each move `from` its paddock it may still be there, or go on with another mob that's moved from there, until it's next seen anywhere or a move lists its tag. The books don't change.
+- A paddock that it could be in only through being missed keeps it from `overdue` only while a platform in service there is offline. So one that died there is `unknown` while that platform is off. With none in service, as in the yards, the paddock holds nothing back.
 - A move that was saved before the service recorded which kind it was rules out no paddock.
 - A platform is in service from its `since`, or from the start of its earliest report if that's earlier. The service can't know that a trough was in use before then, so an animal that drank there may be listed as overdue.
 - Retiring a platform says that its trough is out of use. If cattle still drink there, add the replacement first, or they may be listed as overdue.

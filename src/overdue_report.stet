@@ -9,7 +9,7 @@ import ./sightings { Sighting }
 import ./spans { end_of_time, Span }
 import ./state { database, Platform, State }
 import ./stays { current_stay, Stay, stay_at }
-import ./watering { all_watching, is_watched, Presence, Standing, Watch }
+import ./watering { all_clear, all_watching, any_serving, Presence, Standing, Watch }
 import ./whereabouts { Clue, fits, is_in_order, leg, News, Place, Trail }
 
 pub fn add_routes(edit router: http.Router<Text>) {
@@ -95,18 +95,19 @@ fn standing(state: State, trail: Trail, unseen: Span, limit: Duration) -> Standi
   }
 
   places = whereabouts.possible_stays(trail, unseen.to)
-  watering.standing(unseen, presences(state, places, unseen), limit)
-}
+  anyway = presences(state, places.anyway, unseen, needs_platform: true)
 
-// The paddock had a platform in service, and every such platform has reported on that moment.
-spec fn is_paddock_watched(state: State, paddock: Str, moment: Moment) -> Bool {
-  has_platform(state, paddock, moment) and has_none_offline(state, paddock, moment)
+  // More paddocks can only hold it back, so those needn't be looked up once it's unknown.
+  if watering.standing(unseen, anyway, limit) is :unknown { return :unknown }
+  if_missed = presences(state, places.if_missed, unseen, needs_platform: false)
+  watering.standing(unseen, anyway + if_missed, limit)
 }
 
 spec fn has_platform(state: State, paddock: Str, moment: Moment) -> Bool {
   any id: Text { is_serving(state, id, paddock, moment) }
 }
 
+// Every platform in service there has reported on that moment.
 spec fn has_none_offline(state: State, paddock: Str, moment: Moment) -> Bool {
   every id: Text {
     if is_serving(state, id, paddock, moment) { state.uptime.was_watching(id, moment) }
@@ -162,11 +163,12 @@ fn clues(state: State, books: Books, tag: Str, start: Moment) -> List<Clue> {
   found.sorted_by(clue => clue.at)
 }
 
-fn presences(state: State, places: [Stay], unseen: Span) -> List<Presence> {
+fn presences(state: State, places: [Stay], unseen: Span, needs_platform: Bool) -> List<Presence> {
   claim every place in places {
     every moment: Moment {
-      if place.during.has(moment) and unseen.has(moment) and is_watched(result, moment) {
-        is_paddock_watched(state, place.paddock, moment)
+      if place.during.has(moment) and unseen.has(moment) and all_clear(result, moment) {
+        has_none_offline(state, place.paddock, moment)
+          and (has_platform(state, place.paddock, moment) or not needs_platform)
       }
     }
   }
@@ -174,13 +176,17 @@ fn presences(state: State, places: [Stay], unseen: Span) -> List<Presence> {
   places.filter_map(place => {
     during = place.during.overlap(unseen)
     if during.to <= during.from { return none }
-    Presence { during, platforms: watches(state, place.paddock, during) }
+    Presence { during, platforms: watches(state, place.paddock, during), needs_platform }
   })
 }
 
 fn watches(state: State, paddock: Str, during: Span) -> List<Watch> {
   claim every moment: Moment {
-    if all_watching(result, moment) { is_paddock_watched(state, paddock, moment) }
+    if all_watching(result, moment) { has_none_offline(state, paddock, moment) }
+  }
+
+  claim every moment: Moment {
+    if any_serving(result, moment) { has_platform(state, paddock, moment) }
   }
 
   state.platforms.all_with_key(it => it.paddock, paddock).to_list().map(((id, platform)) => Watch {

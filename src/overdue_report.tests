@@ -197,11 +197,13 @@ test "an animal that had left its mob isn't taken to be with it, though that was
   })
 }
 
-test "the paddock that a mob has left needn't be watched" {
+test "the paddock that a mob has left needn't be watched for an animal that's seen in the new one" {
   with_three_paddocks((a, _, c) => {
     a.send([seen("X", 5 * 24)])
     expect move_mob("a", "c", ago(24h * 4)).int_at("head") == 1
     watch(c, 4 * 24, 0)
+    expect is_unknown("X")
+    c.send([seen("X", 3 * 24)])
     expect listed("overdue") == ["X"]
   })
 }

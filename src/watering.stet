@@ -7,22 +7,36 @@ import ./spans { covers, gaps, Span }
 // One platform: when it was in service, and when it reported that it was watching.
 pub data Watch { service: Span, watched: List<Span> }
 
-// A time when the animal may have been in a paddock, and that paddock's platforms.
-pub data Presence { during: Span, platforms: List<Watch> }
+// A time when the animal may have been in a paddock, and that paddock's platforms. If it could
+// be there only because a muster missed it, the paddock needn't have one in service.
+pub data Presence { during: Span, platforms: List<Watch>, needs_platform: Bool = true }
 
 // `overdue` has the span that shows it. `unknown` means that it's as long unseen, but may have
 // drunk while nothing was watching.
 pub type Standing = fine | overdue(Span) | unknown
 
-// Whether the animal would have been seen, had it come to water at that moment.
+// Whether the animal would have been seen, had it come to a platform at that moment.
 pub spec fn is_watched(presences: [Presence], moment: Moment) -> Bool {
-  (any presence in presences { presence.during.has(moment) }) and every presence in presences {
-    if presence.during.has(moment) { all_watching(presence.platforms, moment) }
+  (any presence in presences { presence.during.has(moment) }) and all_clear(presences, moment)
+}
+
+pub spec fn all_clear(presences: [Presence], moment: Moment) -> Bool {
+  every presence in presences {
+    if presence.during.has(moment) { is_clear(presence, moment) }
   }
 }
 
+spec fn is_clear(presence: Presence, moment: Moment) -> Bool {
+  all_watching(presence.platforms, moment)
+    and (any_serving(presence.platforms, moment) or not presence.needs_platform)
+}
+
+pub spec fn any_serving(platforms: [Watch], moment: Moment) -> Bool {
+  any platform in platforms { platform.service.has(moment) }
+}
+
 pub spec fn all_watching(platforms: [Watch], moment: Moment) -> Bool {
-  (any platform in platforms { platform.service.has(moment) }) and every platform in platforms {
+  every platform in platforms {
     if platform.service.has(moment) { covers(platform.watched, moment) }
   }
 }
@@ -69,11 +83,14 @@ fn blind_spans(unseen: Span, presences: [Presence]) -> List<Span> {
 // The animal may use any trough, so one platform that's offline leaves its paddock blind.
 fn blind_in_paddock(presence: Presence) -> List<Span> {
   claim every moment: Moment {
-    covers(result, moment)
-      == (presence.during.has(moment) and not all_watching(presence.platforms, moment))
+    covers(result, moment) == (presence.during.has(moment) and not is_clear(presence, moment))
   }
 
-  var blind = gaps(presence.platforms.map(platform => platform.service), presence.during)
+  var blind = List<Span>()
+  if presence.needs_platform {
+    blind = gaps(presence.platforms.map(platform => platform.service), presence.during)
+  }
+
   for platform in presence.platforms {
     blind.append(gaps(platform.watched, platform.service.overlap(presence.during)))
   }

@@ -1,5 +1,5 @@
 // Which paddocks an animal may really be in. The books give it one, but it may have got through a
-// fence, and then been left by its own mob or taken with another, without anyone noticing.
+// fence or been missed at a muster, and then been taken with another mob, without anyone noticing.
 import ./spans { end_of_time, Span }
 import ./stays { Destination, Stay }
 
@@ -25,8 +25,8 @@ pub data Place { paddock: Text?, is_missed: Bool }
 spec fn could_follow(before: Place, news: News, after: Place) -> Bool {
   has_stayed = after.paddock == before.paddock
   match news {
-    :seen_in(paddock) => not after.is_missed
-      and (after.paddock == paddock or (has_stayed and not before.is_missed))
+    :seen_in(paddock) =>
+      not after.is_missed and (after.paddock == paddock or (has_stayed and not before.is_missed))
     :named(to) => not after.is_missed and is_at(after.paddock, to)
     :with_mob(from, to) => (not after.is_missed and is_at(after.paddock, to))
       or (has_stayed and after.is_missed == (before.is_missed or before.paddock == from))
@@ -68,10 +68,6 @@ pub spec fn has_stay(stays: [Stay], paddock: Str, moment: Moment) -> Bool {
 // that stay began.
 data Places { ended: List<Stay> = [], since: Map<Text, Moment> = Map() }
 
-spec fn Places.allow(self, place: Place) -> Bool {
-  if place.paddock is some(paddock) { @since.has(paddock) } else { true }
-}
-
 spec fn Places.cover(self, paddock: Str, moment: Moment) -> Bool {
   has_stay(@ended, paddock, moment) or (@since.get(paddock) is some(from) and from <= moment)
 }
@@ -80,44 +76,7 @@ spec fn Places.all_began_by(self, moment: Moment) -> Bool {
   every _, from in @since { from <= moment }
 }
 
-fn Places.hear(edit self, clue: Clue) {
-  // Wherever it really went is kept, and so is wherever it may have been before.
-  claim every before: Place {
-    every after: Place {
-      if (old self).allow(before) and could_follow(before, clue.news, after) { @allow(after) }
-    }
-  }
-
-  claim every paddock: Text {
-    every moment: Moment {
-      if moment < clue.at and (old self).cover(paddock, moment) { @cover(paddock, moment) }
-    }
-  }
-
-  // A worker who names the animal is believed.
-  claim if clue.news is :named(to) {
-    every paddock, _ in @since { is_at(paddock, to) }
-  }
-
-  claim every moment: Moment {
-    if clue.at <= moment and (old self).all_began_by(moment) { @all_began_by(moment) }
-  }
-
-  claim @ended.size + @since.size <= old @ended.size + old @since.size + 1
-
-  match clue.news {
-    :seen_in(paddock) => @may_enter(:paddock(paddock), clue.at)
-    :named(to) => {
-      @end_all(clue.at)
-      @may_enter(to, clue.at)
-    }
-    :with_mob(from, to) => {
-      if @since.all((paddock, _) => paddock == from) { @end_all(clue.at) }
-      @may_enter(to, clue.at)
-    }
-    :without_it(from, to) => if @since.has(from) { @may_enter(to, clue.at) }
-  }
-}
+spec fn Places.count(self) -> Int { @ended.size + @since.size }
 
 fn Places.may_enter(edit self, destination: Destination, at: Moment) {
   if destination is :paddock(name) and not @since.has(name) { @since[name] = at }
@@ -135,8 +94,88 @@ fn Places.end_all(edit self, at: Moment) {
   @since.clear()
 }
 
+// `if_missed` has the stays that it may have made only because a muster missed it.
+data Search { anyway: Places = Places {}, if_missed: Places = Places {} }
+
+spec fn Search.allows(self, place: Place) -> Bool {
+  if place.paddock is some(paddock) {
+    @anyway.since.has(paddock) or (place.is_missed and @if_missed.since.has(paddock))
+  } else {
+    true
+  }
+}
+
+spec fn Search.covers(self, place: Place, moment: Moment) -> Bool {
+  if place.paddock is some(paddock) {
+    @anyway.cover(paddock, moment) or (place.is_missed and @if_missed.cover(paddock, moment))
+  } else {
+    true
+  }
+}
+
+fn Search.hear(edit self, clue: Clue) {
+  // Wherever it really went is kept, and so is wherever it may have been before.
+  claim every before: Place {
+    every after: Place {
+      if (old self).allows(before) and could_follow(before, clue.news, after) { @allows(after) }
+    }
+  }
+
+  claim every place: Place {
+    every moment: Moment {
+      if moment < clue.at and (old self).covers(place, moment) { @covers(place, moment) }
+    }
+  }
+
+  // A worker who names the animal is believed.
+  claim if clue.news is :named(to) {
+    every paddock, _ in @anyway.since { is_at(paddock, to) }
+  }
+
+  // That, or a sighting anywhere, shows that it isn't where a muster left it.
+  claim if clue.news is :named(_) | :seen_in(_) { @if_missed.since.is_empty() }
+
+  claim every moment: Moment {
+    if clue.at <= moment and (old self).all_began_by(moment) { @all_began_by(moment) }
+  }
+
+  claim @anyway.count() <= (old @anyway).count() + 1
+  claim @if_missed.count() <= (old @if_missed).count() + 1
+
+  match clue.news {
+    :seen_in(paddock) => {
+      @if_missed.end_all(clue.at)
+      @anyway.may_enter(:paddock(paddock), clue.at)
+    }
+    :named(to) => {
+      @if_missed.end_all(clue.at)
+      @anyway.end_all(clue.at)
+      @anyway.may_enter(to, clue.at)
+    }
+    :with_mob(from, to) => {
+      if from is some(mustered) and @anyway.since.all((paddock, _) => paddock == mustered) {
+        @anyway.end_all(clue.at)
+        @if_missed.may_enter(:paddock(mustered), clue.at)
+      }
+
+      @anyway.may_enter(to, clue.at)
+    }
+    :without_it(from, to) => if @anyway.since.has(from) {
+      @anyway.may_enter(to, clue.at)
+    } else if @if_missed.since.has(from) {
+      @if_missed.may_enter(to, clue.at)
+    }
+  }
+}
+
+spec fn Search.all_began_by(self, moment: Moment) -> Bool {
+  @anyway.all_began_by(moment) and @if_missed.all_began_by(moment)
+}
+
+pub data PossibleStays { anyway: List<Stay>, if_missed: List<Stay> }
+
 // Every stay that it may have made from the trail's start until `now`.
-pub fn possible_stays(trail: Trail, now: Moment) -> List<Stay> {
+pub fn possible_stays(trail: Trail, now: Moment) -> PossibleStays {
   proved require is_in_order(trail.clues)
 
   // However it really went, it was always in one of them.
@@ -147,43 +186,43 @@ pub fn possible_stays(trail: Trail, now: Moment) -> List<Stay> {
           if place.paddock is some(paddock)
               and leg(trail, index).has(moment)
               and trail.start <= moment < now {
-            has_stay(result, paddock, moment)
+            has_stay(result.anyway, paddock, moment)
+              or (place.is_missed and has_stay(result.if_missed, paddock, moment))
           }
         }
       }
     }
   }
 
-  // Each stay costs a look at its paddock's platforms, so no clue may add more than one.
-  claim result.size <= trail.clues.size + 1
+  // Each stay costs a look at its paddock's platforms, so no clue may add more than one of a kind.
+  claim result.anyway.size <= trail.clues.size + 1 and result.if_missed.size <= trail.clues.size
 
-  var places = Places {}
-  if trail.first is some(paddock) { places.since[paddock] = trail.start }
+  var search = Search {}
+  if trail.first is some(paddock) { search.anyway.since[paddock] = trail.start }
   for done, clue in trail.clues {
-    invariant places.ended.size + places.since.size <= done + 1
-    invariant places.all_began_by(max(trail.start, leg(trail, done).from))
+    invariant search.anyway.count() <= done + 1 and search.if_missed.count() <= done
+    invariant search.all_began_by(max(trail.start, leg(trail, done).from))
     invariant every index in 0..done { trail.clues[index].at <= leg(trail, done).from }
     invariant every path: List<Place> {
-      if fits(path, trail) { places.allow(path[done]) }
+      if fits(path, trail) { search.allows(path[done]) }
     }
 
     invariant every path: List<Place> {
       if fits(path, trail) {
         every index in 0..done {
           every moment: Moment {
-            if path[index].paddock is some(paddock)
-                and leg(trail, index).has(moment)
-                and trail.start <= moment {
-              places.cover(paddock, moment)
+            if leg(trail, index).has(moment) and trail.start <= moment {
+              search.covers(path[index], moment)
             }
           }
         }
       }
     }
 
-    places.hear(clue)
+    search.hear(clue)
   }
 
-  places.end_all(now)
-  places.ended
+  search.anyway.end_all(now)
+  search.if_missed.end_all(now)
+  PossibleStays { anyway: search.anyway.ended, if_missed: search.if_missed.ended }
 }
