@@ -3,14 +3,11 @@ import json
 import tasks
 import server/scenarios { Reply }
 import ./scenes {
-  add_paddock, add_platform_since, ago, column, manager, move, move_mob, sell, TestCrossing,
-  TestPlatform, undo, with_server, worker,
+  add_paddock, add_platform_since, ago, column, december, manager, move, move_mob, sell,
+  TestCrossing, TestPlatform, undo, with_server, worker,
 }
 
 with scenarios
-
-// An hour of a day in December 2026. Scenes begin on what would be its 91st.
-fn december(day: Int, hour: Int) -> Moment { ago(24h * (91 - day) + 1h * (9 - hour)) }
 
 const today = 91
 const drafted = december(20, 8)

@@ -44,6 +44,9 @@ pub fn add_platform_since(paddock: Str, since: Moment?) -> TestPlatform {
 // Every scene begins at 09:00 UTC on 2027-03-01. This counts back from then.
 pub fn ago(time: Duration) -> Moment { Moment.from_seconds(1_803_891_600) - time }
 
+// An hour of a day in December 2026. Scenes begin on what would be its 91st.
+pub fn december(day: Int, hour: Int) -> Moment { ago(24h * (91 - day) + 1h * (9 - hour)) }
+
 pub data TestCrossing is Json { tag: Text, at: Moment, kg: F64 }
 
 pub fn TestPlatform.report(self, from: Moment, to: Moment, crossings: List<TestCrossing>) -> Reply {
