@@ -1,9 +1,10 @@
 // Platforms that go on reporting when they can't read tags.
+import json
 import random
 import server/scenarios { kill, start }
 import ./scenes {
-  add_paddock, add_platform_since, ago, column, december, TestCrossing, TestPlatform, with_server,
-  worker,
+  add_paddock, add_platform_since, ago, column, december, move, TestCrossing, TestPlatform,
+  with_server, worker,
 }
 
 with scenarios
@@ -84,5 +85,70 @@ test "a tag that's read just outside those ten, or by another platform, doesn't 
     add_platform_since("south", december(1, 0)).send([crossing("C", noon + 4m)])
     north.send([crossing("B", noon - 1ms)] + untagged(10) + [crossing("B", noon + 9m + 1ms)])
     expect listed("overdue").is_empty() and listed("unknown").has("A")
+  })
+}
+
+const hours = 60
+
+fn time_of(hour: Int) -> Moment { ago(1h * (hours + 2 - hour)) }
+
+data Crossed { paddock: Text, hour: Int, has_tag: Bool }
+
+// The rule in NOTES.md, with none of the server's code.
+fn was_offline(crossed: [Crossed], paddock: Str, hour: Int) -> Bool {
+  here = crossed.filter(one => one.paddock == paddock)
+  untagged = Set.of(here.filter(one => not one.has_tag).map(one => one.hour)).keys()
+  untagged.any(first => untagged.any(last => {
+    first <= hour < last
+      and untagged.count(other => first <= other <= last) >= 10
+      and not here.any(one => one.has_tag and first <= one.hour <= last)
+  }))
+}
+
+// The limit is an hour, and a new animal is put in each paddock every hour and never seen. So each
+// one shows whether that hour was watched.
+test "a platform is offline for just the hours that the rule gives, whatever has arrived" (
+  seed: u32,
+) {
+  set_time_limit(5m)
+  var rng = random.new(seed), crossed = List<Crossed>()
+  paddocks: List<Text> = ["north", "south"]
+  scenes.with_settings(["OVERDUE_HOURS=1"], () => {
+    platforms = paddocks.map(name => {
+      add_paddock(name)
+      for hour in 0..hours { move(["{name}-{hour}"], name, time_of(hour)) }
+      add_platform_since(name, time_of(0))
+    })
+
+    for platform in platforms {
+      expect platform.report(time_of(0), ago(0s), []).status() == 200
+    }
+
+    for step in 0..30 {
+      which = rng.below(paddocks.size)
+      sent = List.filled_by(1 + rng.below(16), _ => Crossed {
+        paddock: paddocks[which],
+        hour: rng.below(hours),
+        has_tag: rng.below(if step < 15 { 30 } else { 10 }) == 0,
+      })
+
+      platforms[which].send(
+        sent.map(one => crossing(if one.has_tag { "B" } else { "" }, time_of(one.hour)))
+      )
+      crossed.append(sent)
+      if step % 3 < 2 { continue }
+
+      reply = worker().get("/overdue")
+      watched_from = json.parse(reply.body).at("overdue").items().map(animal => {
+        "{animal.at("tag").text()} {animal.at("watched").at("from").text()}"
+      })
+
+      for name in paddocks {
+        for hour in 0..hours {
+          expect watched_from.has("{name.upper_ascii()}-{hour} {time_of(hour)}")
+            == not was_offline(crossed, name, hour)
+        }
+      }
+    }
   })
 }

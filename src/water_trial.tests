@@ -31,6 +31,7 @@ data Cow {
 
 type Post =
   | report(trough: Int, round: Int, crossings: List<TestCrossing>)
+  | unread(trough: Int, round: Int)  // Its tag reader was dead, and something crossed every hour.
   | named(tag: Text, to: Text, at: Moment)
   | mob(from: Text, to: Text, at: Moment)
 
@@ -86,7 +87,13 @@ fn Station.drink(edit self, round: Int, edit rng: random.Rng) {
   }
 
   for trough, sent in crossings {
-    if @is_online[trough] { @posts.push(:report(trough, round, sent)) }
+    if @is_online[trough] {
+      // A bull that lives at the trough shows that its reader works.
+      bull = TestCrossing { tag: "BULL-{trough}", at, kg: 900.0 }
+      @posts.push(:report(trough, round, sent + [bull]))
+    } else if trough % 2 == 0 {
+      @posts.push(:unread(trough, round))
+    }
   }
 }
 
@@ -122,6 +129,9 @@ fn send(post: Post, platforms: [TestPlatform]) {
       reply = platforms[trough].report(start_of(round), start_of(round + 1), crossings)
       expect reply.status() == 200
     }
+    :unread(trough, round) => platforms[trough].send(List.filled_by(13, hour => {
+      TestCrossing { tag: "", at: start_of(round) + 1h * hour, kg: 300.0 }
+    }))
     :named(tag, to, at) => move([tag], to, at)
     :mob(from, to, at) => {
       // A paddock that's empty on the books can't be mustered, so each mob has a lead steer.
