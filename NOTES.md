@@ -1,7 +1,6 @@
 # Notes
 
 ## Open questions
-- **Is a platform whose tag reader has failed still watching?** Today it is, so if it goes on reporting crossings with no tags, its whole mob becomes overdue. Its time could count as offline if it had crossings and none with a tag. But then one beast with no tag could keep a thirsty one in `unknown`.
 - **What becomes of the backlog of a platform that's carted?** Retiring it ends its key at once. If it sends the backlog with its new key, that time counts as watched in the new paddock, whose animals may become overdue, and new tags are booked there. So send the backlog first. The old key could be allowed to report on the time before it was retired, but a stolen one then could too.
 - **Should one garbled crossing hold up its report?** Today a `tag` that isn't text, or a `kg` such as `"ERR"`, `NaN` or `1e999`, gets 400 for the whole report, so that time stays offline until it's sent again with `null`. Such a weight could be taken as none.
 
@@ -19,9 +18,11 @@
 ## Other rules
 Reports
 - Each report says which span of time the platform watched, and lists every crossing in it. Time that no report covers is offline, so a platform has to report even when nothing crossed.
+- A platform that has ten or more crossings without a readable tag, and read no tag from the first of them to the last, both included, was offline from that first to that last. Crossings at the same time count once, and it doesn't matter how they're split among reports, or in what order or how often those come. GET /platforms still shows how far it has reported.
+- Earlier builds didn't save the crossings without a tag, so those count only if they're sent again. The tags that they saved do count.
 - A tag is one animal for life. If a sold animal's tag goes on a new one, their weights are compared, and that looks like gain or loss.
 - Spaces and letter case in a tag don't matter. A tag has 1 to 32 letters, digits and hyphens.
-- A crossing with no readable tag is dropped, and counted in the reply. One with no weight, or one outside 15 to 1,800 kg, is a sighting, and the curve shows it as `impossible` with no weight.
+- A crossing with no readable tag is no sighting, and is counted in the reply each time it's sent. One with no weight, or one outside 15 to 1,800 kg, is a sighting, and the curve shows it as `impossible` with no weight.
 - A crossing is a repeat if its tag, time and platform are the same, and the first weight is kept. So if two reports give it different weights, their order matters.
 - A time before 2001, or over five minutes ahead, is refused. A report with such a time, or with a crossing outside its own span, is refused whole.
 

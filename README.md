@@ -33,7 +33,7 @@ In another shell:
     as $MEG /overdue                                  # it stayed away after the 4th
     as $MEG /moves --json '{"tags": ["982 001"], "left": "sold"}'
 
-The first start on data from a build that saved each mob's animals converts its moves, which takes about 6 seconds for a year of 10,000 head. Take a backup first, since that build won't start on the data afterwards.
+The first start on data from a build that saved each mob's animals converts its moves, which takes about 6 seconds for a year of 10,000 head. Take a backup first, since that build won't start on the data afterwards. The same goes for data from a build that didn't notice dead tag readers. Its crossings are indexed by platform, which takes about 6 seconds for 4 million, and up to three times the disk.
 
 ## Routes
 Callers send a bearer token, and a manager may do all that a worker may. Times are RFC 3339, and `?` marks what may be left out. A write may have an `idempotency-key` header. Errors have an `error` code and a `message`.
@@ -57,6 +57,8 @@ Callers send a bearer token, and a manager may do all that a worker may. Times a
 
 **A report says that the platform watched without a break from `from` to `to`, and that these are all the crossings.** So a platform should report regularly, even with no crossings, and begin each report exactly where the last one ended, unless it was switched off. After losing its link, it sends the backlog in any order. Repeats are harmless.
 
+**A platform whose tag reader is dead counts as offline,** from the first to the last of ten or more crossings without a readable tag, if it read no tag in that time. So it should report those crossings too. No such rule can be sure: a very small mob may still be `overdue`, and a run of untagged calves may keep a thirsty animal `unknown`.
+
 ## How sure it is
 The numbers are those of the rules in NOTES.md. The proofs take the store's word for how its tables work, and end before a reply is written.
 
@@ -64,7 +66,7 @@ The numbers are those of the rules in NOTES.md. The proofs take the store's word
 |-|-|-|
 | 1. Turnover isn't gain | An animal that's added to a gain counts exactly when it has an accepted weight in both periods, and otherwise changes nothing. For a paddock, both have to be from one stay in it, and, given the moves in order, none to elsewhere falls within a stay unless it was corrected at once. Weights that never fall add no loss. | Going through the herd, the dates of readings and periods, picking the stay, and the size of the gain. src/gain_trial.tests compares those with a plain model, over drawn sales, purchases, moves, time zones and orders of arrival. |
 | 2. A rejected weight is a sighting | Saving a report keeps every crossing that has a readable tag, whatever its weight. No route can save a crossing without counting it as a sighting, or turn a last sighting back. | That the lists go by that sighting. |
-| 3. Offline isn't overdue | An animal is overdue only if, for the whole limit at a stretch, every platform in service was watching wherever its recent sightings and the moves allow it to be. That includes where any muster since it was last seen or named may have left it, and wherever another mob may have taken it from there. Every other paddock that it may be in had a platform in service. The proof takes it to get through a fence only to a trough where it's seen, or back again unless it had been missed. A platform counts from its earliest report. A platform's watched time is exactly the spans that were recorded for it. | Gathering those sightings and moves, working out since when it's unseen, and saving a report's span along with its crossings. src/water_trial.tests checks the lists against what simulated cattle really did. |
+| 3. Offline isn't overdue | An animal is overdue only if, for the whole limit at a stretch, every platform in service was watching wherever its recent sightings and the moves allow it to be. That includes where any muster since it was last seen or named may have left it, and wherever another mob may have taken it from there. Every other paddock that it may be in had a platform in service. The proof takes it to get through a fence only to a trough where it's seen, or back again unless it had been missed. A platform counts from its earliest report. The time that it has reported on is exactly the spans that were recorded for it, and it's never taken to be watching while its reader is recorded as dead. | Gathering those sightings and moves, working out since when it's unseen, saving a report's span along with its crossings, and finding when a reader was dead. src/water_trial.tests checks the lists against what simulated cattle really did, and src/dead_readers.tests compares each hour with a plain model. |
 | 4. The unseen are always listed | Given how long it's been unseen, an animal is `overdue` or `unknown` exactly when that's at least the limit. Given the places and platforms, it's `overdue` whenever they show it. Each sighting or move adds at most two stays in paddocks to look up. | Going through the herd, how long each has been unseen, that no needless paddock or outage holds one back as `unknown`, and that the list comes in time. |
 | 5. Spoiled weights go nowhere | A weight is accepted exactly when it's within 6% of the day's trend. A day's weight is the mean of just the accepted ones. The compiler lets gains and growth lines take no other kind of weight. | Finding the trend, on simulated cattle and never yet on real ones. src/spoiled_trial.tests checks that adding spoiled weights changes no day's weight, gain or sale date, for animals that cross four times a day. For those that seldom cross, src/trend.tests checks that a single weight 13% outside all the others is never accepted. |
 | 6. Reports are kept | No route can change or remove a crossing. | That acknowledged reports survive crashes, power cuts and retries, and that order and repeats make no difference. |
@@ -76,7 +78,7 @@ It's also proved that a likely date is the first day, from today on, when the an
 
 **Checked on every change to the data, and not proved:** paddocks and platforms are never removed, a platform stays in its paddock, and a move takes a known animal, or the mob in a known paddock, to a known place.
 
-**What nothing rules out** is among the open questions and other rules in NOTES.md. Chiefly, rule 3 can't cover an animal that gets through a fence unseen, rule 5 can't tell spoiled weights that agree and outnumber the good ones, and rule 1 takes a tag to be one animal for life.
+**What nothing rules out** is among the open questions and other rules in NOTES.md. Chiefly, rule 3 can't cover an animal that gets through a fence unseen, or a dead reader with under ten crossings, rule 5 can't tell spoiled weights that agree and outnumber the good ones, and rule 1 takes a tag to be one animal for life.
 
 test/station.stet runs a simulated station through the built server. With 10,000 head and 4.2 million crossings, it used about 140 MB of memory and 230 MB of disk, and gain over 14 days took 1.5 seconds. With 10,000 head and a year of weekly mob moves, posting a move or reading the books for a list takes about 0.1 seconds. That grows with the moves, and after four years of daily ones, a move `from` a paddock is refused as `over_cpu`. A move by tags doesn't read the books.
 

@@ -1,6 +1,7 @@
 // Platforms that go on reporting when they can't read tags.
 import json
 import random
+import tasks
 import server/scenarios { kill, start }
 import ./scenes {
   add_paddock, add_platform_since, ago, column, december, move, TestCrossing, TestPlatform,
@@ -85,6 +86,19 @@ test "a tag that's read just outside those ten, or by another platform, doesn't 
     add_platform_since("south", december(1, 0)).send([crossing("C", noon + 4m)])
     north.send([crossing("B", noon - 1ms)] + untagged(10) + [crossing("B", noon + 9m + 1ms)])
     expect listed("overdue").is_empty() and listed("unknown").has("A")
+  })
+}
+
+test "whatever fails, reports that arrive at once still make one run" {
+  set_time_limit(120s)
+  with_a_unseen(north => {
+    halves = untagged(10).chunks(5).map(half => copy half)
+    replies = simulate(() => tasks.map(halves, half => north.report(noon, noon + 9m, half)))
+    for index, reply in replies {
+      if reply.end is not :status(200) { north.send(halves[index]) }
+    }
+
+    expect listed("overdue").is_empty()
   })
 }
 

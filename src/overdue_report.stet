@@ -107,10 +107,12 @@ spec fn has_platform(state: State, paddock: Str, moment: Moment) -> Bool {
   any id: Text { is_serving(state, id, paddock, moment) }
 }
 
-// Every platform in service there has reported on that moment.
+// Every platform in service there has reported on that moment, and could read tags then.
 spec fn has_none_offline(state: State, paddock: Str, moment: Moment) -> Bool {
   every id: Text {
-    if is_serving(state, id, paddock, moment) { state.uptime.was_watching(id, moment) }
+    if is_serving(state, id, paddock, moment) {
+      state.uptime.was_watching(id, moment) and not state.readers.was_dead(id, moment)
+    }
   }
 }
 
@@ -182,7 +184,9 @@ fn presences(state: State, places: [Stay], unseen: Span, needs_platform: Bool) -
 
 fn watches(state: State, paddock: Str, during: Span) -> List<Watch> {
   claim every moment: Moment {
-    if all_watching(result, moment) { has_none_offline(state, paddock, moment) }
+    if during.has(moment) and all_watching(result, moment) {
+      has_none_offline(state, paddock, moment)
+    }
   }
 
   claim every moment: Moment {
@@ -192,6 +196,7 @@ fn watches(state: State, paddock: Str, during: Span) -> List<Watch> {
   state.platforms.all_with_key(it => it.paddock, paddock).to_list().map(((id, platform)) => Watch {
     service: service(platform, state.uptime.watched_from(id)),
     watched: state.uptime.touching(id, during),
+    reader_dead: state.readers.dead_since(id, during.from),
   })
 }
 

@@ -5,8 +5,9 @@ import server/http { Request, Response, SignedIn }
 import server/verbs { Verbs }
 import ./access
 import ./calendar
+import ./readers { tick }
 import ./sightings { Sighting }
-import ./spans { Span }
+import ./spans { all_time, Span }
 import ./state { Animal, Crossing, database, is_seen_since, State }
 import ./tags { read_tag, Tag }
 import ./units { Kg }
@@ -60,6 +61,8 @@ fn save(edit state: State, platform_id: Str, report: Report) -> Receipt {
     invariant only_adds_sightings(old state, state)
 
     tag = read_tag(sent.tag else "") else {
+      tagless = between_tags(state, platform_id, sent.at)
+      state.readers.add_untagged(platform_id, sent.at, tagless)
       receipt.without_tag += 1
       continue
     }
@@ -72,6 +75,7 @@ fn save(edit state: State, platform_id: Str, report: Report) -> Receipt {
     kg = if sent.kg is some(number) { Kg.from_float(number, :half_up) } else { none }
     state.crossings.insert((tag, sent.at, platform_id), Crossing { kg })
     note_sighting(edit state, tag, Sighting { at: sent.at, paddock: platform.paddock })
+    state.readers.add_tagged(platform_id, sent.at)
     receipt.saved += 1
   }
 
@@ -89,6 +93,14 @@ spec fn only_adds_sightings(before: State, after: State) -> Bool {
         is_seen_since(after.animals.row(tag), was.last.at)
       }
     }
+}
+
+// All the time around `at` in which the platform read no tag. It's empty if it read one just then.
+fn between_tags(state: State, platform_id: Str, at: Moment) -> Span {
+  reads = state.crossings.all_by(it => it.platform_and_time).under(platform_id)
+  next = reads.from((platform_id, at)).limit(1).keys().first()?.1
+  previous = reads.through((platform_id, at)).reversed().limit(1).keys().first()?.1
+  Span { from: (previous else all_time.from) + tick, to: next else all_time.to }
 }
 
 fn note_sighting(edit state: State, tag: Tag, sighting: Sighting) {

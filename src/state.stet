@@ -2,6 +2,7 @@
 import error
 import server/saved_state { Tx }
 import server/store
+import ./readers { Readers }
 import ./sightings { Seen }
 import ./stays { Destination }
 import ./units { Kg }
@@ -39,6 +40,14 @@ PlatformIndexes is store.Indexes<Text, Platform> {
 // What a platform sent, good or bad. It has no weight if the platform gave none that can be stored.
 pub data Crossing { kg: Kg? }
 
+pub data CrossingIndexes { platform_and_time: store.Index<(Text, Moment)> }
+
+CrossingIndexes is store.Indexes<(Text, Moment, Text), Crossing> {
+  fn add_keys(edit self, key: (Text, Moment, Text), _crossing: Crossing) {
+    @platform_and_time.add((key.2, key.1))
+  }
+}
+
 pub data Animal { seen: Seen? = none }
 
 // One animal's part in a move that always takes it. `names_it` is true if the worker listed the
@@ -66,6 +75,7 @@ pub type State {
   pub paddocks: store.Table<Text, Paddock> = store.Table(),
   pub platforms: store.Table<Text, Platform, store.InMemory, PlatformIndexes> = store.Table(),
   pub uptime: Uptime = Uptime(),
+  pub readers: Readers = Readers(),
   pub animals: store.Table<Text, Animal> = store.Table(),  // by tag
   // By tag, time and the move's id. Ids go up, so moves at the same time are in the order posted.
   pub moves: store.Table<(Text, Moment, Text), PostedMove, store.InMemory, MoveIndexes> =
@@ -74,7 +84,8 @@ pub type State {
   pub mob_moves: store.Table<(Moment, Text), MobMove, store.InMemory, MobMoveIndexes> =
     store.Table(),
   // By tag, time and platform. A large herd adds millions a year.
-  pub crossings: store.Table<(Text, Moment, Text), Crossing, store.OnDisk> = store.Table(),
+  pub crossings: store.Table<(Text, Moment, Text), Crossing, store.OnDisk, CrossingIndexes> =
+    store.Table(),
 }
 
 pub State is store.Tables
@@ -90,7 +101,8 @@ pub State is saved_state.Stored {
 
   fn rules(before: State, after: State, edit tx: Tx) {
     // A new table won't compile until it's listed here.
-    State { paddocks, platforms, uptime: _, animals, moves, mob_moves, crossings } = after
+    State { paddocks, platforms, uptime: _, readers: _, animals, moves, mob_moves, crossings } =
+      after
 
     tx.guard_rule("a paddock is never removed", paddocks.all_old_rows(before.paddocks, _ => false))
 

@@ -4,8 +4,9 @@
 // soon reach any total, for an animal that drinks each night.
 import ./spans { covers, gaps, Span }
 
-// One platform: when it was in service, and when it reported that it was watching.
-pub data Watch { service: Span, watched: List<Span> }
+// One platform: when it was in service, when it reported that it was watching, and when its tag
+// reader was dead.
+pub data Watch { service: Span, watched: List<Span>, reader_dead: List<Span> = [] }
 
 // A time when the animal may have been in a paddock, and that paddock's platforms. If it could
 // be there only because a muster missed it, the paddock needn't have one in service.
@@ -37,7 +38,9 @@ pub spec fn any_serving(platforms: [Watch], moment: Moment) -> Bool {
 
 pub spec fn all_watching(platforms: [Watch], moment: Moment) -> Bool {
   every platform in platforms {
-    if platform.service.has(moment) { covers(platform.watched, moment) }
+    if platform.service.has(moment) {
+      covers(platform.watched, moment) and not covers(platform.reader_dead, moment)
+    }
   }
 }
 
@@ -92,7 +95,9 @@ fn blind_in_paddock(presence: Presence) -> List<Span> {
   }
 
   for platform in presence.platforms {
-    blind.append(gaps(platform.watched, platform.service.overlap(presence.during)))
+    serving = platform.service.overlap(presence.during)
+    blind.append(gaps(platform.watched, serving))
+    blind.append(platform.reader_dead.map(dead => dead.overlap(serving)))
   }
 
   blind

@@ -98,8 +98,7 @@ fn check_answers(manager: web.Client, head: Int) {
     .count(status => status == "on_track")
   if on_track * 100 < min(head, 1_000) * 99 { panic("only {on_track} animals are on track") }
 
-  overdue = timed_get(manager, "/overdue").at("overdue").items().map(each => each.at("tag").text())
-  if overdue != ["982000000000000"] { panic("the wrong animals are overdue") }
+  if tags_on(manager, "overdue") != ["982000000000000"] { panic("the wrong animals are overdue") }
   _ = timed_get(manager, "/animals/982000000000001/curve?from=2001-01-01")
 }
 
@@ -179,10 +178,39 @@ fn rotate_for_a_year(manager: web.Client, now: Moment) {
     mob_drinks(platforms, mob, 52, now, lost)
   }
 
-  overdue = timed_get(manager, "/overdue").at("overdue").items().map(each => each.at("tag").text())
-  if overdue != List.filled_by(lost, animal => tag(animal).replace(" ", "")) {
+  if tags_on(manager, "overdue") != List.filled_by(lost, animal => tag(animal).replace(" ", "")) {
     panic("the wrong animals are overdue")
   }
+}
+
+// A reader is dead for twelve of the largest reports. Another then shows that it read a tag after
+// every fifth crossing of the first five, so a steer that stayed away then is overdue after all.
+fn lose_a_reader(manager: web.Client, now: Moment) {
+  crossings = 12 * max_crossings
+  began = now - 1m * crossings
+  platform = add_paddock(manager, "north", began)
+  steer = json.object().put("tags", ["STEER"]).put("to", "north").put("at", began)
+  _ = post_move(manager, steer.finish())
+  untagged =
+    List.filled_by(crossings, index => { Crossing { tag: "", at: began + 1m * index, kg: 300.0 } })
+
+  for part in untagged.chunks(max_crossings) {
+    report = Report { from: began, to: now, crossings: part }
+    _ = platform.post("/reports", :json(json.encode(report)))
+  }
+
+  if tags_on(manager, "unknown") != ["STEER"] { panic("the dead reader counted as watching") }
+  tagged = List.filled_by(max_crossings, index => {
+    Crossing { tag: "COW", at: began + 5m * index + 30s, kg: 300.0 }
+  })
+
+  var late = Report { from: began, to: began, crossings: tagged }
+  send(platform, edit late, now)
+  if tags_on(manager, "overdue") != ["STEER"] { panic("the late tags didn't count") }
+}
+
+fn tags_on(manager: web.Client, list: Str) -> List<Text> {
+  timed_get(manager, "/overdue").at(list).items().map(each => each.at("tag").text())
 }
 
 // Adds a paddock with one platform, and returns that platform's client.
@@ -221,5 +249,9 @@ fn main() {
 
   server = start("rotation")
   rotate_for_a_year(manager, now)
+  stop(server)
+
+  server = start("reader")
+  lose_a_reader(manager, now)
   stop(server)
 }
