@@ -2,7 +2,8 @@ import tasks
 import time
 import server/scenarios { Reply, kill, start }
 import ./scenes {
-  add_paddock, add_platform, ago, manager, TestCrossing, TestPlatform, with_server, worker,
+  add_paddock, add_platform, ago, december, manager, TestCrossing, TestPlatform, with_server,
+  worker,
 }
 
 with scenarios
@@ -25,6 +26,51 @@ test "a crossing is a sighting, whatever its weight" {
       expect platform.client.post("/reports", body).int_at("saved") == 1
       expect last_seen("982{number}") == ago(1h)
     }
+  })
+}
+
+// A crosses once an hour, from 06:00 on 20 December, with each of those as its `kg`.
+fn report_weights(platform: TestPlatform, weights: [Text], tag: Str = `"A"`) -> Reply {
+  crossings = List.filled_by(weights.size, index => {
+    "\{\"tag\":{tag},\"at\":\"{december(20, 6 + index)}\",\"kg\":{weights[index]}}"
+  })
+
+  span = "\"from\":\"{december(20, 0)}\",\"to\":\"{december(21, 0)}\""
+  platform.client.post("/reports", "\{{span},\"crossings\":[{crossings.join(",")}]}")
+}
+
+// One field of each of those readings, as JSON.
+fn readings(field: Str) -> List<Text> {
+  curve = worker().get("/animals/A/curve?from=2026-12-20&to=2026-12-20")
+  List.filled_by(curve.int_at("days.0.readings.size"), index => {
+    curve.json_at("days.0.readings.{index}.{field}")
+  })
+}
+
+test "a garbled weight is a sighting with no weight, and a number in quotes is that number" {
+  with_server(() => {
+    reply = report_weights(platform_in_north(), [`"301.5"`, `"ERR"`, "true", "1e999"])
+    expect reply.status() == 200 and reply.int_at("saved") == 4
+    expect readings("kg") == ["301.5", "null", "null", "null"]
+    expect readings("verdict") == [`"unconfirmed"`, `"impossible"`, `"impossible"`, `"impossible"`]
+    expect last_seen("A") == december(20, 9)
+  })
+}
+
+test "a tag that isn't text, or a body that isn't JSON, is refused whole" {
+  with_server(() => {
+    platform = platform_in_north()
+    for tag in ["982", "true", `["A"]`] {
+      expect report_weights(platform, ["300"], tag).status() == 400
+    }
+
+    for kg in ["NaN", "Infinity", "ERR", "0301", "[1,]", ""] {
+      expect report_weights(platform, ["300", kg]).status() == 400
+    }
+
+    expect worker().get("/animals").int_at("animals.size") == 0
+    expect worker().get("/platforms").json_at("platforms.0.watched_until") == "null"
+    expect report_weights(platform, ["300"], "null").int_at("without_tag") == 1
   })
 }
 
