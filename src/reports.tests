@@ -1,3 +1,4 @@
+import random
 import tasks
 import time
 import server/scenarios { Reply, kill, start }
@@ -54,6 +55,67 @@ test "a garbled weight is a sighting with no weight, and a number in quotes is t
     expect readings("kg") == ["301.5", "null", "null", "null"]
     expect readings("verdict") == [`"unconfirmed"`, `"impossible"`, `"impossible"`, `"impossible"`]
     expect last_seen("A") == december(20, 9)
+  })
+}
+
+// JSON values that aren't weights, though some nearly are.
+const scraps: List<Text> = [
+  "null",
+  "false",
+  "-0",
+  "1e-999",
+  "-1e999",
+  "99999999999999999999999",
+  `""`,
+  `"NaN"`,
+  `"Infinity"`,
+  `"1e999"`,
+  `"null"`,
+  `"\ud800"`,
+  `"\u0000"`,
+  `" 301"`,
+  `"301 "`,
+  `"301\n"`,
+  `"+301"`,
+  `"0301"`,
+  `"301."`,
+  `".301e3"`,
+  `"301,5"`,
+  `"301kg"`,
+  `"0x12c"`,
+  `"3_01"`,
+  `"\"301\""`,
+  "[]",
+  `{}`,
+]
+
+// Any JSON value, and the weight that the curve should show for it.
+fn draw_weight(edit rng: random.Rng) -> (Text, Text) {
+  tenths = rng.below(20_000)
+  plain = "{tenths / 10}.{tenths % 10}"
+  number = [plain, "{plain}00", "{tenths}e-1", "{plain}E+0"][rng.below(4)]
+  shown = if 150 <= tenths <= 18_000 { plain } else { "null" }
+  match rng.below(7) {
+    0 => (" {number} ", shown)
+    1 => ("\"{number}\"", shown)
+    2 => ("\"{number.replace("3", `\u0033`)}\"", shown)
+    3 => {
+      depth = [1, 2, 1_000][rng.below(3)]
+      ("[".repeat(depth) + draw_weight(edit rng).0 + "]".repeat(depth), "null")
+    }
+    4 => ("\{\"kg\":{number},\"kg\":{draw_weight(edit rng).0}}", "null")
+    else => (scraps[rng.below(scraps.size)], "null")
+  }
+}
+
+test "whatever JSON a kg is, the crossing is kept, with a weight only if it's one" (seed: u32) {
+  set_time_limit(120s)
+  var rng = random.new(seed)
+  drawn = List.filled_by(18, _ => draw_weight(edit rng))
+  with_server(() => {
+    reply = report_weights(platform_in_north(), drawn.map(((sent, _)) => sent))
+    expect reply.status() == 200 and last_seen("A") == december(20, 23)
+    expect readings("kg") == drawn.map(((_, shown)) => shown)
   })
 }
 
