@@ -2,11 +2,10 @@
 
 ## Open questions
 - **What becomes of the backlog of a platform that's carted?** Retiring it ends its key at once. If it sends the backlog with its new key, that time counts as watched in the new paddock, whose animals may become overdue, and new tags are booked there. So send the backlog first. The old key could be allowed to report on the time before it was retired, but a stolen one then could too.
-- **Should one garbled crossing hold up its report?** Today a `tag` that isn't text, or a `kg` such as `"ERR"`, `NaN` or `1e999`, gets 400 for the whole report, so that time stays offline until it's sent again with `null`. Such a weight could be taken as none.
 
 ## Rules that must always hold
 1. Selling, moving or buying animals never looks like weight gained or lost. Herd gain uses only animals weighed in both periods.
-2. A rejected weight still counts as a sighting.
+2. A rejected weight still counts as a sighting, however garbled it is.
 3. An animal is never listed as overdue solely because its platform was offline, even if a muster missed it.
 4. An animal that hasn't been seen for too long is always brought to my attention, even if its platform was offline.
 5. A weight that's far from the animal's own trend never reaches its curve, a gain or a sale date.
@@ -23,6 +22,8 @@ Reports
 - A tag is one animal for life. If a sold animal's tag goes on a new one, their weights are compared, and that looks like gain or loss.
 - Spaces and letter case in a tag don't matter. A tag has 1 to 32 letters, digits and hyphens.
 - A crossing with no readable tag is no sighting, and is counted in the reply each time it's sent. One with no weight, or one outside 15 to 1,800 kg, is a sighting, and the curve shows it as `impossible` with no weight.
+- A `kg` may be text that holds just a JSON number, such as `"301.5"`, with no spaces or units. Any other JSON value, such as `"ERR"`, `true` or `1e999`, is no weight.
+- A report is refused whole if a `tag` is neither text nor null, or if it isn't JSON, as with a bare `NaN`.
 - A crossing is a repeat if its tag, time and platform are the same, and the first weight is kept. So if two reports give it different weights, their order matters.
 - A time before 2001, or over five minutes ahead, is refused. A report with such a time, or with a crossing outside its own span, is refused whole.
 

@@ -21,7 +21,7 @@ pub fn add_routes(edit router: http.Router<Text>) {
 }
 
 // A platform may fail to read the tag or the weight, and that mustn't hold up the other crossings.
-data SentCrossing { tag: Text?, at: Moment, kg: F64? }
+data SentCrossing { tag: Text?, at: Moment, kg: json.RawJson? }
 type SentCrossings = List<SentCrossing> where it.size <= max_crossings, "has too many crossings"
 
 // Everything that crossed while the platform watched, without a break, between `from` and `to`.
@@ -29,7 +29,26 @@ data Report is Json { from: Moment, to: Moment, crossings: SentCrossings }
 
 data Receipt is Json { saved: Int = 0, repeated: Int = 0, without_tag: Int = 0 }
 
-fn receive(caller: SignedIn<Text>, request: Request, report: Report) -> Response {
+// The library refuses a repeated name or very deep nesting even inside a `kg`. It looks for those
+// last, so a body that has no other fault is read again without that check.
+fn read_report(sent: http.Later<Report>, body: http.Body) -> Report {
+  sent.read() catch refusal {
+    _ = json.decode_strict<Report>(body.bytes) catch fault {
+      if fault.cause is not :duplicate_name | :too_deep { fail refusal }
+      return json.decode<Report>(body.bytes) catch _ { fail refusal }
+    }
+
+    fail refusal
+  }
+}
+
+fn receive(
+  caller: SignedIn<Text>,
+  request: Request,
+  sent: http.Later<Report>,
+  body: http.Body,
+) -> Response {
+  report = read_report(sent, body)
   platform_id = access.platform_id(caller)
   error.check(report.from <= report.to, "the report ends before it begins")
   error.check(
@@ -72,7 +91,7 @@ fn save(edit state: State, platform_id: Str, report: Report) -> Receipt {
       continue
     }
 
-    kg = if sent.kg is some(number) { Kg.from_float(number, :half_up) } else { none }
+    kg = if sent.kg is some(value) { read_kg(value) } else { none }
     state.crossings.insert((tag, sent.at, platform_id), Crossing { kg })
     note_sighting(edit state, tag, Sighting { at: sent.at, paddock: platform.paddock })
     state.readers.add_tagged(platform_id, sent.at)
@@ -93,6 +112,13 @@ spec fn only_adds_sightings(before: State, after: State) -> Bool {
         is_seen_since(after.animals.row(tag), was.last.at)
       }
     }
+}
+
+// A weight is a JSON number, or text that holds just one.
+fn read_kg(value: json.RawJson) -> Kg? {
+  written = json.try_decode<Text>(value.text()) else value.text()
+  number = try json.Number.of(written)
+  Kg.from_float(try number.float(), :half_up)
 }
 
 // All the time around `at` in which the platform read no tag. It's empty if it read one just then.

@@ -119,6 +119,21 @@ test "whatever JSON a kg is, the crossing is kept, with a weight only if it's on
   })
 }
 
+test "a kg may repeat a name or be nested to any depth, which excuses no other fault" {
+  with_server(() => {
+    platform = platform_in_north()
+    for kg in [`{"a":1,"a":2}`, "[".repeat(20_000) + "]".repeat(20_000)] {
+      for fault in [`,"kg":300`, `,"weight":300`] {
+        expect report_weights(platform, [kg, "300{fault}"]).status() == 400
+      }
+
+      expect report_weights(platform, [kg]).status() == 200
+    }
+
+    expect readings("verdict") == [`"impossible"`]
+  })
+}
+
 test "a tag that isn't text, or a body that isn't JSON, is refused whole" {
   with_server(() => {
     platform = platform_in_north()
