@@ -183,6 +183,37 @@ fn rotate_for_a_year(manager: web.Client, now: Moment) {
   }
 }
 
+const five_years = 1_825
+
+fn move_mob(manager: web.Client, from: Int, to: Int, at: Moment) -> json.Doc {
+  body = json.object().put("from", "p{from}").put("to", "p{to}").put("at", at)
+  post_move(manager, body.finish())
+}
+
+fn first_seen(platform: web.Client, crossings: [Crossing]) {
+  for part in crossings.sorted_by(crossing => crossing.at).chunks(max_crossings) {
+    var report = Report { from: part[0].at, to: part[0].at, crossings: part }
+    send(platform, edit report, part[part.size - 1].at)
+  }
+}
+
+// The largest herd is moved round ten paddocks daily for five years, and then once more.
+fn move_daily(manager: web.Client, now: Moment) {
+  began = now - 24h * (five_years + 1)
+  platforms = List.filled_by(10, number => add_paddock(manager, "p{number}", began))
+  herd = List.filled_by(max_tags, animal => Crossing { tag: tag(animal), at: began, kg: 300.0 })
+
+  // All but one are reported last, since that makes the moves quicker to post.
+  first_seen(platforms[0], herd[..1])
+  for day in 1..=five_years {
+    _ = move_mob(manager, (day - 1) % 10, day % 10, began + 24h * day)
+  }
+
+  first_seen(platforms[0], herd[1..])
+  moved = move_mob(manager, five_years % 10, (five_years + 1) % 10, now)
+  if moved.at("head").int() != max_tags { panic("the mob has split") }
+}
+
 // A reader is dead for twelve of the largest reports. Another then shows that it read a tag after
 // every fifth crossing of the first five, so a steer that stayed away then is overdue after all.
 fn lose_a_reader(manager: web.Client, now: Moment) {
@@ -249,6 +280,10 @@ fn main() {
 
   server = start("rotation")
   rotate_for_a_year(manager, now)
+  stop(server)
+
+  server = start("daily")
+  move_daily(manager, now)
   stop(server)
 
   server = start("reader")
