@@ -214,6 +214,53 @@ fn move_daily(manager: web.Client, now: Moment) {
   if moved.at("head").int() != max_tags { panic("the mob has split") }
 }
 
+// Three mobs follow each other round ten paddocks for five years. Each of the largest herd joins a
+// drawn mob on a drawn day, so few have the same history, and every tenth is then drafted to
+// another. A move has to take just the right number, at any time in those years.
+fn move_drawn_mobs(manager: web.Client, now: Moment) {
+  began = now - 24h * (five_years + 1)
+  platforms = List.filled_by(10, number => add_paddock(manager, "p{number}", began))
+  for mob in 0..3 {
+    first_seen(platforms[3 * mob], [Crossing { tag: "LEAD-{mob}", at: began, kg: 300.0 }])
+    for day in 1..=five_years {
+      _ = move_mob(manager, rotated(mob, day - 1), rotated(mob, day), began + 24h * day)
+    }
+  }
+
+  var rng = random.new(1), crossings = platforms.map(_ => List<Crossing>())
+  var joined = List<(Int, Int, Int)>()  // a mob, and the days from and until which it had an animal
+  for animal in 0..max_tags {
+    var mob = rng.below(3), day = rng.below(five_years)
+    crossings[rotated(mob, day)].push(Crossing {
+      tag: tag(animal),
+      at: began + 24h * day + 1h,
+      kg: 300.0,
+    })
+
+    if animal % 10 == 0 {
+      drafted = day + rng.below(five_years - day)
+      joined.push((mob, day, drafted))
+      mob = rng.below(3)
+      day = drafted
+      draft = json.object().put("tags", [tag(animal)]).put("to", "p{rotated(mob, day)}")
+      _ = post_move(manager, draft.put("at", began + 24h * day + 2h).finish())
+    }
+
+    joined.push((mob, day, five_years + 1))
+  }
+
+  for number, platform in platforms { first_seen(platform, crossings[number]) }
+  for day in List.filled_by(10, _ => rng.below(five_years)) + [five_years] {
+    for mob in 0..3 {
+      head = 1 + joined.count(((its_mob, from, until)) => its_mob == mob and from <= day < until)
+      moved = move_mob(manager, rotated(mob, day), rotated(mob, day), began + 24h * day + 3h)
+      if moved.at("head").int() != head { panic("a move didn't take {head} head") }
+    }
+  }
+}
+
+fn rotated(mob: Int, day: Int) -> Int { (3 * mob + day) % 10 }
+
 // A reader is dead for twelve of the largest reports. Another then shows that it read a tag after
 // every fifth crossing of the first five, so a steer that stayed away then is overdue after all.
 fn lose_a_reader(manager: web.Client, now: Moment) {
@@ -280,6 +327,10 @@ fn main() {
 
   server = start("rotation")
   rotate_for_a_year(manager, now)
+  stop(server)
+
+  server = start("drawn")
+  move_drawn_mobs(manager, now)
   stop(server)
 
   server = start("daily")
