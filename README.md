@@ -80,7 +80,9 @@ It's also proved that a likely date is the first day, from today on, when the an
 
 **What nothing rules out** is among the open questions and other rules in NOTES.md. Chiefly, rule 3 can't cover an animal that gets through a fence unseen, or a dead reader with under ten crossings, rule 5 can't tell spoiled weights that agree and outnumber the good ones, and rule 1 takes a tag to be one animal for life.
 
-test/station.stet runs a simulated station through the built server. With 10,000 head and 4.2 million crossings, it used about 140 MB of memory and 230 MB of disk, and gain over 14 days took 1.5 seconds. With 10,000 head and a year of weekly mob moves, posting a move or reading the books for a list takes about 0.1 seconds. That grows with the moves, and after four years of daily ones, a move `from` a paddock is refused as `over_cpu`. A move by tags doesn't read the books.
+test/station.stet runs a simulated station through the built server. With 10,000 head and 4.2 million crossings, it used about 200 MB of memory and 470 MB of disk, over half of that held in reserve, and gain over 14 days took 1.2 seconds. With 10,000 head, reading the books for a list takes about 0.1 seconds after a year of weekly mob moves, and 2.5 after five years of daily ones.
+
+A move `from` a paddock takes 5 ms after those five years. It takes a step for each earlier mob move, and for each animal that was ever on the books, even if it was sold. With 800,000 animals that's 0.6 seconds, and past two seconds it's refused as `over_cpu`. A move by tags doesn't read the books.
 
 GET /overdue takes longer the more animals are unseen, and the more moves and outages there were since. It gives up after two minutes. With 10,000 head in fifty mobs that are moved weekly, it took:
 
@@ -89,4 +91,7 @@ GET /overdue takes longer the more animals are unseen, and the more moves and ou
 | 300 head for a year | Always watching | 0.4 |
 | 300 head for a year | Off each night | 1.5 |
 | All for a year | Always watching | 6 |
+| All for a year | Off each night while their paddock is empty | 13 |
 | All for four months | Off each night | 18 |
+
+With one mob that's moved daily, and all unseen for five years, it took 40 seconds.

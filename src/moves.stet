@@ -5,11 +5,12 @@ import server/http { Created, Reply, Request, Response }
 import server/rules
 import server/verbs { Verbs }
 import ./access { Worker }
-import ./books { Books }
+import ./books
 import ./calendar
+import ./mobs { Turn }
 import ./paddocks
 import ./state { Animal, database, MobMove, PaddockName, PostedMove, State }
-import ./stays { Departure, Destination, stay_at }
+import ./stays { Departure, Destination }
 import ./tags { read_tag, Tag }
 
 const max_tags = 10_000
@@ -41,19 +42,16 @@ fn add(worker: Worker, request: Request, new: NewMove) -> Response {
     at = new.at else tx.now
     calendar.check_past("at", at, tx.now)
     to = destination(state, new)
-    mob = tags_moved(state, new, at)
-    id = tx.new_id()
-    new_tags = mob.filter(tag => not state.animals.has(tag))
-    for tag in new_tags { state.animals.insert(tag, Animal {}) }
-    if new.from is some(from) {
-      state.mob_moves.insert((at, id), MobMove { from, to, by: tx.user_id })
-    } else {
-      for tag in mob {
-        state.moves.insert((tag, at, id), PostedMove { to, by: tx.user_id, names_it: true })
+    turn = (at, tx.new_id())
+    moved = match (new.tags, new.from) {
+      (some(written), none) => {
+        move_tags(edit state, turn, written, PostedMove { to, by: tx.user_id, names_it: true })
       }
+      (none, some(from)) => move_mob(edit state, turn, MobMove { from, to, by: tx.user_id })
+      else => fail error.bad_request("give either `tags` or `from`")
     }
 
-    Created(Moved { id, head: mob.size, new_tags }).respond()
+    Created(moved).respond()
   })
 }
 
@@ -68,30 +66,29 @@ fn destination(state: State, new: NewMove) -> Destination {
   }
 }
 
-fn tags_moved(state: State, new: NewMove, at: Moment) -> List<Text> {
-  match (new.tags, new.from) {
-    (some(written), none) => {
-      var mob = Set<Text>()
-      for index, text in written {
-        mob.add(error.check_field("tags[{index}]", read_tag(text), "isn't a tag"))
-      }
-
-      mob.keys()
-    }
-    (none, some(paddock)) => {
-      paddocks.check_exists(state, "from", paddock)
-      books = Books(state)
-      mob = state.animals.all()
-        .keys()
-        .filter(tag => stay_at(books.stays(tag), at)?.paddock == paddock)
-      if mob.is_empty() {
-        fail error.conflict("that paddock was empty", code: "empty_paddock")
-      }
-
-      mob
-    }
-    else => fail error.bad_request("give either `tags` or `from`")
+fn move_tags(edit state: State, turn: Turn, written: [Text], move: PostedMove) -> Moved {
+  var mob = Set<Text>()
+  for index, text in written {
+    mob.add(error.check_field("tags[{index}]", read_tag(text), "isn't a tag"))
   }
+
+  (at, id) = turn
+  new_tags = mob.keys().filter(tag => not state.animals.has(tag))
+  for tag in new_tags { state.animals.insert(tag, Animal {}) }
+  for tag in mob { state.moves.insert((tag, at, id), move) }
+  Moved { id, head: mob.size, new_tags }
+}
+
+fn move_mob(edit state: State, turn: Turn, move: MobMove) -> Moved {
+  paddocks.check_exists(state, "from", move.from)
+  (at, id) = turn
+  head = books.head_in(state, move.from, at)
+  if head == 0 {
+    fail error.conflict("that paddock was empty", code: "empty_paddock")
+  }
+
+  state.mob_moves.insert(turn, move)
+  Moved { id, head, new_tags: [] }
 }
 
 fn undo(worker: Worker, request: Request, id: Str) -> Response {
