@@ -1,7 +1,7 @@
 # Notes
 
 ## Open questions
-- **What becomes of the backlog of a platform that's carted?** Retiring it ends its key at once. If it sends the backlog with its new key, that time counts as watched in the new paddock, whose animals may become overdue, and new tags are booked there. So send the backlog first. The old key could be allowed to report on the time before it was retired, but a stolen one then could too.
+- **Should the yards hold back a stray?** One that may be in two paddocks could have been in the other during a muster and come back, so each paddock that its mob then leaves counts in full, and not as one where it was only missed. If that has no platform, the stray is `unknown` until it's seen or a move lists its tag. Such a paddock could hold nothing back for a stray either.
 
 ## Rules that must always hold
 1. Selling, moving or buying animals never looks like weight gained or lost. Herd gain uses only animals weighed in both periods.
@@ -64,5 +64,6 @@ Water
 - A paddock that it could be in only through being missed keeps it from `overdue` only while a platform in service there is offline. So one that died there is `unknown` while that platform is off. With none in service, as in the yards, the paddock holds nothing back.
 - A move that was saved before the service recorded which kind it was rules out no paddock.
 - A platform is in service from its `since`, or from the start of its earliest report if that's earlier. The service can't know that a trough was in use before then, so an animal that drank there may be listed as overdue.
+- A report counts for the paddock of the platform whose key sent it, and a retired key never works again.
 - Retiring a platform says that its trough is out of use. If cattle still drink there, add the replacement first, or they may be listed as overdue.
 - An overdue animal stays so if its platform then fails, until it's seen or has left.

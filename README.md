@@ -42,7 +42,7 @@ Callers send a bearer token, and a manager may do all that a worker may. Times a
 |-|-|-|
 | `POST /paddocks` `{name}` | Manager | Adds a paddock. A name has lower-case letters, digits and hyphens |
 | `POST /platforms` `{name, paddock, since?}` | Manager | Puts a platform in service, and shows its `key` once. If cattle already drink there, give `since` |
-| `POST /platforms/:id/retire` | Manager | Ends its service and its key. To cart one elsewhere, retire it and add it again |
+| `POST /platforms/:id/retire` | Manager | Ends its service and its key. To cart one elsewhere, retire it and add it again. **Send its backlog first,** or else send that with the key of a platform that you add in the old paddock and then retire. Under the new key, it would count for the new paddock |
 | `POST /reports` `{from, to, crossings: [{tag?, at, kg?}]}` | Platform | Reports up to 5,000 crossings (see below). A `kg` may be in quotes, and a garbled one is a sighting with no weight |
 | `POST /moves` `{tags or from, to or left, at?}` | Worker | Moves up to 10,000 `tags`, or all in the paddock `from`, `to` a paddock. Or they've `left`, as `sold` or `died`. Moves count in order of `at`, however late they're posted. The reply's `head` is how many it took as the books then stood, and `new_tags` shows up a mistyped tag |
 | `DELETE /moves/:id` | Worker | Undoes a mistaken move |
@@ -78,7 +78,7 @@ It's also proved that a likely date is the first day, from today on, when the an
 
 **Checked on every change to the data, and not proved:** paddocks and platforms are never removed, a platform stays in its paddock, and a move takes a known animal, or the mob in a known paddock, to a known place.
 
-**What nothing rules out** is among the open questions and other rules in NOTES.md. Chiefly, rule 3 can't cover an animal that gets through a fence unseen, or a dead reader with under ten crossings, rule 5 can't tell spoiled weights that agree and outnumber the good ones, and rule 1 takes a tag to be one animal for life.
+**What nothing rules out** is among the other rules in NOTES.md. Chiefly, rule 3 can't cover an animal that gets through a fence unseen, or a dead reader with under ten crossings, rule 5 can't tell spoiled weights that agree and outnumber the good ones, and rule 1 takes a tag to be one animal for life.
 
 test/station.stet runs a simulated station through the built server. With 10,000 head and 4.2 million crossings, it used about 200 MB of memory and 470 MB of disk, over half of that held in reserve, and gain over 14 days took 1.2 seconds. With 10,000 head, reading the books for a list takes about 0.1 seconds after a year of weekly mob moves, and 2.5 after five years of daily ones.
 

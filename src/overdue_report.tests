@@ -87,6 +87,18 @@ test "a platform is in service from its earliest report, though it was added lat
   })
 }
 
+test "a carted platform's backlog can be sent by a stand-in for it in the old paddock" {
+  with_herd((north, _) => {
+    move(["C"], "south", ago(100h))
+    expect manager().post("/platforms/{north.id}/retire", "").status() == 200
+    stand_in = add_platform_since("north", none)
+    watch(stand_in, 100, 0, [seen("A", 5), seen("NEW", 5)])
+    expect manager().post("/platforms/{stand_in.id}/retire", "").status() == 200
+    expect worker().get("/animals/NEW").text_at("paddock") == "north"
+    expect listed("overdue").is_empty() and listed("unknown") == ["B", "C"]
+  })
+}
+
 test "a new platform doesn't take an animal off the overdue list" {
   with_herd((north, _) => {
     watch(north, 100, 0)
