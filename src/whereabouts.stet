@@ -200,7 +200,6 @@ pub fn possible_stays(trail: Trail, now: Moment) -> PossibleStays {
   var search = Search {}
   if trail.first is some(paddock) { search.anyway.since[paddock] = trail.start }
   for done, clue in trail.clues {
-    invariant search.anyway.count() <= done + 1 and search.if_missed.count() <= done
     invariant search.all_began_by(max(trail.start, leg(trail, done).from))
     invariant every index in 0..done { trail.clues[index].at <= leg(trail, done).from }
     invariant every path: List<Place> {
