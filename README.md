@@ -67,7 +67,7 @@ The numbers are those of the rules in NOTES.md. The proofs take the store's word
 | 1. Turnover isn't gain | An animal that's added to a gain counts exactly when it has an accepted weight in both periods, and otherwise changes nothing. For a paddock, both have to be from one stay in it, and, given the moves in order, none to elsewhere falls within a stay unless it was corrected at once. Weights that never fall add no loss. | Going through the herd, the dates of readings and periods, picking the stay, and the size of the gain. src/gain_trial.tests compares those with a plain model, over drawn sales, purchases, moves, time zones and orders of arrival. |
 | 2. A rejected weight is a sighting | Saving a report keeps every crossing that has a readable tag, whatever its weight. No route can save a crossing without counting it as a sighting, or turn a last sighting back. | That any JSON value is taken as a `kg`, and that the lists go by that sighting. |
 | 3. Offline isn't overdue | An animal is overdue only if, for the whole limit at a stretch, every platform in service was watching wherever its recent sightings and the moves allow it to be. That includes where any muster since it was last seen or named may have left it, and wherever another mob may have taken it from there. Every other paddock that it may be in had a platform in service. The proof takes it to get through a fence only to a trough where it's seen, or back again unless it had been missed. A platform counts from its earliest report. The time that it has reported on is exactly the spans that were recorded for it, and it's never taken to be watching while its reader is recorded as dead. | Gathering those sightings and moves, working out since when it's unseen, saving a report's span along with its crossings, and finding when a reader was dead. src/water_trial.tests checks the lists against what simulated cattle really did, and src/dead_readers.tests compares each hour with a plain model. |
-| 4. The unseen are always listed | Given how long it's been unseen, an animal is `overdue` or `unknown` exactly when that's at least the limit. Given the places and platforms, it's `overdue` whenever they show it. Each sighting or move adds at most two stays in paddocks to look up. | Going through the herd, how long each has been unseen, that no needless paddock or outage holds one back as `unknown`, and that the list comes in time. |
+| 4. The unseen are always listed | Given how long it's been unseen, an animal is `overdue` or `unknown` exactly when that's at least the limit. Given the places and platforms, it's `overdue` whenever they show it. Each sighting or move adds at most two stays in paddocks to look up. | Going through the herd, how long each has been unseen, that nothing needless holds one back as `unknown`, including the shortcut that skips where a muster may have left it, and that the list comes in time. |
 | 5. Spoiled weights go nowhere | A weight is accepted exactly when it's within 6% of the day's trend. A day's weight is the mean of just the accepted ones. The compiler lets gains and growth lines take no other kind of weight. | Finding the trend, on simulated cattle and never yet on real ones. src/spoiled_trial.tests checks that adding spoiled weights changes no day's weight, gain or sale date, for animals that cross four times a day. For those that seldom cross, src/trend.tests checks that a single weight 13% outside all the others is never accepted. |
 | 6. Reports are kept | No route can change or remove a crossing. | That acknowledged reports survive crashes, power cuts and retries, and that order and repeats make no difference. |
 | 7. Only our own | Nothing. | Who may call each route, that a stranger or a platform learns nothing of the herd, and that no key is logged or saved. |

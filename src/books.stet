@@ -61,7 +61,7 @@ pub fn head_in(state: State, paddock: Str, at: Moment) -> Int {
   var entries = state.mob_moves.all()
     .through(at)
     .to_list()
-    .map(((turn, move)) => { Entry { turn, from: move.from, to: move.to, by: move.by } })
+    .map(((turn, move)) => Entry { turn, from: move.from, to: move.to, by: move.by })
 
   for row in state.animals.all() {
     if last_placed(state, row.key(), row.value(), at) is some(entry) { entries.push(entry) }
