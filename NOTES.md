@@ -1,7 +1,7 @@
 # Notes
 
 ## Open questions
-- **Should the yards hold back a stray?** One that may be in two paddocks could have been in the other during a muster and come back, so each paddock that its mob then leaves counts in full, and not as one where it was only missed. If that has no platform, the stray is `unknown` until it's seen or a move lists its tag. Such a paddock could hold nothing back for a stray either.
+None.
 
 ## Rules that must always hold
 1. Selling, moving or buying animals never looks like weight gained or lost. Herd gain uses only animals weighed in both periods.
@@ -13,6 +13,8 @@
 7. Only our own platforms post weights, and only our own people move stock or see the herd.
 8. A move or a sale of a whole paddock takes every animal that the books have there at its time, and no other.
 9. Given the same accepted reports and moves, the books are the same whatever order they came in, except among moves or first sightings at the very same time.
+10. Each moment that an animal spends on the station is in the head days of exactly one grazing.
+11. A grazing's gain compares an animal only with itself, and never across a move out or a sighting elsewhere.
 
 ## Other rules
 Reports
@@ -51,6 +53,13 @@ Gain and sale dates
 - Sale weight differs by buyer and by class of stock, so the manager gives it with each request.
 - A sale date follows a straight line through the last 42 days. It needs weights on five days, spread over at least 14, with the latest in the last 14. A date over two years off is `too_slow`.
 
+Grazings
+- GET /grazings shows things as they stand now. A move whose `at` is a few minutes ahead neither starts nor ends a grazing until then, and dates that haven't come have no grazings.
+- An animal that's moved out and back at the very same time never left. Nor does a move to the paddock that it's already in begin another 24 hours.
+- An animal that's on the books only from a first sighting has its first 24 hours from then.
+- A crossing in another paddock doesn't begin another 24 hours, and the animal's head days stay where the books have it.
+- A day's weight is taken to the gram, as in the curve. In every figure, an exact half is rounded to the even digit.
+
 Water
 - An animal is overdue after 48 hours, unless `OVERDUE_HOURS` says otherwise. In summer that may be too long.
 - Even a short outage restarts that count, since the animal may have drunk just then. So that a flaky platform can't hide a thirsty animal, such animals go in a second list, `unknown`.
@@ -62,6 +71,7 @@ Water
 - A move that lists its tag rules those out. If it may be in more than one of them, a move `from` its paddock rules none out.
 - Any muster may miss an animal. So after each move `from` its paddock it may still be there, or go on with another mob that's moved from there, until it's next seen anywhere or a move lists its tag. The books don't change.
 - A paddock that it could be in only through being missed keeps it from `overdue` only while a platform in service there is offline. So one that died there is `unknown` while that platform is off. With none in service, as in the yards, the paddock holds nothing back.
+- The yards do hold back a stray. One that may be in two paddocks could have been in the other during a muster and come back, so each paddock that its mob then leaves counts in full. If that has no platform, the stray is `unknown` until it's seen or a move lists its tag.
 - A move that was saved before the service recorded which kind it was rules out no paddock.
 - A platform is in service from its `since`, or from the start of its earliest report if that's earlier. The service can't know that a trough was in use before then, so an animal that drank there may be listed as overdue.
 - A report counts for the paddock of the platform whose key sent it, and a retired key never works again.
