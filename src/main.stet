@@ -13,6 +13,7 @@ import ./animals
 import ./calendar { Calendar }
 import ./curves
 import ./gain_report
+import ./grazing_report
 import ./moves
 import ./overdue_report
 import ./paddocks
@@ -29,6 +30,7 @@ fn add_routes(edit router: http.Router<Text>) {
   animals.add_routes(edit router)
   curves.add_routes(edit router)
   gain_report.add_routes(edit router)
+  grazing_report.add_routes(edit router)
   sale_report.add_routes(edit router)
   overdue_report.add_routes(edit router)
   router.health("/healthz", () => true)

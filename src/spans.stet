@@ -10,6 +10,8 @@ pub const all_time = Span { from: Moment.epoch(), to: end_of_time }
 
 pub fn Span.has(self, moment: Moment) -> Bool { @from <= moment < @to }
 
+pub fn Span.is_empty(self) -> Bool { @to <= @from }
+
 pub fn Span.length(self) -> Duration { @to - @from }
 
 pub fn Span.overlap(self, other: Span) -> Span {

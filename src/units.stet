@@ -1,7 +1,8 @@
-// The units of weight. Callers send and see kilograms, and the arithmetic is in whole grams.
+// The units of weight and time. Callers send and see kilograms, and the arithmetic is in grams.
 
 pub type Kg = Decimal(1)
 pub type KgPerDay = Decimal(2)
+pub type Days = Decimal(1)
 
 // What cattle can weigh, from a newborn calf to the largest bull.
 pub type Grams = Int where 15_000 <= it <= 1_800_000
@@ -20,6 +21,12 @@ pub fn kg_per_day(grams: Int, hours: Int) -> KgPerDay {
     else panic("cattle don't grow that fast")
 }
 
+// It takes microseconds, since a herd's total time can be more than a Duration holds.
+pub fn days_of(micros: Int) -> Days {
+  Days.from_ratio(micros, 24h.micros(), :half_even) else panic("a day is more than a microsecond")
+}
+
 expect grams_of(312.5) == 312_500
 expect grams_of(14.9) is none and grams_of(1_800.1) is none and grams_of(-300) is none
 expect kg_of(312_460) == 312.5
+expect days_of(6h.micros()) == 0.2 and days_of(18h.micros()) == 0.8

@@ -1,0 +1,79 @@
+// The route that compares paddocks by their grazings.
+import error
+import json { Json }
+import settings
+import time { Date, DayNumber }
+import server/http { Request }
+import server/verbs { Verbs }
+import ./access { Manager }
+import ./books { Books }
+import ./calendar { Calendar }
+import ./grazings { History }
+import ./paddocks
+import ./spans { Span }
+import ./state { database, PaddockName, State }
+import ./units { Days, days_of }
+
+pub fn add_routes(edit router: http.Router<Text>) {
+  router.with(http.Options { time_limit: 120s }, group => group.read("GET /grazings", show))
+}
+
+const usual_days = 90
+const max_days = 366
+
+data Wanted is http.Query { from: Date?, to: Date?, paddock: PaddockName? }
+
+data GrazingView { start: Moment, end: Moment?, rest_days: Days? }
+GrazingView is Json { writes_null = true }
+
+data PaddockView { paddock: Text, grazings: List<GrazingView> }
+data Report is Json { from: Date, to: Date, paddocks: List<PaddockView> }
+
+fn show(_: Manager, request: Request, wanted: Wanted) -> Report {
+  calendar = settings.Given<Calendar>.get()
+  now = Clock.now()
+  last = calendar.day_or_today(wanted.to, now)
+  first = wanted.from?.day_number()
+    else error.check_field("to", DayNumber.of(last - usual_days + 1), "is too early")
+  error.check(first <= last, "`from` is after `to`")
+  error.check(last - first < max_days, "that's over 366 days")
+
+  // The time within the dates that has already passed.
+  period = Span { from: calendar.start_of(first), to: min(calendar.start_of(last + 1), now) }
+  database.read(request, state => {
+    if wanted.paddock is some(name) { paddocks.check_exists(state, "paddock", name) }
+    names = state.paddocks.all().keys().filter(name => (wanted.paddock else name) == name)
+    histories = find_grazings(state, Books(state), names)
+    Report {
+      from: Date.from_day_number(first),
+      to: Date.from_day_number(last),
+      paddocks: histories.map((paddock, history) => view(paddock, history, period, now)),
+    }
+  })
+}
+
+// A mob's animals have the same stays, so a set of those is small however large the herd is.
+fn find_grazings(state: State, books: Books, names: [Text]) -> Map<Text, History> {
+  var by_paddock = Map.of(names, name => (name, Set<Span>()))
+  for row in state.animals.all() {
+    for stay in books.stays(row.key()) {
+      if edit by_paddock.get(stay.paddock) is some(stays) { stays.add(stay.during) }
+    }
+  }
+
+  Map.of_pairs(by_paddock.map((name, stays) => (name, History(stays.keys()))))
+}
+
+fn view(paddock: Str, history: History, period: Span, now: Moment) -> PaddockView {
+  var listed = List<GrazingView>()
+  for index, grazing in history.grazings {
+    if grazing.during.overlap(period).is_empty() { continue }
+    listed.push(GrazingView {
+      start: grazing.during.from,
+      end: if grazing.during.to <= now { grazing.during.to } else { none },
+      rest_days: history.rest_before(index).map(rest => days_of(rest.micros())),
+    })
+  }
+
+  PaddockView { paddock, grazings: listed }
+}

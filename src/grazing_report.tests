@@ -1,0 +1,150 @@
+// The numbered cases are the owner's.
+import json
+import server/scenarios { Reply, wait }
+import ./scenes {
+  add_paddock, add_platform_since, ago, column, december, manager, move, move_mob, sell,
+  TestCrossing, TestPlatform, undo, with_settings, worker,
+}
+
+with scenarios
+
+data Platforms { north: TestPlatform, south: TestPlatform }
+
+fn with_station(settings: [Str], scene: fn(Platforms)) {
+  with_settings(settings, () => {
+    platforms = ["north", "south", "east"].map(name => {
+      add_paddock(name)
+      add_platform_since(name, december(1, 0))
+    })
+
+    scene(Platforms { north: platforms[0], south: platforms[1] })
+  })
+}
+
+// Crossings at 06:00 on each day from `first` to `last`.
+fn daily(tag: Str, first: Int, last: Int, start_kg: F64, kg_per_day: F64) -> List<TestCrossing> {
+  List.filled_by(last - first + 1, day => {
+    TestCrossing { tag, at: december(first + day, 6), kg: start_kg + kg_per_day * F64(day) }
+  })
+}
+
+// Case 1, and what the other cases change in it.
+data Rotation { moved_south: Moment = december(11, 0) }
+
+// Returns the reply to the sale.
+fn Rotation.post(self, platforms: Platforms) -> Reply {
+  move(["A", "B"], "north", december(1, 0))
+  expect move_mob("north", "south", @moved_south).status() == 201
+  expect move_mob("south", "north", december(21, 0)).status() == 201
+  for (tag, kg) in [("A", 300.0), ("B", 400.0)] {
+    platforms.north.send(daily(tag, 1, 10, kg, 1.0) + daily(tag, 21, 25, kg + 16.0, 2.0))
+    platforms.south.send(daily(tag, 11, 20, kg + 9.5, 0.5))
+  }
+
+  sale = json.object().put("from", "north").put("left", "sold").put("at", december(26, 0))
+  worker().post("/moves", sale.finish())
+}
+
+fn ask(first: Int = 1, last: Int = 31, more: Str = "") -> Reply {
+  manager().get("/grazings?from=2026-12-{first.zero_pad(2)}&to=2026-12-{last.zero_pad(2)}{more}")
+}
+
+// These are in order of name.
+const east = "paddocks.0"
+const north = "paddocks.1"
+const south = "paddocks.2"
+
+// A time at midnight in December is shortened to its day.
+fn day_at(reply: Reply, path: Str) -> Text {
+  reply.json_at(path).replace(`"`, "").trim_prefix("2026-12-").trim_suffix("T00:00:00.000Z")
+}
+
+// Each grazing's `start`, `end` and `rest_days`.
+fn times(reply: Reply, paddock: Str) -> List<Text> {
+  List.filled_by(reply.int_at("{paddock}.grazings.size"), index => {
+    path = "{paddock}.grazings.{index}"
+    (start, end) = (day_at(reply, "{path}.start"), day_at(reply, "{path}.end"))
+    "{start} to {end}, rest {reply.json_at("{path}.rest_days")}"
+  })
+}
+
+test "case 1: a mob is rotated and then sold" {
+  with_station([], platforms => {
+    _ = Rotation {}.post(platforms)
+    reply = ask()
+    expect reply.text_at("from") == "2026-12-01" and reply.text_at("to") == "2026-12-31"
+    expect column(reply, "paddocks", "paddock") == ["east", "north", "south"]
+    expect times(reply, east).is_empty()
+    expect times(reply, north) == ["01 to 11, rest null", "21 to 26, rest 10.0"]
+    expect times(reply, south) == ["11 to 21, rest null"]
+  })
+}
+
+test "case 5: a grazing keeps its true times, whatever the dates" {
+  with_station([], platforms => {
+    _ = Rotation {}.post(platforms)
+    across_the_move = ask(8, 12)
+    expect times(across_the_move, north) == ["01 to 11, rest null"]
+
+    expect times(ask(11, 20), north).is_empty()
+
+    picked = ask(22, 31, "&paddock=north")
+    expect column(picked, "paddocks", "paddock") == ["north"]
+    expect times(picked, "paddocks.0") == ["21 to 26, rest 10.0"]
+  })
+}
+
+test "case 6: late and undone moves correct the grazings" {
+  with_station([], platforms => {
+    sale = Rotation {}.post(platforms)
+    before = ask().body
+    late = json.object().put("tags", ["E"]).put("to", "north").put("at", december(11, 0))
+    moved = worker().post("/moves", late.finish())
+    expect times(ask(), north) == ["01 to 26, rest null"]
+
+    undo(moved)
+    expect ask().body == before
+
+    undo(sale)
+    expect times(ask(), north) == ["01 to 11, rest null", "21 to null, rest 10.0"]
+  })
+}
+
+test "case 8: who may ask, and for which dates and paddocks" {
+  with_station([], platforms => {
+    expect worker().get("/grazings").status() == 403
+    expect platforms.north.client.get("/grazings").status() == 401
+    expect ask(2, 1).status() == 400
+    expect manager().get("/grazings?from=2025-12-30&to=2026-12-31").status() == 400
+    expect manager().get("/grazings?from=2025-12-31&to=2026-12-31").status() == 200
+    unknown = ask(more: "&paddock=west")
+    expect unknown.status() == 422 and unknown.text_at("error") == "no_such_paddock"
+    expect manager().get("/grazings?to=2026-12-31").text_at("from") == "2026-10-03"
+  })
+}
+
+test "the dates end on the station's today, and may be at the ends of the calendar" {
+  with_station(["UTC_OFFSET_MINUTES=-600"], _ => {
+    move(["A"], "north", december(1, 0))
+    expect manager().get("/grazings").text_at("to") == "2027-02-28"
+    expect manager().get("/grazings?from=2027-02-01").text_at("to") == "2027-02-28"
+    expect manager().get("/grazings?from=2027-03-01").status() == 400
+    expect times(manager().get("/grazings?to=9999-12-31"), north).is_empty()
+    expect times(manager().get("/grazings?from=0000-01-01&to=0000-01-01"), north).is_empty()
+    expect manager().get("/grazings?to=0000-01-01").status() == 400
+  })
+}
+
+test "a move that's a few minutes ahead counts from its time" {
+  with_station([], _ => {
+    move(["A"], "north", december(1, 0))
+    move(["A"], "south", ago(-4m))
+    early = manager().get("/grazings")
+    expect times(early, north) == ["01 to null, rest null"] and times(early, south).is_empty()
+
+    wait(5m)
+    later = manager().get("/grazings")
+    expect times(later, north) == ["01 to 2027-03-01T09:04:00.000Z, rest null"]
+    expect times(later, south) == ["2027-03-01T09:04:00.000Z to null, rest null"]
+  })
+}
