@@ -1,5 +1,6 @@
 // The route that compares paddocks by their grazings.
 import error
+import format
 import json { Json }
 import settings
 import time { Date, DayNumber }
@@ -8,7 +9,7 @@ import server/verbs { Verbs }
 import ./access { Manager }
 import ./books { Books }
 import ./calendar { Calendar }
-import ./grazings { History }
+import ./grazings { History, Share, Tally }
 import ./paddocks
 import ./spans { Span }
 import ./state { database, PaddockName, State }
@@ -23,10 +24,13 @@ const max_days = 366
 
 data Wanted is http.Query { from: Date?, to: Date?, paddock: PaddockName? }
 
-data GrazingView { start: Moment, end: Moment?, rest_days: Days? }
+data Figures { head: Int, head_days: Days }
+Figures is Json { writes_null = true }
+
+data GrazingView { start: Moment, end: Moment?, rest_days: Days?, figures: format.Flat<Figures> }
 GrazingView is Json { writes_null = true }
 
-data PaddockView { paddock: Text, grazings: List<GrazingView> }
+data PaddockView { paddock: Text, figures: format.Flat<Figures>, grazings: List<GrazingView> }
 data Report is Json { from: Date, to: Date, paddocks: List<PaddockView> }
 
 fn show(_: Manager, request: Request, wanted: Wanted) -> Report {
@@ -43,13 +47,29 @@ fn show(_: Manager, request: Request, wanted: Wanted) -> Report {
   database.read(request, state => {
     if wanted.paddock is some(name) { paddocks.check_exists(state, "paddock", name) }
     names = state.paddocks.all().keys().filter(name => (wanted.paddock else name) == name)
-    histories = find_grazings(state, Books(state), names)
+    histories = add_up(state, names, period)
     Report {
       from: Date.from_day_number(first),
       to: Date.from_day_number(last),
       paddocks: histories.map((paddock, history) => view(paddock, history, period, now)),
     }
   })
+}
+
+// This follows the herd twice, since an old station's stays are too many to keep.
+fn add_up(state: State, names: [Text], period: Span) -> Map<Text, History> {
+  books = Books(state)
+  var histories = find_grazings(state, books, names)
+  for row in state.animals.all() {
+    stays = books.stays(row.key())
+      .filter(stay => not stay.during.overlap(period).is_empty() and histories.has(stay.paddock))
+
+    for paddock, there in stays.group_by(stay => stay.paddock) {
+      histories[paddock].add(there.map(stay => Share { during: stay.during.overlap(period) }))
+    }
+  }
+
+  histories
 }
 
 // A mob's animals have the same stays, so a set of those is small however large the herd is.
@@ -72,8 +92,13 @@ fn view(paddock: Str, history: History, period: Span, now: Moment) -> PaddockVie
       start: grazing.during.from,
       end: if grazing.during.to <= now { grazing.during.to } else { none },
       rest_days: history.rest_before(index).map(rest => days_of(rest.micros())),
+      figures: figures_of(grazing.tally),
     })
   }
 
-  PaddockView { paddock, grazings: listed }
+  PaddockView { paddock, figures: figures_of(history.tally), grazings: listed }
+}
+
+fn figures_of(tally: Tally) -> format.Flat<Figures> {
+  format.Flat(Figures { head: tally.head, head_days: days_of(tally.micros) })
 }

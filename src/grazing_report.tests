@@ -68,6 +68,10 @@ fn times(reply: Reply, paddock: Str) -> List<Text> {
   })
 }
 
+fn figures(reply: Reply, path: Str) -> Text {
+  ["head", "head_days"].map(name => reply.json_at("{path}.{name}")).join(", ")
+}
+
 test "case 1: a mob is rotated and then sold" {
   with_station([], platforms => {
     _ = Rotation {}.post(platforms)
@@ -77,6 +81,12 @@ test "case 1: a mob is rotated and then sold" {
     expect times(reply, east).is_empty()
     expect times(reply, north) == ["01 to 11, rest null", "21 to 26, rest 10.0"]
     expect times(reply, south) == ["11 to 21, rest null"]
+    expect figures(reply, east) == "0, 0.0"
+    expect figures(reply, north) == "2, 30.0"
+    expect figures(reply, "{north}.grazings.0") == "2, 20.0"
+    expect figures(reply, "{north}.grazings.1") == "2, 10.0"
+    expect figures(reply, south) == "2, 20.0"
+    expect figures(reply, "{south}.grazings.0") == "2, 20.0"
   })
 }
 
@@ -85,12 +95,24 @@ test "case 5: a grazing keeps its true times, whatever the dates" {
     _ = Rotation {}.post(platforms)
     across_the_move = ask(8, 12)
     expect times(across_the_move, north) == ["01 to 11, rest null"]
+    expect figures(across_the_move, "{north}.grazings.0") == "2, 6.0"
+    expect figures(across_the_move, south) == "2, 4.0"
 
     expect times(ask(11, 20), north).is_empty()
 
     picked = ask(22, 31, "&paddock=north")
     expect column(picked, "paddocks", "paddock") == ["north"]
     expect times(picked, "paddocks.0") == ["21 to 26, rest 10.0"]
+    expect figures(picked, "paddocks.0.grazings.0") == "2, 8.0"
+  })
+}
+
+test "case 5: the dates are the station's" {
+  with_station(["UTC_OFFSET_MINUTES=600"], platforms => {
+    _ = Rotation {}.post(platforms)
+    reply = ask(8, 12)
+    expect reply.json_at("{north}.head_days") == "6.8"
+    expect reply.json_at("{south}.head_days") == "3.2"
   })
 }
 
@@ -101,12 +123,14 @@ test "case 6: late and undone moves correct the grazings" {
     late = json.object().put("tags", ["E"]).put("to", "north").put("at", december(11, 0))
     moved = worker().post("/moves", late.finish())
     expect times(ask(), north) == ["01 to 26, rest null"]
+    expect figures(ask(), "{north}.grazings.0") == "3, 45.0"
 
     undo(moved)
     expect ask().body == before
 
     undo(sale)
     expect times(ask(), north) == ["01 to 11, rest null", "21 to null, rest 10.0"]
+    expect figures(ask(), "{north}.grazings.1") == "2, 22.0"
   })
 }
 
@@ -132,6 +156,26 @@ test "the dates end on the station's today, and may be at the ends of the calend
     expect times(manager().get("/grazings?to=9999-12-31"), north).is_empty()
     expect times(manager().get("/grazings?from=0000-01-01&to=0000-01-01"), north).is_empty()
     expect manager().get("/grazings?to=0000-01-01").status() == 400
+  })
+}
+
+test "one mob leaving as another arrives is no break, but a second later is" {
+  with_station([], _ => {
+    move(["A"], "north", december(1, 0))
+    move(["B"], "north", december(3, 0))
+    move(["A"], "south", december(3, 0))
+    sell(["B"], december(5, 0))
+    move(["A"], "north", december(5, 0) + 1s)
+    reply = ask(1, 6)
+    expect times(reply, north) == ["01 to 05, rest null", "05T00:00:01.000Z to null, rest 0.0"]
+    expect figures(reply, "{north}.grazings.0") == "2, 4.0" and figures(reply, north) == "2, 6.0"
+  })
+}
+
+test "only time that has passed is in the head days" {
+  with_station([], _ => {
+    move(["A", "B"], "north", ago(12h))
+    expect figures(manager().get("/grazings?to=2027-03-31"), north) == "2, 1.0"
   })
 }
 

@@ -1,11 +1,23 @@
-// When a paddock was grazed.
+// When a paddock was grazed, and how hard.
 import ./spans { Span }
 
+// The part of one animal's stay that's within the dates asked for.
+pub data Share { during: Span }
+
+// What the figures of a paddock or a grazing come from. `micros` is all the animals' time there.
+pub data Tally { head: Int = 0, micros: i128 = 0 }
+
+// Adds one animal, which counts once however often it came back.
+fn Tally.add(edit self, shares: [Share]) {
+  @head += 1
+  for share in shares { @micros += share.during.length().micros() }
+}
+
 // An unbroken time when the books have at least one animal in the paddock.
-pub type Grazing { pub readonly during: Span }
+pub type Grazing { pub readonly during: Span, pub readonly tally: Tally = Tally {} }
 
 // A paddock's grazings since the books began, oldest first.
-pub type History { pub readonly grazings: List<Grazing> }
+pub type History { pub readonly grazings: List<Grazing>, pub readonly tally: Tally = Tally {} }
 
 // `stays` are all that any animal has had in the paddock, in any order.
 pub fn History.new(stays: [Span]) -> History {
@@ -19,6 +31,20 @@ pub fn History.new(stays: [Span]) -> History {
   }
 
   History { grazings: grazed.map(during => Grazing { during }) }
+}
+
+// Adds one animal, given all its shares in this paddock.
+pub fn History.add(edit self, shares: [Share]) {
+  @tally.add(shares)
+  for index, in_one in shares.group_by(share => @index_at(share.during.from)) {
+    @grazings[index].tally.add(in_one)
+  }
+}
+
+fn History.index_at(self, moment: Moment) -> Int {
+  index = @grazings.partition_point(grazing => grazing.during.to <= moment)
+  if not (@grazings.get(index)?.during.has(moment) else false) { panic("a stay has no grazing") }
+  index
 }
 
 // How long the paddock had been empty when that grazing began, or none if it's the first.

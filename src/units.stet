@@ -22,8 +22,9 @@ pub fn kg_per_day(grams: Int, hours: Int) -> KgPerDay {
 }
 
 // It takes microseconds, since a herd's total time can be more than a Duration holds.
-pub fn days_of(micros: Int) -> Days {
-  Days.from_ratio(micros, 24h.micros(), :half_even) else panic("a day is more than a microsecond")
+pub fn days_of(micros: i128) -> Days {
+  tenths = micros.div_round(24h.micros() / 10, :half_even) else panic("a day isn't empty")
+  Days.units(Int(tenths))
 }
 
 expect grams_of(312.5) == 312_500
