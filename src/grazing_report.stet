@@ -9,11 +9,15 @@ import server/verbs { Verbs }
 import ./access { Manager }
 import ./books { Books }
 import ./calendar { Calendar }
+import ./curves
 import ./grazings { History, Share, Tally }
 import ./paddocks
+import ./readers { tick }
+import ./sightings { Sighting }
 import ./spans { Span }
+import ./spells { spells_in }
 import ./state { database, PaddockName, State }
-import ./units { Days, days_of }
+import ./units { Days, days_of, KgPerDay }
 
 pub fn add_routes(edit router: http.Router<Text>) {
   router.with(http.Options { time_limit: 120s }, group => group.read("GET /grazings", show))
@@ -24,7 +28,7 @@ const max_days = 366
 
 data Wanted is http.Query { from: Date?, to: Date?, paddock: PaddockName? }
 
-data Figures { head: Int, head_days: Days }
+data Figures { head: Int, head_days: Days, head_weighed: Int, kg_per_day: KgPerDay? }
 Figures is Json { writes_null = true }
 
 data GrazingView { start: Moment, end: Moment?, rest_days: Days?, figures: format.Flat<Figures> }
@@ -47,7 +51,7 @@ fn show(_: Manager, request: Request, wanted: Wanted) -> Report {
   database.read(request, state => {
     if wanted.paddock is some(name) { paddocks.check_exists(state, "paddock", name) }
     names = state.paddocks.all().keys().filter(name => (wanted.paddock else name) == name)
-    histories = add_up(state, names, period)
+    histories = add_up(state, calendar, names, period)
     Report {
       from: Date.from_day_number(first),
       to: Date.from_day_number(last),
@@ -57,19 +61,38 @@ fn show(_: Manager, request: Request, wanted: Wanted) -> Report {
 }
 
 // This follows the herd twice, since an old station's stays are too many to keep.
-fn add_up(state: State, names: [Text], period: Span) -> Map<Text, History> {
+fn add_up(state: State, calendar: Calendar, names: [Text], period: Span) -> Map<Text, History> {
   books = Books(state)
   var histories = find_grazings(state, books, names)
   for row in state.animals.all() {
-    stays = books.stays(row.key())
+    tag = row.key()
+    stays = books.stays(tag)
       .filter(stay => not stay.during.overlap(period).is_empty() and histories.has(stay.paddock))
 
+    if stays.is_empty() { continue }
+    (first, last) = (calendar.day_of(period.from), calendar.day_of(period.to - tick))
+    days = curves.judged_days(state, calendar, tag, first, last)
+    sightings = sightings_of(state, tag, period)
     for paddock, there in stays.group_by(stay => stay.paddock) {
-      histories[paddock].add(there.map(stay => Share { during: stay.during.overlap(period) }))
+      histories[paddock].add(there.map(stay => Share {
+        during: stay.during.overlap(period),
+        spells: spells_in(stay, days, sightings, period),
+      }))
     }
   }
 
   histories
+}
+
+fn sightings_of(state: State, tag: Str, period: Span) -> List<Sighting> {
+  state.crossings.all()
+    .from((tag, period.from))
+    .before((tag, period.to))
+    .keys()
+    .map(((_, at, id)) => {
+      platform = state.platforms.get(id) else panic("platforms are never removed")
+      Sighting { at, paddock: platform.paddock }
+    })
 }
 
 // A mob's animals have the same stays, so a set of those is small however large the herd is.
@@ -100,5 +123,10 @@ fn view(paddock: Str, history: History, period: Span, now: Moment) -> PaddockVie
 }
 
 fn figures_of(tally: Tally) -> format.Flat<Figures> {
-  format.Flat(Figures { head: tally.head, head_days: days_of(tally.micros) })
+  format.Flat(Figures {
+    head: tally.head,
+    head_days: days_of(tally.micros),
+    head_weighed: tally.head_weighed,
+    kg_per_day: spells.kg_per_day(tally.spells),
+  })
 }

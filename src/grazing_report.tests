@@ -29,7 +29,11 @@ fn daily(tag: Str, first: Int, last: Int, start_kg: F64, kg_per_day: F64) -> Lis
 }
 
 // Case 1, and what the other cases change in it.
-data Rotation { moved_south: Moment = december(11, 0) }
+data Rotation {
+  moved_south: Moment = december(11, 0),
+  a_on_4th: F64 = 303.0,
+  light_on_11th: F64 = 0.0,
+}
 
 // Returns the reply to the sale.
 fn Rotation.post(self, platforms: Platforms) -> Reply {
@@ -37,8 +41,12 @@ fn Rotation.post(self, platforms: Platforms) -> Reply {
   expect move_mob("north", "south", @moved_south).status() == 201
   expect move_mob("south", "north", december(21, 0)).status() == 201
   for (tag, kg) in [("A", 300.0), ("B", 400.0)] {
-    platforms.north.send(daily(tag, 1, 10, kg, 1.0) + daily(tag, 21, 25, kg + 16.0, 2.0))
-    platforms.south.send(daily(tag, 11, 20, kg + 9.5, 0.5))
+    var in_north = daily(tag, 1, 10, kg, 1.0) + daily(tag, 21, 25, kg + 16.0, 2.0)
+    var in_south = daily(tag, 11, 20, kg + 9.5, 0.5)
+    if tag == "A" { in_north[3].kg = @a_on_4th }
+    in_south[0].kg -= @light_on_11th
+    platforms.north.send(in_north)
+    platforms.south.send(in_south)
   }
 
   sale = json.object().put("from", "north").put("left", "sold").put("at", december(26, 0))
@@ -69,7 +77,9 @@ fn times(reply: Reply, paddock: Str) -> List<Text> {
 }
 
 fn figures(reply: Reply, path: Str) -> Text {
-  ["head", "head_days"].map(name => reply.json_at("{path}.{name}")).join(", ")
+  ["head", "head_days", "head_weighed", "kg_per_day"]
+    .map(name => reply.json_at("{path}.{name}"))
+    .join(", ")
 }
 
 test "case 1: a mob is rotated and then sold" {
@@ -81,12 +91,99 @@ test "case 1: a mob is rotated and then sold" {
     expect times(reply, east).is_empty()
     expect times(reply, north) == ["01 to 11, rest null", "21 to 26, rest 10.0"]
     expect times(reply, south) == ["11 to 21, rest null"]
-    expect figures(reply, east) == "0, 0.0"
-    expect figures(reply, north) == "2, 30.0"
-    expect figures(reply, "{north}.grazings.0") == "2, 20.0"
-    expect figures(reply, "{north}.grazings.1") == "2, 10.0"
-    expect figures(reply, south) == "2, 20.0"
-    expect figures(reply, "{south}.grazings.0") == "2, 20.0"
+    expect figures(reply, east) == "0, 0.0, 0, null"
+    expect figures(reply, north) == "2, 30.0, 2, 1.29"
+    expect figures(reply, "{north}.grazings.0") == "2, 20.0, 2, 1.00"
+    expect figures(reply, "{north}.grazings.1") == "2, 10.0, 2, 2.00"
+    expect figures(reply, south) == "2, 20.0, 2, 0.50"
+    expect figures(reply, "{south}.grazings.0") == "2, 20.0, 2, 0.50"
+  })
+}
+
+test "case 2: a spoiled weight, a sale and an animal that never crosses change no gain" {
+  with_station([], platforms => {
+    _ = Rotation { a_on_4th: 700.0 }.post(platforms)
+    move(["C"], "north", december(1, 0))
+    platforms.north.send(daily("C", 1, 5, 500.0, 1.0))
+    sell(["C"], december(6, 0))
+    move(["D"], "north", december(8, 0))
+    expect figures(ask(), "{north}.grazings.0") == "4, 28.0, 3, 1.00"
+    expect figures(ask(), south) == "3, 30.0, 2, 0.50"
+  })
+}
+
+test "case 3: weights from the first 24 hours aren't used" {
+  with_station([], platforms => {
+    _ = Rotation { light_on_11th: 10.0 }.post(platforms)
+    curve = worker().get("/animals/A/curve?from=2026-12-11&to=2026-12-11")
+    expect curve.json_at("days.0.kg") == "299.5"
+    expect figures(ask(), south) == "2, 20.0, 2, 0.50"
+  })
+}
+
+test "case 3: a weight at exactly 24 hours is" {
+  with_station([], platforms => {
+    _ = Rotation { light_on_11th: 10.0, moved_south: december(10, 6) }.post(platforms)
+    expect figures(ask(), south) == "2, 21.5, 2, 0.90"
+  })
+}
+
+// A is in north from the 1st to the 11th, and is 6 kg heavier after the 6th.
+fn jump_in_weight(platforms: Platforms) {
+  move(["A"], "north", december(1, 0))
+  sell(["A"], december(11, 0))
+  platforms.north.send(daily("A", 1, 5, 300.0, 0.0) + daily("A", 7, 10, 306.0, 0.0))
+}
+
+test "case 4: a crossing in another paddock cuts a spell, even with no weight" {
+  with_station([], platforms => {
+    jump_in_weight(platforms)
+    expect figures(ask(), north) == "1, 10.0, 1, 1.20"
+
+    at = `"2026-12-06T06:00:00Z"`
+    report = `{"from":AT,"to":AT,"crossings":[{"tag":"A","at":AT,"kg":"ERR"}]}`.replace("AT", at)
+    expect platforms.south.client.post("/reports", report).status() == 200
+    expect figures(ask(), north) == "1, 10.0, 1, 0.00" and times(ask(), south).is_empty()
+  })
+}
+
+test "no weight is used from the very time of a crossing in another paddock" {
+  with_station([], platforms => {
+    jump_in_weight(platforms)
+    for platform in [platforms.north, platforms.south] {
+      platform.send(daily("A", 6, 6, 303.0, 0.0))
+    }
+
+    expect figures(ask(), north) == "1, 10.0, 1, 0.00"
+  })
+}
+
+test "a crossing on the paddock's other platform cuts nothing" {
+  with_station([], platforms => {
+    jump_in_weight(platforms)
+    add_platform_since("north", december(1, 0)).send(daily("A", 6, 6, 303.0, 0.0))
+    expect figures(ask(), north) == "1, 10.0, 1, 1.20"
+  })
+}
+
+test "a gain never spans a move out, however short" {
+  with_station([], platforms => {
+    jump_in_weight(platforms)
+    move(["B"], "north", december(1, 0))  // so that the grazing goes on
+    move(["A"], "south", december(6, 0))
+    move(["A"], "north", december(6, 0) + 1s)
+    expect figures(ask(1, 10), "{north}.grazings.0") == "2, 20.0, 1, 0.00"
+  })
+}
+
+test "halves of three days aren't rounded, and an exact half goes to the even digit" {
+  with_station([], platforms => {
+    move(["A"], "north", december(1, 0))
+
+    // The halves are 16 / 3 days and 2 / 3 kg apart, which is 0.125 kg a day.
+    crossings = daily("A", 2, 4, 300.0, 0.0) + daily("A", 7, 8, 300.0, 0.0)
+    platforms.north.send(crossings + daily("A", 10, 10, 302.0, 0.0))
+    expect ask().json_at("{north}.kg_per_day") == "0.12"
   })
 }
 
@@ -95,15 +192,15 @@ test "case 5: a grazing keeps its true times, whatever the dates" {
     _ = Rotation {}.post(platforms)
     across_the_move = ask(8, 12)
     expect times(across_the_move, north) == ["01 to 11, rest null"]
-    expect figures(across_the_move, "{north}.grazings.0") == "2, 6.0"
-    expect figures(across_the_move, south) == "2, 4.0"
+    expect figures(across_the_move, "{north}.grazings.0") == "2, 6.0, 2, 1.00"
+    expect figures(across_the_move, south) == "2, 4.0, 0, null"
 
     expect times(ask(11, 20), north).is_empty()
 
     picked = ask(22, 31, "&paddock=north")
     expect column(picked, "paddocks", "paddock") == ["north"]
     expect times(picked, "paddocks.0") == ["21 to 26, rest 10.0"]
-    expect figures(picked, "paddocks.0.grazings.0") == "2, 8.0"
+    expect figures(picked, "paddocks.0.grazings.0") == "2, 8.0, 2, 2.00"
   })
 }
 
@@ -123,14 +220,14 @@ test "case 6: late and undone moves correct the grazings" {
     late = json.object().put("tags", ["E"]).put("to", "north").put("at", december(11, 0))
     moved = worker().post("/moves", late.finish())
     expect times(ask(), north) == ["01 to 26, rest null"]
-    expect figures(ask(), "{north}.grazings.0") == "3, 45.0"
+    expect figures(ask(), "{north}.grazings.0") == "3, 45.0, 2, 1.29"
 
     undo(moved)
     expect ask().body == before
 
     undo(sale)
     expect times(ask(), north) == ["01 to 11, rest null", "21 to null, rest 10.0"]
-    expect figures(ask(), "{north}.grazings.1") == "2, 22.0"
+    expect figures(ask(), "{north}.grazings.1") == "2, 22.0, 2, 2.00"
   })
 }
 
@@ -168,14 +265,26 @@ test "one mob leaving as another arrives is no break, but a second later is" {
     move(["A"], "north", december(5, 0) + 1s)
     reply = ask(1, 6)
     expect times(reply, north) == ["01 to 05, rest null", "05T00:00:01.000Z to null, rest 0.0"]
-    expect figures(reply, "{north}.grazings.0") == "2, 4.0" and figures(reply, north) == "2, 6.0"
+    expect figures(reply, "{north}.grazings.0") == "2, 4.0, 0, null"
+      and figures(reply, north) == "2, 6.0, 0, null"
   })
 }
 
 test "only time that has passed is in the head days" {
   with_station([], _ => {
     move(["A", "B"], "north", ago(12h))
-    expect figures(manager().get("/grazings?to=2027-03-31"), north) == "2, 1.0"
+    expect figures(manager().get("/grazings?to=2027-03-31"), north) == "2, 1.0, 0, null"
+  })
+}
+
+test "a weight that's a few minutes ahead counts from its time" {
+  with_station([], platforms => {
+    times_ago: List<Duration> = [72h, 24h, -4m]
+    platforms.north.send(times_ago.map(time => TestCrossing { tag: "A", at: ago(time), kg: 300.0 }))
+    expect figures(manager().get("/grazings"), north) == "1, 3.0, 0, null"
+
+    wait(5m)
+    expect figures(manager().get("/grazings"), north) == "1, 3.0, 1, 0.00"
   })
 }
 

@@ -1,16 +1,21 @@
-// When a paddock was grazed, and how hard.
+// When a paddock was grazed, how hard, and what the cattle gained.
 import ./spans { Span }
+import ./spells { Spell }
 
-// The part of one animal's stay that's within the dates asked for.
-pub data Share { during: Span }
+// The part of one animal's stay that's within the dates asked for, and its spells that count.
+pub data Share { during: Span, spells: List<Spell> }
 
 // What the figures of a paddock or a grazing come from. `micros` is all the animals' time there.
-pub data Tally { head: Int = 0, micros: i128 = 0 }
+pub data Tally { head: Int = 0, micros: i128 = 0, head_weighed: Int = 0, spells: List<Spell> = [] }
 
 // Adds one animal, which counts once however often it came back.
 fn Tally.add(edit self, shares: [Share]) {
   @head += 1
-  for share in shares { @micros += share.during.length().micros() }
+  if shares.any(share => not share.spells.is_empty()) { @head_weighed += 1 }
+  for share in shares {
+    @micros += share.during.length().micros()
+    @spells.extend(share.spells)
+  }
 }
 
 // An unbroken time when the books have at least one animal in the paddock.

@@ -1,0 +1,64 @@
+// What an animal gained while it stayed in one paddock. Each is compared only with itself.
+import ./readers { tick }
+import ./sightings { Sighting }
+import ./spans { gaps, Span }
+import ./stays { Stay }
+import ./trend { JudgedDay }
+import ./units { KgPerDay }
+import ./weights { daily_weights, DayWeight }
+
+// Cattle are empty after a muster, so filling up again would look like gain.
+const settling = 24h
+
+// The times of a stay's spells, as far as they're within the period.
+fn spell_times(stay: Stay, sightings: [Sighting], period: Span) -> List<Span> {
+  settled = Span { from: stay.during.from + settling, to: stay.during.to }.overlap(period)
+  if settled.is_empty() { return [] }
+  elsewhere = sightings.filter(seen => settled.has(seen.at) and seen.paddock != stay.paddock)
+  gaps(elsewhere.map(seen => Span { from: seen.at, to: seen.at + tick }), settled)
+}
+
+// Every number up to 16 divides this, so a mean over that many days is exact. A longer one is out
+// by less than a millionth of a gram, or of a day.
+const parts = 720_720
+
+// The differences between the means of a spell's halves, in `parts` of a gram and of a day.
+pub type Spell { change: Int, days: Int }
+
+// `weights` are in order of day. Returns none if the spell doesn't count.
+fn measure(weights: [DayWeight]) -> Spell? {
+  half = weights.size / 2
+  if half == 0 { return none }
+  (earlier, later) = (weights.first_items(half), weights.last_items(half))
+  grams = later.sum(weight => weight.grams) - earlier.sum(weight => weight.grams)
+  days = later.sum(weight => weight.day) - earlier.sum(weight => weight.day)
+  Spell { change: grams * parts / half, days: days * parts / half }
+}
+
+// The spells of one stay that count, given that animal's days and sightings.
+pub fn spells_in(
+  stay: Stay,
+  days: [JudgedDay],
+  sightings: [Sighting],
+  period: Span,
+) -> List<Spell> {
+  spell_times(stay, sightings, period)
+    .filter_map(during => measure(daily_weights(days_near(days, during), during)))
+}
+
+// This saves going through a year's days for each spell.
+fn days_near(days: [JudgedDay], during: Span) -> [JudgedDay] {
+  rest = days[days.partition_point(day => day.readings.all(reading => reading.at < during.from))..]
+  rest[..rest.partition_point(day => day.readings.any(reading => reading.at < during.to))]
+}
+
+fn totals(spells: [Spell]) -> (i128, i128) {
+  (spells.sum(spell => i128(spell.change)), spells.sum(spell => i128(spell.days)))
+}
+
+// The total change over the total days, or none if there are no spells.
+pub fn kg_per_day(spells: [Spell]) -> KgPerDay? {
+  (change, days) = totals(spells)
+  tens_of_grams = try change.div_round(10 * days, :half_even)
+  KgPerDay.units(Int(tens_of_grams))
+}
