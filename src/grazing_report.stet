@@ -28,7 +28,14 @@ const max_days = 366
 
 data Wanted is http.Query { from: Date?, to: Date?, paddock: PaddockName? }
 
-data Figures { head: Int, head_days: Days, head_weighed: Int, kg_per_day: KgPerDay? }
+data Figures {
+  head: Int,
+  head_days: Days,
+  head_weighed: Int,
+  kg_per_day: KgPerDay?,
+  margin: KgPerDay?,
+}
+
 Figures is Json { writes_null = true }
 
 data GrazingView { start: Moment, end: Moment?, rest_days: Days?, figures: format.Flat<Figures> }
@@ -128,5 +135,6 @@ fn figures_of(tally: Tally) -> format.Flat<Figures> {
     head_days: days_of(tally.micros),
     head_weighed: tally.head_weighed,
     kg_per_day: spells.kg_per_day(tally.spells),
+    margin: spells.margin(tally.spells),
   })
 }

@@ -76,7 +76,9 @@ fn times(reply: Reply, paddock: Str) -> List<Text> {
   })
 }
 
-fn figures(reply: Reply, path: Str) -> Text {
+// The first four figures. This checks the fifth.
+fn figures(reply: Reply, path: Str, margin: Str = "null") -> Text {
+  expect reply.json_at("{path}.margin") == margin
   ["head", "head_days", "head_weighed", "kg_per_day"]
     .map(name => reply.json_at("{path}.{name}"))
     .join(", ")
@@ -228,6 +230,38 @@ test "case 6: late and undone moves correct the grazings" {
     undo(sale)
     expect times(ask(), north) == ["01 to 11, rest null", "21 to null, rest 10.0"]
     expect figures(ask(), "{north}.grazings.1") == "2, 22.0, 2, 2.00"
+  })
+}
+
+// Some head are in north for four days. Half gain 1.5 kg a day, and the rest 0.5.
+fn graze_unevenly(platforms: Platforms, head: Int) {
+  tags = List.filled_by(head, number => "T{number}")
+  move(tags, "north", december(1, 0))
+  sell(tags, december(5, 0))
+  for number, tag in tags {
+    platforms.north.send(daily(tag, 2, 4, 300.0, if number % 2 == 0 { 1.5 } else { 0.5 }))
+  }
+}
+
+test "case 7: ten spells have a margin, and nine don't" {
+  (head, expected, margin) =
+    each((10, "10, 40.0, 10, 1.00", "0.32"), (9, "9, 36.0, 9, 1.06", "null"))
+  with_station([], platforms => {
+    graze_unevenly(platforms, head)
+    for path in [north, "{north}.grazings.0"] { expect figures(ask(), path, margin) == expected }
+  })
+}
+
+test "a margin counts spells and not animals, and a paddock's comes from all its grazings" {
+  with_station([], platforms => {
+    graze_unevenly(platforms, 5)
+    tags = List.filled_by(5, number => "T{number}")
+    move(tags, "north", december(6, 0))
+    for tag in tags { platforms.north.send(daily(tag, 7, 8, 303.0, 0.0)) }
+    reply = ask(1, 10)
+    expect figures(reply, "{north}.grazings.0") == "5, 20.0, 5, 1.10"
+    expect figures(reply, "{north}.grazings.1") == "5, 25.0, 5, 0.00"
+    expect figures(reply, north, margin: "0.43") == "5, 45.0, 5, 0.73"
   })
 }
 

@@ -62,3 +62,15 @@ pub fn kg_per_day(spells: [Spell]) -> KgPerDay? {
   tens_of_grams = try change.div_round(10 * days, :half_even)
   KgPerDay.units(Int(tens_of_grams))
 }
+
+const min_spells_for_margin = 10
+
+// How far out `kg_per_day` may be by chance.
+pub fn margin(spells: [Spell]) -> KgPerDay? {
+  if spells.size < min_spells_for_margin { return none }
+  (change, days) = totals(spells)
+  rate = F64(change) / F64(days)
+  squares = spells.sum(spell => (F64(spell.change) - F64(spell.days) * rate).powi(2))
+  grams_per_day = 2.0 * squares.sqrt() / F64(days)
+  KgPerDay.from_float(grams_per_day / 1_000.0, :half_even) else panic("a spell has some days")
+}
