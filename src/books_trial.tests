@@ -112,6 +112,27 @@ fn expect_books(books: Map<Text, Entry>) {
   expect listed("/overdue", ["overdue", "unknown"]) == herd
 }
 
+// A grazing starts when a paddock is stocked, and ends when it's emptied.
+fn expect_grazings(posts: [Post], hours: Int) {
+  reply = manager().get("/grazings")
+  books = List.filled_by(hours, hour => replay(posts.filter(post => post.hour <= hour)))
+  for number, paddock in paddocks {
+    var changes = List<Text>()
+    for hour in 0..hours {
+      is_stocked = books[hour].any((_, entry) => entry.paddock == paddock)
+      if is_stocked != (changes.size % 2 == 1) { changes.push(json.encode(time_of(hour))) }
+    }
+
+    if changes.size % 2 == 1 { changes.push("null") }
+    path = "paddocks.{number}.grazings"
+    shown_times = List.filled_by(2 * reply.int_at("{path}.size"), index => {
+      reply.json_at("{path}.{index / 2}.{if index % 2 == 0 { "start" } else { "end" }}")
+    })
+
+    expect shown_times == changes
+  }
+}
+
 test "every route goes by the moves in order of time, whatever is late or undone" (seed: u32) {
   set_time_limit(5m)
   var rng = random.new(seed), posts = List<Post>(), undoable = List<Reply>()
@@ -138,7 +159,10 @@ test "every route goes by the moves in order of time, whatever is late or undone
         }
       }
 
-      if step % 8 == 0 { expect_books(replay(posts)) }
+      if step % 8 == 0 {
+        expect_books(replay(posts))
+        expect_grazings(posts, hours)
+      }
     }
   })
 }
