@@ -5,6 +5,8 @@ import exec
 import json { Json }
 import random
 import settings
+import tasks
+import time
 import web
 
 const manager_token: Literal = "the-managers-long-token"
@@ -183,6 +185,95 @@ fn rotate_for_a_year(manager: web.Client, now: Moment) {
   }
 }
 
+const weeks_grazed = 52
+
+// Each of ten mobs has two paddocks, and changes between them weekly.
+fn grazed_paddock(mob: Int, week: Int) -> Int { 2 * mob + week % 2 }
+
+// Each animal crosses daily for a year. Returns one of the platforms.
+fn rotate_and_weigh(manager: web.Client, head: Int, began: Moment) -> web.Client {
+  platforms = List.filled_by(20, number => add_paddock(manager, "p{number}", began))
+  var rng = random.new(1)
+  for week in 0..weeks_grazed {
+    for mob in 0..10 {
+      animals = List.filled_by(head / 10, number => 10 * number + mob)
+      (paddock, at) = (grazed_paddock(mob, week), began + 24h * 7 * week)
+      if week == 0 {
+        body = json.object().put("tags", animals.map(tag)).put("to", "p{paddock}").put("at", at)
+        _ = post_move(manager, body.finish())
+      } else {
+        _ = move_mob(manager, grazed_paddock(mob, week - 1), paddock, at)
+      }
+
+      var crossings = List<Crossing>()
+      for day in 7 * week..7 * week + 7 {
+        for animal in animals {
+          kg = weigh(animal, F64(day), edit rng)
+          crossings.push(Crossing { tag: tag(animal), at: began + 24h * day + 6h, kg })
+        }
+      }
+
+      first_seen(platforms[paddock], crossings)
+    }
+  }
+
+  platforms[0]
+}
+
+// Sends the largest reports without a pause, until it's canceled.
+fn keep_reporting(platform: web.Client, now: Moment) {
+  var sent = 0, slowest = 0s
+  loop {
+    began = Clock.monotonic()
+    crossings = List.filled_by(max_crossings, index => {
+      Crossing { tag: "COW", at: now - 1h + 1us * (sent * max_crossings + index), kg: 300.0 }
+    })
+
+    first_seen(platform, crossings) catch _ {
+      if tasks.is_canceled() { break }
+      panic("a report was refused")
+    }
+
+    sent += 1
+    slowest = max(slowest, Clock.monotonic() - began)
+  }
+
+  Console.print("{sent} reports were taken meanwhile, and the slowest took {slowest}")
+  if sent == 0 { panic("no report was taken") }
+}
+
+fn compare_grazings(manager: web.Client, head: Int, now: Moment) {
+  ended = now.round_down(24h) - 24h
+  began = ended - 24h * 7 * weeks_grazed
+  platform = rotate_and_weigh(manager, head, began)
+  (from, to) = (time.date(ended - 24h * 366), time.date(ended - 24h))
+  path: Url = "/grazings?from={from}&to={to}"
+  quiet = timed_get(manager, path)
+
+  // So many reports make the store compact its files, which ends any read that's taking long.
+  busy = tasks.cancel_when(
+    () => tasks.map_index(2, _ => timed_get(manager, path)),
+    () => keep_reporting(platform, now),
+  )
+
+  for reply in busy + [quiet] {
+    paddocks = reply.at("paddocks").items().list()
+    if paddocks.size != 20 { panic("some paddocks are missing") }
+    for paddock in paddocks {
+      if paddock.at("grazings").items().count() != weeks_grazed / 2
+          or paddock.at("head_weighed").int() != head / 10
+          or paddock.at("head_days").float() != F64(head / 10 * 7 * weeks_grazed / 2) {
+        panic("a paddock's grazings don't add up")
+      }
+
+      (rate, margin) = (paddock.at("kg_per_day").float(), paddock.at("margin").float())
+      if (rate - 0.8).abs() > 2.0 * margin or margin > 0.2 {
+        panic("the gain is {rate} give or take {margin}, and not 0.8")
+      }
+    }
+  }
+}
+
 const five_years = 1_825
 
 fn move_mob(manager: web.Client, from: Int, to: Int, at: Moment) -> json.Doc {
@@ -212,6 +303,11 @@ fn move_daily(manager: web.Client, now: Moment) {
   first_seen(platforms[0], herd[1..])
   moved = move_mob(manager, five_years % 10, (five_years + 1) % 10, now)
   if moved.at("head").int() != max_tags { panic("the mob has split") }
+
+  year = timed_get(manager, "/grazings?from={time.date(now - 24h * 364)}")
+  if year.at("paddocks").items().any(paddock => paddock.at("head").int() != max_tags) {
+    panic("a paddock wasn't grazed by the whole herd")
+  }
 }
 
 // Three mobs follow each other round ten paddocks for five years. Each of the largest herd joins a
@@ -327,6 +423,10 @@ fn main() {
 
   server = start("rotation")
   rotate_for_a_year(manager, now)
+  stop(server)
+
+  server = start("grazings")
+  compare_grazings(manager, head, now)
   stop(server)
 
   server = start("drawn")
