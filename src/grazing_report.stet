@@ -17,6 +17,7 @@ import ./sightings { Sighting }
 import ./spans { Span }
 import ./spells { spells_in }
 import ./state { database, PaddockName, State }
+import ./stays { Stay }
 import ./units { Days, days_of, KgPerDay }
 
 pub fn add_routes(edit router: http.Router<Text>) {
@@ -25,6 +26,10 @@ pub fn add_routes(edit router: http.Router<Text>) {
 
 const usual_days = 90
 const max_days = 366
+
+// When the store compacts its files, it ends any read of them after ten seconds. A large herd's
+// year takes longer than that, so its crossings are read a few animals at a time.
+const animals_per_read = 50
 
 data Wanted is http.Query { from: Date?, to: Date?, paddock: PaddockName? }
 
@@ -55,63 +60,83 @@ fn show(_: Manager, request: Request, wanted: Wanted) -> Report {
 
   // The time within the dates that has already passed.
   period = Span { from: calendar.start_of(first), to: min(calendar.start_of(last + 1), now) }
-  database.read(request, state => {
+  Roll { histories: empty, stays, animals } = database.read(request, state => {
     if wanted.paddock is some(name) { paddocks.check_exists(state, "paddock", name) }
-    names = state.paddocks.all().keys().filter(name => (wanted.paddock else name) == name)
-    histories = add_up(state, calendar, names, period)
-    Report {
-      from: Date.from_day_number(first),
-      to: Date.from_day_number(last),
-      paddocks: histories.map((paddock, history) => view(paddock, history, period, now)),
+    call_roll(state, wanted.paddock, period)
+  })
+
+  var histories = empty
+  for batch in animals.chunks(animals_per_read) {
+    weighed = database.read(request, state => batch.map(((tag, numbers)) => {
+      shares_of(state, calendar, tag, numbers.map(number => stays[number]), period)
+    }))
+
+    for by_paddock in weighed {
+      for paddock, shares in by_paddock { histories[paddock].add(shares) }
     }
+  }
+
+  request.compute(() => Report {
+    from: Date.from_day_number(first),
+    to: Date.from_day_number(last),
+    paddocks: histories.map((paddock, history) => view(paddock, history, period, now)),
   })
 }
 
-// This follows the herd twice, since an old station's stays are too many to keep.
-fn add_up(state: State, calendar: Calendar, names: [Text], period: Span) -> Map<Text, History> {
+// What the books said at one moment, so that a move that's posted meanwhile can't leave a stay
+// without its grazing. A mob's animals have the same stays, so each is kept once, and an animal has
+// the numbers of those that it had in the period.
+data Roll { histories: Map<Text, History>, stays: List<Stay>, animals: List<(Text, List<u32>)> }
+
+fn call_roll(state: State, only: Text?, period: Span) -> Roll {
   books = Books(state)
-  var histories = find_grazings(state, books, names)
+  var numbers = Map<Stay, Int>(), animals = List<(Text, List<u32>)>()
   for row in state.animals.all() {
-    tag = row.key()
-    stays = books.stays(tag)
-      .filter(stay => not stay.during.overlap(period).is_empty() and histories.has(stay.paddock))
-
-    if stays.is_empty() { continue }
-    (first, last) = (calendar.day_of(period.from), calendar.day_of(period.to - tick))
-    days = curves.judged_days(state, calendar, tag, first, last)
-    sightings = sightings_of(state, tag, period)
-    for paddock, there in stays.group_by(stay => stay.paddock) {
-      histories[paddock].add(there.map(stay => Share {
-        during: stay.during.overlap(period),
-        spells: spells_in(stay, days, sightings, period),
-      }))
-    }
-  }
-
-  histories
-}
-
-fn sightings_of(state: State, tag: Str, period: Span) -> List<Sighting> {
-  state.crossings.all()
-    .from((tag, period.from))
-    .before((tag, period.to))
-    .keys()
-    .map(((_, at, id)) => {
-      platform = state.platforms.get(id) else panic("platforms are never removed")
-      Sighting { at, paddock: platform.paddock }
-    })
-}
-
-// A mob's animals have the same stays, so a set of those is small however large the herd is.
-fn find_grazings(state: State, books: Books, names: [Text]) -> Map<Text, History> {
-  var by_paddock = Map.of(names, name => (name, Set<Span>()))
-  for row in state.animals.all() {
+    var in_period = List<u32>()
     for stay in books.stays(row.key()) {
-      if edit by_paddock.get(stay.paddock) is some(stays) { stays.add(stay.during) }
+      if only is some(name) and stay.paddock != name { continue }
+      number = numbers.get_or_insert(stay, numbers.size)
+      if not stay.during.overlap(period).is_empty() { in_period.push(u32(number)) }
     }
+
+    if not in_period.is_empty() { animals.push((row.key(), in_period)) }
   }
 
-  Map.of_pairs(by_paddock.map((name, stays) => (name, History(stays.keys()))))
+  stays = numbers.keys()
+  names = state.paddocks.all().keys().filter(name => (only else name) == name)
+  by_paddock = stays.group_by(stay => stay.paddock)
+  histories = Map.of(names, name => {
+    (name, History((by_paddock.get(name) else []).map(stay => stay.during)))
+  })
+
+  Roll { histories, stays, animals }
+}
+
+// One animal's shares, by paddock.
+fn shares_of(
+  state: State,
+  calendar: Calendar,
+  tag: Str,
+  stays: [Stay],
+  period: Span,
+) -> Map<Text, List<Share>> {
+  (first, last) = (calendar.day_of(period.from), calendar.day_of(period.to - tick))
+  days = curves.judged_days(state, calendar, tag, first, last)
+  sightings = state.crossings.all().from((tag, period.from)).before((tag, period.to)).map(row => {
+    (_, at, id) = row.key()
+    platform = state.platforms.get(id) else panic("platforms are never removed")
+    Sighting { at, paddock: platform.paddock }
+  })
+
+  var shares = Map<Text, List<Share>>()
+  for stay in stays {
+    shares.get_or_insert(stay.paddock, []).push(Share {
+      during: stay.during.overlap(period),
+      spells: spells_in(stay, days, sightings, period),
+    })
+  }
+
+  shares
 }
 
 fn view(paddock: Str, history: History, period: Span, now: Moment) -> PaddockView {

@@ -1,5 +1,6 @@
 // The numbered cases are the owner's.
 import json
+import tasks
 import server/scenarios { Reply, wait }
 import ./scenes {
   add_paddock, add_platform_since, ago, column, december, manager, move, move_mob, sell,
@@ -333,5 +334,26 @@ test "a move that's a few minutes ahead counts from its time" {
     later = manager().get("/grazings")
     expect times(later, north) == ["01 to 2027-03-01T09:04:00.000Z, rest null"]
     expect times(later, south) == ["2027-03-01T09:04:00.000Z to null, rest null"]
+  })
+}
+
+test "a reply goes by the books at one moment, while moves and reports come in" {
+  with_station([], platforms => {
+    tags = List.filled_by(2 * animals_per_read + 1, number => "T{number}")
+    move(tags, "north", december(1, 0))
+    platforms.north.send(tags.flat_map(tag => daily(tag, 2, 4, 300.0, 1.0)))
+    simulate(only: [], () => {
+      (reply, moved, _) = tasks.all(
+        () => ask(1, 10),
+        () => move_mob("north", "south", december(6, 0)),
+        () => platforms.north.send(tags.flat_map(tag => daily(tag, 5, 5, 303.0, 1.0))),
+      )
+
+      expect moved.int_at("head") == 101
+      expect (figures(reply, north, margin: "0.00"), figures(reply, south)) is (
+        "101, 1010.0, 101, 1.00",
+        "0, 0.0, 0, null",
+      ) | ("101, 505.0, 101, 1.00", "101, 505.0, 0, null")
+    })
   })
 }

@@ -220,10 +220,11 @@ fn rotate_and_weigh(manager: web.Client, head: Int, began: Moment) -> web.Client
   platforms[0]
 }
 
-// Sends the largest reports without a pause, until it's canceled.
+// Sends the largest reports until it's canceled. The server puts them before a long read, so
+// without the pause they'd leave a single core no time for one.
 fn keep_reporting(platform: web.Client, now: Moment) {
   var sent = 0, slowest = 0s
-  loop {
+  while tasks.sleep(100ms) is :woke {
     began = Clock.monotonic()
     crossings = List.filled_by(max_crossings, index => {
       Crossing { tag: "COW", at: now - 1h + 1us * (sent * max_crossings + index), kg: 300.0 }
@@ -242,15 +243,13 @@ fn keep_reporting(platform: web.Client, now: Moment) {
   if sent == 0 { panic("no report was taken") }
 }
 
+// Asks for that year on a quiet server, and then twice at once while reports pour in.
 fn compare_grazings(manager: web.Client, head: Int, now: Moment) {
   ended = now.round_down(24h) - 24h
-  began = ended - 24h * 7 * weeks_grazed
-  platform = rotate_and_weigh(manager, head, began)
+  platform = rotate_and_weigh(manager, head, ended - 24h * 7 * weeks_grazed)
   (from, to) = (time.date(ended - 24h * 366), time.date(ended - 24h))
   path: Url = "/grazings?from={from}&to={to}"
   quiet = timed_get(manager, path)
-
-  // So many reports make the store compact its files, which ends any read that's taking long.
   busy = tasks.cancel_when(
     () => tasks.map_index(2, _ => timed_get(manager, path)),
     () => keep_reporting(platform, now),
