@@ -1,5 +1,5 @@
 // When a paddock was grazed, how hard, and what the cattle gained.
-import ./spans { Span }
+import ./spans { covers, Span }
 import ./spells { Spell }
 
 // The part of one animal's stay that's within the dates asked for, and its spells that count.
@@ -10,9 +10,13 @@ pub data Tally { head: Int = 0, micros: i128 = 0, head_weighed: Int = 0, spells:
 
 // Adds one animal, which counts once however often it came back.
 fn Tally.add(edit self, shares: [Share]) {
+  claim @micros == old @micros + time_in(shares)
+
   @head += 1
   if shares.any(share => not share.spells.is_empty()) { @head_weighed += 1 }
-  for share in shares {
+  for index, share in shares {
+    invariant @micros == old @micros + time_in(shares[..index])
+
     @micros += share.during.length().micros()
     @spells.extend(share.spells)
   }
@@ -23,11 +27,42 @@ pub type Grazing { pub readonly during: Span, pub readonly tally: Tally = Tally 
 
 // A paddock's grazings since the books began, oldest first.
 pub type History { pub readonly grazings: List<Grazing>, pub readonly tally: Tally = Tally {} }
+  // There's a rest between any two, so no moment is in both.
+  claim every later in 0..@grazings.size {
+    every earlier in 0..later { @grazings[earlier].during.to < @grazings[later].during.from }
+  }
 
 // `stays` are all that any animal has had in the paddock, in any order.
 pub fn History.new(stays: [Span]) -> History {
+  // The paddock is being grazed exactly when some animal is there.
+  claim every moment: Moment {
+    (any grazing in result.grazings { grazing.during.has(moment) }) == covers(stays, moment)
+  }
+
+  // A grazing doesn't end partway through a stay.
+  claim every stay in stays {
+    any grazing in result.grazings { grazing.during.contains(stay) }
+  }
+
   var grazed = List<Span>()
-  for stay in stays.sorted_by(stay => stay.from) {
+  in_order = stays.sorted_by(stay => stay.from)
+  for index, stay in in_order {
+    invariant every span in grazed {
+      every coming in in_order[index..] { span.from <= coming.from }
+    }
+
+    invariant every later in 0..grazed.size {
+      every earlier in 0..later { grazed[earlier].to < grazed[later].from }
+    }
+
+    invariant every moment: Moment {
+      if covers(grazed, moment) { covers(stays, moment) }
+    }
+
+    invariant every done in in_order[..index] {
+      any span in grazed { span.contains(done) }
+    }
+
     if edit grazed.last() is some(last) and stay.from <= last.to {
       last.to = max(last.to, stay.to)
     } else {
@@ -40,13 +75,56 @@ pub fn History.new(stays: [Span]) -> History {
 
 // Adds one animal, given all its shares in this paddock.
 pub fn History.add(edit self, shares: [Share]) {
+  claim @tally.micros == old @tally.micros + time_in(shares)
+  claim @grazings.size == (old @grazings).size
+  claim every index, before in old @grazings {
+    @grazings[index].during == before.during
+      and @grazings[index].tally.micros
+        == before.tally.micros + time_in(begun_in(before.during, shares))
+  }
+
   @tally.add(shares)
-  for index, in_one in shares.group_by(share => @index_at(share.during.from)) {
+  by_grazing = shares.group_by(share => @index_at(share.during.from))
+  prove every index, grazing in @grazings {
+    if not by_grazing.has(index) { begun_in(grazing.during, shares).is_empty() }
+  }
+
+  prove every index in 0..@grazings.size {
+    identical(
+      shares.filter(share => @index_at(share.during.from) == index),
+      begun_in(@grazings[index].during, shares),
+    )
+  } by {
+    filter_same(
+      shares,
+      share => @index_at(share.during.from) == index,
+      share => @grazings[index].during.has(share.during.from),
+    )
+  }
+
+  for index, in_one in by_grazing {
+    invariant @grazings.size == (old @grazings).size
+    invariant every number, before in old @grazings {
+      @grazings[number].during == before.during
+        and @grazings[number].tally.micros
+          == before.tally.micros
+            + if _rest.has(number) { 0 } else { time_in(begun_in(before.during, shares)) }
+    }
+
     @grazings[index].tally.add(in_one)
   }
 }
 
+spec fn time_in(shares: [Share]) -> Int { shares.sum(share => share.during.length().micros()) }
+
+spec fn begun_in(during: Span, shares: [Share]) -> [Share] {
+  shares.filter(share => during.has(share.during.from))
+}
+
 fn History.index_at(self, moment: Moment) -> Int {
+  claim 0 <= result < @grazings.size
+  claim every index, grazing in @grazings { grazing.during.has(moment) == (index == result) }
+
   index = @grazings.partition_point(grazing => grazing.during.to <= moment)
   if not (@grazings.get(index)?.during.has(moment) else false) { panic("a stay has no grazing") }
   index

@@ -1,7 +1,7 @@
 // What an animal gained while it stayed in one paddock. Each is compared only with itself.
 import ./readers { tick }
 import ./sightings { Sighting }
-import ./spans { gaps, Span }
+import ./spans { covers, gaps, Span }
 import ./stays { Stay }
 import ./trend { JudgedDay }
 import ./units { KgPerDay }
@@ -12,10 +12,27 @@ const settling = 24h
 
 // The times of a stay's spells, as far as they're within the period.
 fn spell_times(stay: Stay, sightings: [Sighting], period: Span) -> List<Span> {
+  claim every moment: Moment {
+    covers(result, moment)
+      == (period.has(moment)
+        and stay.during.from + 24h <= moment < stay.during.to
+        and not is_seen_elsewhere(stay, sightings, moment))
+  }
+
+  // No two moments of a spell have a move out or a sighting elsewhere at or between them.
+  claim every spell in result {
+    stay.during.contains(spell)
+      and every seen in sightings { seen.paddock == stay.paddock or not spell.has(seen.at) }
+  }
+
   settled = Span { from: stay.during.from + settling, to: stay.during.to }.overlap(period)
   if settled.is_empty() { return [] }
   elsewhere = sightings.filter(seen => settled.has(seen.at) and seen.paddock != stay.paddock)
   gaps(elsewhere.map(seen => Span { from: seen.at, to: seen.at + tick }), settled)
+}
+
+spec fn is_seen_elsewhere(stay: Stay, sightings: [Sighting], moment: Moment) -> Bool {
+  any seen in sightings { seen.at == moment and seen.paddock != stay.paddock }
 }
 
 // Every number up to 16 divides this, so a mean over that many days is exact. A longer one is out
@@ -27,6 +44,8 @@ pub type Spell { change: Int, days: Int }
 
 // `weights` are in order of day. Returns none if the spell doesn't count.
 fn measure(weights: [DayWeight]) -> Spell? {
+  claim (result is none) == (weights.size < 2)
+
   half = weights.size / 2
   if half == 0 { return none }
   (earlier, later) = (weights.first_items(half), weights.last_items(half))

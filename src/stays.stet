@@ -27,6 +27,13 @@ pub fn stays_of(first_seen: Sighting?, moves: [Move]) -> List<Stay> {
     }
   }
 
+  // It's never in two stays at once.
+  claim if is_in_order(moves) {
+    every later in 0..result.size {
+      every earlier in 0..later { result[earlier].during.to <= result[later].during.from }
+    }
+  }
+
   var stays = List<Stay>(), current: Stay? = none
   if first_seen is some(seen) and moves.all(move => seen.at < move.at) {
     current = Stay { paddock: seen.paddock, during: Span { from: seen.at, to: end_of_time } }
@@ -39,6 +46,16 @@ pub fn stays_of(first_seen: Sighting?, moves: [Move]) -> List<Stay> {
 
     invariant if is_in_order(moves) {
       every stay in stays { stay.during.to < end_of_time }
+    }
+
+    invariant if is_in_order(moves) {
+      (every later in 0..stays.size {
+        every earlier in 0..later { stays[earlier].during.to <= stays[later].during.from }
+      })
+        and (every stay in stays {
+          (every coming in moves[index..] { stay.during.to <= coming.at })
+            and if current is some(now) { stay.during.to <= now.during.from }
+        })
     }
 
     if moves.get(index + 1)?.at == move.at { continue }
