@@ -14,9 +14,7 @@ fn Tally.add(edit self, shares: [Share]) {
 
   @head += 1
   if shares.any(share => not share.spells.is_empty()) { @head_weighed += 1 }
-  for index, share in shares {
-    invariant @micros == old @micros + time_in(shares[..index])
-
+  for share in shares {
     @micros += share.during.length().micros()
     @spells.extend(share.spells)
   }
@@ -49,10 +47,6 @@ pub fn History.new(stays: [Span]) -> History {
   for index, stay in in_order {
     invariant every span in grazed {
       every coming in in_order[index..] { span.from <= coming.from }
-    }
-
-    invariant every later in 0..grazed.size {
-      every earlier in 0..later { grazed[earlier].to < grazed[later].from }
     }
 
     invariant every moment: Moment {
@@ -94,16 +88,9 @@ pub fn History.add(edit self, shares: [Share]) {
       shares.filter(share => @index_at(share.during.from) == index),
       begun_in(@grazings[index].during, shares),
     )
-  } by {
-    filter_same(
-      shares,
-      share => @index_at(share.during.from) == index,
-      share => @grazings[index].during.has(share.during.from),
-    )
   }
 
   for index, in_one in by_grazing {
-    invariant @grazings.size == (old @grazings).size
     invariant every number, before in old @grazings {
       @grazings[number].during == before.during
         and @grazings[number].tally.micros

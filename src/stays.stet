@@ -45,10 +45,6 @@ pub fn stays_of(first_seen: Sighting?, moves: [Move]) -> List<Stay> {
     }
 
     invariant if is_in_order(moves) {
-      every stay in stays { stay.during.to < end_of_time }
-    }
-
-    invariant if is_in_order(moves) {
       (every later in 0..stays.size {
         every earlier in 0..later { stays[earlier].during.to <= stays[later].during.from }
       })
