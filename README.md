@@ -1,6 +1,6 @@
 # Walkover Cattle Weights
 
-An HTTP service for one cattle station. Platforms by the troughs post ear tags and weights, and stock workers post paddock moves. It rejects spoiled weights by each animal's own trend, and shows growth curves, daily gain by paddock, likely sale dates and animals overdue at water. NOTES.md has the finer rules and their limits.
+An HTTP service for one cattle station. Platforms by the troughs post ear tags and weights, and stock workers post paddock moves. It rejects spoiled weights by each animal's own trend, and shows growth curves, daily gain by paddock and by grazing, likely sale dates and animals overdue at water. NOTES.md has the finer rules and their limits.
 
 ## Running it
 
@@ -52,12 +52,36 @@ Callers send a bearer token, and a manager may do all that a worker may. Times a
 | `GET /animals/:tag/curve` `from? to?` | Worker | Each day's weight and trend, and each reading's verdict. It's the last 90 days by default |
 | `GET /overdue` | Worker | `overdue` animals were watched for and didn't come. `unknown` ones are as long unseen, but a platform wasn't watching, so check on those too |
 | `GET /gain` `days? to?` | Manager | Daily gain by paddock and for the herd. It compares the `days` (7, up to 90) that end on `to` (today) with those before |
+| `GET /grazings` `from? to? paddock?` | Manager | Each paddock's grazings, with how hard it was grazed, how long it rested and what the cattle gained (see below). It covers up to 366 days, and by default the 90 that end today |
 | `GET /sale-dates` `sale_kg paddock? cursor? limit?` | Manager | Each animal is `ready`, `on_track` with a `likely_date`, `not_gaining`, `too_slow` or has `too_few_weights` |
 | `GET /healthz` | Anyone | Whether it's up |
 
 **A report says that the platform watched without a break from `from` to `to`, and that these are all the crossings.** So a platform should report regularly, even with no crossings, and begin each report exactly where the last one ended, unless it was switched off. After losing its link, it sends the backlog in any order. Repeats are harmless.
 
 **A platform whose tag reader is dead counts as offline,** from the first to the last of ten or more crossings without a readable tag, if it read no tag in that time. So it should report those crossings too. No such rule can be sure: a very small mob may still be `overdue`, and a run of untagged calves may keep a thirsty animal `unknown`.
+
+## Comparing paddocks
+GET /gain credits a paddock only with animals that stayed in it from one period into the next, so it shows little when mobs are rotated. Use GET /grazings for that.
+
+A **grazing** is an unbroken time when the books have at least one animal in the paddock. Each that has some time within your dates is listed, with its true `start` and `end`. `end` is null while it goes on. `rest_days` is how long the paddock had been empty before it, or null for its first. Late and undone moves, and late reports, correct all of it.
+
+Gain comes from **spells.** A spell is one animal's unbroken stay in the paddock, less its first 24 hours, when it's empty after the muster. If the animal crosses another paddock's platform, that cuts the spell in two. The days within your dates on which it has an accepted weight are split into an earlier and a later half, leaving out a middle one. The spell's change and days are the differences between those halves' mean weights and mean dates. So it counts only if it has weights on two days or more.
+
+Each grazing has five figures, and so does the paddock. They cover only the time within your dates that has passed. A paddock's come from all its animals and spells together, so they aren't the average of its grazings'.
+
+| Figure | What it tells you |
+|-|-|
+| `head` | How many different animals were there, including those since sold |
+| `head_days` | How hard it was grazed. It's all their time there, weighed or not, so 100 head for a week is 700 |
+| `head_weighed` | How many of them have a spell that counts. If that's few, the gain may not speak for the mob |
+| `kg_per_day` | How well they grew. It's the spells' total change over their total days, or null with none |
+| `margin` | How far out that may be by chance, going by how much the spells disagree. 0.80 with a margin of 0.10 means about 0.70 to 0.90, so it may be no better than another paddock's 0.75. It's null with under ten spells |
+
+- **Very short grazings show no gain.** After the first 24 hours, an animal still has to be weighed on two different dates. A grazing of three or four days has a gain, but a rough one.
+- **Paddocks without a platform show no gain,** though they have their head days and rests.
+- **`margin` doesn't cover what shifts a whole mob's weights,** such as rain on their coats, a hot day's drinking, mud on the platform or a scale that drifts. Nor does it allow for paddocks that were grazed in different seasons, or by different classes of stock.
+
+A year of 10,000 head that cross daily and are moved weekly takes **10 to 16 seconds,** or about 2 for a paddock that a tenth of them graze. Reports are still taken meanwhile, and come first. On one core, with 25,000 crossings arriving each second, two such requests at once took 30 to 45 seconds, and no report took over a quarter of a second. It gives up after two minutes, as two at once did when reports kept that core busy without a pause. Five years of daily moves add about 5 seconds. The reply goes by the books as they stood when you asked, but may use weights that arrive while it's worked out.
 
 ## How sure it is
 The numbers are those of the rules in NOTES.md. The proofs take the store's word for how its tables work, and end before a reply is written.
@@ -73,6 +97,8 @@ The numbers are those of the rules in NOTES.md. The proofs take the store's word
 | 7. Only our own | Nothing. | Who may call each route, that a stranger or a platform learns nothing of the herd, and that no key is logged or saved. |
 | 8. A paddock's move takes who is there | Given the saved moves and an animal's first sighting, a move of a whole paddock is among its moves exactly when the earlier ones, or else that sighting, leave it in that paddock. Every move that lists it is among them too, nothing else is, and they're in order. Given an animal's moves in order, it has a stay that hasn't ended in just the paddock where the last of them, or else that sighting, leaves it. | Saving and undoing moves, `head` and `empty_paddock`, that no move is shown twice, that each route goes by those moves, and converting an earlier build's. src/books_trial.tests compares paddocks, moves and the lists with a plain replay of the station. |
 | 9. Order of arrival doesn't matter | Nothing beyond rule 8, which goes only by what's saved. | src/books_trial.tests shuffles drawn moves and crossings, and gets the same books. |
+| 10. Each moment is in one grazing | Given an animal's moves in order, its stays never overlap. Given a paddock's stays, its grazings cover exactly their time, have a rest between any two, and hold each stay whole. Time that's added for an animal goes once to the paddock, and once to the grazing in which it begins and no other. That there is such a grazing is checked on every call. | That an animal's stays leave no gap, going through the herd, cutting stays to the dates, `head`, `rest_days` and which grazings are listed. src/grazing_trial.tests compares those with a plain model, and src/books_trial.tests tries late and undone moves. |
+| 11. A grazing's gain is an animal's own | Given a stay and the animal's sightings, its spells cover exactly the part of the stay within the dates, less the first 24 hours and the moments when it was seen elsewhere. So none spans such a sighting, or a move out that wasn't corrected at once. A spell's daily weights use only readings from its own time. | Gathering an animal's own weights and sightings, handing each spell its days, the halves, `head_weighed`, and the size of the gain and its margin. src/grazing_trial.tests compares those with a plain model. |
 
 It's also proved that a likely date is the first day, from today on, when the animal's growth line is at sale weight. Fitting the line is only tested.
 
@@ -80,7 +106,7 @@ It's also proved that a likely date is the first day, from today on, when the an
 
 **What nothing rules out** is among the other rules in NOTES.md. Chiefly, rule 3 can't cover an animal that gets through a fence unseen, or a dead reader with under ten crossings, rule 5 can't tell spoiled weights that agree and outnumber the good ones, and rule 1 takes a tag to be one animal for life.
 
-test/station.stet runs a simulated station through the built server. With 10,000 head and 4.2 million crossings, it used about 200 MB of memory and 470 MB of disk, over half of that held in reserve, and gain over 14 days took 1.2 seconds. With 10,000 head, reading the books for a list takes about 0.1 seconds after a year of weekly mob moves, and 2.5 after five years of daily ones.
+test/station.stet runs a simulated station through the built server, and slow/largest_herd.sh runs it with 10,000 head on one core. With 10,000 head and 4.2 million crossings, it used about 200 MB of memory and 470 MB of disk, over half of that held in reserve, and gain over 14 days took 1.2 seconds. With 10,000 head, reading the books for a list takes about 0.1 seconds after a year of weekly mob moves, and 2.5 after five years of daily ones.
 
 A move `from` a paddock takes 5 ms after those five years. It takes a step for each earlier mob move, and for each animal that was ever on the books, even if it was sold. With 800,000 animals that's 0.6 seconds, and past two seconds it's refused as `over_cpu`. A move by tags doesn't read the books.
 
