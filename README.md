@@ -81,7 +81,7 @@ Each grazing has five figures, and so does the paddock. They cover only the time
 - **Paddocks without a platform show no gain,** though they have their head days and rests.
 - **`margin` doesn't cover what shifts a whole mob's weights,** such as rain on their coats, a hot day's drinking, mud on the platform or a scale that drifts. Nor does it allow for paddocks that were grazed in different seasons, or by different classes of stock.
 
-A year of 10,000 head that cross daily and are moved weekly takes **10 to 16 seconds,** or about 2 for a paddock that a tenth of them graze. Reports are still taken meanwhile, and come first. On one core, with 25,000 crossings arriving each second, two such requests at once took 30 to 45 seconds, and no report took over a quarter of a second. It gives up after two minutes, as two at once did when reports kept that core busy without a pause. Five years of daily moves add about 5 seconds. The reply goes by the books as they stood when you asked, but may use weights that arrive while it's worked out.
+A year of 10,000 head that cross daily and are moved weekly takes **10 to 16 seconds,** or about 2 for a paddock that a tenth of them graze. Reports are still taken meanwhile, and come first. On one core, with 25,000 crossings arriving each second, two such requests at once took 30 to 55 seconds, and no report took over a quarter of a second. It gives up after two minutes, as two at once did when reports kept that core busy without a pause. Five years of daily moves add about 5 seconds. The reply goes by the books as they stood when you asked, but may use weights that arrive while it's worked out.
 
 ## How sure it is
 The numbers are those of the rules in NOTES.md. The proofs take the store's word for how its tables work, and end before a reply is written.
