@@ -1,7 +1,7 @@
 # Notes
 
 ## Open questions
-None.
+- Should a crossing whose weight was thrown out still count as a sighting? It's taken to, by rules 2 and 11, since a muddy scale still reads tags. So if it was in another paddock it still cuts a spell, and that can change a grazing's gain, whatever it weighed.
 
 ## Rules that must always hold
 1. Selling, moving or buying animals never looks like weight gained or lost. Herd gain uses only animals weighed in both periods.
@@ -15,6 +15,8 @@ None.
 9. Given the same accepted reports and moves, the books are the same whatever order they came in, except among moves or first sightings at the very same time.
 10. Each moment that an animal spends on the station is in the head days of exactly one grazing.
 11. A grazing's gain compares an animal only with itself, and never across a move out or a sighting elsewhere.
+12. A weight that I've thrown out has no effect on any curve, gain or sale date.
+13. Once a discard is undone, every answer is as if I'd never made it.
 
 ## Other rules
 Reports
@@ -37,6 +39,14 @@ Weights
 - A trend is used only if two of those visits really weighed at least 94% of it, and two at most 106%. So the first weight after a break is `unconfirmed` if it's far from the earlier ones, until another bears it out.
 - Spoiled weights that agree with each other, and outnumber the good ones around them, are taken for the animal's own. That's likeliest when it seldom crosses, or always in the same company.
 - A day's weight is the mean of its accepted ones.
+
+Discards
+- A discard throws out every reading that its platform has from `from` to `to`, both included, even an `impossible` one, or one that's reported afterwards. Other platforms' readings stay.
+- The weights that remain are judged afresh, so verdicts up to 14 days either side may change.
+- Only the weight goes. The crossing is still a sighting, for GET /overdue, for the books and for cutting a spell, and its platform still counts as having watched. Sending it again is still a repeat.
+- Each discard stands alone, even if another has the same times. A reading comes back once none covers it.
+- A reply goes by the discards as they stood at one moment, even if it takes a while to work out.
+- Only GET /platforms lists `discards`. The replies to adding and retiring a platform don't.
 
 Moves
 - Until its first move, an animal is in the paddock where it was first seen. After that only moves change its paddock, even if it's seen elsewhere or after it was posted as sold.
