@@ -18,6 +18,7 @@ const for_managers: List<Text> = [
   "POST /paddocks",
   "POST /platforms",
   "POST /platforms/:id/retire",
+  "POST /platforms/:id/discard",
   "GET /gain",
   "GET /grazings",
   "GET /sale-dates",

@@ -12,6 +12,7 @@ import ./access
 import ./animals
 import ./calendar { Calendar }
 import ./curves
+import ./discards
 import ./gain_report
 import ./grazing_report
 import ./moves
@@ -25,6 +26,7 @@ import ./state { database }
 fn add_routes(edit router: http.Router<Text>) {
   paddocks.add_routes(edit router)
   platforms.add_routes(edit router)
+  discards.add_routes(edit router)
   reports.add_routes(edit router)
   moves.add_routes(edit router)
   animals.add_routes(edit router)

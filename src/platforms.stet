@@ -1,12 +1,14 @@
 // The routes that put a platform into service and take it out again.
 import codec
 import error
+import format
 import json { Json }
 import server/auth
 import server/http { Request, Response }
 import server/verbs { Verbs }
 import ./access { Manager, Worker }
 import ./calendar
+import ./discards { DiscardView }
 import ./paddocks
 import ./state { database, PaddockName, Platform, PlatformName, State }
 
@@ -60,11 +62,17 @@ fn add(manager: Manager, request: Request, new: NewPlatform) -> Response {
   })
 }
 
-data Platforms is Json { platforms: List<PlatformView> }
+data Listed { platform: format.Flat<PlatformView>, discards: List<DiscardView> }
+data Platforms is Json { platforms: List<Listed> }
 
 fn list(_: Worker, request: Request) -> Platforms {
   database.read(request, state => {
-    Platforms { platforms: state.platforms.all().map(row => view(state, row.key(), row.value())) }
+    platforms = state.platforms.all().map(row => Listed {
+      platform: format.Flat(view(state, row.key(), row.value())),
+      discards: discards.views(state, row.key()),
+    })
+
+    Platforms { platforms }
   })
 }
 

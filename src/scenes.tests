@@ -62,6 +62,10 @@ pub fn TestPlatform.send(self, crossings: List<TestCrossing>) {
   expect @report(times[0], times[times.size - 1], crossings).status() == 200
 }
 
+pub fn TestPlatform.discard(self, from: Moment, to: Moment) -> Reply {
+  manager().post("/platforms/{@id}/discard", json.object().put("from", from).put("to", to).finish())
+}
+
 pub fn move(tags: List<Text>, to: Str, at: Moment) {
   body = json.object().put("tags", tags).put("to", to).put("at", at)
   expect worker().post("/moves", body.finish()).status() == 201

@@ -48,6 +48,9 @@ CrossingIndexes is store.Indexes<(Text, Moment, Text), Crossing> {
   }
 }
 
+// It throws out a platform's readings from the time in its key until `to`, both included.
+pub data Discard { to: Moment }
+
 pub data Animal { seen: Seen? = none }
 
 // One animal's part in a move that always takes it. `names_it` is true if the worker listed the
@@ -86,6 +89,8 @@ pub type State {
   // By tag, time and platform. A large herd adds millions a year.
   pub crossings: store.Table<(Text, Moment, Text), Crossing, store.OnDisk, CrossingIndexes> =
     store.Table(),
+  // By platform, the time that it's from and its id.
+  pub discards: store.Table<(Text, Moment, Text), Discard> = store.Table(),
 }
 
 pub State is store.Tables
@@ -101,8 +106,17 @@ pub State is saved_state.Stored {
 
   fn rules(before: State, after: State, edit tx: Tx) {
     // A new table won't compile until it's listed here.
-    State { paddocks, platforms, uptime: _, readers: _, animals, moves, mob_moves, crossings } =
-      after
+    State {
+      paddocks,
+      platforms,
+      uptime: _,
+      readers: _,
+      animals,
+      moves,
+      mob_moves,
+      crossings,
+      discards,
+    } = after
 
     tx.guard_rule("a paddock is never removed", paddocks.all_old_rows(before.paddocks, _ => false))
 
@@ -148,6 +162,13 @@ pub State is saved_state.Stored {
     })
 
     tx.guard_rule("a mob is moved from a known paddock to a known place", between_known)
+
+    well_formed = discards.all_changes(before.discards, ((platform, from, _), _, new_discard) => {
+      discard = new_discard else return true
+      platforms.has(platform) and from <= discard.to
+    })
+
+    tx.guard_rule("a discard is of a known platform, and doesn't end before it begins", well_formed)
   }
 }
 

@@ -61,3 +61,9 @@ test "a mob is moved from a known paddock to a known place" {
     expect not is_allowed(state => state.mob_moves.put((noon, "m"), bad))
   }
 }
+
+test "a discard is of a known platform, and doesn't end before it begins" {
+  expect is_allowed(state => state.discards.put(("p", noon, "d"), Discard { to: noon }))
+  expect not is_allowed(state => state.discards.put(("q", noon, "d"), Discard { to: noon }))
+  expect not is_allowed(state => state.discards.put(("p", noon, "d"), Discard { to: noon - 1us }))
+}

@@ -1,0 +1,36 @@
+// The routes by which a manager throws out a faulty scale's readings. The crossings themselves stay
+// as they are, and are still sightings.
+import error
+import json { Json }
+import server/http { Created, Reply, Request, Response }
+import server/verbs { Verbs }
+import ./access { Manager }
+import ./calendar
+import ./state { database, Discard, State }
+
+pub fn add_routes(edit router: http.Router<Text>) {
+  router.write("POST /platforms/:id/discard", add)
+}
+
+data NewDiscard is Json { from: Moment, to: Moment }
+pub data DiscardView is Json { id: Text, from: Moment, to: Moment }
+
+// In order of `from`, and then as posted.
+pub fn views(state: State, platform_id: Str) -> List<DiscardView> {
+  state.discards.all()
+    .under(platform_id)
+    .to_list()
+    .map((((_, from, id), discard)) => { DiscardView { id, from, to: discard.to } })
+}
+
+fn add(manager: Manager, request: Request, id: Str, new: NewDiscard) -> Response {
+  database.write(request, manager.caller, (state, tx) => {
+    if not state.platforms.has(id) { fail error.not_found() }
+    error.check(new.from <= new.to, "`from` is after `to`")
+    calendar.check_past("from", new.from, tx.now)
+    calendar.check_past("to", new.to, tx.now)
+    added = DiscardView { id: tx.new_id(), from: new.from, to: new.to }
+    state.discards.insert((id, added.from, added.id), Discard { to: added.to })
+    Created(added).respond()
+  })
+}
