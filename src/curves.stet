@@ -10,6 +10,7 @@ import ./calendar { Calendar }
 import ./spans { all_time }
 import ./state { database, State }
 import ./tags { read_tag }
+import ./thrown_out { ThrownOut }
 import ./trend { JudgedDay, Reading, reach_days, Verdict }
 import ./units { grams_of, Kg, kg_of }
 import ./weights
@@ -17,9 +18,10 @@ import ./weights
 pub fn add_routes(edit router: http.Router<Text>) { router.read("GET /animals/:tag/curve", show) }
 
 // Judges an animal's crossings on the days from `first` to `last`. Verdicts aren't stored, so a
-// report that comes late corrects the ones around it.
+// late report or a discard corrects the ones around it.
 pub fn judged_days(
   state: State,
+  thrown_out: ThrownOut,
   calendar: Calendar,
   tag: Str,
   first: Int,
@@ -29,14 +31,16 @@ pub fn judged_days(
     .from((tag, calendar.start_of(first - reach_days)))
     .before((tag, calendar.start_of(last + reach_days + 1)))
 
-  readings = rows.map(row => {
-    at = row.key().1
-    Reading {
+  var readings = List<Reading>()
+  for row in rows {
+    (_, at, platform) = row.key()
+    if thrown_out.has(platform, at) { continue }
+    readings.push(Reading {
       at,
       day: calendar.day_of(at),
       grams: if row.value().kg is some(kg) { grams_of(kg) } else { none },
-    }
-  })
+    })
+  }
 
   trend.judge(readings, first, last)
 }
@@ -59,7 +63,8 @@ fn show(_: Worker, request: Request, tag: Str, wanted: Wanted) -> Curve {
   error.check(first <= last, "`from` is after `to`")
   database.read(request, state => {
     if not state.animals.has(known_tag) { fail error.not_found() }
-    Curve { tag: known_tag, days: judged_days(state, calendar, known_tag, first, last).map(view) }
+    days = judged_days(state, ThrownOut(state), calendar, known_tag, first, last)
+    Curve { tag: known_tag, days: days.map(view) }
   })
 }
 

@@ -1,5 +1,6 @@
 // The numbered cases are the owner's.
 import json
+import time
 import server/scenarios { kill, Reply, start }
 import ./scenes {
   add_paddock, add_platform_since, ago, column, manager, move, TestCrossing, TestPlatform,
@@ -36,6 +37,149 @@ fn with_station(fault: Fault, scene: fn(TestPlatform, TestPlatform)) {
 // The ids that GET /platforms lists for P, which is 0, or for Q.
 fn listed(platform: Int) -> List<Text> {
   column(worker().get("/platforms"), "platforms.{platform}.discards", "id")
+}
+
+fn curve() -> scenarios.Reply { worker().get("/animals/A/curve") }
+
+fn date(number: Int) -> Text { "{time.date(day(number))}" }
+
+fn expect_curve_days(numbers: [Int]) {
+  expect column(curve(), "days", "date") == numbers.map(number => date(number))
+}
+
+fn days_but(first: Int, last: Int) -> List<Int> {
+  List.filled_by(20, index => index + 1).filter(number => not (first <= number <= last))
+}
+
+// The verdict on each day's first reading.
+fn verdicts() -> List<Text> { column(curve(), "days", "readings.0.verdict") }
+
+fn sale_dates() -> scenarios.Reply { manager().get("/sale-dates?sale_kg=400") }
+
+fn expect_figures(herd: Str, north: Str, sale_day: Int) {
+  expect manager().get("/gain?days=7&to={date(20)}").json_at("herd.kg_per_day") == herd
+  expect manager().get("/grazings").json_at("paddocks.0.kg_per_day") == north
+  expect sale_dates().text_at("animals.0.likely_date") == date(sale_day)
+}
+
+// Case 1's discard.
+fn discard_the_fault(platform: TestPlatform) -> scenarios.Reply {
+  reply = platform.discard(day(14), day(18))
+  expect reply.status() == 201
+  reply
+}
+
+test "case 1: a faulty scale's readings are thrown out, and stay so after a restart" {
+  with_station(Fault {}, (p, _) => {
+    expect verdicts() == List.filled(20, "accepted")
+    expect_figures("1.98", "1.53", 76)
+
+    id = discard_the_fault(p).text_at("id")
+    for _ in 0..2 {
+      expect_curve_days(days_but(14, 17))
+      expect_figures("1.00", "1.00", 101)
+      expect listed(0) == [id] and listed(1).is_empty()
+      kill()
+      start([])
+    }
+  })
+}
+
+test "case 2: both ends are included" {
+  with_station(Fault {}, (p, _) => {
+    expect p.discard(day(14, 6), day(17, 6)).status() == 201
+    expect_curve_days(days_but(14, 17))
+    expect_figures("1.00", "1.00", 101)
+  })
+}
+
+test "case 2: nothing beyond the ends is included" {
+  inset = each(1s, 1us)
+  with_station(Fault {}, (p, _) => {
+    expect p.discard(day(14, 6) + inset, day(16, 6) - inset).status() == 201
+    expect_curve_days(days_but(15, 15))
+    expect_figures("1.82", "1.42", 79)
+  })
+}
+
+test "case 3: another platform's readings stay" {
+  with_station(Fault {}, (p, q) => {
+    q.send([TestCrossing { tag: "A", at: day(15, 18), kg: 314.0 }])
+    expect curve().json_at("days.14.kg") == "320.0"
+
+    _ = discard_the_fault(p)
+    expect curve().text_at("days.13.date") == date(15) and curve().json_at("days.13.kg") == "314.0"
+    expect column(curve(), "days.13.readings", "at") == ["{day(15, 18)}"]
+    expect_figures("1.00", "1.00", 101)
+  })
+}
+
+test "case 4: the weights that remain are judged afresh" {
+  with_station(Fault { first: 1, last: 15, kg: 60 }, (p, _) => {
+    expect verdicts()[15..] == List.filled(5, "too_light")
+
+    expect p.discard(day(1), day(16)).status() == 201
+    expect_curve_days(days_but(1, 15))
+    expect verdicts() == List.filled(5, "accepted")
+    expect List.filled_by(5, index => curve().json_at("days.{index}.kg"))
+      == ["315.0", "316.0", "317.0", "318.0", "319.0"]
+    expect sale_dates().text_at("animals.0.status") == "too_few_weights"
+
+    expect p.discard(day(16), day(19)).status() == 201
+    expect_curve_days([19, 20])
+    expect verdicts() == ["unconfirmed", "unconfirmed"]
+  })
+}
+
+test "case 6: a retired platform's readings can be thrown out, and a discard may cover none" {
+  with_station(Fault {}, (p, q) => {
+    expect manager().post("/platforms/{p.id}/retire", "").status() == 200
+    for platform in [p, q] {
+      _ = discard_the_fault(platform)
+      expect_figures("1.00", "1.00", 101)
+    }
+  })
+}
+
+test "a discard covers readings that are sent again or late, and those with no weight" {
+  with_station(Fault {}, (p, _) => {
+    _ = discard_the_fault(p)
+    expect p.report(day(1), day(21), Fault {}.crossings()).int_at("repeated") == 20
+    p.send([(12, 326.0), (13, 0.0)].map(((hour, kg)) => TestCrossing {
+      tag: "A",
+      at: day(15, hour),
+      kg,
+    }))
+
+    expect_curve_days(days_but(14, 17))
+    expect_figures("1.00", "1.00", 101)
+  })
+}
+
+test "a crossing that's thrown out is still a sighting, and its platform still watched" {
+  with_station(Fault {}, (p, q) => {
+    p.send([TestCrossing { tag: "B", at: day(15, 6), kg: 400.0 }])
+    for platform in [p, q] { expect platform.report(day(1), ago(0s), []).status() == 200 }
+    paths = ["/overdue", "/animals", "/animals/A", "/animals/B"]
+    before = paths.map(path => worker().get(path).body)
+
+    expect p.discard(day(1), ago(0s)).status() == 201
+    expect_curve_days([])
+    expect column(worker().get("/overdue"), "overdue", "tag") == ["B"]
+    expect paths.map(path => worker().get(path).body) == before
+  })
+}
+
+test "a crossing in another paddock still cuts a spell once it's thrown out" {
+  with_station(Fault {}, (_, _) => {
+    add_paddock("south")
+    south = add_platform_since("south", day(1))
+    south.send([TestCrossing { tag: "A", at: day(13, 18), kg: 312.0 }])
+    _ = south.discard(day(13), day(14))
+
+    // Days 2 to 13 gain 6 kg in 6 days, and days 14 to 20 lose 8 in 4.
+    expect manager().get("/grazings").json_at("paddocks.0.kg_per_day") == "-0.20"
+  })
 }
 
 test "a platform's discards are listed in order of `from`, and then as posted" {

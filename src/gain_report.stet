@@ -14,6 +14,7 @@ import ./gain { Gain }
 import ./spans { all_time, Span }
 import ./state { database, State }
 import ./stays { Stay, stay_at }
+import ./thrown_out { ThrownOut }
 import ./trend { JudgedDay }
 import ./units { Kg, kg_of, KgPerDay }
 import ./weights { accepted_on, daily_weights }
@@ -58,12 +59,14 @@ data Gains { herd: Gain = Gain {}, paddocks: Map<Text, Gain> }
 fn add_up(state: State, calendar: Calendar, split: Int, period_days: Int) -> Gains {
   var gains = Gains { paddocks: Map.of(state.paddocks.all().keys(), name => (name, Gain {})) }
   books = Books(state)
+  thrown_out = ThrownOut(state)
+  (first, last) = (split - period_days, split + period_days - 1)
   for row in state.animals.all() {
     tag = row.key()
     seen = row.value().seen else continue
     if not (seen.first.at < calendar.start_of(split) <= seen.last.at) { continue }
 
-    days = curves.judged_days(state, calendar, tag, split - period_days, split + period_days - 1)
+    days = curves.judged_days(state, thrown_out, calendar, tag, first, last)
     gains.add(days, stay_at(books.stays(tag), calendar.start_of(split)), split)
   }
 

@@ -18,6 +18,7 @@ import ./spans { Span }
 import ./spells { spells_in }
 import ./state { database, PaddockName, State }
 import ./stays { Stay }
+import ./thrown_out { ThrownOut }
 import ./units { Days, days_of, KgPerDay }
 
 pub fn add_routes(edit router: http.Router<Text>) {
@@ -60,7 +61,7 @@ fn show(_: Manager, request: Request, wanted: Wanted) -> Report {
 
   // The time within the dates that has already passed.
   period = Span { from: calendar.start_of(first), to: min(calendar.start_of(last + 1), now) }
-  Roll { histories: empty, stays, animals } = database.read(request, state => {
+  Roll { histories: empty, stays, animals, thrown_out } = database.read(request, state => {
     if wanted.paddock is some(name) { paddocks.check_exists(state, "paddock", name) }
     call_roll(state, wanted.paddock, period)
   })
@@ -68,7 +69,7 @@ fn show(_: Manager, request: Request, wanted: Wanted) -> Report {
   var histories = empty
   for batch in animals.chunks(animals_per_read) {
     weighed = database.read(request, state => batch.map(((tag, numbers)) => {
-      shares_of(state, calendar, tag, numbers.map(number => stays[number]), period)
+      shares_of(state, thrown_out, calendar, tag, numbers.map(number => stays[number]), period)
     }))
 
     for by_paddock in weighed {
@@ -85,8 +86,14 @@ fn show(_: Manager, request: Request, wanted: Wanted) -> Report {
 
 // What the books said at one moment, so that a move that's posted meanwhile can't leave a stay
 // without its grazing. A mob's animals have the same stays, so each is kept once, and an animal has
-// the numbers of those that it had in the period.
-data Roll { histories: Map<Text, History>, stays: List<Stay>, animals: List<(Text, List<u32>)> }
+// the numbers of those that it had in the period. The discards are from that moment too, so that
+// one that's posted meanwhile can't apply to just some of the herd.
+data Roll {
+  histories: Map<Text, History>,
+  stays: List<Stay>,
+  animals: List<(Text, List<u32>)>,
+  thrown_out: ThrownOut,
+}
 
 fn call_roll(state: State, only: Text?, period: Span) -> Roll {
   books = Books(state)
@@ -109,19 +116,20 @@ fn call_roll(state: State, only: Text?, period: Span) -> Roll {
     (name, History((by_paddock.get(name) else []).map(stay => stay.during)))
   })
 
-  Roll { histories, stays, animals }
+  Roll { histories, stays, animals, thrown_out: ThrownOut(state) }
 }
 
 // One animal's shares, by paddock.
 fn shares_of(
   state: State,
+  thrown_out: ThrownOut,
   calendar: Calendar,
   tag: Str,
   stays: [Stay],
   period: Span,
 ) -> Map<Text, List<Share>> {
   (first, last) = (calendar.day_of(period.from), calendar.day_of(period.to - tick))
-  days = curves.judged_days(state, calendar, tag, first, last)
+  days = curves.judged_days(state, thrown_out, calendar, tag, first, last)
   sightings = state.crossings.all().from((tag, period.from)).before((tag, period.to)).map(row => {
     (_, at, id) = row.key()
     platform = state.platforms.get(id) else panic("platforms are never removed")

@@ -14,6 +14,7 @@ import ./paddocks { HerdPage }
 import ./spans { all_time }
 import ./state { database }
 import ./stays { current_stay }
+import ./thrown_out { ThrownOut }
 import ./units { Grams, grams_of, Kg, kg_of, KgPerDay }
 import ./weights { daily_weights }
 
@@ -46,10 +47,11 @@ fn list(_: Manager, request: Request, wanted: Wanted, herd: HerdPage) -> Prospec
   database.read(request, state => {
     if herd.paddock is some(name) { paddocks.check_exists(state, "paddock", name) }
     books = Books(state)
+    thrown_out = ThrownOut(state)
     page = state.animals.all().page(herd.cursor, herd.limit, (tag, _) => {
       paddock = try current_stay(books.stays(tag))?.paddock
       if not herd.includes(paddock) { return none }
-      days = curves.judged_days(state, calendar, tag, today - basis_days + 1, today)
+      days = curves.judged_days(state, thrown_out, calendar, tag, today - basis_days + 1, today)
       some(match forecast.growth_of(daily_weights(days, all_time), today) {
         some(growth) => prospect(tag, paddock, growth, sale, today)
         none => Prospect { tag, paddock, status: :too_few_weights }
