@@ -19,6 +19,7 @@ const for_managers: List<Text> = [
   "POST /platforms",
   "POST /platforms/:id/retire",
   "POST /platforms/:id/discard",
+  "DELETE /discards/:id",
   "GET /gain",
   "GET /grazings",
   "GET /sale-dates",

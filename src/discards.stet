@@ -1,5 +1,5 @@
 // The routes by which a manager throws out a faulty scale's readings. The crossings themselves stay
-// as they are, and are still sightings.
+// as they are, so they're still sightings, and a discard can be undone.
 import error
 import json { Json }
 import server/http { Created, Reply, Request, Response }
@@ -10,6 +10,7 @@ import ./state { database, Discard, State }
 
 pub fn add_routes(edit router: http.Router<Text>) {
   router.write("POST /platforms/:id/discard", add)
+  router.write("DELETE /discards/:id", undo)
 }
 
 data NewDiscard is Json { from: Moment, to: Moment }
@@ -32,5 +33,13 @@ fn add(manager: Manager, request: Request, id: Str, new: NewDiscard) -> Response
     added = DiscardView { id: tx.new_id(), from: new.from, to: new.to }
     state.discards.insert((id, added.from, added.id), Discard { to: added.to })
     Created(added).respond()
+  })
+}
+
+fn undo(manager: Manager, request: Request, id: Str) -> Response {
+  database.write(request, manager.caller, (state, _) => {
+    (key, _) = error.found(state.discards.find(it => it.id, id))
+    state.discards.remove(key)
+    http.empty(204)
   })
 }

@@ -4,7 +4,7 @@ import time
 import server/scenarios { kill, Reply, start }
 import ./scenes {
   add_paddock, add_platform_since, ago, column, manager, move, TestCrossing, TestPlatform,
-  with_server, worker,
+  undo_discard, with_server, worker,
 }
 
 with scenarios
@@ -131,6 +131,24 @@ test "case 4: the weights that remain are judged afresh" {
   })
 }
 
+test "case 5: undoing a discard brings back the readings that no other covers" {
+  with_station(Fault {}, (p, _) => {
+    at_first = curve().body
+    short = p.discard(day(15), day(16))
+    long = discard_the_fault(p)
+    expect listed(0) == [long.text_at("id"), short.text_at("id")]
+    expect_figures("1.00", "1.00", 101)
+
+    expect undo_discard(long).status() == 204
+    expect_figures("1.82", "1.42", 79)
+    expect undo_discard(long).status() == 404
+
+    expect undo_discard(short).status() == 204
+    expect curve().body == at_first and listed(0).is_empty()
+    expect_figures("1.98", "1.53", 76)
+  })
+}
+
 test "case 6: a retired platform's readings can be thrown out, and a discard may cover none" {
   with_station(Fault {}, (p, q) => {
     expect manager().post("/platforms/{p.id}/retire", "").status() == 200
@@ -138,6 +156,33 @@ test "case 6: a retired platform's readings can be thrown out, and a discard may
       _ = discard_the_fault(platform)
       expect_figures("1.00", "1.00", 101)
     }
+  })
+}
+
+test "case 7: a request that's refused changes nothing" {
+  with_station(Fault {}, (p, q) => {
+    path = "/platforms/{p.id}/discard"
+    body = json.object().put("from", day(14)).put("to", day(18)).finish()
+    id = discard_the_fault(q).text_at("id")
+    for (client, status) in [(worker(), 403), (p.client, 401)] {
+      expect client.post(path, body).status() == status
+      expect client.delete("/discards/{id}").status() == status
+    }
+
+    expect manager().post("/platforms/unknown/discard", body).status() == 404
+    expect manager().delete("/discards/unknown").status() == 404
+    for only in ["from", "to"] {
+      expect manager().post(path, json.object().put(only, day(14)).finish()).status() == 400
+    }
+
+    expect p.discard(day(18), day(14)).status() == 400
+    early = p.discard(day(14), ago(-1h))
+    expect early.status() == 400 and early.text_at("error") == "future"
+    unset = p.discard(time.parse("1999-06-01T00:00:00Z") else panic("that's a time"), day(18))
+    expect unset.status() == 400 and unset.text_at("error") == "unset_clock"
+
+    expect listed(0).is_empty() and listed(1) == [id]
+    expect_figures("1.98", "1.53", 76)
   })
 }
 

@@ -66,6 +66,8 @@ pub fn TestPlatform.discard(self, from: Moment, to: Moment) -> Reply {
   manager().post("/platforms/{@id}/discard", json.object().put("from", from).put("to", to).finish())
 }
 
+pub fn undo_discard(posted: Reply) -> Reply { manager().delete("/discards/{posted.text_at("id")}") }
+
 pub fn move(tags: List<Text>, to: Str, at: Moment) {
   body = json.object().put("tags", tags).put("to", to).put("at", at)
   expect worker().post("/moves", body.finish()).status() == 201

@@ -51,6 +51,12 @@ CrossingIndexes is store.Indexes<(Text, Moment, Text), Crossing> {
 // It throws out a platform's readings from the time in its key until `to`, both included.
 pub data Discard { to: Moment }
 
+pub data DiscardIndexes { id: store.Index<Text> }
+
+DiscardIndexes is store.Indexes<(Text, Moment, Text), Discard> {
+  fn add_keys(edit self, key: (Text, Moment, Text), _discard: Discard) { @id.add_unique(key.2) }
+}
+
 pub data Animal { seen: Seen? = none }
 
 // One animal's part in a move that always takes it. `names_it` is true if the worker listed the
@@ -90,7 +96,8 @@ pub type State {
   pub crossings: store.Table<(Text, Moment, Text), Crossing, store.OnDisk, CrossingIndexes> =
     store.Table(),
   // By platform, the time that it's from and its id.
-  pub discards: store.Table<(Text, Moment, Text), Discard> = store.Table(),
+  pub discards: store.Table<(Text, Moment, Text), Discard, store.InMemory, DiscardIndexes> =
+    store.Table(),
 }
 
 pub State is store.Tables
