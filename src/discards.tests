@@ -1,5 +1,6 @@
 // The numbered cases are the owner's.
 import json
+import tasks
 import time
 import server/scenarios { kill, Reply, start }
 import ./scenes {
@@ -252,5 +253,30 @@ test "a discard's times may be from 2001 until five minutes ahead" {
     expect p.discard(day(1), ago(-6m)).text_at("error") == "future"
     expect listed(0).is_empty()
     expect p.discard(earliest, ago(-5m)).status() == 201
+  })
+}
+
+test "whatever fails, a discard or an undo that was acknowledged is kept" {
+  set_time_limit(120s)
+  with_station(Fault {}, (p, _) => {
+    mistaken = p.discard(day(1), day(5))
+    (posted, undone) =
+      simulate(() => tasks.all(() => p.discard(day(14), day(18)), () => undo_discard(mistaken)))
+
+    starts = column(worker().get("/platforms"), "platforms.0.discards", "from")
+    (has_old, has_new) = (starts.has("{day(1)}"), starts.has("{day(14)}"))
+    if posted.end is :status(201) { expect has_new }
+    if undone.end is :status(204) { expect not has_old }
+    left = if has_new { days_but(14, 17) } else { days_but(0, 0) }
+    expect_curve_days(left.filter(number => not has_old or number >= 5))
+  })
+}
+
+test "of two managers who undo a discard at once, one is told that it's gone" {
+  with_station(Fault {}, (p, _) => {
+    (first, twin) = (discard_the_fault(p), discard_the_fault(p))
+    statuses = simulate(only: [], () => tasks.map_index(2, _ => undo_discard(first).status()))
+    expect statuses.sorted() == [204, 404] and listed(0) == [twin.text_at("id")]
+    expect_curve_days(days_but(14, 17))
   })
 }

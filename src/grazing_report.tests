@@ -4,7 +4,7 @@ import tasks
 import server/scenarios { Reply, wait }
 import ./scenes {
   add_paddock, add_platform_since, ago, column, december, manager, move, move_mob, sell,
-  TestCrossing, TestPlatform, undo, with_settings, worker,
+  TestCrossing, TestPlatform, undo, undo_discard, with_settings, worker,
 }
 
 with scenarios
@@ -354,6 +354,30 @@ test "a reply goes by the books at one moment, while moves and reports come in" 
         "101, 1010.0, 101, 1.00",
         "0, 0.0, 0, null",
       ) | ("101, 505.0, 101, 1.00", "101, 505.0, 0, null")
+    })
+  })
+}
+
+test "a discard that's posted or undone during a reply applies to all of the herd or none" {
+  is_undone = each(false, true)
+  with_station([], platforms => {
+    tags = List.filled_by(2 * animals_per_read + 1, number => "T{number}")
+    move(tags, "north", december(1, 0))
+    platforms.north.send(tags.flat_map(tag => daily(tag, 2, 4, 300.0, 1.0)))
+    (from, to) = (december(1, 0), december(5, 0))
+    earlier = if is_undone { some(platforms.north.discard(from, to)) } else { none }
+    simulate(only: [], () => {
+      (reply, changed) = tasks.all(
+        () => ask(1, 10),
+        () => if earlier is some(posted) {
+          undo_discard(posted)
+        } else {
+          platforms.north.discard(from, to)
+        },
+      )
+
+      expect changed.status() == if is_undone { 204 } else { 201 }
+      expect reply.int_at("{north}.head_weighed") is 0 | 101
     })
   })
 }
