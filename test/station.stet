@@ -104,6 +104,30 @@ fn check_answers(manager: web.Client, head: Int) {
   _ = timed_get(manager, "/animals/982000000000001/curve?from=2001-01-01")
 }
 
+// Many discards overlap to throw out all of the platform's readings, and are then undone.
+fn discard_everything(manager: web.Client, count: Int, began: Moment, now: Moment) {
+  before = manager.get("/gain?days=14").text()
+  id = manager.get("/platforms").json().at("platforms").item(0).at("id").text()
+  step = (now - began) / count + 1s
+  posted = List.filled_by(count, number => {
+    from = began + step * number - 2h
+    body = json.object().put("from", min(from, now)).put("to", min(from + step + 2h, now))
+    manager.post("/platforms/{id}/discard", :json(body.finish())).json().at("id").text()
+  })
+
+  listed = timed_get(manager, "/platforms").at("platforms").item(0).at("discards").items().count()
+  if listed != count { panic("only {listed} discards are listed") }
+  if timed_get(manager, "/gain?days=14").at("herd").at("head").int() != 0 {
+    panic("a weight that was thrown out is in the gain")
+  }
+
+  for discard in posted {
+    _ = manager.request("/discards/{discard}", web.Request { method: "DELETE" })
+  }
+
+  if manager.get("/gain?days=14").text() != before { panic("the readings didn't come back") }
+}
+
 fn post_move(manager: web.Client, body: Str) -> json.Doc {
   manager.post("/moves", :json(body)).json()
 }
@@ -243,12 +267,25 @@ fn keep_reporting(platform: web.Client, now: Moment) {
   if sent == 0 { panic("no report was taken") }
 }
 
+// Each platform has a discard for each of the last `nights`. Nothing crossed then, so no figure may
+// change, but each reading has to be looked up among them.
+fn discard_nights(manager: web.Client, nights: Int, ended: Moment) {
+  for platform in manager.get("/platforms").json().at("platforms").items() {
+    for night in 0..nights {
+      to = ended - 24h * night
+      body = json.object().put("from", to - 4h).put("to", to)
+      _ = manager.post("/platforms/{platform.at("id").text()}/discard", :json(body.finish()))
+    }
+  }
+}
+
 // Asks for that year on a quiet server, and then twice at once while reports pour in.
 fn compare_grazings(manager: web.Client, head: Int, now: Moment) {
   ended = now.round_down(24h) - 24h
   platform = rotate_and_weigh(manager, head, ended - 24h * 7 * weeks_grazed)
   (from, to) = (time.date(ended - 24h * 366), time.date(ended - 24h))
   path: Url = "/grazings?from={from}&to={to}"
+  discard_nights(manager, 7 * weeks_grazed * head / max_tags, ended)
   quiet = timed_get(manager, path)
   busy = tasks.cancel_when(
     () => tasks.map_index(2, _ => timed_get(manager, path)),
@@ -410,6 +447,7 @@ fn main() {
   _ = exec.stop(server, :kill, 0s)
   server = start("grazing")
   check_answers(manager, head)
+  discard_everything(manager, head / 2, began, now)
 
   _ = manager.post("/paddocks", :json(`{"name":"south"}`))
   everyone = json.object().put("tags", List.filled_by(max_tags, tag)).put("to", "south")
