@@ -8,7 +8,7 @@ import server/verbs { Verbs }
 import ./access { Worker }
 import ./calendar { Calendar }
 import ./spans { all_time }
-import ./state { database, State }
+import ./state { Crossing, database, State }
 import ./tags { read_tag }
 import ./thrown_out { ThrownOut }
 import ./trend { JudgedDay, Reading, reach_days, Verdict }
@@ -31,18 +31,32 @@ pub fn judged_days(
     .from((tag, calendar.start_of(first - reach_days)))
     .before((tag, calendar.start_of(last + reach_days + 1)))
 
-  var readings = List<Reading>()
-  for row in rows {
-    (_, at, platform) = row.key()
-    if thrown_out.has(platform, at) { continue }
-    readings.push(Reading {
-      at,
-      day: calendar.day_of(at),
-      grams: if row.value().kg is some(kg) { grams_of(kg) } else { none },
-    })
-  }
+  trend.judge(readings_in(rows.to_list(), thrown_out, calendar), first, last)
+}
 
-  trend.judge(readings, first, last)
+// A crossing with its tag, time and platform.
+type CrossingRow = ((Text, Moment, Text), Crossing)
+
+// No other code reads a saved weight.
+fn readings_in(rows: [CrossingRow], thrown_out: ThrownOut, calendar: Calendar) -> List<Reading> {
+  // There's one for each crossing that isn't thrown out, in the same order, and no other.
+  claim result == rows
+    .filter(row => not thrown_out.holds(row.0.2, row.0.1))
+    .map(row => reading_of(row, calendar))
+
+  rows.filter_map(row => {
+    (_, at, platform) = row.0
+    if thrown_out.has(platform, at) { none } else { reading_of(row, calendar) }
+  })
+}
+
+fn reading_of(row: CrossingRow, calendar: Calendar) -> Reading {
+  ((_, at, _), crossing) = row
+  Reading {
+    at,
+    day: calendar.day_of(at),
+    grams: if crossing.kg is some(kg) { grams_of(kg) } else { none },
+  }
 }
 
 const usual_days = 90

@@ -31,15 +31,36 @@ fn add(manager: Manager, request: Request, id: Str, new: NewDiscard) -> Response
     calendar.check_past("from", new.from, tx.now)
     calendar.check_past("to", new.to, tx.now)
     added = DiscardView { id: tx.new_id(), from: new.from, to: new.to }
-    state.discards.insert((id, added.from, added.id), Discard { to: added.to })
+    save(edit state, id, added)
     Created(added).respond()
   })
 }
 
+fn save(edit state: State, platform_id: Str, added: DiscardView) {
+  // It adds one row, and touches nothing else.
+  claim identical(state, State { ..old state, discards: state.discards })
+  claim state.discards.differs_only_at(old state.discards, (platform_id, added.from, added.id))
+  claim (old state.discards).row((platform_id, added.from, added.id)) is none
+  claim state.discards.row((platform_id, added.from, added.id)) == Discard { to: added.to }
+
+  state.discards.insert((platform_id, added.from, added.id), Discard { to: added.to })
+}
+
 fn undo(manager: Manager, request: Request, id: Str) -> Response {
   database.write(request, manager.caller, (state, _) => {
-    (key, _) = error.found(state.discards.find(it => it.id, id))
-    state.discards.remove(key)
+    remove(edit state, id)
     http.empty(204)
   })
+}
+
+fn remove(edit state: State, id: Str) {
+  // It removes just that discard's row, and touches nothing else.
+  claim identical(state, State { ..old state, discards: state.discards })
+  claim every key: (Text, Moment, Text) {
+    state.discards.row(key)
+      == if succeeds and key.2 == id { none } else { (old state.discards).row(key) }
+  }
+
+  (key, _) = error.found(state.discards.find(it => it.id, id))
+  state.discards.remove(key)
 }

@@ -24,6 +24,13 @@ pub spec fn covers(spans: [Span], moment: Moment) -> Bool {
 
 pub spec fn Span.contains(self, other: Span) -> Bool { @from <= other.from and other.to <= @to }
 
+// None begins until the earlier ones have ended.
+pub spec fn is_in_order(spans: [Span]) -> Bool {
+  every later in 0..spans.size {
+    every earlier in 0..later { spans[earlier].to <= spans[later].from }
+  }
+}
+
 // The unbroken parts of `within` that none of the spans has, in order of time.
 pub fn gaps(spans: [Span], within: Span) -> List<Span> {
   claim every gap in result { gap.from < gap.to and within.contains(gap) }
@@ -33,6 +40,8 @@ pub fn gaps(spans: [Span], within: Span) -> List<Span> {
 
   // A gap ends only where `within` does, or where one of the spans begins.
   claim every gap in result { gap.to == within.to or covers(spans, gap.to) }
+
+  claim is_in_order(result)
 
   var found = List<Span>(), reached = within.from
   in_order = spans.sorted_by(span => span.from)
