@@ -79,6 +79,8 @@ pub fn History.add(edit self, shares: [Share]) {
 
   @tally.add(shares)
   by_grazing = shares.group_by(share => @index_at(share.during.from))
+
+  // So the grazings that the loop passes over have nothing to add.
   prove every index, grazing in @grazings {
     if not by_grazing.has(index) { begun_in(grazing.during, shares).is_empty() }
   }
