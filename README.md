@@ -43,10 +43,12 @@ Callers send a bearer token, and a manager may do all that a worker may. Times a
 | `POST /paddocks` `{name}` | Manager | Adds a paddock. A name has lower-case letters, digits and hyphens |
 | `POST /platforms` `{name, paddock, since?}` | Manager | Puts a platform in service, and shows its `key` once. If cattle already drink there, give `since` |
 | `POST /platforms/:id/retire` | Manager | Ends its service and its key. To cart one elsewhere, retire it and add it again. **Send its backlog first,** or else send that with the key of a platform that you add in the old paddock and then retire. Under the new key, it would count for the new paddock |
+| `POST /platforms/:id/discard` `{from, to}` | Manager | Throws out its readings from `from` to `to`, both included, even if it's retired (see below). The reply has the discard's `id` |
+| `DELETE /discards/:id` | Manager | Undoes a discard |
 | `POST /reports` `{from, to, crossings: [{tag?, at, kg?}]}` | Platform | Reports up to 5,000 crossings (see below). A `kg` may be in quotes, and a garbled one is a sighting with no weight |
 | `POST /moves` `{tags or from, to or left, at?}` | Worker | Moves up to 10,000 `tags`, or all in the paddock `from`, `to` a paddock. Or they've `left`, as `sold` or `died`. Moves count in order of `at`, however late they're posted. The reply's `head` is how many it took as the books then stood, and `new_tags` shows up a mistyped tag |
 | `DELETE /moves/:id` | Worker | Undoes a mistaken move |
-| `GET /paddocks`, `GET /platforms` | Worker | Lists them, with how far each platform has reported |
+| `GET /paddocks`, `GET /platforms` | Worker | Lists them, with how far each platform has reported, and its `discards` |
 | `GET /animals` `paddock? cursor? limit?` | Worker | The animals on the station. Pass `next` as the following `cursor` |
 | `GET /animals/:tag` | Worker | Its paddock, its last sighting and the moves that take it |
 | `GET /animals/:tag/curve` `from? to?` | Worker | Each day's weight and trend, and each reading's verdict. It's the last 90 days by default |
@@ -59,6 +61,25 @@ Callers send a bearer token, and a manager may do all that a worker may. Times a
 **A report says that the platform watched without a break from `from` to `to`, and that these are all the crossings.** So a platform should report regularly, even with no crossings, and begin each report exactly where the last one ended, unless it was switched off. After losing its link, it sends the backlog in any order. Repeats are harmless.
 
 **A platform whose tag reader is dead counts as offline,** from the first to the last of ten or more crossings without a readable tag, if it read no tag in that time. So it should report those crossings too. No such rule can be sure: a very small mob may still be `overdue`, and a run of untagged calves may keep a thirsty animal `unknown`.
+
+## When a scale was faulty
+A muddy scale can read 12 kg high. That's within 6%, so its weights are accepted, and they look like gain. The sign is a whole mob that steps up or down together on one platform, and steps back once it's cleaned or mended. You needn't do anything about the odd spoiled weight.
+
+Mend the scale, find the platform's `id` in GET /platforms, and throw out the time from when it was last known to be right until it was mended:
+
+    as $MEG /platforms/$PLATFORM/discard --json '{"from": "2027-01-02T00:00:00+10:00", "to": "2027-01-04T09:30:00+10:00"}'
+    as $MEG /platforms                      # lists each platform's discards
+    as $MEG /discards/$DISCARD -X DELETE    # undoes one
+
+Those readings vanish from the curves at once. Trends, verdicts, gains and sale dates are worked out from the weights that remain, including other platforms' in the same paddock.
+
+- **If you're unsure of the dates, take a little more.** Nothing is erased, so you can undo it and post another. Discards may overlap, and a reading comes back once none covers it.
+- **With few weights left,** they may be `unconfirmed`, and a sale date may be `too_few_weights` until more come in.
+- **It covers reports that come later,** such as a backlog from that time. But neither time may be over five minutes ahead, or before 2001. So while the scale is still faulty, post another now and then.
+- **A platform that was carted elsewhere has a new `id`.** If the fault went with it, post a discard for each.
+- **The animals still count as seen.** The overdue lists and the books don't change, and a crossing in another paddock still cuts a spell.
+
+A build from before discards refuses data that has one.
 
 ## Comparing paddocks
 GET /gain credits a paddock only with animals that stayed in it from one period into the next, so it shows little when mobs are rotated. Use GET /grazings for that.
@@ -81,7 +102,7 @@ Each grazing has five figures, and so does the paddock. They cover only the time
 - **Paddocks without a platform show no gain,** though they have their head days and rests.
 - **`margin` doesn't cover what shifts a whole mob's weights,** such as rain on their coats, a hot day's drinking, mud on the platform or a scale that drifts. Nor does it allow for paddocks that were grazed in different seasons, or by different classes of stock.
 
-A year of 10,000 head that cross daily and are moved weekly takes **10 to 16 seconds,** or about 2 for a paddock that a tenth of them graze. Reports are still taken meanwhile, and come first. On one core, with 25,000 crossings arriving each second, two such requests at once took 30 to 55 seconds, and no report took over a quarter of a second. It gives up after two minutes, as two at once did when reports kept that core busy without a pause. Five years of daily moves add about 5 seconds. The reply goes by the books as they stood when you asked, but may use weights that arrive while it's worked out.
+A year of 10,000 head that cross daily and are moved weekly takes **10 to 16 seconds,** or about 2 for a paddock that a tenth of them graze. Reports are still taken meanwhile, and come first. On one core, with 25,000 crossings arriving each second, two such requests at once took 30 to 55 seconds, and no report took over a quarter of a second. It gives up after two minutes, as two at once did when reports kept that core busy without a pause. Five years of daily moves add about 5 seconds. The reply goes by the books and the discards as they stood when you asked, but may use weights that arrive while it's worked out.
 
 ## How sure it is
 The numbers are those of the rules in NOTES.md. The proofs take the store's word for how its tables work, and end before a reply is written.
@@ -99,14 +120,18 @@ The numbers are those of the rules in NOTES.md. The proofs take the store's word
 | 9. Order of arrival doesn't matter | Nothing beyond rule 8, which goes only by what's saved. | src/books_trial.tests shuffles drawn moves and crossings, and gets the same books. |
 | 10. Each moment is in one grazing | Given an animal's moves in order, its stays never overlap. Given a paddock's stays, its grazings cover exactly their time, have a rest between any two, and hold each stay whole. Time that's added for an animal goes once to the paddock, and once to the grazing in which it begins and no other. That there is such a grazing is checked on every call. | That an animal's stays leave no gap, going through the herd, cutting stays to the dates, `head`, `rest_days` and which grazings are listed. src/grazing_trial.tests compares those with a plain model, and src/books_trial.tests tries late and undone moves. |
 | 11. A grazing's gain is an animal's own | Given a stay and the animal's sightings, its spells cover exactly the part of the stay within the dates, less the first 24 hours and the moments when it was seen elsewhere. So none spans such a sighting, or a move out that wasn't corrected at once. A spell's daily weights use only readings from its own time. | Gathering an animal's own weights and sightings, handing each spell its days, the halves, `head_weighed`, and the size of the gain and its margin. src/grazing_trial.tests compares those with a plain model. |
+| 12. A thrown-out weight has no effect | A platform's reading counts as thrown out exactly when one of that platform's saved discards has its time, ends included. Given an animal's crossings, all the others are judged, and none of those. | Gathering those crossings, that every curve, gain and sale date goes that way, and that discards survive crashes and power cuts. src/discard_trial.tests compares drawn discards with a station that never had those weights. |
+| 13. An undone discard leaves no trace | Saving a discard adds just its own row, and undoing it removes just that row. No route can change or remove a crossing. | That the routes change nothing else, and that every answer about the herd is then as it was. src/discard_trial.tests checks those answers after drawn undos. |
 
 It's also proved that a likely date is the first day, from today on, when the animal's growth line is at sale weight. Fitting the line is only tested.
 
-**Checked on every change to the data, and not proved:** paddocks and platforms are never removed, a platform stays in its paddock, and a move takes a known animal, or the mob in a known paddock, to a known place.
+**Checked on every change to the data, and not proved:** paddocks and platforms are never removed, a platform stays in its paddock, a discard is of a known platform and doesn't end before it begins, and a move takes a known animal, or the mob in a known paddock, to a known place.
 
 **What nothing rules out** is among the other rules in NOTES.md. Chiefly, rule 3 can't cover an animal that gets through a fence unseen, or a dead reader with under ten crossings, rule 5 can't tell spoiled weights that agree and outnumber the good ones, and rule 1 takes a tag to be one animal for life.
 
 test/station.stet runs a simulated station through the built server, and slow/largest_herd.sh runs it with 10,000 head on one core. With 10,000 head and 4.2 million crossings, it used about 200 MB of memory and 470 MB of disk, over half of that held in reserve, and gain over 14 days took 1.2 seconds. With 10,000 head, reading the books for a list takes about 0.1 seconds after a year of weekly mob moves, and 2.5 after five years of daily ones.
+
+With 1.8 million crossings, 20,000 discards on one platform made no difference that could be measured to gains, grazings or sale dates, and added 4 ms to a curve.
 
 A move `from` a paddock takes 5 ms after those five years. It takes a step for each earlier mob move, and for each animal that was ever on the books, even if it was sold. With 800,000 animals that's 0.6 seconds, and past two seconds it's refused as `over_cpu`. A move by tags doesn't read the books.
 

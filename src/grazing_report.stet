@@ -87,7 +87,7 @@ fn show(_: Manager, request: Request, wanted: Wanted) -> Report {
 // What the books said at one moment, so that a move that's posted meanwhile can't leave a stay
 // without its grazing. A mob's animals have the same stays, so each is kept once, and an animal has
 // the numbers of those that it had in the period. The discards are from that moment too, so that
-// one that's posted meanwhile can't apply to just some of the herd.
+// one that's posted or undone meanwhile can't apply to just some of the herd.
 data Roll {
   histories: Map<Text, History>,
   stays: List<Stay>,
