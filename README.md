@@ -105,30 +105,76 @@ Each grazing has five figures, and so does the paddock. They cover only the time
 A year of 10,000 head that cross daily and are moved weekly takes **10 to 16 seconds,** or about 2 for a paddock that a tenth of them graze. Reports are still taken meanwhile, and come first. On one core, with 25,000 crossings arriving each second, two such requests at once took 30 to 55 seconds, and no report took over a quarter of a second. It gives up after two minutes, as two at once did when reports kept that core busy without a pause. Five years of daily moves add about 5 seconds. The reply goes by the books and the discards as they stood when you asked, but may use weights that arrive while it's worked out.
 
 ## How sure it is
-The numbers are those of the rules in NOTES.md. The proofs take the store's word for how its tables work, and end before a reply is written.
+The numbers are those of the rules in NOTES.md, and REVIEWS.md lists the bugs that are known.
 
-| Rule | Proved | Only tested |
-|-|-|-|
-| 1. Turnover isn't gain | An animal that's added to a gain counts exactly when it has an accepted weight in both periods, and otherwise changes nothing. For a paddock, both have to be from one stay in it, and, given the moves in order, none to elsewhere falls within a stay unless it was corrected at once. Weights that never fall add no loss. | Going through the herd, the dates of readings and periods, picking the stay, and the size of the gain. src/gain_trial.tests compares those with a plain model, over drawn sales, purchases, moves, time zones and orders of arrival. |
-| 2. A rejected weight is a sighting | Saving a report keeps every crossing that has a readable tag, whatever its weight. No route can save a crossing without counting it as a sighting, or turn a last sighting back. | That any JSON value is taken as a `kg`, and that the lists go by that sighting. |
-| 3. Offline isn't overdue | An animal is overdue only if, for the whole limit at a stretch, every platform in service was watching wherever its recent sightings and the moves allow it to be. That includes where any muster since it was last seen or named may have left it, and wherever another mob may have taken it from there. Every other paddock that it may be in had a platform in service. The proof takes it to get through a fence only to a trough where it's seen, or back again unless it had been missed. A platform counts from its earliest report. The time that it has reported on is exactly the spans that were recorded for it, and it's never taken to be watching while its reader is recorded as dead. | Gathering those sightings and moves, working out since when it's unseen, saving a report's span along with its crossings, and finding when a reader was dead. src/water_trial.tests checks the lists against what simulated cattle really did, and src/dead_readers.tests compares each hour with a plain model. |
-| 4. The unseen are always listed | Given how long it's been unseen, an animal is `overdue` or `unknown` exactly when that's at least the limit. Given the places and platforms, it's `overdue` whenever they show it. Each sighting or move adds at most two stays in paddocks to look up. | Going through the herd, how long each has been unseen, that nothing needless holds one back as `unknown`, including the shortcut that skips where a muster may have left it, and that the list comes in time. |
-| 5. Spoiled weights go nowhere | A weight is accepted exactly when it's within 6% of the day's trend. A day's weight is the mean of just the accepted ones. The compiler lets gains and growth lines take no other kind of weight. | Finding the trend, on simulated cattle and never yet on real ones. src/spoiled_trial.tests checks that adding spoiled weights changes no day's weight, gain or sale date, for animals that cross four times a day. For those that seldom cross, src/trend.tests checks that a single weight 13% outside all the others is never accepted. |
-| 6. Reports are kept | No route can change or remove a crossing. | That acknowledged reports survive crashes, power cuts and retries, and that order and repeats make no difference. |
-| 7. Only our own | Nothing. | Who may call each route, that a stranger or a platform learns nothing of the herd, and that no key is logged or saved. |
-| 8. A paddock's move takes who is there | Given the saved moves and an animal's first sighting, a move of a whole paddock is among its moves exactly when the earlier ones, or else that sighting, leave it in that paddock. Every move that lists it is among them too, nothing else is, and they're in order. Given an animal's moves in order, it has a stay that hasn't ended in just the paddock where the last of them, or else that sighting, leaves it. | Saving and undoing moves, `head` and `empty_paddock`, that no move is shown twice, that each route goes by those moves, and converting an earlier build's. src/books_trial.tests compares paddocks, moves and the lists with a plain replay of the station. |
-| 9. Order of arrival doesn't matter | Nothing beyond rule 8, which goes only by what's saved. | src/books_trial.tests shuffles drawn moves and crossings, and gets the same books. |
-| 10. Each moment is in one grazing | Given an animal's moves in order, its stays never overlap. Given a paddock's stays, its grazings cover exactly their time, have a rest between any two, and hold each stay whole. Time that's added for an animal goes once to the paddock, and once to the grazing in which it begins and no other. That there is such a grazing is checked on every call. | That an animal's stays leave no gap, going through the herd, cutting stays to the dates, `head`, `rest_days` and which grazings are listed. src/grazing_trial.tests compares those with a plain model, and src/books_trial.tests tries late and undone moves. |
-| 11. A grazing's gain is an animal's own | Given a stay and the animal's sightings, its spells cover exactly the part of the stay within the dates, less the first 24 hours and the moments when it was seen elsewhere. So none spans such a sighting, or a move out that wasn't corrected at once. A spell's daily weights use only readings from its own time. | Gathering an animal's own weights and sightings, handing each spell its days, the halves, `head_weighed`, and the size of the gain and its margin. src/grazing_trial.tests compares those with a plain model. |
-| 12. A thrown-out weight has no effect | A platform's reading counts as thrown out exactly when one of that platform's saved discards has its time, ends included. Given an animal's crossings, all the others are judged, and none of those. | Gathering those crossings, that every curve, gain and sale date goes that way, and that discards survive crashes and power cuts. src/discard_trial.tests compares drawn discards with a station that never had those weights. |
-| 13. An undone discard leaves no trace | Saving a discard adds just its own row, and undoing it removes just that row. No route can change or remove a crossing. | That the routes change nothing else, and that every answer about the herd is then as it was. src/discard_trial.tests checks those answers after drawn undos. |
+Most proofs are about one step, and take what it's given as right. So for every rule, these are only tested: reading a request and accepting it, gathering each animal's crossings and moves, handing them from one step to the next, going through the whole herd, and writing the reply. The proofs also take the store's word for how its tables work.
 
-It's also proved that a likely date is the first day, from today on, when the animal's growth line is at sale weight. Fitting the line is only tested.
+**1. Turnover isn't gain**
+- Proved: An animal counts in a gain exactly when it has an accepted weight in both periods. Otherwise it changes nothing. To count for a paddock, it needs both from one unbroken stay there. An animal whose weights never fall adds no loss.
+- Only tested: The size of the gain, which dates are in each period, and which stay and weights a paddock is given (src/gain_trial.tests).
+- Not covered: GET /gain uses weights from just after a muster or a purchase, when cattle are empty. So filling up again looks like gain there.
+
+**2. A rejected weight is a sighting**
+- Proved: Saving a report keeps every crossing that has a readable tag, whatever its weight. Each counts as a sighting, and an animal's last sighting never goes back in time.
+- Only tested: Which tags are readable, that no `kg` gets a report refused, and that the overdue lists go by that sighting.
+
+**3. Offline isn't overdue**
+- Proved: An animal is `overdue` only if, for the whole limit at a stretch, no platform in service was offline in any paddock where it may have been. Each of those paddocks also had a platform in service, unless the animal could be there only because a muster missed it.
+  - It may have been where the books have it, where it was lately seen, where a muster may have left it, or wherever a mob was moved from any of those. The proof assumes that it gets through a fence only to a trough where it's seen, or back again.
+  - A platform is offline for any time that has no report on record, or when its tag reader is on record as dead. It's in service from its `since` or its earliest report, whichever is first, until it's retired.
+- Only tested: Since when an animal has been unseen, that a report's time is recorded along with its crossings, and noticing a dead reader (src/water_trial.tests, src/dead_readers.tests).
+
+**4. The unseen are always listed**
+- Proved: An animal is `overdue` or `unknown` exactly when it has been unseen for at least the limit. It's `overdue` if all the paddocks that were looked up for it were watched for that long at a stretch.
+- Only tested: How long it has been unseen, that nothing needless keeps it `unknown`, and that the list comes in time.
+- Not covered: An animal that the books have as sold or dead is on neither list, even if it's seen again.
+
+**5. Spoiled weights go nowhere**
+- Proved: A weight is accepted exactly when its day has a trend and it's within 6% of that. A day's weight is the mean of just the accepted ones, and gains and sale dates can take no other kind of weight.
+- Only tested: Finding the trend, on simulated cattle and never yet on real ones. For animals that cross four times a day, adding spoiled weights changes no day's weight, gain or sale date (src/spoiled_trial.tests). For those that seldom cross, a single weight 13% outside all the others is never accepted (src/trend.tests).
+
+**6. Reports are kept**
+- Proved: No route can change or remove a saved crossing.
+- Only tested: That the weight that's saved is the one that was sent, that acknowledged reports survive crashes, power cuts and retries, and that order and repeats make no difference.
+
+**7. Only our own**
+- Proved: Nothing.
+- Only tested: Who may call each route, that a stranger or a platform learns nothing of the herd, and that no key is logged or saved.
+
+**8. A paddock's move takes who is there**
+- Proved: A saved move of a whole paddock takes an animal exactly when the books have it there at that time. A saved move that lists its tag always takes it, and no other move does. The animal is now wherever its last move left it, or else where it was first seen.
+- Only tested: Saving and undoing moves, `head` and `empty_paddock`, which sighting was the first, that no move is shown twice, and converting an earlier build's moves (src/books_trial.tests).
+
+**9. Order of arrival doesn't matter**
+- Proved: Nothing beyond rule 8.
+- Only tested: That shuffled moves and crossings give the same books (src/books_trial.tests).
+
+**10. Each moment is in one grazing**
+- Proved: An animal's stays in paddocks never overlap. A paddock's grazings cover exactly the time of its stays, with a rest between any two, and no stay is split between two. Each stay's time is added once to the paddock, and once to its grazing. That it has a grazing is checked on every call.
+- Only tested: That an animal's stays leave no gap, cutting them to your dates, `head`, `rest_days`, and which grazings are listed (src/grazing_trial.tests).
+
+**11. A grazing's gain is an animal's own**
+- Proved: An animal's spells cover its stay within your dates, less the first 24 hours and the moments when it was seen elsewhere. So no spell spans such a sighting, or a move out that wasn't corrected at once.
+- Only tested: That each spell is measured by that animal's weights from the spell's own time, `head_weighed`, and the size of the gain and its margin (src/grazing_trial.tests).
+
+**12. A thrown-out weight has no effect**
+- Proved: A reading counts as thrown out exactly when one of its own platform's saved discards covers its time, ends included. The step that leaves those out drops them all, and no others.
+- Only tested: That every curve, gain and sale date goes through that step and uses all the readings that remain, and that discards survive crashes and power cuts (src/discard_trial.tests, src/discards.tests).
+- Not covered: The crossing is still a sighting. If it was in another paddock, it still cuts a spell, which can change a grazing's gain.
+
+**13. An undone discard leaves no trace**
+- Proved: Saving a discard adds just that discard, and undoing it removes just that one. No crossing is changed.
+- Only tested: That those two routes do nothing else, and that every answer about the herd is then as it was (src/discard_trial.tests).
+
+**Sale dates**
+- Proved: A likely date is the first day, from today on, when the animal's growth line is at sale weight.
+- Only tested: Fitting that line to its weights.
 
 **Checked on every change to the data, and not proved:** paddocks and platforms are never removed, a platform stays in its paddock, a discard is of a known platform and doesn't end before it begins, and a move takes a known animal, or the mob in a known paddock, to a known place.
 
-**What nothing rules out** is among the other rules in NOTES.md. Chiefly, rule 3 can't cover an animal that gets through a fence unseen, or a dead reader with under ten crossings, rule 5 can't tell spoiled weights that agree and outnumber the good ones, and rule 1 takes a tag to be one animal for life.
+**Other things that nothing rules out** are in NOTES.md. Chiefly, rule 3 can't cover an animal that gets through a fence unseen, or a dead reader with under ten crossings. Rule 5 can't tell spoiled weights that agree and outnumber the good ones. Rule 1 takes a tag to be one animal for life.
 
+## Time and size
 test/station.stet runs a simulated station through the built server, and slow/largest_herd.sh runs it with 10,000 head on one core. With 10,000 head and 4.2 million crossings, it used about 200 MB of memory and 470 MB of disk, over half of that held in reserve, and gain over 14 days took 1.2 seconds. With 10,000 head, reading the books for a list takes about 0.1 seconds after a year of weekly mob moves, and 2.5 after five years of daily ones.
 
 With 1.8 million crossings, 20,000 discards on one platform made no difference that could be measured to gains, grazings or sale dates, and added 4 ms to a curve.
