@@ -32,3 +32,38 @@ I tried each of these. They follow NOTES.md, but could hurt.
 7. **Spoiled weights that agree can make an animal `ready`.** A 400 kg cow that crossed with her 70 kg calf on three days in four, for 19 days, was `ready` for a sale at 450.
 8. **So can a tag that's used again.** A 480 kg animal was sold, and its tag was moved back in on one of 250 kg. A week later that one was `ready` for a sale at 450, with a `kg` of 480.
 9. **One odd crossing holds up its whole report.** A `tag` that's a number, a tag with a byte that isn't UTF-8, or an extra field such as `rssi` gets 400, and none of the report's sightings are saved.
+
+## 2027-01-07, a second review, at 9641365
+The code hasn't changed since the review above, so its bugs and gaps still stand. I read all the code, and tried what it hadn't on the built server. Days and times are as above. These all held up:
+- Data from four earlier builds (0f0abe1, 9ae8d69, 405df5e and d6f37b6), five drawn stations each, most with the first starts killed. Each answered as a twin that began on this build did, except that some of 0f0abe1's `overdue` animals became `unknown`, as NOTES.md allows for old moves.
+- 60 drawn stations in five time zones, with strays and with late, tied and undone moves. The books, each move's `head`, GET /gain and every figure of GET /grazings matched a model that I wrote apart from the tests. It took its verdicts from the curves.
+- Writes that fail partway through a backlog, and then a kill. Just the reports that got 200 were kept. Also a data folder reached through a link, and odd settings.
+- Repeated fields, two documents in one body, a body cut short, odd escapes and odd forms of time.
+- Three years of weekly moves by tag for 10,000 head. Each list took under a second.
+- GET /overdue on one core that was taking a backlog, with 10,000 head unseen for four months, or 1,000 for a year of 105,000 outages. It took up to 17 seconds, and was never cut off.
+
+I didn't try setting the server's clock back, or restoring a backup.
+
+### Bugs
+**1. A few days of spoiled weights are accepted, though the good ones outnumber them.** Good weights near them can be rejected too.
+- Input: an animal crosses daily at 06:00. It's weighed at 300 kg on days -30 to -6, and at 336, which is 12% high, on days -5 to -1. Ask for its curve, GET /gain with `to` on day -1, GET /grazings and `/sale-dates?sale_kg=400`.
+- Right answer: no 336 is accepted, both gains are 0.00, and it's `not_gaining`. That's what it gives when only the last four days are high. Rule 5 keeps out a weight that's far from the animal's trend, and NOTES.md and README.md except only spoiled weights that outnumber the good ones. Here each day has at least ten good ones within 14 days, against five.
+- It **accepted the last four,** with a `trend_kg` of 327 to 336. The herd's gain was **3.35,** the grazing's was 0.72, and the animal was `on_track` for 400 kg in 90 days. There was no warning.
+- The same happens with 264 kg in place of 336 (a gain of -3.35), with a 150 kg weaner that's read as 180, and with just two high weights from an animal that crosses every third day. In a noisy mob of 100 that gained 0.5 kg a day, 429 of the 1,000 high weights were accepted, and the herd's gain was 2.89.
+- Those five days are rejected if they have weeks of good weights on both sides. But eight days go wrong even then. With 360 kg on days -35 to -28, and 300 on the rest of days -60 to -1, **14 good weights were `too_light`.** Their `trend_kg` was 324 to 330, which is near nothing that the animal ever weighed. With 345 in place of 360, two of the high weights were accepted, and six good ones weren't.
+
+**2. In GET /sale-dates, a purchase or a move looks like weight gained.** This is the first review's bug 1, on a route that it didn't name.
+- Input: an animal arrives by tag at 08:00 on day -15. It weighs 288 kg that noon, when it's empty, and 300 at noon on each of days -14 to -1. Ask for `/sale-dates?sale_kg=350`.
+- Right answer: `not_gaining`, by rule 1. GET /grazings gives 0.00 for the same weights.
+- It gave **`on_track` at 0.30 kg a day,** with a `likely_date` 162 days off. One such light day after a muster on day -40 gave 0.04, and `on_track` for 320 kg.
+- As with that bug, the finer rules in NOTES.md allow this answer. I went by rule 1.
+
+### For the owner to decide
+I tried each of these. They follow NOTES.md, but could hurt.
+1. **One report from a wrong clock can take a live animal off the books.** An animal with no moves was `overdue` in north. South's platform then reported one crossing of it, dated a year early. That became its first sighting, so last month's sale of south took it, and it left GET /overdue and GET /animals. A discard didn't bring it back, and a report can't be undone. Should a report from long before its platform's `since` be refused?
+2. **A wrong `from` turns an outage into watched time, for good.** A platform had been off for six days, and its animal was `unknown`. One empty report from 2010 until now made it `overdue`.
+3. **A discard misses a carted platform's backlog.** README.md says that a discard covers a backlog that comes later, and that a retired platform's backlog is sent under a stand-in's key. I retired a platform, threw out its four muddy days, and then sent them that way. The herd's gain went from 1.00 to 1.98. The stand-in needs a discard of its own, which README.md doesn't say.
+4. **A tag reader that dies can take an animal off `overdue`.** After the last tag was read there was one untagged crossing, and then nothing came to water for over three days. Nine more untagged crossings then made all that time offline, so the animal became `unknown`. NOTES.md's rule for dead readers says so, but it also says that an overdue animal stays so if its platform then fails.
+5. **An animal that's losing weight can be `ready` when it's under sale weight.** It gained 1 kg a day up to 440, and then lost 1 kg a day for 14 days. At 426 it was `ready` for a sale at 435, with a `kg` of 437.4 and a gain of 0.43 a day.
+6. **A move between two scales that differ looks like herd gain.** South's read 2% above north's. An animal that didn't grow was moved there on day -7, and the herd's gain was 0.86. Each grazing had 0.00.
+7. **A tag that's misread once becomes an animal.** It was `overdue`, and was in its paddock's `head` and `head_days` from then on. No route removes it, so a worker would have to post it as sold or dead.
