@@ -103,3 +103,37 @@ pub fn growing(
     TestCrossing { tag, at: ago(24h * (first - day) + 1h), kg: start_kg + kg_per_day * F64(day) }
   })
 }
+
+// An hour of a day, where day -1 is yesterday.
+pub fn on_day(day: Int, hour: Int = 12) -> Moment { ago(1h * (9 - hour) - 24h * day) }
+
+// An animal's crossings at noon on the days from `first` to `last`.
+pub fn at_noon(
+  tag: Str,
+  first: Int,
+  last: Int,
+  start_kg: F64,
+  kg_per_day: F64 = 0.0,
+) -> List<TestCrossing> {
+  List.filled_by(last - first + 1, days => {
+    TestCrossing { tag, at: on_day(first + days), kg: start_kg + kg_per_day * F64(days) }
+  })
+}
+
+// The scene is given north's platform and south's, which have watched since day -70.
+pub fn with_watched_paddocks(scene: fn(TestPlatform, TestPlatform)) {
+  with_server(() => {
+    platforms = ["north", "south"].map(name => {
+      add_paddock(name)
+      platform = add_platform_since(name, on_day(-70, 0))
+      expect platform.report(on_day(-70, 0), ago(0s), []).status() == 200
+      platform
+    })
+
+    scene(platforms[0], platforms[1])
+  })
+}
+
+pub fn gain_until_yesterday(days: Int = 7) -> Reply {
+  manager().get("/gain?days={days}&to=2027-02-28")
+}
