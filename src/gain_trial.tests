@@ -1,6 +1,6 @@
 // Plays out a month of purchases, sales and moves in some time zone, posts them in any order, and
-// checks `GET /gain` against a plain model. The model uses none of the server's code for days,
-// stays or sums.
+// checks `GET /gain` and `GET /sale-dates` against a plain model. The model uses none of the
+// server's code for days, stays or sums.
 import json
 import random
 import time
@@ -25,12 +25,22 @@ const turns = [0s, 6h, 18h, 24h - 1s]
 type QuarterHours = Int where -48 <= it <= 56
 
 // `stay` goes up each time that the animal changes paddock.
-data Weighing { at: Moment, day: Int, grams: Int, paddock: Int, stay: Int }
-data Beast { tag: Text, grams: Int, paddock: Int?, stay: Int = 0, weighings: List<Weighing> = [] }
+data Weighing { at: Moment, day: Int, grams: Int, paddock: Int, stay: Int, is_empty: Bool }
 
-fn Beast.go_to(edit self, paddock: Int?) {
-  if @paddock != paddock { @stay += 1 }
+data Beast {
+  tag: Text,
+  grams: Int,
+  paddock: Int?,
+  arrived: Moment,
+  stay: Int = 0,
+  weighings: List<Weighing> = [],
+}
+
+fn Beast.go_to(edit self, paddock: Int?, at: Moment) {
+  if @paddock == paddock { return }
   @paddock = paddock
+  @arrived = at
+  @stay += 1
 }
 
 type Post =
@@ -64,16 +74,16 @@ fn trade_or_move(edit herd: List<Beast>, edit posts: List<Post>, at: Moment, edi
   match (rng.below(12), herd[chosen].paddock) {
     (0 | 1, _) => {
       posts.push(:named(herd[chosen].tag, to, at))
-      herd[chosen].go_to(to)
+      herd[chosen].go_to(to, at)
     }
     (2, some(_)) => {
       posts.push(:sale(herd[chosen].tag, at))
-      herd[chosen].go_to(none)
+      herd[chosen].go_to(none, at)
     }
     (3, some(from)) if rng.below(2) == 0 => {
       posts.push(:mob(from, to, at))
       for edit beast in herd {
-        if beast.paddock == from { beast.go_to(to) }
+        if beast.paddock == from { beast.go_to(to, at) }
       }
     }
     else => {}
@@ -81,8 +91,8 @@ fn trade_or_move(edit herd: List<Beast>, edit posts: List<Post>, at: Moment, edi
 }
 
 // Half of the herd is there from the start, and is known only from crossing a platform. The others
-// may be bought. One weight in seven is spoiled, and some are from a neighboring paddock's
-// platform.
+// may be bought. Cattle are 4% light for a day after they come to a paddock. One weight in seven is
+// spoiled, and some are from a neighboring paddock's platform.
 fn play(offset: Duration, edit rng: random.Rng) -> List<Beast> {
   for name in paddocks { add_paddock(name) }
   platforms = paddocks.map(name => add_platform(name))
@@ -90,12 +100,13 @@ fn play(offset: Duration, edit rng: random.Rng) -> List<Beast> {
     tag: "B{number}",
     grams: 200_000 + 1_000 * rng.below(500),
     paddock: if number % 2 == 0 { some(rng.below(paddocks.size)) } else { none },
+    arrived: midnight(0, offset) - 6h,
   })
 
   var posts = List<Post>()
   for beast in herd {
     paddock = beast.paddock else continue
-    at = midnight(-1, offset)
+    at = beast.arrived
     posts.push(:report(paddock, at, at, [TestCrossing { tag: beast.tag, at, kg: 0.0 }]))
   }
 
@@ -107,8 +118,10 @@ fn play(offset: Duration, edit rng: random.Rng) -> List<Beast> {
       for number, edit beast in herd {
         paddock = beast.paddock else continue
         if rng.below(2 + number) == 0 {
-          grams = if beast.weighings.size % 7 == 5 { 2 * beast.grams } else { beast.grams }
-          beast.weighings.push(Weighing { at, day, grams, paddock, stay: beast.stay })
+          is_empty = at - beast.arrived < 24h
+          true_grams = if is_empty { (beast.grams * 96 / 100).round_down(100) } else { beast.grams }
+          grams = if beast.weighings.size % 7 == 5 { 2 * true_grams } else { true_grams }
+          beast.weighings.push(Weighing { at, day, grams, paddock, stay: beast.stay, is_empty })
           crossings[if rng.below(10) == 0 { rng.below(paddocks.size) } else { paddock }].push(
             TestCrossing { tag: beast.tag, at, kg: F64(grams) / 1_000.0 }
           )
@@ -128,8 +141,8 @@ fn play(offset: Duration, edit rng: random.Rng) -> List<Beast> {
   herd
 }
 
-// The weighings that the animal's curve shows as accepted.
-fn accepted(beast: Beast) -> List<Weighing> {
+// The weighings that the animal's curve shows as accepted, apart from those when it was empty.
+fn usable(beast: Beast) -> List<Weighing> {
   if beast.weighings.is_empty() { return [] }
   var times = List<Moment?>()
   for day in json.parse(worker().get("/animals/{beast.tag}/curve").body).at("days").items() {
@@ -140,7 +153,7 @@ fn accepted(beast: Beast) -> List<Weighing> {
     }
   }
 
-  beast.weighings.filter(weighing => times.has(weighing.at))
+  beast.weighings.filter(weighing => times.has(weighing.at) and not weighing.is_empty)
 }
 
 // The mean of the days' weights, and their mean time in hours, for the days from `first` on.
@@ -190,7 +203,7 @@ test "gain is that of a plain model, whatever is bought, sold or moved, in any t
   set_time_limit(5m)
   with_settings(["UTC_OFFSET_MINUTES={15 * zone}"], () => {
     var rng = random.new(seed)
-    herd = play(15m * zone, edit rng).map(accepted)
+    herd = play(15m * zone, edit rng).map(usable)
     for length in [1, 2, 7, 1 + rng.below(20)] {
       split = 1 + rng.below(days - 1)
       reply = manager().get("/gain?days={length}&to={date_of(split + length - 1)}")
@@ -219,6 +232,42 @@ test "trading and moving cattle never looks like a loss, or like gain where none
       for path in ["herd", "paddocks.0", "paddocks.1"] {
         expect not reply.json_at("{path}.kg_per_day").starts_with("-")
       }
+    }
+  })
+}
+
+// The slope of the least-squares line through the days' weights, in kg a day.
+fn slope_of(by_day: Map<Int, List<Weighing>>) -> F64 {
+  points = by_day.map((day, on_day) => {
+    (F64(day), F64(on_day.sum(weighing => weighing.grams)) / F64(1_000 * on_day.size))
+  })
+
+  middle = points.sum(((day, _)) => day) / F64(points.size)
+  points.sum(((day, kg)) => (day - middle) * kg) / points.sum(((day, _)) => (day - middle).powi(2))
+}
+
+test "a sale date's line goes through just the weights from when the animal was full" (
+  zone: QuarterHours,
+  seed: u32,
+) {
+  set_time_limit(5m)
+  with_settings(["UTC_OFFSET_MINUTES={15 * zone}"], () => {
+    var rng = random.new(seed)
+    herd = play(15m * zone, edit rng)
+    today = (ago(0s) - midnight(0, 15m * zone)) / 24h
+    for shown in json.parse(manager().get("/sale-dates?sale_kg=900").body).at("animals").items() {
+      beast = herd.first_where(beast => beast.tag == shown.at("tag").text()) else continue
+      by_day = usable(beast).group_by(weighing => weighing.day)
+      weighed = by_day.keys()
+      (first, last) = (weighed.first() else 0, weighed.last() else 0)
+      if weighed.size < 5 or last - first < 14 or today - last > 14 {
+        expect shown.at("status").text() == "too_few_weights"
+        continue
+      }
+
+      // The line's slope is in whole grams a day, and it's shown in tens of grams.
+      expect (shown.at("kg_per_day").float() - slope_of(by_day)).abs() <= 0.0065
+      expect shown.at("weighed_on").text() == date_of(last)
     }
   })
 }
