@@ -1,7 +1,7 @@
 # Notes
 
 ## Open questions
-- Should a crossing whose weight was thrown out still count as a sighting? It's taken to, by rules 2 and 11, since a muddy scale still reads tags. So if it was in another paddock it still cuts a spell, and that can change a grazing's gain, whatever it weighed.
+None.
 
 ## Rules that must always hold
 1. Selling, moving or buying animals never looks like weight gained or lost. Herd gain uses only animals weighed in both periods.
@@ -17,6 +17,7 @@
 11. A grazing's gain compares an animal only with itself, and never across a move out or a sighting elsewhere.
 12. A weight that I've thrown out has no effect on any curve, gain or sale date.
 13. Once a discard is undone, every answer is as if I'd never made it.
+14. A weight from an animal's first 24 hours in a paddock is never part of a gain or a sale date's line.
 
 ## Other rules
 Reports
@@ -59,14 +60,15 @@ Moves
 
 Gain and sale dates
 - Gain is the animals' total change in mean weight, over the total time between those means.
-- A paddock's gain uses only weights from an unbroken stay there that spans both periods. The herd's ignores moves. An animal that has left still counts for the periods when it was weighed.
+- Gains, grazings and sale dates all leave out the 24 hours from the start of each stay, and their other rules go by the weights that remain. A weight at exactly 24 hours counts. Curves and verdicts use them all.
+- An animal that's on the books only from a first sighting has its first 24 hours from then.
+- An animal that's moved out and back at the very same time never left. Nor does a move to the paddock that it's already in begin another 24 hours. A posted sale neither begins those hours nor cuts them short.
+- A paddock's gain uses only weights from an unbroken stay there that spans both periods. The herd's may span moves. An animal that has left still counts for the periods when it was weighed.
 - Sale weight differs by buyer and by class of stock, so the manager gives it with each request.
 - A sale date follows a straight line through the last 42 days. It needs weights on five days, spread over at least 14, with the latest in the last 14. A date over two years off is `too_slow`.
 
 Grazings
 - GET /grazings shows things as they stand now. A move whose `at` is a few minutes ahead neither starts nor ends a grazing until then, and dates that haven't come have no grazings.
-- An animal that's moved out and back at the very same time never left. Nor does a move to the paddock that it's already in begin another 24 hours.
-- An animal that's on the books only from a first sighting has its first 24 hours from then.
 - A crossing in another paddock doesn't begin another 24 hours, and the animal's head days stay where the books have it.
 - A day's weight is taken to the gram, as in the curve. In every figure, an exact half is rounded to the even digit.
 

@@ -85,7 +85,7 @@ fn show(_: Worker, request: Request, tag: Str, wanted: Wanted) -> Curve {
 fn view(day: JudgedDay) -> DayView {
   DayView {
     date: Date.from_day_number(day.day),
-    kg: weights.weight_on(day, all_time).map(grams => kg_of(grams)),
+    kg: weights.weight_on(day, [all_time]).map(grams => kg_of(grams)),
     trend_kg: day.trend.map(grams => kg_of(grams)),
     readings: day.readings.map(reading => ReadingView {
       at: reading.at,

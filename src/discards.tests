@@ -73,7 +73,7 @@ fn discard_the_fault(platform: TestPlatform) -> scenarios.Reply {
 test "case 1: a faulty scale's readings are thrown out, and stay so after a restart" {
   with_station(Fault {}, (p, _) => {
     expect verdicts() == List.filled(20, "accepted")
-    expect_figures("1.98", "1.53", 76)
+    expect_figures("1.98", "1.53", 75)
 
     id = discard_the_fault(p).text_at("id")
     for _ in 0..2 {
@@ -99,7 +99,7 @@ test "case 2: nothing beyond the ends is included" {
   with_station(Fault {}, (p, _) => {
     expect p.discard(day(14, 6) + inset, day(16, 6) - inset).status() == 201
     expect_curve_days(days_but(15, 15))
-    expect_figures("1.82", "1.42", 79)
+    expect_figures("1.82", "1.42", 78)
   })
 }
 
@@ -141,12 +141,12 @@ test "case 5: undoing a discard brings back the readings that no other covers" {
     expect_figures("1.00", "1.00", 101)
 
     expect undo_discard(long).status() == 204
-    expect_figures("1.82", "1.42", 79)
+    expect_figures("1.82", "1.42", 78)
     expect undo_discard(long).status() == 404
 
     expect undo_discard(short).status() == 204
     expect curve().body == at_first and listed(0).is_empty()
-    expect_figures("1.98", "1.53", 76)
+    expect_figures("1.98", "1.53", 75)
   })
 }
 
@@ -183,7 +183,7 @@ test "case 7: a request that's refused changes nothing" {
     expect unset.status() == 400 and unset.text_at("error") == "unset_clock"
 
     expect listed(0).is_empty() and listed(1) == [id]
-    expect_figures("1.98", "1.53", 76)
+    expect_figures("1.98", "1.53", 75)
   })
 }
 

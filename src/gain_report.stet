@@ -17,7 +17,7 @@ import ./stays { Stay, stay_at }
 import ./thrown_out { ThrownOut }
 import ./trend { JudgedDay }
 import ./units { Kg, kg_of, KgPerDay }
-import ./weights { accepted_on, daily_weights }
+import ./weights { daily_weights, usable_on }
 
 pub fn add_routes(edit router: http.Router<Text>) {
   router.with(http.Options { time_limit: 120s }, group => group.read("GET /gain", show))
@@ -67,7 +67,8 @@ fn add_up(state: State, calendar: Calendar, split: Int, period_days: Int) -> Gai
     if not (seen.first.at < calendar.start_of(split) <= seen.last.at) { continue }
 
     days = curves.judged_days(state, thrown_out, calendar, tag, first, last)
-    gains.add(days, stay_at(books.stays(tag), calendar.start_of(split)), split)
+    stays = books.stays(tag)
+    gains.add(days, stays, stay_at(stays, calendar.start_of(split)), split)
   }
 
   gains
@@ -75,8 +76,8 @@ fn add_up(state: State, calendar: Calendar, split: Int, period_days: Int) -> Gai
 
 // Adds one animal. A paddock is credited only with weights from one unbroken stay in it. Of an
 // animal's stays, only the one at the split can have weights from both periods.
-fn Gains.add(edit self, days: [JudgedDay], stay_at_split: Stay?, split: Int) {
-  claim if is_weighed_in_both(days, all_time, split) {
+fn Gains.add(edit self, days: [JudgedDay], stays: [Stay], stay_at_split: Stay?, split: Int) {
+  claim if is_weighed_in_both(days, stays, all_time, split) {
     @herd.head == old @herd.head + 1
   } else {
     @herd == old @herd
@@ -85,23 +86,27 @@ fn Gains.add(edit self, days: [JudgedDay], stay_at_split: Stay?, split: Int) {
   claim every paddock, before in old @paddocks {
     if stay_at_split is some(stay)
         and stay.paddock == paddock
-        and is_weighed_in_both(days, stay.during, split) {
+        and is_weighed_in_both(days, stays, stay.during, split) {
       @paddocks.get(paddock)?.head == before.head + 1
     } else {
       @paddocks.get(paddock) == before
     }
   }
 
-  @herd.add(daily_weights(days, all_time), split)
+  @herd.add(daily_weights(days, stays, all_time), split)
   stay = stay_at_split else return
   edit in_paddock = @paddocks.get(stay.paddock) else panic("paddocks are never removed")
-  in_paddock.add(daily_weights(days, stay.during), split)
+  in_paddock.add(daily_weights(days, stays, stay.during), split)
 }
 
-// Whether it has an accepted weight from that span on each side of the split.
-spec fn is_weighed_in_both(days: [JudgedDay], during: Span, split: Int) -> Bool {
-  (any day in days { day.day < split and not accepted_on(day, during).is_empty() })
-    and any day in days { day.day >= split and not accepted_on(day, during).is_empty() }
+// Whether it has a usable weight from that span on each side of the split.
+spec fn is_weighed_in_both(days: [JudgedDay], stays: [Stay], during: Span, split: Int) -> Bool {
+  (any day in days {
+    day.day < split and not usable_on(day, stays, during).is_empty()
+  })
+    and any day in days {
+      day.day >= split and not usable_on(day, stays, during).is_empty()
+    }
 }
 
 fn view(gain: Gain) -> GainView {

@@ -23,7 +23,7 @@ test "selling the heaviest and buying a calf don't look like weight loss" {
     expect report.json_at("earlier") == `{"from":"2027-02-16","to":"2027-02-22"}`
     expect report.json_at("later") == `{"from":"2027-02-23","to":"2027-03-01"}`
     expect report.json_at("herd")
-      == `{"head":1,"kg_per_day":1.00,"earlier_mean_kg":303.0,"later_mean_kg":310.0}`
+      == `{"head":1,"kg_per_day":1.00,"earlier_mean_kg":303.5,"later_mean_kg":310.0}`
     expect report.json_at("paddocks.0.kg_per_day") == "1.00"
     expect report.text_at("paddocks.1.paddock") == "south"
       and report.json_at("paddocks.1.kg_per_day") == "null"
@@ -59,7 +59,7 @@ test "a paddock isn't credited with weight that was gained in another" {
     report = manager().get("/gain")
     expect report.int_at("paddocks.0.head") == 0
     expect report.json_at("paddocks.1.kg_per_day") == "0.00"
-    expect report.json_at("herd.kg_per_day") == "0.24"
+    expect report.json_at("herd.kg_per_day") == "0.18"  // 1.2 kg in 6.6 days
   })
 }
 

@@ -49,10 +49,11 @@ fn list(_: Manager, request: Request, wanted: Wanted, herd: HerdPage) -> Prospec
     books = Books(state)
     thrown_out = ThrownOut(state)
     page = state.animals.all().page(herd.cursor, herd.limit, (tag, _) => {
-      paddock = try current_stay(books.stays(tag))?.paddock
+      stays = books.stays(tag)
+      paddock = try current_stay(stays)?.paddock
       if not herd.includes(paddock) { return none }
       days = curves.judged_days(state, thrown_out, calendar, tag, today - basis_days + 1, today)
-      some(match forecast.growth_of(daily_weights(days, all_time), today) {
+      some(match forecast.growth_of(daily_weights(days, stays, all_time), today) {
         some(growth) => prospect(tag, paddock, growth, sale, today)
         none => Prospect { tag, paddock, status: :too_few_weights }
       })

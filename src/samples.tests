@@ -8,5 +8,5 @@ import ./weights { daily_weights, DayWeight }
 // The weight of a day that had one reading, which was right on the trend.
 pub fn weighed(day: DayNumber, grams: Grams) -> DayWeight {
   reading = Reading { at: Moment.epoch() + 24h * day, day, grams }
-  daily_weights([JudgedDay { day, trend: grams, readings: [reading] }], all_time)[0]
+  daily_weights([JudgedDay { day, trend: grams, readings: [reading] }], [], all_time)[0]
 }

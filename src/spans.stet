@@ -31,6 +31,15 @@ pub spec fn is_in_order(spans: [Span]) -> Bool {
   }
 }
 
+// Whether one of the spans has that moment, by a binary search.
+pub fn include(spans: [Span], moment: Moment) -> Bool {
+  proved require is_in_order(spans) and every span in spans { span.from < span.to }
+  claim result == covers(spans, moment)
+
+  next = spans.get(spans.partition_point(span => span.to <= moment)) else return false
+  next.from <= moment
+}
+
 // The unbroken parts of `within` that none of the spans has, in order of time.
 pub fn gaps(spans: [Span], within: Span) -> List<Span> {
   claim every gap in result { gap.from < gap.to and within.contains(gap) }

@@ -7,9 +7,6 @@ import ./trend { JudgedDay }
 import ./units { KgPerDay }
 import ./weights { daily_weights, DayWeight }
 
-// Cattle are empty after a muster, so filling up again would look like gain.
-const settling = 24h
-
 // The times of a stay's spells, as far as they're within the period.
 fn spell_times(stay: Stay, sightings: [Sighting], period: Span) -> List<Span> {
   claim every moment: Moment {
@@ -25,7 +22,7 @@ fn spell_times(stay: Stay, sightings: [Sighting], period: Span) -> List<Span> {
       and every seen in sightings { seen.paddock == stay.paddock or not spell.has(seen.at) }
   }
 
-  settled = Span { from: stay.during.from + settling, to: stay.during.to }.overlap(period)
+  settled = Span { from: stay.settling().to, to: stay.during.to }.overlap(period)
   if settled.is_empty() { return [] }
   elsewhere = sightings.filter(seen => settled.has(seen.at) and seen.paddock != stay.paddock)
   gaps(elsewhere.map(seen => Span { from: seen.at, to: seen.at + tick }), settled)
@@ -62,7 +59,7 @@ pub fn spells_in(
   period: Span,
 ) -> List<Spell> {
   spell_times(stay, sightings, period)
-    .filter_map(during => measure(daily_weights(days_near(days, during), during)))
+    .filter_map(during => measure(daily_weights(days_near(days, during), [stay], during)))
 }
 
 // This saves going through a year's days for each spell.

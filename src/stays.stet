@@ -11,6 +11,9 @@ pub data Move { at: Moment, to: Destination }
 // An unbroken time in one paddock.
 pub data Stay { paddock: Text, during: Span }
 
+// Cattle are empty after a muster or a purchase, so filling up again would look like gain.
+pub fn Stay.settling(self) -> Span { Span { from: @during.from, to: @during.from + 24h } }
+
 // `moves` are in order of time, and of several at the same time the last one counts. Until its
 // first move, an animal is where it was first seen.
 pub fn stays_of(first_seen: Sighting?, moves: [Move]) -> List<Stay> {

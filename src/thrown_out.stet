@@ -1,7 +1,7 @@
 // Which readings are thrown out. This is worked out for each request and never saved, so it covers
 // reports that come late, and a discard that's undone leaves no trace.
 import ./readers { tick }
-import ./spans { all_time, covers, gaps, is_in_order, Span }
+import ./spans { all_time, covers, gaps, include, is_in_order, Span }
 import ./state { State }
 
 // For each platform that has discards, the times that they leave.
@@ -66,6 +66,5 @@ pub fn ThrownOut.has(self, platform: Str, at: Moment) -> Bool {
   claim result == @holds(platform, at)
 
   kept = @kept.get(platform) else return false
-  next = kept.get(kept.partition_point(span => span.to <= at)) else return true
-  at < next.from
+  not include(kept, at)
 }
