@@ -203,3 +203,117 @@ test "in a simulated herd, no spoiled weight is accepted and 99% of the good one
 
   expect kept * 100 >= good * 99
 }
+
+// The weight that's so many thousandths off this one, to the 100 g that a platform sends.
+fn off_by(grams: Int, thousandths: Int) -> Int {
+  (grams * (1_000 + thousandths) / 1_000).round_down(100)
+}
+
+test "a run that good weights outnumber is rejected, whatever its place, length and size" {
+  (start, gain) = each((300_000, 0), (100_000, 1_500), (250_000, 750), (600_000, -2_000))
+  for thousandths in [-200, -120, -62, 62, 80, 120, 200] {
+    for first in 0..30 {
+      for end in first + 1..=min(first + 7, 30) {
+        judged = verdicts(List.filled_by(30, day => {
+          reading(
+            day,
+            6,
+            off_by(start + gain * day, if first <= day < end { thousandths } else { 0 }),
+          )
+        }))
+
+        spoiled: Verdict = if thousandths > 0 { :too_heavy } else { :too_light }
+        expect judged
+          == List.filled_by(30, day => if first <= day < end { spoiled } else { :accepted })
+      }
+    }
+  }
+}
+
+// An animal grows steadily, and crosses up to three times a day or misses most days. Its weights go
+// off the line and back at any time, by a little or a lot, in steps and in ramps.
+test "where most visits are on one line, a weight is accepted just if it's near that" (seed: u32) {
+  var rng = random.new(seed), readings = List<Reading>(), thousandths = 0, drift = 0
+  (start, gain) = (100 * (1_000 + rng.below(5_000)), 100 * (rng.below(41) - 10))
+  (per_day, one_in, lasting) = (1 + rng.below(3), 1 + rng.below(3), 1 + rng.below(8))
+  for day in 0..45 {
+    for turn in 0..per_day {
+      if rng.below(lasting) == 0 {
+        sign = 2 * rng.below(2) - 1
+        thousandths = if rng.below(5) < 3 { 0 } else { sign * (20 + rng.below(200)) }
+        drift = thousandths.sign() * rng.below(2) * rng.below(5)
+      }
+
+      thousandths += drift
+      if rng.below(one_in) > 0 { continue }
+      readings.push(reading(day, 6 * turn, off_by(start + gain * day, thousandths)))
+    }
+  }
+
+  for judged in judge(readings, 0, 45) {
+    around = readings.filter(each => (each.day - judged.day).abs() <= 14)
+    on_line = around.filter(each => each.grams == start + gain * each.day)
+
+    // Two lines that cross share a day's visits, so with a smaller lead each could have most.
+    if 2 * on_line.size <= around.size + per_day { continue }
+    if Set.of(on_line.map(each => each.day)).size < 7 { continue }
+    expected = start + gain * judged.day
+    for each in judged.readings {
+      is_close = 100 * ((each.grams else continue) - expected).abs() <= 6 * expected
+      expect (verdict(each.grams, judged.trend) == :accepted) == is_close
+    }
+  }
+}
+
+// Gut fill varies by `noise` percent either way, and each animal has a run of `days` when its
+// weights are `percent` too high or too low. It's in the middle of its record, or at the end.
+data Runs { noise: Int, percent: Int, days: Int = 5, hours_apart: Int = 24 }
+
+// Of every 1,000, how many spoiled weights are accepted, and how many good ones aren't.
+fn Runs.mistakes(self) -> (Int, Int) {
+  var rng = random.new(1), spoiled = List<Verdict>(), good = List<Verdict>()
+  for animal in 0..400 {
+    (start, gain) = (150_000 + rng.below(400_000), rng.below(2_000) - 500)
+    (first, sign) = (if animal % 2 == 0 { 45 - @days } else { 18 }, 2 * rng.below(2) - 1)
+    readings = List
+      .filled_by(45 * 24 / @hours_apart, turn => {
+        hour = 45 * 24 - 1 - @hours_apart * turn
+        full = off_by(start + gain * hour / 24, rng.below(20 * @noise + 1) - 10 * @noise)
+        step = if first <= hour / 24 < first + @days { 10 * sign * @percent } else { 0 }
+        reading(hour / 24, hour % 24, off_by(full, step))
+      })
+      .reversed()
+
+    for index, judged in verdicts(readings) {
+      if first <= readings[index].day < first + @days {
+        spoiled.push(judged)
+      } else {
+        good.push(judged)
+      }
+    }
+  }
+
+  (
+    (1_000 * spoiled.count(each => each == :accepted)).ceil_div(spoiled.size),
+    (1_000 * good.count(each => each != :accepted)).ceil_div(good.size),
+  )
+}
+
+// README.md gives these figures.
+test "in a noisy herd, few weights of a run are accepted, and few good ones are lost" {
+  set_time_limit(120s)
+  (runs, most_accepted, most_lost) = each(
+    (Runs { noise: 1, percent: 12 }, 0, 0),
+    (Runs { noise: 1, percent: 8 }, 20, 1),
+    (Runs { noise: 2, percent: 12 }, 2, 1),
+    (Runs { noise: 3, percent: 15 }, 2, 2),
+    (Runs { noise: 3, percent: 12 }, 20, 5),
+    (Runs { noise: 3, percent: 12, days: 7 }, 30, 5),
+    (Runs { noise: 3, percent: 12, hours_apart: 12 }, 20, 5),
+    (Runs { noise: 3, percent: 12, hours_apart: 72 }, 50, 5),
+  )
+
+  (accepted, lost) = runs.mistakes()
+  expect accepted <= most_accepted
+  expect lost <= most_lost
+}
