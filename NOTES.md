@@ -18,6 +18,7 @@ None.
 12. A weight that I've thrown out has no effect on any curve, gain or sale date.
 13. Once a discard is undone, every answer is as if I'd never made it.
 14. A weight from an animal's first 24 hours in a paddock is never part of a gain or a sale date's line.
+15. A weight that's far from the animal's own trend never reaches a gain or a sale date, even in a short run of them.
 
 ## Other rules
 Reports
@@ -35,9 +36,12 @@ Reports
 Weights
 - A weight is spoiled if it's more than 6% from its trend. That was chosen on simulated cattle, and hasn't been checked against a real station's readings.
 - A day's trend comes from the 14 days before and after it, so a verdict may change until those are in. The readings in the hour from a first weight count as one visit, which ends at midnight if that's sooner.
+- A step isn't growth. If most of those visits are on one steady line, that's the trend, however the others fall. They have to be within 0.25 kg of it, on three days or more, and it can't be steeper than 3 kg a day.
+- With noisier weights, a step is a change of over 6% from one visit to the next, with 2 kg more gain allowed for each whole day between them. If most visits follow on from each other without one, the trend goes by those.
+- So a real, lasting step, as at calving, is rejected until the new weights are most of those visits.
 - Weights are `unconfirmed`, and unused, until at least three visits agree. Those have to be most of the visits, or twice as many as agree on any other weight.
 - A visit counts for its middle weight. If it has two middle ones that can't both be right, it counts for each. So an animal with the same two weights at every visit stays `unconfirmed`.
-- A trend is used only if two of those visits really weighed at least 94% of it, and two at most 106%. So the first weight after a break is `unconfirmed` if it's far from the earlier ones, until another bears it out.
+- A trend is used only if two of those visits really weighed at least 94% of it, and two at most 106%. So the first weight after a break is `unconfirmed` if it's far from the earlier ones, until another bears it out. A steady line with weights on seven days or more needs no bearing out.
 - Spoiled weights that agree with each other, and outnumber the good ones around them, are taken for the animal's own. That's likeliest when it seldom crosses, or always in the same company.
 - A day's weight is the mean of its accepted ones.
 

@@ -62,6 +62,28 @@ Callers send a bearer token, and a manager may do all that a worker may. Times a
 
 **A platform whose tag reader is dead counts as offline,** from the first to the last of ten or more crossings without a readable tag, if it read no tag in that time. So it should report those crossings too. No such rule can be sure: a very small mob may still be `overdue`, and a run of untagged calves may keep a thirsty animal `unknown`.
 
+## Runs of spoiled weights
+A weight is spoiled if it's more than 6% from the animal's trend, even if several come in a row. Good weights have to outnumber them within 14 days either side. So for an animal that crosses daily, a run may last a week at the end of its record, or two weeks in the middle.
+
+**With noisy weights no rule can be sure.** A run is caught reliably if it's out by more than 6% plus twice the swing in gut fill. These figures are from 400 simulated cattle for each row, which gained -0.5 to 1.5 kg a day. Each had one run, too heavy or too light, in the middle of its record or at the end. They crossed daily, and the run lasted five days, unless the row says otherwise.
+
+| Gut fill varies by up to | The run is out by | Its weights that were accepted | Good weights that weren't |
+|-|-|-|-|
+| 1% | 12% | None | None |
+| 1% | 8% | 1.1% | None |
+| 2% | 12% | 0.1% | None |
+| 2% | 8% | **22%** | 0.1% |
+| 3% | 15% | 0.1% | None |
+| 3% | 12% | 0.9% | None |
+| 3% | 12%, for seven days | 2.8% | 0.1% |
+| 3% | 12%, crossing twice a day | 0.5% | 0.1% |
+| 3% | 12%, crossing every third day | 1.9% | 0.4% |
+| 3% | 8% | **41%** | 0.2% |
+| 5% | 12% | **20%** | 4.1% |
+| 5% | There's no run | | 2.3% |
+
+A run that creeps up with no step can't be told from growth, unless the good weights are very steady. If you know that a scale was faulty, throw out its readings.
+
 ## When a scale was faulty
 A muddy scale can read 12 kg high. That's within 6%, so its weights are accepted, and they look like gain. The sign is a whole mob that steps up or down together on one platform, and steps back once it's cleaned or mended. You needn't do anything about the odd spoiled weight.
 

@@ -304,16 +304,30 @@ test "in a noisy herd, few weights of a run are accepted, and few good ones are 
   set_time_limit(120s)
   (runs, most_accepted, most_lost) = each(
     (Runs { noise: 1, percent: 12 }, 0, 0),
-    (Runs { noise: 1, percent: 8 }, 20, 1),
-    (Runs { noise: 2, percent: 12 }, 2, 1),
-    (Runs { noise: 3, percent: 15 }, 2, 2),
-    (Runs { noise: 3, percent: 12 }, 20, 5),
-    (Runs { noise: 3, percent: 12, days: 7 }, 30, 5),
-    (Runs { noise: 3, percent: 12, hours_apart: 12 }, 20, 5),
-    (Runs { noise: 3, percent: 12, hours_apart: 72 }, 50, 5),
+    (Runs { noise: 1, percent: 8 }, 11, 0),
+    (Runs { noise: 2, percent: 12 }, 1, 0),
+    (Runs { noise: 2, percent: 8 }, 223, 1),
+    (Runs { noise: 3, percent: 15 }, 1, 0),
+    (Runs { noise: 3, percent: 12 }, 9, 0),
+    (Runs { noise: 3, percent: 8 }, 408, 2),
+    (Runs { noise: 5, percent: 12 }, 195, 41),
+    (Runs { noise: 3, percent: 12, days: 7 }, 28, 1),
+    (Runs { noise: 3, percent: 12, hours_apart: 12 }, 5, 1),
+    (Runs { noise: 3, percent: 12, hours_apart: 72 }, 19, 4),
   )
 
   (accepted, lost) = runs.mistakes()
   expect accepted <= most_accepted
   expect lost <= most_lost
+}
+
+test "noise alone is seldom taken for a run" {
+  (noise, most_lost) = each((3, 0), (4, 3), (5, 23))
+  expect Runs { noise, percent: 0 }.mistakes().1 <= most_lost
+}
+
+test "a calf that grew while it was away is accepted at once if seven days are on its line" {
+  calf = List.filled_by(15, day => reading(day, 6, 60_000 + 1_500 * day))
+  expect verdicts(calf[..6] + calf[14..]) == List.filled(7, Verdict.accepted)
+  expect verdicts(calf[..5] + calf[14..])[5] == :unconfirmed
 }
