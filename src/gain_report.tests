@@ -1,6 +1,7 @@
 import server/scenarios
 import ./scenes {
-  add_paddock, add_platform, ago, growing, manager, move, sell, TestPlatform, with_server,
+  add_paddock, add_platform, ago, at_noon, column, gain_until_yesterday, growing, manager, move,
+  on_day, sell, TestCrossing, TestPlatform, with_server, with_watched_paddocks, worker,
 }
 
 with scenarios
@@ -60,6 +61,37 @@ test "a paddock isn't credited with weight that was gained in another" {
     expect report.int_at("paddocks.0.head") == 0
     expect report.json_at("paddocks.1.kg_per_day") == "0.00"
     expect report.json_at("herd.kg_per_day") == "0.18"  // 1.2 kg in 6.6 days
+  })
+}
+
+test "case 7: 12.4 kg in 7.6 days is 1.63 kg a day" {
+  with_watched_paddocks((north, _) => {
+    move(["A"], "north", on_day(-30))
+    north.send(at_noon("A", -14, -8, 306.0, 1.0) + at_noon("A", -7, -7, 325.0))
+    north.send(at_noon("A", -4, -4, 328.0) + at_noon("A", -3, -1, 317.0, 1.0))
+    expect column(worker().get("/animals/A/curve"), "days", "readings.0.verdict")
+      == List.filled(12, "accepted")
+
+    for path in ["herd", "paddocks.0"] {
+      expect gain_until_yesterday().json_at("{path}.kg_per_day") == "1.63"
+    }
+  })
+}
+
+test "a mean weight is rounded once, and an exact half goes to the even digit" {
+  // The later mean is 300.05 kg, or a seventh of a gram over that.
+  (extra, expected) = each((0, "300.0"), (1, "300.1"))
+  with_watched_paddocks((north, _) => {
+    north.send(at_noon("A", -20, -2, 300.0))
+
+    // The last day's weight is 300.350 kg, or 300.351.
+    north.send(List.filled_by(100, minute => TestCrossing {
+      tag: "A",
+      at: on_day(-1) + 1m * minute,
+      kg: if minute < 50 + extra { 300.4 } else { 300.3 },
+    }))
+
+    expect gain_until_yesterday().json_at("herd.later_mean_kg") == expected
   })
 }
 

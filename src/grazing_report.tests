@@ -190,6 +190,17 @@ test "halves of three days aren't rounded, and an exact half goes to the even di
   })
 }
 
+test "nor are halves of 17 days rounded" {
+  with_station([], platforms => {
+    move(["A"], "north", december(1, 0))
+
+    // The halves are 292 / 17 days and 36.5 / 17 kg apart, which is 0.125 kg a day.
+    crossings = daily("A", 2, 18, 300.0, 0.0) + daily("A", 19, 34, 302.0, 0.0)
+    platforms.north.send(crossings + daily("A", 38, 38, 304.5, 0.0))
+    expect manager().get("/grazings?from=2026-12-01").json_at("{north}.kg_per_day") == "0.12"
+  })
+}
+
 test "case 5: a grazing keeps its true times, whatever the dates" {
   with_station([], platforms => {
     _ = Rotation {}.post(platforms)
