@@ -156,30 +156,38 @@ fn usable(beast: Beast) -> List<Weighing> {
   beast.weighings.filter(weighing => times.has(weighing.at) and not weighing.is_empty)
 }
 
-// The mean of the days' weights, and their mean time in hours, for the days from `first` on.
+// The longest period here is 20 days, and every number up to that divides this.
+const parts = 232_792_560
+
+// The mean of the days' weights, and their mean day, for the days from `first` on. They're exact,
+// in `parts` of a gram and of a day.
 fn period_mean(weighings: [Weighing], first: Int, length: Int) -> (Int, Int)? {
-  var grams = 0, hours = 0, days_weighed = 0
+  var grams = 0, day_numbers = 0, days_weighed = 0
   for day in first..first + length {
     on_day = weighings.filter(weighing => weighing.day == day)
     if on_day.is_empty() { continue }
     grams += on_day.sum(weighing => weighing.grams) / on_day.size
-    hours += 24 * day
+    day_numbers += day
     days_weighed += 1
   }
 
-  if days_weighed == 0 { none } else { (grams / days_weighed, hours / days_weighed) }
+  if days_weighed == 0 {
+    none
+  } else {
+    (grams * (parts / days_weighed), day_numbers * (parts / days_weighed))
+  }
 }
 
 // Each group of weighings is from one animal, and counts if it has some in both periods.
 fn expect_gain(reply: Reply, path: Str, groups: [List<Weighing>], split: Int, length: Int) {
-  var counted = 0, earlier = 0, later = 0, hours = 0
+  var counted = 0, earlier = 0, later = 0, between = 0
   for group in groups {
     before = period_mean(group, split - length, length) else continue
     after = period_mean(group, split, length) else continue
     counted += 1
     earlier += before.0
     later += after.0
-    hours += after.1 - before.1
+    between += after.1 - before.1
   }
 
   expect reply.int_at("{path}.head") == counted
@@ -188,10 +196,10 @@ fn expect_gain(reply: Reply, path: Str, groups: [List<Weighing>], split: Int, le
     return
   }
 
-  rate = KgPerDay.from_ratio((later - earlier) * 24, hours * 1_000, :half_even)
+  rate = KgPerDay.from_ratio(later - earlier, between * 1_000, :half_even)
   expect reply.json_at("{path}.kg_per_day") == rate?.text()
   for (name, total) in [("earlier", earlier), ("later", later)] {
-    mean = Kg.from_ratio(total / counted, 1_000, :half_even)
+    mean = Kg.from_ratio(total, counted * parts * 1_000, :half_even)
     expect reply.json_at("{path}.{name}_mean_kg") == mean?.text()
   }
 }
