@@ -1,7 +1,7 @@
 # Notes
 
 ## Open questions
-None.
+- Should GET /sale-dates also round only once? Its line has a slope in whole grams a day, which gives the `likely_date`, so its `kg` and `kg_per_day` can be one out in their last digit. The rule was given for GET /gain, so sale dates were left as they were.
 
 ## Rules that must always hold
 1. Selling, moving or buying animals never looks like weight gained or lost. Herd gain uses only animals weighed in both periods.
@@ -68,13 +68,13 @@ Gain and sale dates
 - An animal that's on the books only from a first sighting has its first 24 hours from then.
 - An animal that's moved out and back at the very same time never left. Nor does a move to the paddock that it's already in begin another 24 hours. A posted sale neither begins those hours nor cuts them short.
 - A paddock's gain uses only weights from an unbroken stay there that spans both periods. The herd's may span moves. An animal that has left still counts for the periods when it was weighed.
+- In GET /gain and GET /grazings, a day's weight is cut to the gram, as in the curve. Each figure is then rounded only once, and an exact half goes to the even digit.
 - Sale weight differs by buyer and by class of stock, so the manager gives it with each request.
 - A sale date follows a straight line through the last 42 days. It needs weights on five days, spread over at least 14, with the latest in the last 14. A date over two years off is `too_slow`.
 
 Grazings
 - GET /grazings shows things as they stand now. A move whose `at` is a few minutes ahead neither starts nor ends a grazing until then, and dates that haven't come have no grazings.
 - A crossing in another paddock doesn't begin another 24 hours, and the animal's head days stay where the books have it.
-- A day's weight is taken to the gram, as in the curve. In every figure, an exact half is rounded to the even digit.
 
 Water
 - An animal is overdue after 48 hours, unless `OVERDUE_HOURS` says otherwise. In summer that may be too long.

@@ -16,7 +16,7 @@ import ./state { database, State }
 import ./stays { Stay, stay_at }
 import ./thrown_out { ThrownOut }
 import ./trend { JudgedDay }
-import ./units { Kg, kg_of, KgPerDay }
+import ./units { Kg, KgPerDay }
 import ./weights { daily_weights, usable_on }
 
 pub fn add_routes(edit router: http.Router<Text>) {
@@ -113,7 +113,7 @@ fn view(gain: Gain) -> GainView {
   GainView {
     head: gain.head,
     kg_per_day: gain.per_day(),
-    earlier_mean_kg: if gain.head > 0 { kg_of(gain.earlier_grams / gain.head) } else { none },
-    later_mean_kg: if gain.head > 0 { kg_of(gain.later_grams / gain.head) } else { none },
+    earlier_mean_kg: gain.mean_kg(gain.earlier_grams),
+    later_mean_kg: gain.mean_kg(gain.later_grams),
   }
 }

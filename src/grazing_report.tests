@@ -201,6 +201,13 @@ test "nor are halves of 17 days rounded" {
   })
 }
 
+test "a spell may have a weight on every one of the most days that can be asked for" {
+  with_station([], platforms => {
+    platforms.north.send(scenes.growing("A", 200.0, 0.5, max_days + 5, 0))
+    expect manager().get("/grazings?from=2026-03-01").json_at("{north}.kg_per_day") == "0.50"
+  })
+}
+
 test "case 5: a grazing keeps its true times, whatever the dates" {
   with_station([], platforms => {
     _ = Rotation {}.post(platforms)

@@ -77,6 +77,6 @@ fn prospect(tag: Str, paddock: Str, growth: Growth, sale: Grams, today: DayNumbe
     likely_date: if outlook is :likely_on(day) { Date.from_day_number(day) } else { none },
     kg: kg_of(growth.grams),
     weighed_on: Date.from_day_number(growth.day),
-    kg_per_day: units.kg_per_day(growth.grams_per_day, 24),
+    kg_per_day: units.kg_per_day(growth.grams_per_day),
   }
 }

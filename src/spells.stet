@@ -1,4 +1,6 @@
 // What an animal gained while it stayed in one paddock. Each is compared only with itself.
+import big { Integer }
+import ./means
 import ./readers { tick }
 import ./sightings { Sighting }
 import ./spans { covers, gaps, Span }
@@ -32,12 +34,8 @@ spec fn is_seen_elsewhere(stay: Stay, sightings: [Sighting], moment: Moment) -> 
   any seen in sightings { seen.at == moment and seen.paddock != stay.paddock }
 }
 
-// Every number up to 16 divides this, so a mean over that many days is exact. A longer one is out
-// by less than a millionth of a gram, or of a day.
-const parts = 720_720
-
-// The differences between the means of a spell's halves, in `parts` of a gram and of a day.
-pub type Spell { change: Int, days: Int }
+// The differences between the totals of a spell's halves, which each have weights on `half` days.
+pub type Spell { grams: Int, days: Int, half: Int }
 
 // `weights` are in order of day. Returns none if the spell doesn't count.
 fn measure(weights: [DayWeight]) -> Spell? {
@@ -48,7 +46,7 @@ fn measure(weights: [DayWeight]) -> Spell? {
   (earlier, later) = (weights.first_items(half), weights.last_items(half))
   grams = later.sum(weight => weight.grams) - earlier.sum(weight => weight.grams)
   days = later.sum(weight => weight.day) - earlier.sum(weight => weight.day)
-  Spell { change: grams * parts / half, days: days * parts / half }
+  Spell { grams, days, half }
 }
 
 // The spells of one stay that count, given that animal's days and sightings.
@@ -68,15 +66,18 @@ fn days_near(days: [JudgedDay], during: Span) -> [JudgedDay] {
   rest[..rest.partition_point(day => day.readings.any(reading => reading.at < during.to))]
 }
 
-fn totals(spells: [Spell]) -> (i128, i128) {
-  (spells.sum(spell => i128(spell.change)), spells.sum(spell => i128(spell.days)))
+// The sum of the differences between the halves' means, in `means.parts`.
+fn total(spells: [Spell], difference: fn(Spell) -> Int) -> Integer {
+  var by_half = Map<Int, Int>(), sum = Integer.from_int(0)
+  for spell in spells { by_half.get_or_insert(spell.half, 0) += difference(spell) }
+  for half, amount in by_half { sum = sum.add(means.mean(amount, half)) }
+  sum
 }
 
 // The total change over the total days, or none if there are no spells.
 pub fn kg_per_day(spells: [Spell]) -> KgPerDay? {
-  (change, days) = totals(spells)
-  tens_of_grams = try change.div_round(10 * days, :half_even)
-  KgPerDay.units(Int(tens_of_grams))
+  (change, days) = (total(spells, spell => spell.grams), total(spells, spell => spell.days))
+  KgPerDay.units(try means.rounded(change, days.mul_int(10)))
 }
 
 const min_spells_for_margin = 10
@@ -84,9 +85,10 @@ const min_spells_for_margin = 10
 // How far out `kg_per_day` may be by chance.
 pub fn margin(spells: [Spell]) -> KgPerDay? {
   if spells.size < min_spells_for_margin { return none }
-  (change, days) = totals(spells)
-  rate = F64(change) / F64(days)
-  squares = spells.sum(spell => (F64(spell.change) - F64(spell.days) * rate).powi(2))
-  grams_per_day = 2.0 * squares.sqrt() / F64(days)
+  days = spells.sum(spell => F64(spell.days) / F64(spell.half))
+  rate = spells.sum(spell => F64(spell.grams) / F64(spell.half)) / days
+  squares =
+    spells.sum(spell => ((F64(spell.grams) - F64(spell.days) * rate) / F64(spell.half)).powi(2))
+  grams_per_day = 2.0 * squares.sqrt() / days
   KgPerDay.from_float(grams_per_day / 1_000.0, :half_even) else panic("a spell has some days")
 }

@@ -14,11 +14,8 @@ pub fn kg_of(grams: Int) -> Kg {
   Kg.from_ratio(grams, 1_000, :half_even) else panic("a kg is more than a gram")
 }
 
-pub fn kg_per_day(grams: Int, hours: Int) -> KgPerDay {
-  require hours > 0
-
-  KgPerDay.from_ratio(grams * 24, hours * 1_000, :half_even)
-    else panic("cattle don't grow that fast")
+pub fn kg_per_day(grams_per_day: Int) -> KgPerDay {
+  KgPerDay.from_ratio(grams_per_day, 1_000, :half_even) else panic("cattle don't grow that fast")
 }
 
 // It takes microseconds, since a herd's total time can be more than a Duration holds.
