@@ -1,11 +1,11 @@
-// Plays out two weeks on a small station, where platforms fail, cattle stray and musters miss some,
-// and posts what happened in any order. The overdue list is then checked against what the cattle
-// really did.
+// Plays out two weeks on a small station, where platforms fail, cattle stray, and musters and sale
+// trucks miss some, and posts what happened in any order. The overdue list is then checked against
+// what the cattle really did.
 import random
 import server/scenarios
 import ./scenes {
-  add_paddock, add_platform, add_platform_since, ago, move, move_mob, TestCrossing, TestPlatform,
-  with_server, worker,
+  add_paddock, add_platform, add_platform_since, ago, move, move_mob, sell, TestCrossing,
+  TestPlatform, with_server, worker,
 }
 
 with scenarios
@@ -27,12 +27,15 @@ data Cow {
   haunts: List<Text> = [],       // for a stray, the paddocks that it goes between
   is_missed: Bool = false,       // It was left behind by a muster, and hasn't been heard of since.
   unseen_since: Moment? = none,  // It's none until the service has heard of the cow.
+  seen_in: Text = "",
+  sold_at: Moment? = none,  // It was posted as sold, and hasn't been moved back.
 }
 
 type Post =
   | report(trough: Int, round: Int, crossings: List<TestCrossing>)
   | unread(trough: Int, round: Int)  // Its tag reader was dead, and something crossed every hour.
   | named(tag: Text, to: Text, at: Moment)
+  | sale(tag: Text, at: Moment)
   | mob(from: Text, to: Text, at: Moment)
 
 data Station { cows: List<Cow>, is_online: List<Bool>, posts: List<Post> = [] }
@@ -57,9 +60,17 @@ fn Station.move_stock(edit self, at: Moment, edit rng: random.Rng) {
     cow.paddock = any_paddock(edit rng)
     cow.haunts = []
     cow.is_missed = false
-    cow.unseen_since = cow.unseen_since else at
+    if cow.unseen_since is none or cow.sold_at is not none { cow.unseen_since = at }
+    cow.sold_at = none
     @posts.push(:named(cow.tag, cow.paddock, at))
   }
+}
+
+// A cow is posted as sold, perhaps for a second time, but it stays where it is.
+fn Station.miss_the_truck(edit self, at: Moment, edit rng: random.Rng) {
+  edit cow = @cows[8 * rng.below(head / 8) + rng.below(2)]
+  cow.sold_at = at
+  @posts.push(:sale(cow.tag, at))
 }
 
 // A cow keeps to one trough in each paddock. It gets through a fence unseen only to a paddock where
@@ -82,6 +93,7 @@ fn Station.drink(edit self, round: Int, edit rng: random.Rng) {
     if @is_online[trough] {
       crossings[trough].push(TestCrossing { tag: cow.tag, at, kg: F64(rng.below(2_000)) })
       cow.unseen_since = at
+      cow.seen_in = cow.paddock
       cow.is_missed = false
     }
   }
@@ -117,6 +129,7 @@ fn play(edit rng: random.Rng) -> Station {
     }
 
     station.move_stock(start_of(round), edit rng)
+    if rng.below(4) == 0 { station.miss_the_truck(start_of(round) + 1h, edit rng) }
     station.drink(round, edit rng)
   }
 
@@ -133,6 +146,7 @@ fn send(post: Post, platforms: [TestPlatform]) {
       TestCrossing { tag: "", at: start_of(round) + 1h * hour, kg: 300.0 }
     }))
     :named(tag, to, at) => move([tag], to, at)
+    :sale(tag, at) => sell([tag], at)
     :mob(from, to, at) => {
       // A paddock that's empty on the books can't be mustered, so each mob has a lead steer.
       move(["LEAD-{at.seconds()}"], from, at - 1m)
@@ -175,9 +189,22 @@ test "a cow that drinks is never overdue, and one that's long unseen is always l
     for cow in station.cows {
       since = cow.unseen_since else continue
       times_listed = (overdue + unknown).count(tag => tag == cow.tag)
+      if cow.sold_at is some(sold_at) {
+        is_thirsty = since - sold_at >= 24h and ago(0s) - since >= 48h
+        expect times_listed == Int(is_thirsty) and not overdue.has(cow.tag)
+        place = unknown.find(cow.tag) else continue
+        expect reply.text_at("unknown.{place}.paddock") == cow.seen_in
+        expect reply.int_at("unknown.{place}.hours_unseen") == (ago(0s) - since) / 1h
+        continue
+      }
+
       expect times_listed == if ago(0s) - since >= 48h { 1 } else { 0 }
       if cow.drinks_until == rounds { expect not overdue.has(cow.tag) }
       if was_all_watched(station.posts, since) { expect overdue.has(cow.tag) }
     }
+
+    expect List
+      .filled_by(unknown.size, place => -reply.int_at("unknown.{place}.hours_unseen"))
+      .is_sorted()
   })
 }
