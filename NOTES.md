@@ -19,6 +19,7 @@
 13. Once a discard is undone, every answer is as if I'd never made it.
 14. A weight from an animal's first 24 hours in a paddock is never part of a gain or a sale date's line.
 15. A weight that's far from the animal's own trend never reaches a gain or a sale date, even in a short run of them.
+16. An animal that's seen a day or more after it supposedly left is still brought to my attention when it stops drinking.
 
 ## Other rules
 Reports
@@ -57,7 +58,7 @@ Moves
 - Until its first move, an animal is in the paddock where it was first seen. After that only moves change its paddock, even if it's seen elsewhere or after it was posted as sold.
 - Moves count in order of `at`, and those at the same time in the order posted. A first sighting counts before the moves at its very time. Of two first sightings at the same time, the paddock whose name sorts first counts.
 - An earlier move that's posted late or undone, or a first sighting that arrives late, can add to a move `from` a paddock or take from it, and to the mob's later moves in turn. Every route goes by those books, and an animal's moves are only those that take it.
-- Selling a whole paddock sells all that the books have there, even a stray. It's then on neither list of GET /overdue, even if it's seen again, until a worker moves it back by its tag.
+- Selling a whole paddock sells all that the books have there, even a stray. It stays sold, even if it's seen again, until a worker moves it back by its tag.
 - A move that lists tags always takes them, even after a sale.
 - `head` is how many a move took when it was posted. A move from a paddock that's empty at its time is refused as `empty_paddock`. One that later turns out to take nobody is kept, and can be undone.
 - Moves that an earlier build saved follow these rules too, except that one whose kind wasn't recorded keeps its animals.
@@ -92,4 +93,5 @@ Water
 - A platform is in service from its `since`, or from the start of its earliest report if that's earlier. The service can't know that a trough was in use before then, so an animal that drank there may be listed as overdue.
 - A report counts for the paddock of the platform whose key sent it, and a retired key never works again.
 - Retiring a platform says that its trough is out of use. If cattle still drink there, add the replacement first, or they may be listed as overdue.
+- For an animal that's seen after it was posted as sold or dead, the 24 hours run from its latest move, and a sighting at exactly 24 hours counts. So does one whose weight was thrown out. Its `paddock` is where it was last seen, and its hours run from then.
 - An overdue animal stays so if its platform then fails, until it's seen or has left.

@@ -52,7 +52,7 @@ Callers send a bearer token, and a manager may do all that a worker may. Times a
 | `GET /animals` `paddock? cursor? limit?` | Worker | The animals on the station. Pass `next` as the following `cursor` |
 | `GET /animals/:tag` | Worker | Its paddock, its last sighting and the moves that take it |
 | `GET /animals/:tag/curve` `from? to?` | Worker | Each day's weight and trend, and each reading's verdict. It's the last 90 days by default |
-| `GET /overdue` | Worker | `overdue` animals were watched for and didn't come. `unknown` ones are as long unseen, but a platform wasn't watching, so check on those too |
+| `GET /overdue` | Worker | `overdue` animals were watched for and didn't come. `unknown` ones are as long unseen, but a platform wasn't watching, or they had supposedly left (see below), so check on those too |
 | `GET /gain` `days? to?` | Manager | Daily gain by paddock and for the herd. It compares the `days` (7, up to 90) that end on `to` (today) with those before |
 | `GET /grazings` `from? to? paddock?` | Manager | Each paddock's grazings, with how hard it was grazed, how long it rested and what the cattle gained (see below). It covers up to 366 days, and by default the 90 that end today |
 | `GET /sale-dates` `sale_kg paddock? cursor? limit?` | Manager | Each animal is `ready`, `on_track` with a `likely_date`, `not_gaining`, `too_slow` or has `too_few_weights` |
@@ -61,6 +61,11 @@ Callers send a bearer token, and a manager may do all that a worker may. Times a
 **A report says that the platform watched without a break from `from` to `to`, and that these are all the crossings.** So a platform should report regularly, even with no crossings, and begin each report exactly where the last one ended, unless it was switched off. After losing its link, it sends the backlog in any order. Repeats are harmless.
 
 **A platform whose tag reader is dead counts as offline,** from the first to the last of ten or more crossings without a readable tag, if it read no tag in that time. So it should report those crossings too. No such rule can be sure: a very small mob may still be `overdue`, and a run of untagged calves may keep a thirsty animal `unknown`.
+
+## When a beast misses the truck
+If an animal was posted as sold or dead, but crosses a platform 24 hours or more after that, GET /overdue still watches it. Once it has been unseen for the limit it's `unknown`, and never `overdue`, under the paddock where it was last seen. Sightings within those 24 hours are ignored, since sale times are rough. The books still have it as gone, so it's not in GET /animals.
+
+**A move by its tag settles it.** If it's still there, move it back to its paddock. If it went on a later truck, post it as sold at that time. A crossing with a wrong date can put a live animal in an old sale, and the same move mends that.
 
 ## Runs of spoiled weights
 A weight is spoiled if it's more than 6% from the animal's trend, even if several come in a row. Good weights have to outnumber them within 14 days either side. So for an animal that crosses daily, a run may last a week at the end of its record, or two weeks in the middle.

@@ -49,9 +49,12 @@ pub fn Books.moves(self, tag: Str) -> List<Entry> {
   @mob_moves.follow(@state.animals.get(tag)?.seen?.first, own)
 }
 
-pub fn Books.stays(self, tag: Str) -> List<Stay> {
-  moves = @moves(tag).map(move => Move { at: move.turn.0, to: move.to })
-  stays_of(@state.animals.get(tag)?.seen?.first, moves)
+pub fn Books.stays(self, tag: Str) -> List<Stay> { @stays_given(tag, @moves(tag)) }
+
+// The same, for a caller that already has the animal's moves.
+pub fn Books.stays_given(self, tag: Str, moves: [Entry]) -> List<Stay> {
+  first_seen = @state.animals.get(tag)?.seen?.first
+  stays_of(first_seen, moves.map(move => Move { at: move.turn.0, to: move.to }))
 }
 
 // How many animals the books have in the paddock, after any moves at that very time. A change has

@@ -5,6 +5,7 @@ import server/http { Request }
 import server/verbs { Verbs }
 import ./access { Worker }
 import ./books { Books }
+import ./mobs { Entry }
 import ./sightings { Sighting }
 import ./spans { end_of_time, Span }
 import ./state { database, Platform, State }
@@ -23,6 +24,9 @@ pub fn Limit.from_settings() -> Limit { Limit { hours: settings.int("OVERDUE_HOU
 
 // An animal may go back to any trough that it used in this time before it was last seen.
 const straying_remembered = 14 * 24h
+
+// Sale times are rough, so a sighting this soon after one doesn't show that the animal stayed.
+const time_to_leave = 24h
 
 data Unseen {
   tag: Text,
@@ -47,8 +51,16 @@ fn report(state: State, limit: Limit, now: Moment) -> Report {
   books = Books(state)
   for row in state.animals.all() {
     (tag, last_seen) = (row.key(), row.value().seen?.last)
-    stays = books.stays(tag)
-    paddock = current_stay(stays)?.paddock else continue
+    moves = books.moves(tag)
+    stays = books.stays_given(tag, moves)
+    paddock = current_stay(stays)?.paddock else {
+      if left_behind(tag, moves, last_seen, limit, now) is some(animal) {
+        found.unknown.push(animal)
+      }
+
+      continue
+    }
+
     unseen = Span { from: unseen_since(stays, last_seen), to: now }
     if unseen.length() < 1h * limit.hours { continue }  // So most animals' crossings aren't read.
 
@@ -66,6 +78,21 @@ fn report(state: State, limit: Limit, now: Moment) -> Report {
   found.overdue.sort_by(animal => -animal.hours_unseen)
   found.unknown.sort_by(animal => -animal.hours_unseen)
   found
+}
+
+// Takes an animal that the books have as sold or dead, and returns it if it drank after that and
+// has since stopped. It may have gone on a later truck, so it's never overdue.
+fn left_behind(
+  tag: Str,
+  moves: [Entry],
+  last_seen: Sighting?,
+  limit: Limit,
+  now: Moment,
+) -> Unseen? {
+  (left_at, _) = (try moves.last()).turn
+  seen = try last_seen
+  if seen.at - left_at < time_to_leave or now - seen.at < 1h * limit.hours { return none }
+  Unseen { tag, paddock: seen.paddock, last_seen, hours_unseen: (now - seen.at) / 1h }
 }
 
 // An animal's standing, going by the platforms in every paddock that it may have been in.
