@@ -1,5 +1,5 @@
 #!/bin/sh
-# Runs test/station.stet with 10,000 head, which takes a few minutes. Run it from the project's top.
+# Runs test/station.stet with 10,000 head, which takes about 15 minutes. Run it from the top folder.
 # The server gets one core, as on a small machine, so that its reads and the reports compete.
 set -eu
 top=$PWD

@@ -310,6 +310,46 @@ fn compare_grazings(manager: web.Client, head: Int, now: Moment) {
   }
 }
 
+// The herd crosses four times a day for 210 days, and gains 0.6 kg a day.
+fn cross_often(platform: web.Client, head: Int, began: Moment) {
+  for day in 0..210 {
+    first_seen(platform, List.filled_by(4 * head, index => {
+      (animal, turn) = (index % head, 4 * day + index / head)
+      Crossing { tag: tag(animal), at: began + 6h * turn, kg: 300.0 + 0.15 * F64(turn) }
+    }))
+  }
+}
+
+// Three callers keep asking for the longest gain, while crossings from before `began` come in at
+// 30,000 a second. The largest herd is given six minutes, so that the store compacts its files.
+fn ask_during_backlog(manager: web.Client, platform: web.Client, head: Int, began: Moment) {
+  started = Clock.monotonic()
+  length = if head == max_tags { 6m } else { 1s }
+  _ = tasks.all(
+    () => tasks.map_index(3, _ => {
+      while Clock.monotonic() - started < length {
+        reply = timed_get(manager, "/gain?days=90")
+        herd = reply.at("herd")
+        if herd.at("head").int() != head or herd.at("kg_per_day").float() != 0.6 {
+          panic("the gain isn't 0.6 for the whole herd")
+        }
+      }
+    }),
+    () => {
+      var sent = 0
+      while Clock.monotonic() - started < length {
+        first_seen(platform, List.filled_by(max_crossings, index => {
+          number = sent + index
+          Crossing { tag: tag(number % head), at: began - 1h * (1 + number / head), kg: 300.0 }
+        }))
+
+        sent += max_crossings
+        _ = tasks.sleep(1s * sent / 30_000 - (Clock.monotonic() - started))
+      }
+    },
+  )
+}
+
 const five_years = 1_825
 
 fn move_mob(manager: web.Client, from: Int, to: Int, at: Moment) -> json.Doc {
@@ -464,6 +504,15 @@ fn main() {
 
   server = start("grazings")
   compare_grazings(manager, head, now)
+  stop(server)
+
+  server = start("backlog")
+  long_ago = now.round_down(24h) - 24h * 210
+  platform = add_paddock(manager, "north", long_ago)
+  cross_often(platform, head, long_ago)
+  stop(server)
+  server = start("backlog")
+  ask_during_backlog(manager, platform, head, long_ago)
   stop(server)
 
   server = start("drawn")
