@@ -51,7 +51,6 @@ Discards
 - The weights that remain are judged afresh, so verdicts up to 14 days either side may change.
 - Only the weight goes. The crossing is still a sighting, for GET /overdue, for the books and for cutting a spell, and its platform still counts as having watched. Sending it again is still a repeat.
 - Each discard stands alone, even if another has the same times. A reading comes back once none covers it.
-- A reply goes by the discards as they stood at one moment, even if it takes a while to work out.
 - Only GET /platforms lists `discards`. The replies to adding and retiring a platform don't.
 
 Moves
@@ -70,6 +69,7 @@ Gain and sale dates
 - An animal that's moved out and back at the very same time never left. Nor does a move to the paddock that it's already in begin another 24 hours. A posted sale neither begins those hours nor cuts them short.
 - A paddock's gain uses only weights from an unbroken stay there that spans both periods. The herd's may span moves. An animal that has left still counts for the periods when it was weighed.
 - In GET /gain and GET /grazings, a day's weight is cut to the gram, as in the curve. Each figure is then rounded only once, and an exact half goes to the even digit.
+- A reply about gain, grazings or sale dates goes by the books and the discards as they stood at one moment, and may use weights that arrive while it's worked out.
 - Sale weight differs by buyer and by class of stock, so the manager gives it with each request.
 - A sale date follows a straight line through the last 42 days. It needs weights on five days, spread over at least 14, with the latest in the last 14. A date over two years off is `too_slow`.
 
@@ -94,4 +94,5 @@ Water
 - A report counts for the paddock of the platform whose key sent it, and a retired key never works again.
 - Retiring a platform says that its trough is out of use. If cattle still drink there, add the replacement first, or they may be listed as overdue.
 - For an animal that's seen after it was posted as sold or dead, the 24 hours run from its latest move, and a sighting at exactly 24 hours counts. So does one whose weight was thrown out. Its `paddock` is where it was last seen, and its hours run from then.
+- GET /overdue judges each animal as things stood at one moment. With over 50 unseen, a move or a report that arrives during the reply may count for just some of them.
 - An overdue animal stays so if its platform then fails, until it's seen or has left.

@@ -7,4 +7,4 @@ limits src/main.stet
   // `including` lets an operator link a subfolder to another disk, which they name in MORE_DATA.
   may edit ($DATA or data) including $MORE_DATA
   // The store ends a long read, so the weights of many animals are read a few animals at a time.
-  only src/curves, src/grazing_report may use src/curves.judged_days
+  only src/curves, src/roll may use src/curves.judged_days

@@ -9,12 +9,11 @@ import server/verbs { Verbs }
 import ./access { Manager }
 import ./books { Books }
 import ./calendar { Calendar }
-import ./curves
 import ./gain { Gain }
+import ./roll { Roll }
 import ./spans { all_time, Span }
 import ./state { database, State }
 import ./stays { Stay, stay_at }
-import ./thrown_out { ThrownOut }
 import ./trend { JudgedDay }
 import ./units { Kg, KgPerDay }
 import ./weights { daily_weights, usable_on }
@@ -41,12 +40,27 @@ fn show(_: Manager, request: Request, wanted: Wanted) -> Report {
   split = calendar.day_or_today(wanted.to, Clock.now()) - wanted.days + 1
   earlier = period(split - wanted.days, wanted.days)
   later = period(split, wanted.days)
-  database.read(request, state => {
-    gains = add_up(state, calendar, split, wanted.days)
-    paddocks =
-      gains.paddocks.map((paddock, gain) => PaddockView { paddock, gain: format.Flat(view(gain)) })
-    Report { earlier, later, herd: view(gains.herd), paddocks }
+  split_at = calendar.start_of(split)
+  both = Span {
+    from: calendar.start_of(split - wanted.days),
+    to: calendar.start_of(split + wanted.days),
+  }
+
+  (roll, names) = database.read(request, state => {
+    (call_roll(state, both, split_at), state.paddocks.all().keys())
   })
+
+  var gains = Gains { paddocks: Map.of(names, name => (name, Gain {})) }
+  roll.go_through(
+    request,
+    calendar,
+    (_, animal) => animal,
+    animal => gains.add(animal.days, animal.stays, stay_at(animal.stays, split_at), split),
+  )
+
+  paddocks =
+    gains.paddocks.map((paddock, gain) => PaddockView { paddock, gain: format.Flat(view(gain)) })
+  Report { earlier, later, herd: view(gains.herd), paddocks }
 }
 
 fn period(first: Int, days: Int) -> Period {
@@ -54,25 +68,21 @@ fn period(first: Int, days: Int) -> Period {
   Period { from: Date.from_day_number(from), to: Date.from_day_number(first + days - 1) }
 }
 
-data Gains { herd: Gain = Gain {}, paddocks: Map<Text, Gain> }
-
-fn add_up(state: State, calendar: Calendar, split: Int, period_days: Int) -> Gains {
-  var gains = Gains { paddocks: Map.of(state.paddocks.all().keys(), name => (name, Gain {})) }
+// The animals that have been seen on both sides of the split.
+fn call_roll(state: State, both_periods: Span, split_at: Moment) -> Roll {
   books = Books(state)
-  thrown_out = ThrownOut(state)
-  (first, last) = (split - period_days, split + period_days - 1)
+  var roll = Roll(state, both_periods)
   for row in state.animals.all() {
-    tag = row.key()
     seen = row.value().seen else continue
-    if not (seen.first.at < calendar.start_of(split) <= seen.last.at) { continue }
-
-    days = curves.judged_days(state, thrown_out, calendar, tag, first, last)
-    stays = books.stays(tag)
-    gains.add(days, stays, stay_at(stays, calendar.start_of(split)), split)
+    if seen.first.at < split_at <= seen.last.at {
+      roll.add(state, row.key(), books.stays(row.key()))
+    }
   }
 
-  gains
+  roll
 }
+
+data Gains { herd: Gain = Gain {}, paddocks: Map<Text, Gain> }
 
 // Adds one animal. A paddock is credited only with weights from one unbroken stay in it. Of an
 // animal's stays, only the one at the split can have weights from both periods.

@@ -9,16 +9,14 @@ import server/verbs { Verbs }
 import ./access { Manager }
 import ./books { Books }
 import ./calendar { Calendar }
-import ./curves
 import ./grazings { History, Share, Tally }
 import ./paddocks
-import ./readers { tick }
+import ./roll { Roll, Weighed }
 import ./sightings { Sighting }
 import ./spans { Span }
 import ./spells { spells_in }
 import ./state { database, PaddockName, State }
 import ./stays { Stay }
-import ./thrown_out { ThrownOut }
 import ./units { Days, days_of, KgPerDay }
 
 pub fn add_routes(edit router: http.Router<Text>) {
@@ -27,10 +25,6 @@ pub fn add_routes(edit router: http.Router<Text>) {
 
 const usual_days = 90
 const max_days = 366
-
-// When the store compacts its files, it ends any read of them after ten seconds. A large herd's
-// year takes longer than that, so its crossings are read a few animals at a time.
-const animals_per_read = 50
 
 data Wanted is http.Query { from: Date?, to: Date?, paddock: PaddockName? }
 
@@ -61,21 +55,20 @@ fn show(_: Manager, request: Request, wanted: Wanted) -> Report {
 
   // The time within the dates that has already passed.
   period = Span { from: calendar.start_of(first), to: min(calendar.start_of(last + 1), now) }
-  Roll { histories: empty, stays, animals, thrown_out } = database.read(request, state => {
+  (roll, empty) = database.read(request, state => {
     if wanted.paddock is some(name) { paddocks.check_exists(state, "paddock", name) }
     call_roll(state, wanted.paddock, period)
   })
 
   var histories = empty
-  for batch in animals.chunks(animals_per_read) {
-    weighed = database.read(request, state => batch.map(((tag, numbers)) => {
-      shares_of(state, thrown_out, calendar, tag, numbers.map(number => stays[number]), period)
-    }))
-
-    for by_paddock in weighed {
+  roll.go_through(
+    request,
+    calendar,
+    (state, animal) => shares_of(state, animal, period),
+    by_paddock => {
       for paddock, shares in by_paddock { histories[paddock].add(shares) }
-    }
-  }
+    },
+  )
 
   request.compute(() => Report {
     from: Date.from_day_number(first),
@@ -84,52 +77,34 @@ fn show(_: Manager, request: Request, wanted: Wanted) -> Report {
   })
 }
 
-// What the books said at one moment, so that a move that's posted meanwhile can't leave a stay
-// without its grazing. A mob's animals have the same stays, so each is kept once, and an animal has
-// the numbers of those that it had in the period. The discards are from that moment too, so that
-// one that's posted or undone meanwhile can't apply to just some of the herd.
-data Roll {
-  histories: Map<Text, History>,
-  stays: List<Stay>,
-  animals: List<(Text, List<u32>)>,
-  thrown_out: ThrownOut,
-}
-
-fn call_roll(state: State, only: Text?, period: Span) -> Roll {
+// The paddocks' grazings are from the same moment as the roll, so that a move that's posted
+// meanwhile can't leave a stay without its grazing.
+fn call_roll(state: State, only: Text?, period: Span) -> (Roll, Map<Text, History>) {
   books = Books(state)
-  var numbers = Map<Stay, Int>(), animals = List<(Text, List<u32>)>()
+  var roll = Roll(state, period), stays = Set<Stay>()
   for row in state.animals.all() {
-    var in_period = List<u32>()
+    var in_period = List<Stay>()
     for stay in books.stays(row.key()) {
       if only is some(name) and stay.paddock != name { continue }
-      number = numbers.get_or_insert(stay, numbers.size)
-      if not stay.during.overlap(period).is_empty() { in_period.push(u32(number)) }
+      stays.add(stay)
+      if not stay.during.overlap(period).is_empty() { in_period.push(stay) }
     }
 
-    if not in_period.is_empty() { animals.push((row.key(), in_period)) }
+    if not in_period.is_empty() { roll.add(state, row.key(), in_period) }
   }
 
-  stays = numbers.keys()
   names = state.paddocks.all().keys().filter(name => (only else name) == name)
-  by_paddock = stays.group_by(stay => stay.paddock)
+  by_paddock = stays.keys().group_by(stay => stay.paddock)
   histories = Map.of(names, name => {
     (name, History((by_paddock.get(name) else []).map(stay => stay.during)))
   })
 
-  Roll { histories, stays, animals, thrown_out: ThrownOut(state) }
+  (roll, histories)
 }
 
 // One animal's shares, by paddock.
-fn shares_of(
-  state: State,
-  thrown_out: ThrownOut,
-  calendar: Calendar,
-  tag: Str,
-  stays: [Stay],
-  period: Span,
-) -> Map<Text, List<Share>> {
-  (first, last) = (calendar.day_of(period.from), calendar.day_of(period.to - tick))
-  days = curves.judged_days(state, thrown_out, calendar, tag, first, last)
+fn shares_of(state: State, animal: Weighed, period: Span) -> Map<Text, List<Share>> {
+  Weighed { tag, stays, days } = animal
   sightings = state.crossings.all().from((tag, period.from)).before((tag, period.to)).map(row => {
     (_, at, id) = row.key()
     platform = state.platforms.get(id) else panic("platforms are never removed")

@@ -2,6 +2,7 @@
 import json
 import tasks
 import server/scenarios { Reply, wait }
+import ./roll { animals_per_read }
 import ./scenes {
   add_paddock, add_platform_since, ago, column, december, manager, move, move_mob, sell,
   TestCrossing, TestPlatform, undo, undo_discard, with_settings, worker,

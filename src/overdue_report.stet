@@ -6,6 +6,7 @@ import server/verbs { Verbs }
 import ./access { Worker }
 import ./books { Books }
 import ./mobs { Entry }
+import ./roll { animals_per_read }
 import ./sightings { Sighting }
 import ./spans { end_of_time, Span }
 import ./state { database, Platform, State }
@@ -43,30 +44,44 @@ data Report is Json { limit_hours: Int, overdue: List<Unseen> = [], unknown: Lis
 fn list(_: Worker, request: Request) -> Report {
   limit = settings.Given<Limit>.get()
   now = Clock.now()
-  database.read(request, state => report(state, limit, now))
+  tags = database.read(request, state => {
+    books = Books(state)
+    state.animals.all().filter_map(row => {
+      absence(books, row.key(), row.value().seen?.last, limit, now)?.animal.tag
+    })
+  })
+
+  // The store may end a long read. Each of these takes its animals afresh, so all that's known of
+  // one is from the same moment.
+  var found = Report { limit_hours: limit.hours }
+  for batch in tags.chunks(animals_per_read) {
+    part = database.read(request, state => report(state, batch, limit, now))
+    found.overdue.extend(part.overdue)
+    found.unknown.extend(part.unknown)
+  }
+
+  request.compute(() => Report {
+    ..found,
+    overdue: found.overdue.sorted_by(animal => -animal.hours_unseen),
+    unknown: found.unknown.sorted_by(animal => -animal.hours_unseen),
+  })
 }
 
-fn report(state: State, limit: Limit, now: Moment) -> Report {
+fn report(state: State, tags: [Text], limit: Limit, now: Moment) -> Report {
   var found = Report { limit_hours: limit.hours }
   books = Books(state)
-  for row in state.animals.all() {
-    (tag, last_seen) = (row.key(), row.value().seen?.last)
-    moves = books.moves(tag)
-    stays = books.stays_given(tag, moves)
-    paddock = current_stay(stays)?.paddock else {
-      if left_behind(tag, moves, last_seen, limit, now) is some(animal) {
-        found.unknown.push(animal)
-      }
+  for tag in tags {
+    Absence { animal, unseen, moves, stays } =
+      absence(books, tag, state.animals.get(tag)?.seen?.last, limit, now) else continue
 
+    // One that supposedly left may have gone on a later truck, so it's never overdue.
+    if current_stay(stays) is none {
+      found.unknown.push(animal)
       continue
     }
 
-    unseen = Span { from: unseen_since(stays, last_seen), to: now }
-    if unseen.length() < 1h * limit.hours { continue }  // So most animals' crossings aren't read.
-
-    animal = Unseen { tag, paddock, last_seen, hours_unseen: unseen.length() / 1h }
     start = unseen.from - straying_remembered
-    heard = clues(state, books, tag, start)
+    heard = clues(state, moves, tag, start)
     trail = Trail { start, first: stay_at(stays, start)?.paddock, clues: heard }
     match standing(state, trail, unseen, 1h * limit.hours) {
       :fine => {}
@@ -75,24 +90,29 @@ fn report(state: State, limit: Limit, now: Moment) -> Report {
     }
   }
 
-  found.overdue.sort_by(animal => -animal.hours_unseen)
-  found.unknown.sort_by(animal => -animal.hours_unseen)
   found
 }
 
-// Takes an animal that the books have as sold or dead, and returns it if it drank after that and
-// has since stopped. It may have gone on a later truck, so it's never overdue.
-fn left_behind(
-  tag: Str,
-  moves: [Entry],
-  last_seen: Sighting?,
-  limit: Limit,
-  now: Moment,
-) -> Unseen? {
-  (left_at, _) = (try moves.last()).turn
-  seen = try last_seen
-  if seen.at - left_at < time_to_leave or now - seen.at < 1h * limit.hours { return none }
-  Unseen { tag, paddock: seen.paddock, last_seen, hours_unseen: (now - seen.at) / 1h }
+data Absence { animal: Unseen, unseen: Span, moves: List<Entry>, stays: List<Stay> }
+
+// Returns none unless the animal should be drinking here, and has been unseen for the limit. This
+// reads no crossings.
+fn absence(books: Books, tag: Str, last_seen: Sighting?, limit: Limit, now: Moment) -> Absence? {
+  moves = books.moves(tag)
+  stays = books.stays_given(tag, moves)
+  (paddock, since) = if current_stay(stays) is some(stay) {
+    (stay.paddock, unseen_since(stays, last_seen))
+  } else {
+    (left_at, _) = (try moves.last()).turn
+    seen = try last_seen
+    if seen.at - left_at < time_to_leave { return none }
+    (seen.paddock, seen.at)
+  }
+
+  unseen = Span { from: since, to: now }
+  if unseen.length() < 1h * limit.hours { return none }
+  animal = Unseen { tag, paddock, last_seen, hours_unseen: unseen.length() / 1h }
+  Absence { animal, unseen, moves, stays }
 }
 
 // An animal's standing, going by the platforms in every paddock that it may have been in.
@@ -164,7 +184,7 @@ fn unseen_since(stays: [Stay], last_seen: Sighting?) -> Moment {
 
 // What has been heard of the animal since `start`. Moves at the same time are in the order posted,
 // and come before a sighting at that time, so that they never rule out the paddock where it drank.
-fn clues(state: State, books: Books, tag: Str, start: Moment) -> List<Clue> {
+fn clues(state: State, booked: [Entry], tag: Str, start: Moment) -> List<Clue> {
   claim is_in_order(result)
 
   var moves = List<((Moment, Text), News)>()
@@ -172,7 +192,7 @@ fn clues(state: State, books: Books, tag: Str, start: Moment) -> List<Clue> {
     moves.push(((at, id), if move.names_it { :named(move.to) } else { :with_mob(none, move.to) }))
   }
 
-  taken = Set.of(books.moves(tag).filter(move => move.turn.0 >= start).map(move => move.turn))
+  taken = Set.of(booked.filter(move => move.turn.0 >= start).map(move => move.turn))
   for (turn, mob) in state.mob_moves.all().from(start).to_list() {
     news: News = if taken.has(turn) {
       :with_mob(mob.from, mob.to)

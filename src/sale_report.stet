@@ -8,13 +8,12 @@ import server/verbs { Verbs }
 import ./access { Manager }
 import ./books { Books }
 import ./calendar { Calendar }
-import ./curves
 import ./forecast { basis_days, Growth }
 import ./paddocks { HerdPage }
-import ./spans { all_time }
+import ./roll { Roll }
+import ./spans { all_time, Span }
 import ./state { database }
 import ./stays { current_stay }
-import ./thrown_out { ThrownOut }
 import ./units { Grams, grams_of, Kg, kg_of, KgPerDay }
 import ./weights { daily_weights }
 
@@ -44,23 +43,35 @@ fn list(_: Manager, request: Request, wanted: Wanted, herd: HerdPage) -> Prospec
   sale = error.check_field("sale_kg", grams_of(wanted.sale_kg), "must be 15 to 1800")
   calendar = settings.Given<Calendar>.get()
   today = calendar.day_of(Clock.now())
-  database.read(request, state => {
+  basis = Span { from: calendar.start_of(today - basis_days + 1), to: calendar.start_of(today + 1) }
+  (roll, paddock_of, next) = database.read(request, state => {
     if herd.paddock is some(name) { paddocks.check_exists(state, "paddock", name) }
     books = Books(state)
-    thrown_out = ThrownOut(state)
     page = state.animals.all().page(herd.cursor, herd.limit, (tag, _) => {
-      stays = books.stays(tag)
-      paddock = try current_stay(stays)?.paddock
-      if not herd.includes(paddock) { return none }
-      days = curves.judged_days(state, thrown_out, calendar, tag, today - basis_days + 1, today)
-      some(match forecast.growth_of(daily_weights(days, stays, all_time), today) {
-        some(growth) => prospect(tag, paddock, growth, sale, today)
-        none => Prospect { tag, paddock, status: :too_few_weights }
-      })
+      paddock = try current_stay(books.stays(tag))?.paddock
+      if herd.includes(paddock) { some((copy tag, paddock)) } else { none }
     })
 
-    Prospects { animals: page.items, next: page.next }
+    var roll = Roll(state, basis)
+    for (tag, _) in page.items { roll.add(state, tag, books.stays(tag)) }
+    (roll, Map.of_pairs(page.items), page.next)
   })
+
+  var animals = List<Prospect>()
+  roll.go_through(
+    request,
+    calendar,
+    (_, animal) => {
+      (tag, paddock) = (animal.tag, paddock_of[animal.tag])
+      match forecast.growth_of(daily_weights(animal.days, animal.stays, all_time), today) {
+        some(growth) => prospect(tag, paddock, growth, sale, today)
+        none => Prospect { tag, paddock, status: :too_few_weights }
+      }
+    },
+    item => animals.push(item),
+  )
+
+  Prospects { animals, next }
 }
 
 fn prospect(tag: Str, paddock: Str, growth: Growth, sale: Grams, today: DayNumber) -> Prospect {
