@@ -39,7 +39,7 @@ Weights
 - A day's trend comes from the 14 days before and after it, so a verdict may change until those are in. The readings in the hour from a first weight count as one visit, which ends at midnight if that's sooner.
 - A step isn't growth. If most of those visits are on one steady line, that's the trend, however the others fall. They have to be within 0.25 kg of it, on three days or more, and it can't be steeper than 3 kg a day.
 - With noisier weights, a step is a change of over 6% from one visit to the next, with 2 kg more gain allowed for each whole day between them. If most visits follow on from each other without one, the trend goes by those.
-- So a real, lasting step, as at calving, is rejected until the new weights are most of those visits.
+- So a real, lasting step, as at calving, or a sudden spurt that's over 6% off a steady line, is rejected until the new weights are most of those visits.
 - Weights are `unconfirmed`, and unused, until at least three visits agree. Those have to be most of the visits, or twice as many as agree on any other weight.
 - A visit counts for its middle weight. If it has two middle ones that can't both be right, it counts for each. So an animal with the same two weights at every visit stays `unconfirmed`.
 - A trend is used only if two of those visits really weighed at least 94% of it, and two at most 106%. So the first weight after a break is `unconfirmed` if it's far from the earlier ones, until another bears it out. A steady line with weights on seven days or more needs no bearing out.

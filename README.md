@@ -70,7 +70,7 @@ If an animal was posted as sold or dead, but crosses a platform 24 hours or more
 ## Runs of spoiled weights
 A weight is spoiled if it's more than 6% from the animal's trend, even if several come in a row. Good weights have to outnumber them within 14 days either side. So for an animal that crosses daily, a run may last a week at the end of its record, or two weeks in the middle.
 
-**With noisy weights no rule can be sure.** A run is caught reliably if it's out by more than 6% plus twice the swing in gut fill. These figures are from 400 simulated cattle for each row, which gained -0.5 to 1.5 kg a day. Each had one run, too heavy or too light, in the middle of its record or at the end. They crossed daily, and the run lasted five days, unless the row says otherwise.
+**With noisy weights no rule can be sure.** Nearly all of a run is caught if it's out by at least 6% plus twice the swing in gut fill, and a smaller one often isn't. These figures are from 400 simulated cattle for each row, which gained -0.5 to 1.5 kg a day. Each had one run, too heavy or too light, in the middle of its record or at the end. They crossed daily, and the run lasted five days, unless the row says otherwise.
 
 | Gut fill varies by up to | The run is out by | Its weights that were accepted | Good weights that weren't |
 |-|-|-|-|
@@ -108,6 +108,9 @@ Those readings vanish from the curves at once. Trends, verdicts, gains and sale 
 
 A build from before discards refuses data that has one.
 
+## After a muster or a purchase
+Cattle are empty after a move, and filling up again would look like gain. So GET /gain, GET /grazings and GET /sale-dates leave out the first 24 hours of each stay in a paddock, including one that begins with a first sighting. Curves still show those weights. **A mob that's moved daily may have no gain or sale date,** since none of its weights are left.
+
 ## Comparing paddocks
 GET /gain credits a paddock only with animals that stayed in it from one period into the next, so it shows little when mobs are rotated. Use GET /grazings for that.
 
@@ -132,14 +135,14 @@ Each grazing has five figures, and so does the paddock. They cover only the time
 A year of 10,000 head that cross daily and are moved weekly takes **10 to 16 seconds,** or about 2 for a paddock that a tenth of them graze. Reports are still taken meanwhile, and come first. On one core, with 25,000 crossings arriving each second, two such requests at once took 30 to 55 seconds, and no report took over a quarter of a second. It gives up after two minutes, as two at once did when reports kept that core busy without a pause. Five years of daily moves add about 5 seconds. The reply goes by the books and the discards as they stood when you asked, but may use weights that arrive while it's worked out.
 
 ## How sure it is
-The numbers are those of the rules in NOTES.md, and REVIEWS.md lists the bugs that are known.
+The numbers are those of the rules in NOTES.md, and REVIEWS.md has what reviewers found.
 
 Most proofs are about one step, and take what it's given as right. So for every rule, these are only tested: reading a request and accepting it, gathering each animal's crossings and moves, handing them from one step to the next, going through the whole herd, and writing the reply. The proofs also take the store's word for how its tables work.
 
 **1. Turnover isn't gain**
-- Proved: An animal counts in a gain exactly when it has an accepted weight in both periods. Otherwise it changes nothing. To count for a paddock, it needs both from one unbroken stay there. An animal whose weights never fall adds no loss.
-- Only tested: The size of the gain, which dates are in each period, and which stay and weights a paddock is given (src/gain_trial.tests).
-- Not covered: GET /gain uses weights from just after a muster or a purchase, when cattle are empty. So filling up again looks like gain there.
+- Proved: An animal counts in a gain exactly when it has an accepted weight in both periods, outside the first 24 hours of its stays. Otherwise it changes nothing. To count for a paddock, it needs both from one unbroken stay there. An animal whose weights never fall adds no loss.
+- Only tested: The size of the gain and its rounding, which dates are in each period, and which stay and weights a paddock is given (src/gain_trial.tests).
+- Not covered: Cattle that take over 24 hours to fill up again, or that are mustered with no move posted.
 
 **2. A rejected weight is a sighting**
 - Proved: Saving a report keeps every crossing that has a readable tag, whatever its weight. Each counts as a sighting, and an animal's last sighting never goes back in time.
@@ -152,9 +155,9 @@ Most proofs are about one step, and take what it's given as right. So for every 
 - Only tested: Since when an animal has been unseen, that a report's time is recorded along with its crossings, and noticing a dead reader (src/water_trial.tests, src/dead_readers.tests).
 
 **4. The unseen are always listed**
-- Proved: An animal is `overdue` or `unknown` exactly when it has been unseen for at least the limit. It's `overdue` if all the paddocks that were looked up for it were watched for that long at a stretch.
+- Proved: An animal that the books have on the station is `overdue` or `unknown` exactly when it has been unseen for at least the limit. It's `overdue` if all the paddocks that were looked up for it were watched for that long at a stretch.
 - Only tested: How long it has been unseen, that nothing needless keeps it `unknown`, and that the list comes in time.
-- Not covered: An animal that the books have as sold or dead is on neither list, even if it's seen again.
+- For one that they have as sold or dead, see rule 16.
 
 **5. Spoiled weights go nowhere**
 - Proved: A weight is accepted exactly when its day has a trend and it's within 6% of that. A day's weight is the mean of just the accepted ones, and gains and sale dates can take no other kind of weight.
@@ -193,16 +196,30 @@ Most proofs are about one step, and take what it's given as right. So for every 
 - Proved: Saving a discard adds just that discard, and undoing it removes just that one. No crossing is changed.
 - Only tested: That those two routes do nothing else, and that every answer about the herd is then as it was (src/discard_trial.tests).
 
+**14. The first 24 hours are left out**
+- Proved: A day's weight for a gain or a sale date is the mean of just the accepted readings that are outside the first 24 hours of each stay that it's given. Gains and sale dates can take no other kind of weight.
+- Only tested: That it's given all the stays that matter (src/gain_trial.tests, src/settling.tests, src/roll.tests).
+
+**15. A short run of spoiled weights goes nowhere**
+- Proved: Nothing beyond rule 5.
+- Only tested: That a line with most of the visits on it is the trend, whatever the others do, and the figures for noisy weights above (src/trend.tests).
+
+**16. A beast that missed the truck is still watched**
+- Proved: Nothing.
+- Only tested: All of it (src/missed_trucks.tests, src/water_trial.tests).
+
 **Sale dates**
 - Proved: A likely date is the first day, from today on, when the animal's growth line is at sale weight.
 - Only tested: Fitting that line to its weights.
 
 **Checked on every change to the data, and not proved:** paddocks and platforms are never removed, a platform stays in its paddock, a discard is of a known platform and doesn't end before it begins, and a move takes a known animal, or the mob in a known paddock, to a known place.
 
-**Other things that nothing rules out** are in NOTES.md. Chiefly, rule 3 can't cover an animal that gets through a fence unseen, or a dead reader with under ten crossings. Rule 5 can't tell spoiled weights that agree and outnumber the good ones. Rule 1 takes a tag to be one animal for life.
+**Other things that nothing rules out** are in NOTES.md. Chiefly, rule 3 can't cover an animal that gets through a fence unseen, or a dead reader with under ten crossings. Rule 5 can't tell spoiled weights that agree and outnumber the good ones, nor always a run that's lost in noise. Rule 1 takes a tag to be one animal for life.
 
 ## Time and size
 test/station.stet runs a simulated station through the built server, and slow/largest_herd.sh runs it with 10,000 head on one core. With 10,000 head and 4.2 million crossings, it used about 200 MB of memory and 470 MB of disk, over half of that held in reserve, and gain over 14 days took 1.2 seconds. With 10,000 head, reading the books for a list takes about 0.1 seconds after a year of weekly mob moves, and 2.5 after five years of daily ones.
+
+With 10,000 head that cross four times a day, gain over 90 days takes about 6 seconds, or 11 if their weights are noisy and a fifth are spoiled. On one core that was taking 30,000 crossings a second, three such requests at once took about 25 seconds each, or 50 with those noisy weights. It gives up after two minutes. Like GET /grazings, it goes by the books and the discards as they stood when you asked, but may use weights that arrive while it's worked out.
 
 With 1.8 million crossings, 20,000 discards on one platform made no difference that could be measured to gains, grazings or sale dates, and added 4 ms to a curve.
 

@@ -1,5 +1,7 @@
 # Reviews
 
+The four bugs below have since been mended. Of the gaps, an animal that's seen after its sale, or that a wrong clock put in an old one, is now `unknown` once it stops drinking. The owner has ruled that a thrown-out crossing still cuts a spell. The other gaps stand.
+
 ## 2027-01-07, at b5d951d
 I read all the code, and tried the built server over HTTP. Day -1 is yesterday, and times are UTC. These all held up:
 - Five kinds of caller on every route but /healthz, dates from year 0 to 9999, odd tags and weights, repeated idempotency keys, paging, and the largest reports and moves.
