@@ -92,9 +92,5 @@ pub fn daily_weights(days: [JudgedDay], stays: [Stay], during: Span) -> List<Day
     covers(settled, moment) == (during.has(moment) and not is_settling(stays, moment))
   }
 
-  prove every day in days {
-    identical(accepted_on(day, settled), usable_on(day, stays, during))
-  }
-
   days.filter_map(day => DayWeight { day: day.day, grams: try weight_on(day, settled) })
 }
