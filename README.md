@@ -134,87 +134,24 @@ Each grazing has five figures, and so does the paddock. They cover only the time
 
 A year of 10,000 head that cross daily and are moved weekly takes **10 to 16 seconds,** or about 2 for a paddock that a tenth of them graze. Reports are still taken meanwhile, and come first. On one core, with 25,000 crossings arriving each second, two such requests at once took 30 to 55 seconds, and no report took over a quarter of a second. It gives up after two minutes, as two at once did when reports kept that core busy without a pause. Five years of daily moves add about 5 seconds. The reply goes by the books and the discards as they stood when you asked, but may use weights that arrive while it's worked out.
 
-## How sure it is
-The numbers are those of the rules in NOTES.md, and REVIEWS.md has what reviewers found.
+## What is proved, and what is only tested
+The numbers are those of the rules in NOTES.md. Each proof is about one step, and takes what it's given as right. So reading a request, gathering an animal's crossings and moves, handing them from step to step and writing the reply are always only tested. The proofs also take the store's word for how its tables work.
 
-Most proofs are about one step, and take what it's given as right. So for every rule, these are only tested: reading a request and accepting it, gathering each animal's crossings and moves, handing them from one step to the next, going through the whole herd, and writing the reply. The proofs also take the store's word for how its tables work.
+1. **Turnover isn't gain.** It's proved that an animal counts in a gain exactly when it has an accepted weight in both periods, from one unbroken stay if the gain is a paddock's, and that one whose weights never fall adds no loss. It's also proved that no weight from the first 24 hours of a stay is used, for a sale date either. Finding the stays and the periods, and the size of the gain, are only tested.
+2. **A rejected weight is a sighting.** It's proved that every crossing with a readable tag is saved as a sighting, and that a last sighting never goes back in time. Reading tags, and that no `kg` gets a report refused, are only tested.
+3. **Offline isn't overdue.** It's proved that an animal is `overdue` only if, for the whole limit at a stretch, no platform was offline in any paddock where it may have been. Each of those had a platform, unless only a missed muster could have left it there. The proof assumes that it gets through a fence only to a trough where it's seen, or back again. Recording a report's time and noticing a dead tag reader are only tested.
+4. **The unseen are always listed.** It's proved that an animal on the books is `overdue` or `unknown` exactly when it has been unseen for the limit, and is `overdue` if all the paddocks that were looked up for it were watched that long. Working out how long it has been unseen, that nothing needless keeps it `unknown`, and all about a beast that missed the truck are only tested.
+5. **Spoiled weights go nowhere.** It's proved that a weight is accepted exactly when it's within 6% of its day's trend, and that a day's weight is the mean of just the accepted ones. Finding the trend is only tested, on simulated cattle and never yet on real ones. In those tests, a single weight 13% outside all the others is never accepted from an animal that seldom crosses. The exception is a weight near a steady line that has weights on seven days, as when a calf grew while it was away.
+6. **Reports are kept.** It's proved that no route can change or remove a saved crossing. That the right weight is saved, that reports survive crashes and power cuts, and that order and repeats make no difference are only tested.
+7. **Only our own may call.** This is only tested, as is that no key is logged or saved.
+8. **A paddock's move takes who is there.** It's proved that a saved move takes an animal exactly when it lists its tag, or is of the paddock where the books then have it, and that the animal is wherever its last move or else its first sighting left it. Saving and undoing moves, their `head`, and that their order of arrival makes no difference are only tested.
+9. **Each moment is in one grazing.** It's proved that an animal's stays never overlap, that a paddock's grazings cover exactly its stays, and that each stay's time is added once. That a stay has a grazing is checked on every call. That the stays leave no gap, cutting them to your dates, `head` and `rest_days` are only tested.
+10. **A grazing's gain is an animal's own.** It's proved that no spell spans a sighting elsewhere, or a move out that wasn't corrected at once, and that the spells cover the rest of the stay after its first 24 hours. Measuring the spells, and the size of the gain and its margin, are only tested.
+11. **A thrown-out weight has no effect.** It's proved that the step that leaves out discarded readings drops them all and no others, and that saving or undoing a discard changes only that discard. That every answer goes through that step, and that discards survive crashes, are only tested.
 
-**1. Turnover isn't gain**
-- Proved: An animal counts in a gain exactly when it has an accepted weight in both periods, outside the first 24 hours of its stays. Otherwise it changes nothing. To count for a paddock, it needs both from one unbroken stay there. An animal whose weights never fall adds no loss.
-- Only tested: The size of the gain and its rounding, which dates are in each period, and which stay and weights a paddock is given (src/gain_trial.tests).
-- Not covered: Cattle that take over 24 hours to fill up again, or that are mustered with no move posted.
+It's also proved that a likely date is the first day, from today on, when the animal's growth line is at sale weight. Fitting that line is only tested.
 
-**2. A rejected weight is a sighting**
-- Proved: Saving a report keeps every crossing that has a readable tag, whatever its weight. Each counts as a sighting, and an animal's last sighting never goes back in time.
-- Only tested: Which tags are readable, that no `kg` gets a report refused, and that the overdue lists go by that sighting.
-
-**3. Offline isn't overdue**
-- Proved: An animal is `overdue` only if, for the whole limit at a stretch, no platform in service was offline in any paddock where it may have been. Each of those paddocks also had a platform in service, unless the animal could be there only because a muster missed it.
-  - It may have been where the books have it, where it was lately seen, where a muster may have left it, or wherever a mob was moved from any of those. The proof assumes that it gets through a fence only to a trough where it's seen, or back again.
-  - A platform is offline for any time that has no report on record, or when its tag reader is on record as dead. It's in service from its `since` or its earliest report, whichever is first, until it's retired.
-- Only tested: Since when an animal has been unseen, that a report's time is recorded along with its crossings, and noticing a dead reader (src/water_trial.tests, src/dead_readers.tests).
-
-**4. The unseen are always listed**
-- Proved: An animal that the books have on the station is `overdue` or `unknown` exactly when it has been unseen for at least the limit. It's `overdue` if all the paddocks that were looked up for it were watched for that long at a stretch.
-- Only tested: How long it has been unseen, that nothing needless keeps it `unknown`, and that the list comes in time.
-- For one that they have as sold or dead, see rule 16.
-
-**5. Spoiled weights go nowhere**
-- Proved: A weight is accepted exactly when its day has a trend and it's within 6% of that. A day's weight is the mean of just the accepted ones, and gains and sale dates can take no other kind of weight.
-- Only tested: Finding the trend, on simulated cattle and never yet on real ones. For animals that cross four times a day, adding spoiled weights changes no day's weight, gain or sale date (src/spoiled_trial.tests). For those that seldom cross, a single weight 13% outside all the others is never accepted (src/trend.tests).
-
-**6. Reports are kept**
-- Proved: No route can change or remove a saved crossing.
-- Only tested: That the weight that's saved is the one that was sent, that acknowledged reports survive crashes, power cuts and retries, and that order and repeats make no difference.
-
-**7. Only our own**
-- Proved: Nothing.
-- Only tested: Who may call each route, that a stranger or a platform learns nothing of the herd, and that no key is logged or saved.
-
-**8. A paddock's move takes who is there**
-- Proved: A saved move of a whole paddock takes an animal exactly when the books have it there at that time. A saved move that lists its tag always takes it, and no other move does. The animal is now wherever its last move left it, or else where it was first seen.
-- Only tested: Saving and undoing moves, `head` and `empty_paddock`, which sighting was the first, that no move is shown twice, and converting an earlier build's moves (src/books_trial.tests).
-
-**9. Order of arrival doesn't matter**
-- Proved: Nothing beyond rule 8.
-- Only tested: That shuffled moves and crossings give the same books (src/books_trial.tests).
-
-**10. Each moment is in one grazing**
-- Proved: An animal's stays in paddocks never overlap. A paddock's grazings cover exactly the time of its stays, with a rest between any two, and no stay is split between two. Each stay's time is added once to the paddock, and once to its grazing. That it has a grazing is checked on every call.
-- Only tested: That an animal's stays leave no gap, cutting them to your dates, `head`, `rest_days`, and which grazings are listed (src/grazing_trial.tests).
-
-**11. A grazing's gain is an animal's own**
-- Proved: An animal's spells cover its stay within your dates, less the first 24 hours and the moments when it was seen elsewhere. So no spell spans such a sighting, or a move out that wasn't corrected at once.
-- Only tested: That each spell is measured by that animal's weights from the spell's own time, `head_weighed`, and the size of the gain and its margin (src/grazing_trial.tests).
-
-**12. A thrown-out weight has no effect**
-- Proved: A reading counts as thrown out exactly when one of its own platform's saved discards covers its time, ends included. The step that leaves those out drops them all, and no others.
-- Only tested: That every curve, gain and sale date goes through that step and uses all the readings that remain, and that discards survive crashes and power cuts (src/discard_trial.tests, src/discards.tests).
-- Not covered: The crossing is still a sighting. If it was in another paddock, it still cuts a spell, which can change a grazing's gain.
-
-**13. An undone discard leaves no trace**
-- Proved: Saving a discard adds just that discard, and undoing it removes just that one. No crossing is changed.
-- Only tested: That those two routes do nothing else, and that every answer about the herd is then as it was (src/discard_trial.tests).
-
-**14. The first 24 hours are left out**
-- Proved: A day's weight for a gain or a sale date is the mean of just the accepted readings that are outside the first 24 hours of each stay that it's given. Gains and sale dates can take no other kind of weight.
-- Only tested: That it's given all the stays that matter (src/gain_trial.tests, src/settling.tests, src/roll.tests).
-
-**15. A short run of spoiled weights goes nowhere**
-- Proved: Nothing beyond rule 5.
-- Only tested: That a line with most of the visits on it is the trend, whatever the others do, and the figures for noisy weights above (src/trend.tests).
-
-**16. A beast that missed the truck is still watched**
-- Proved: Nothing.
-- Only tested: All of it (src/missed_trucks.tests, src/water_trial.tests).
-
-**Sale dates**
-- Proved: A likely date is the first day, from today on, when the animal's growth line is at sale weight.
-- Only tested: Fitting that line to its weights.
-
-**Checked on every change to the data, and not proved:** paddocks and platforms are never removed, a platform stays in its paddock, a discard is of a known platform and doesn't end before it begins, and a move takes a known animal, or the mob in a known paddock, to a known place.
-
-**Other things that nothing rules out** are in NOTES.md. Chiefly, rule 3 can't cover an animal that gets through a fence unseen, or a dead reader with under ten crossings. Rule 5 can't tell spoiled weights that agree and outnumber the good ones, nor always a run that's lost in noise. Rule 1 takes a tag to be one animal for life.
+Some rules are checked on every change to the data, and not proved. Paddocks and platforms are never removed, a platform stays in its paddock, a discard doesn't end before it begins, and discards and moves name only known platforms, animals and paddocks.
 
 ## Time and size
 test/station.stet runs a simulated station through the built server, and slow/largest_herd.sh runs it with 10,000 head on one core. With 10,000 head and 4.2 million crossings, it used about 200 MB of memory and 470 MB of disk, over half of that held in reserve, and gain over 14 days took 1.2 seconds. With 10,000 head, reading the books for a list takes about 0.1 seconds after a year of weekly mob moves, and 2.5 after five years of daily ones.
