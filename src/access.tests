@@ -8,7 +8,7 @@ import server/scenarios {
 import server/two_worlds
 import ./main
 import ./scenes {
-  add_paddock, add_platform, growing, manager, move, ago, TestCrossing, TestPlatform, with_server,
+  add_paddock, add_platform, ago, daily, manager, move, TestCrossing, TestPlatform, with_server,
   worker,
 }
 
@@ -76,7 +76,7 @@ test "no key or token is logged or written to disk" {
       .post("/platforms", `{"name":"trough","paddock":"north"}`)
     key = added.text_at("key")
     client = as_user("trough").with_header("authorization", "Bearer {key}")
-    TestPlatform { id: "", client }.send(growing("A", 300.0, 1.0, 3, 0))
+    TestPlatform { id: "", client }.send(daily("A", -3, 0, 300.0, 1.0, hour: 8))
     move(["A"], "north", ago(0s))
     for secret in [key, "the-managers-long-token", "the-workers-long-token"] {
       expect since.places_reached(secret).is_empty() and count_writes_containing(secret) == 0
@@ -95,7 +95,7 @@ test "a report that's under way when its platform is retired saves nothing" {
       }
 
       wait(1s)
-      platform.report(ago(2h), ago(0s), growing("A", 300.0, 1.0, 0, 0)).status()
+      platform.report(ago(2h), ago(0s), daily("A", 0, 0, 300.0, 1.0, hour: 8)).status()
     })
 
     expect statuses == [401, 200] and worker().get("/animals/A").status() == 404
@@ -113,7 +113,7 @@ test "the server won't start if a worker's token would also make them a manager"
 fn set_up_paddock(name: Str) -> Customer {
   add_paddock(name)
   platform = add_platform(name)
-  platform.send(growing(name, 300.0, 1.0, 15, 0))
+  platform.send(daily(name, -15, 0, 300.0, 1.0, hour: 8))
   move([name], name, ago(5h))
   Customer { people: [manager(), worker(), platform.client] }
 }

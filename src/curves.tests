@@ -1,5 +1,7 @@
 import server/scenarios
-import ./scenes { add_paddock, add_platform, ago, growing, TestCrossing, with_server, worker }
+import ./scenes {
+  add_paddock, add_platform, ago, daily, TestCrossing, with_server, with_settings, worker,
+}
 
 with scenarios
 
@@ -7,7 +9,7 @@ test "a curve has each day's good weights, and says why the others were left out
   with_server(() => {
     add_paddock("north")
     platform = add_platform("north")
-    platform.send(growing("A", 300.0, 1.0, 10, 1))
+    platform.send(daily("A", -10, -1, 300.0, 1.0, hour: 8))
     platform.send([(4h, 612.0), (3h, 308.0), (2h, 310.0), (1h, -5.0)].map(((time, kg)) => {
       TestCrossing { tag: "A", at: ago(time), kg }
     }))
@@ -28,7 +30,7 @@ test "reports that are late, repeated or out of order give the same curve" {
   with_server(() => {
     add_paddock("north")
     platform = add_platform("north")
-    var crossings = growing("A", 300.0, 1.0, 8, 1)
+    var crossings = daily("A", -8, -1, 300.0, 1.0, hour: 8)
     crossings[7].kg = 590.0
     platform.send(crossings)
     for crossing in reverse crossings {
@@ -41,7 +43,7 @@ test "reports that are late, repeated or out of order give the same curve" {
 }
 
 test "dates are the station's" {
-  scenes.with_settings(["UTC_OFFSET_MINUTES=600"], () => {
+  with_settings(["UTC_OFFSET_MINUTES=600"], () => {
     add_paddock("north")
     add_platform("north")
       .send([19h + 1s, 19h].map(time => TestCrossing { tag: "A", at: ago(time), kg: 300.0 }))

@@ -4,8 +4,8 @@ import random
 import tasks
 import server/scenarios { kill, start }
 import ./scenes {
-  add_paddock, add_platform_since, ago, column, december, move, TestCrossing, TestPlatform,
-  with_server, worker,
+  add_paddock, add_platform_since, ago, column, daily, move, on_day, TestCrossing, TestPlatform,
+  with_server, with_settings, worker,
 }
 
 with scenarios
@@ -13,7 +13,7 @@ with scenarios
 fn with_north(scene: fn(TestPlatform)) {
   with_server(() => {
     add_paddock("north")
-    scene(add_platform_since("north", december(1, 0)))
+    scene(add_platform_since("north", on_day(-90, 0)))
   })
 }
 
@@ -25,16 +25,16 @@ test "a mob is unknown while its platform reads no tags, however the reports arr
   set_time_limit(120s)
   with_north(north => {
     mob = List.filled_by(20, number => "COW-{number.zero_pad(2)}")
-    crossings = List.filled_by(91, days => 1 + days).flat_map(day => {
+    crossings = List.filled_by(91, days => days - 90).flat_map(day => {
       List.filled_by(20, number => {
-        crossing(if day < 20 { mob[number] } else { "" }, december(day, 6) + 1m * number)
+        crossing(if day < -71 { mob[number] } else { "" }, on_day(day, 6) + 1m * number)
       })
     })
 
     if each(false, true) {
-      expect north.report(december(1, 0), ago(0s), crossings).int_at("without_tag") == 72 * 20
+      expect north.report(on_day(-90, 0), ago(0s), crossings).int_at("without_tag") == 72 * 20
     } else {
-      expect north.report(december(1, 0), ago(0s), []).status() == 200
+      expect north.report(on_day(-90, 0), ago(0s), []).status() == 200
       var rng = random.new(1), twice = crossings + crossings
       rng.shuffle(edit twice)
       for one in twice { north.send([one]) }
@@ -45,16 +45,13 @@ test "a mob is unknown while its platform reads no tags, however the reports arr
   })
 }
 
-const noon = december(21, 12)
+const noon = on_day(-70)
 
-// A was last seen on the 20th. It's overdue unless north was offline at noon on the 21st.
+// A was last seen on day -71. It's overdue unless north was offline at noon the next day.
 fn with_a_unseen(scene: fn(TestPlatform)) {
   with_north(north => {
-    daily = [("A", 20), ("B", 22)].flat_map(((tag, last)) => {
-      List.filled_by(last, days => crossing(tag, december(1 + days, 6)))
-    })
-
-    expect north.report(december(1, 0), december(23, 0), daily).status() == 200
+    crossings = daily("A", -90, -71, hour: 6) + daily("B", -90, -69, hour: 6)
+    expect north.report(on_day(-90, 0), on_day(-68, 0), crossings).status() == 200
     scene(north)
   })
 }
@@ -83,7 +80,7 @@ test "it takes ten crossings without a tag, and none with one among them" {
 test "a tag that's read just outside those ten, or by another platform, doesn't count" {
   with_a_unseen(north => {
     add_paddock("south")
-    add_platform_since("south", december(1, 0)).send([crossing("C", noon + 4m)])
+    add_platform_since("south", on_day(-90, 0)).send([crossing("C", noon + 4m)])
     north.send([crossing("B", noon - 1ms)] + untagged(10) + [crossing("B", noon + 9m + 1ms)])
     expect listed("overdue").is_empty() and listed("unknown").has("A")
   })
@@ -127,7 +124,7 @@ test "a platform is offline for just the hours that the rule gives, whatever has
   set_time_limit(5m)
   var rng = random.new(seed), crossed = List<Crossed>()
   paddocks: List<Text> = ["north", "south"]
-  scenes.with_settings(["OVERDUE_HOURS=1"], () => {
+  with_settings(["OVERDUE_HOURS=1"], () => {
     platforms = paddocks.map(name => {
       add_paddock(name)
       for hour in 0..hours { move(["{name}-{hour}"], name, time_of(hour)) }

@@ -4,32 +4,29 @@ import tasks
 import time
 import server/scenarios { kill, Reply, start }
 import ./scenes {
-  add_paddock, add_platform_since, ago, column, manager, move, TestCrossing, TestPlatform,
-  undo_discard, with_server, worker,
+  add_paddock, add_platform_since, ago, column, daily, date_of, gain_until_yesterday, manager, move,
+  on_day, TestCrossing, TestPlatform, undo_discard, with_server, worker,
 }
 
 with scenarios
 
-// Day 20 is yesterday.
-fn day(number: Int, hour: Int = 0) -> Moment { ago(24h * (21 - number) + 1h * (9 - hour)) }
-
 // P reads `kg` too high on the days from `first` to `last`.
-data Fault { first: Int = 14, last: Int = 17, kg: Int = 12 }
+data Fault { first: Int = -7, last: Int = -4, kg: Int = 12 }
 
 // A's crossings of P.
 fn Fault.crossings(self) -> List<TestCrossing> {
-  List.filled_by(20, index => {
-    error_kg = if @first <= index + 1 <= @last { @kg } else { 0 }
-    TestCrossing { tag: "A", at: day(index + 1, 6), kg: F64(300 + index + error_kg) }
-  })
+  var crossings = daily("A", -20, -1, 300.0, 1.0, hour: 6)
+  for day in @first..=@last { crossings[day + 20].kg += F64(@kg) }
+  crossings
 }
 
 // The scene is given P and Q.
 fn with_station(fault: Fault, scene: fn(TestPlatform, TestPlatform)) {
   with_server(() => {
     add_paddock("north")
-    (p, q) = (add_platform_since("north", day(1)), add_platform_since("north", day(1)))
-    move(["A"], "north", day(1))
+    (p, q) =
+      (add_platform_since("north", on_day(-20, 0)), add_platform_since("north", on_day(-20, 0)))
+    move(["A"], "north", on_day(-20, 0))
     p.send(fault.crossings())
     scene(p, q)
   })
@@ -42,14 +39,14 @@ fn listed(platform: Int) -> List<Text> {
 
 fn curve() -> scenarios.Reply { worker().get("/animals/A/curve") }
 
-fn date(number: Int) -> Text { "{time.date(day(number))}" }
-
 fn expect_curve_days(numbers: [Int]) {
-  expect column(curve(), "days", "date") == numbers.map(number => date(number))
+  expect column(curve(), "days", "date") == numbers.map(number => date_of(number))
 }
 
+fn all_days() -> List<Int> { List.filled_by(20, index => index - 20) }
+
 fn days_but(first: Int, last: Int) -> List<Int> {
-  List.filled_by(20, index => index + 1).filter(number => not (first <= number <= last))
+  all_days().filter(day => not (first <= day <= last))
 }
 
 // The verdict on each day's first reading.
@@ -58,14 +55,14 @@ fn verdicts() -> List<Text> { column(curve(), "days", "readings.0.verdict") }
 fn sale_dates() -> scenarios.Reply { manager().get("/sale-dates?sale_kg=400") }
 
 fn expect_figures(herd: Str, north: Str, sale_day: Int) {
-  expect manager().get("/gain?days=7&to={date(20)}").json_at("herd.kg_per_day") == herd
+  expect gain_until_yesterday().json_at("herd.kg_per_day") == herd
   expect manager().get("/grazings").json_at("paddocks.0.kg_per_day") == north
-  expect sale_dates().text_at("animals.0.likely_date") == date(sale_day)
+  expect sale_dates().text_at("animals.0.likely_date") == date_of(sale_day)
 }
 
 // Case 1's discard.
 fn discard_the_fault(platform: TestPlatform) -> scenarios.Reply {
-  reply = platform.discard(day(14), day(18))
+  reply = platform.discard(on_day(-7, 0), on_day(-3, 0))
   expect reply.status() == 201
   reply
 }
@@ -73,12 +70,12 @@ fn discard_the_fault(platform: TestPlatform) -> scenarios.Reply {
 test "case 1: a faulty scale's readings are thrown out, and stay so after a restart" {
   with_station(Fault {}, (p, _) => {
     expect verdicts() == List.filled(20, "accepted")
-    expect_figures("1.98", "1.53", 75)
+    expect_figures("1.98", "1.53", 54)
 
     id = discard_the_fault(p).text_at("id")
     for _ in 0..2 {
-      expect_curve_days(days_but(14, 17))
-      expect_figures("1.00", "1.00", 101)
+      expect_curve_days(days_but(-7, -4))
+      expect_figures("1.00", "1.00", 80)
       expect listed(0) == [id] and listed(1).is_empty()
       kill()
       start([])
@@ -88,46 +85,47 @@ test "case 1: a faulty scale's readings are thrown out, and stay so after a rest
 
 test "case 2: both ends are included" {
   with_station(Fault {}, (p, _) => {
-    expect p.discard(day(14, 6), day(17, 6)).status() == 201
-    expect_curve_days(days_but(14, 17))
-    expect_figures("1.00", "1.00", 101)
+    expect p.discard(on_day(-7, 6), on_day(-4, 6)).status() == 201
+    expect_curve_days(days_but(-7, -4))
+    expect_figures("1.00", "1.00", 80)
   })
 }
 
 test "case 2: nothing beyond the ends is included" {
   inset = each(1s, 1us)
   with_station(Fault {}, (p, _) => {
-    expect p.discard(day(14, 6) + inset, day(16, 6) - inset).status() == 201
-    expect_curve_days(days_but(15, 15))
-    expect_figures("1.82", "1.42", 78)
+    expect p.discard(on_day(-7, 6) + inset, on_day(-5, 6) - inset).status() == 201
+    expect_curve_days(days_but(-6, -6))
+    expect_figures("1.82", "1.42", 57)
   })
 }
 
 test "case 3: another platform's readings stay" {
   with_station(Fault {}, (p, q) => {
-    q.send([TestCrossing { tag: "A", at: day(15, 18), kg: 314.0 }])
+    q.send([TestCrossing { tag: "A", at: on_day(-6, 18), kg: 314.0 }])
     expect curve().json_at("days.14.kg") == "320.0"
 
     _ = discard_the_fault(p)
-    expect curve().text_at("days.13.date") == date(15) and curve().json_at("days.13.kg") == "314.0"
-    expect column(curve(), "days.13.readings", "at") == ["{day(15, 18)}"]
-    expect_figures("1.00", "1.00", 101)
+    expect curve().text_at("days.13.date") == date_of(-6)
+      and curve().json_at("days.13.kg") == "314.0"
+    expect column(curve(), "days.13.readings", "at") == ["{on_day(-6, 18)}"]
+    expect_figures("1.00", "1.00", 80)
   })
 }
 
 test "case 4: the weights that remain are judged afresh" {
-  with_station(Fault { first: 1, last: 15, kg: 60 }, (p, _) => {
+  with_station(Fault { first: -20, last: -6, kg: 60 }, (p, _) => {
     expect verdicts()[15..] == List.filled(5, "too_light")
 
-    expect p.discard(day(1), day(16)).status() == 201
-    expect_curve_days(days_but(1, 15))
+    expect p.discard(on_day(-20, 0), on_day(-5, 0)).status() == 201
+    expect_curve_days(days_but(-20, -6))
     expect verdicts() == List.filled(5, "accepted")
     expect List.filled_by(5, index => curve().json_at("days.{index}.kg"))
       == ["315.0", "316.0", "317.0", "318.0", "319.0"]
     expect sale_dates().text_at("animals.0.status") == "too_few_weights"
 
-    expect p.discard(day(16), day(19)).status() == 201
-    expect_curve_days([19, 20])
+    expect p.discard(on_day(-5, 0), on_day(-2, 0)).status() == 201
+    expect_curve_days([-2, -1])
     expect verdicts() == ["unconfirmed", "unconfirmed"]
   })
 }
@@ -135,18 +133,18 @@ test "case 4: the weights that remain are judged afresh" {
 test "case 5: undoing a discard brings back the readings that no other covers" {
   with_station(Fault {}, (p, _) => {
     at_first = curve().body
-    short = p.discard(day(15), day(16))
+    short = p.discard(on_day(-6, 0), on_day(-5, 0))
     long = discard_the_fault(p)
     expect listed(0) == [long.text_at("id"), short.text_at("id")]
-    expect_figures("1.00", "1.00", 101)
+    expect_figures("1.00", "1.00", 80)
 
     expect undo_discard(long).status() == 204
-    expect_figures("1.82", "1.42", 78)
+    expect_figures("1.82", "1.42", 57)
     expect undo_discard(long).status() == 404
 
     expect undo_discard(short).status() == 204
     expect curve().body == at_first and listed(0).is_empty()
-    expect_figures("1.98", "1.53", 75)
+    expect_figures("1.98", "1.53", 54)
   })
 }
 
@@ -155,7 +153,7 @@ test "case 6: a retired platform's readings can be thrown out, and a discard may
     expect manager().post("/platforms/{p.id}/retire", "").status() == 200
     for platform in [p, q] {
       _ = discard_the_fault(platform)
-      expect_figures("1.00", "1.00", 101)
+      expect_figures("1.00", "1.00", 80)
     }
   })
 }
@@ -163,7 +161,7 @@ test "case 6: a retired platform's readings can be thrown out, and a discard may
 test "case 7: a request that's refused changes nothing" {
   with_station(Fault {}, (p, q) => {
     path = "/platforms/{p.id}/discard"
-    body = json.object().put("from", day(14)).put("to", day(18)).finish()
+    body = json.object().put("from", on_day(-7, 0)).put("to", on_day(-3, 0)).finish()
     id = discard_the_fault(q).text_at("id")
     for (client, status) in [(worker(), 403), (p.client, 401)] {
       expect client.post(path, body).status() == status
@@ -173,43 +171,46 @@ test "case 7: a request that's refused changes nothing" {
     expect manager().post("/platforms/unknown/discard", body).status() == 404
     expect manager().delete("/discards/unknown").status() == 404
     for only in ["from", "to"] {
-      expect manager().post(path, json.object().put(only, day(14)).finish()).status() == 400
+      expect manager().post(path, json.object().put(only, on_day(-7, 0)).finish()).status() == 400
     }
 
-    expect p.discard(day(18), day(14)).status() == 400
-    early = p.discard(day(14), ago(-1h))
+    expect p.discard(on_day(-3, 0), on_day(-7, 0)).status() == 400
+    early = p.discard(on_day(-7, 0), ago(-1h))
     expect early.status() == 400 and early.text_at("error") == "future"
-    unset = p.discard(time.parse("1999-06-01T00:00:00Z") else panic("that's a time"), day(18))
+    unset = p.discard(time.parse("1999-06-01T00:00:00Z") else panic("that's a time"), on_day(-3, 0))
     expect unset.status() == 400 and unset.text_at("error") == "unset_clock"
 
     expect listed(0).is_empty() and listed(1) == [id]
-    expect_figures("1.98", "1.53", 75)
+    expect_figures("1.98", "1.53", 54)
   })
 }
 
 test "a discard covers readings that are sent again or late, and those with no weight" {
   with_station(Fault {}, (p, _) => {
     _ = discard_the_fault(p)
-    expect p.report(day(1), day(21), Fault {}.crossings()).int_at("repeated") == 20
+    expect p.report(on_day(-20, 0), on_day(0, 0), Fault {}.crossings()).int_at("repeated") == 20
     p.send([(12, 326.0), (13, 0.0)].map(((hour, kg)) => TestCrossing {
       tag: "A",
-      at: day(15, hour),
+      at: on_day(-6, hour),
       kg,
     }))
 
-    expect_curve_days(days_but(14, 17))
-    expect_figures("1.00", "1.00", 101)
+    expect_curve_days(days_but(-7, -4))
+    expect_figures("1.00", "1.00", 80)
   })
 }
 
 test "a crossing that's thrown out is still a sighting, and its platform still watched" {
   with_station(Fault {}, (p, q) => {
-    p.send([TestCrossing { tag: "B", at: day(15, 6), kg: 400.0 }])
-    for platform in [p, q] { expect platform.report(day(1), ago(0s), []).status() == 200 }
+    p.send([TestCrossing { tag: "B", at: on_day(-6, 6), kg: 400.0 }])
+    for platform in [p, q] {
+      expect platform.report(on_day(-20, 0), ago(0s), []).status() == 200
+    }
+
     paths = ["/overdue", "/animals", "/animals/A", "/animals/B"]
     before = paths.map(path => worker().get(path).body)
 
-    expect p.discard(day(1), ago(0s)).status() == 201
+    expect p.discard(on_day(-20, 0), ago(0s)).status() == 201
     expect_curve_days([])
     expect column(worker().get("/overdue"), "overdue", "tag") == ["B"]
     expect paths.map(path => worker().get(path).body) == before
@@ -219,20 +220,23 @@ test "a crossing that's thrown out is still a sighting, and its platform still w
 test "a crossing in another paddock still cuts a spell once it's thrown out" {
   with_station(Fault {}, (_, _) => {
     add_paddock("south")
-    south = add_platform_since("south", day(1))
-    south.send([TestCrossing { tag: "A", at: day(13, 18), kg: 312.0 }])
-    _ = south.discard(day(13), day(14))
+    south = add_platform_since("south", on_day(-20, 0))
+    south.send([TestCrossing { tag: "A", at: on_day(-8, 18), kg: 312.0 }])
+    _ = south.discard(on_day(-8, 0), on_day(-7, 0))
 
-    // Days 2 to 13 gain 6 kg in 6 days, and days 14 to 20 lose 8 in 4.
+    // Days -19 to -8 gain 6 kg in 6 days, and days -7 to -1 lose 8 in 4.
     expect manager().get("/grazings").json_at("paddocks.0.kg_per_day") == "-0.20"
   })
 }
 
 test "a platform's discards are listed in order of `from`, and then as posted" {
   with_station(Fault {}, (p, _) => {
-    posted = [(15, 19), (14, 18), (15, 15), (15, 19)].map(((from, to)) => {
-      reply = p.discard(day(from), day(to))
-      view = json.object().put("id", reply.text_at("id")).put("from", day(from)).put("to", day(to))
+    posted = [(-6, -2), (-7, -3), (-6, -6), (-6, -2)].map(((from, to)) => {
+      reply = p.discard(on_day(from, 0), on_day(to, 0))
+      view = json.object()
+        .put("id", reply.text_at("id"))
+        .put("from", on_day(from, 0))
+        .put("to", on_day(to, 0))
       expect reply.status() == 201 and reply.body == view.finish()
       reply.body
     })
@@ -249,8 +253,8 @@ test "a platform's discards are listed in order of `from`, and then as posted" {
 test "a discard's times may be from 2001 until five minutes ahead" {
   with_station(Fault {}, (p, _) => {
     earliest = Moment.from_seconds(978_307_200)
-    expect p.discard(earliest - 1us, day(1)).text_at("error") == "unset_clock"
-    expect p.discard(day(1), ago(-6m)).text_at("error") == "future"
+    expect p.discard(earliest - 1us, on_day(-20, 0)).text_at("error") == "unset_clock"
+    expect p.discard(on_day(-20, 0), ago(-6m)).text_at("error") == "future"
     expect listed(0).is_empty()
     expect p.discard(earliest, ago(-5m)).status() == 201
   })
@@ -259,16 +263,17 @@ test "a discard's times may be from 2001 until five minutes ahead" {
 test "whatever fails, a discard or an undo that was acknowledged is kept" {
   set_time_limit(120s)
   with_station(Fault {}, (p, _) => {
-    mistaken = p.discard(day(1), day(5))
-    (posted, undone) =
-      simulate(() => tasks.all(() => p.discard(day(14), day(18)), () => undo_discard(mistaken)))
+    mistaken = p.discard(on_day(-20, 0), on_day(-16, 0))
+    (posted, undone) = simulate(
+      () => tasks.all(() => p.discard(on_day(-7, 0), on_day(-3, 0)), () => undo_discard(mistaken))
+    )
 
     starts = column(worker().get("/platforms"), "platforms.0.discards", "from")
-    (has_old, has_new) = (starts.has("{day(1)}"), starts.has("{day(14)}"))
+    (has_old, has_new) = (starts.has("{on_day(-20, 0)}"), starts.has("{on_day(-7, 0)}"))
     if posted.end is :status(201) { expect has_new }
     if undone.end is :status(204) { expect not has_old }
-    left = if has_new { days_but(14, 17) } else { days_but(0, 0) }
-    expect_curve_days(left.filter(number => not has_old or number >= 5))
+    left = if has_new { days_but(-7, -4) } else { all_days() }
+    expect_curve_days(left.filter(number => not has_old or number >= -16))
   })
 }
 
@@ -277,6 +282,6 @@ test "of two managers who undo a discard at once, one is told that it's gone" {
     (first, twin) = (discard_the_fault(p), discard_the_fault(p))
     statuses = simulate(only: [], () => tasks.map_index(2, _ => undo_discard(first).status()))
     expect statuses.sorted() == [204, 404] and listed(0) == [twin.text_at("id")]
-    expect_curve_days(days_but(14, 17))
+    expect_curve_days(days_but(-7, -4))
   })
 }

@@ -1,7 +1,7 @@
 import server/scenarios
 import ./scenes {
-  add_paddock, add_platform, ago, at_noon, column, gain_until_yesterday, growing, manager, move,
-  on_day, sell, TestCrossing, TestPlatform, with_server, with_watched_paddocks, worker,
+  add_paddock, add_platform, ago, column, daily, gain_until_yesterday, manager, move, on_day, sell,
+  TestCrossing, TestPlatform, with_server, with_watched_paddocks, worker,
 }
 
 with scenarios
@@ -15,10 +15,10 @@ fn with_platforms(scene: fn(TestPlatform, TestPlatform)) {
 
 test "selling the heaviest and buying a calf don't look like weight loss" {
   with_platforms((north, _) => {
-    north.send(growing("STEER", 300.0, 1.0, 13, 0))
-    north.send(growing("HEAVY", 600.0, 1.0, 13, 7))
+    north.send(daily("STEER", -13, 0, 300.0, 1.0, hour: 8))
+    north.send(daily("HEAVY", -13, -7, 600.0, 1.0, hour: 8))
     sell(["HEAVY"], ago(24h * 7))
-    north.send(growing("CALF", 120.0, 1.0, 6, 0))
+    north.send(daily("CALF", -6, 0, 120.0, 1.0, hour: 8))
 
     report = manager().get("/gain")
     expect report.json_at("earlier") == `{"from":"2027-02-16","to":"2027-02-22"}`
@@ -36,7 +36,7 @@ test "selling the heaviest and buying a calf don't look like weight loss" {
 
 test "a spoiled weight doesn't reach the gain" {
   with_platforms((north, _) => {
-    var crossings = growing("A", 300.0, 0.5, 13, 0)
+    var crossings = daily("A", -13, 0, 300.0, 0.5, hour: 8)
     crossings[2].kg = 150.0
     crossings[13].kg = 610.0
     north.send(crossings)
@@ -46,16 +46,16 @@ test "a spoiled weight doesn't reach the gain" {
 
 test "a half step by an animal that seldom crosses doesn't look like weight loss" {
   with_platforms((north, _) => {
-    north.send(growing("A", 300.0, 0.0, 14, 12) + growing("A", 250.0, 0.0, 0, 0))
+    north.send(daily("A", -14, -12, 300.0, hour: 8) + daily("A", 0, 0, 250.0, hour: 8))
     expect manager().get("/gain?days=10").json_at("herd.kg_per_day") == "null"
   })
 }
 
 test "a paddock isn't credited with weight that was gained in another" {
   with_platforms((north, south) => {
-    north.send(growing("A", 300.0, 2.0, 13, 10))
+    north.send(daily("A", -13, -10, 300.0, 2.0, hour: 8))
     move(["A"], "south", ago(24h * 10))
-    south.send(growing("A", 306.0, 0.0, 9, 0))
+    south.send(daily("A", -9, 0, 306.0, hour: 8))
 
     report = manager().get("/gain")
     expect report.int_at("paddocks.0.head") == 0
@@ -67,8 +67,8 @@ test "a paddock isn't credited with weight that was gained in another" {
 test "case 7: 12.4 kg in 7.6 days is 1.63 kg a day" {
   with_watched_paddocks((north, _) => {
     move(["A"], "north", on_day(-30))
-    north.send(at_noon("A", -14, -8, 306.0, 1.0) + at_noon("A", -7, -7, 325.0))
-    north.send(at_noon("A", -4, -4, 328.0) + at_noon("A", -3, -1, 317.0, 1.0))
+    north.send(daily("A", -14, -8, 306.0, 1.0) + daily("A", -7, -7, 325.0))
+    north.send(daily("A", -4, -4, 328.0) + daily("A", -3, -1, 317.0, 1.0))
     expect column(worker().get("/animals/A/curve"), "days", "readings.0.verdict")
       == List.filled(12, "accepted")
 
@@ -82,7 +82,7 @@ test "a mean weight is rounded once, and an exact half goes to the even digit" {
   // The later mean is 300.05 kg, or a seventh of a gram over that.
   (extra, expected) = each((0, "300.0"), (1, "300.1"))
   with_watched_paddocks((north, _) => {
-    north.send(at_noon("A", -20, -2, 300.0))
+    north.send(daily("A", -20, -2, 300.0))
 
     // The last day's weight is 300.350 kg, or 300.351.
     north.send(List.filled_by(100, minute => TestCrossing {
@@ -97,7 +97,7 @@ test "a mean weight is rounded once, and an exact half goes to the even digit" {
 
 test "periods at the ends of the calendar are answered or refused" {
   with_platforms((north, _) => {
-    north.send(growing("A", 300.0, 1.0, 13, 0))
+    north.send(daily("A", -13, 0, 300.0, 1.0, hour: 8))
     expect manager().get("/gain?to=9999-12-31").int_at("herd.head") == 0
     expect manager().get("/gain?to=0000-01-01").status() == 400
     expect manager().get("/gain?days=0").status() == 400

@@ -6,8 +6,8 @@ import random
 import time
 import server/scenarios { Reply }
 import ./scenes {
-  add_paddock, add_platform, ago, manager, move, move_mob, sell, TestCrossing, TestPlatform,
-  with_settings, worker,
+  add_paddock, add_platform, ago, date_of, manager, move, move_mob, on_day, sell, TestCrossing,
+  TestPlatform, with_settings, worker,
 }
 import ./units { Kg, KgPerDay }
 
@@ -64,10 +64,10 @@ fn send(post: Post, platforms: [TestPlatform]) {
   }
 }
 
-// The month's days count from 0, which is 2027-01-29 on the station.
-fn midnight(day: Int, offset: Duration) -> Moment { ago(9h + 24h * (31 - day)) - offset }
+// The month's own days count from 0, and it begins on this day of the scene.
+const began = -31
 
-fn date_of(day: Int) -> Text { time.format(midnight(day, 0s)).first_bytes(10) }
+fn midnight(day: Int, offset: Duration) -> Moment { on_day(began + day, 0) - offset }
 
 fn trade_or_move(edit herd: List<Beast>, edit posts: List<Post>, at: Moment, edit rng: random.Rng) {
   (chosen, to) = (rng.below(head), rng.below(paddocks.size))
@@ -164,9 +164,9 @@ const parts = 232_792_560
 fn period_mean(weighings: [Weighing], first: Int, length: Int) -> (Int, Int)? {
   var grams = 0, day_numbers = 0, days_weighed = 0
   for day in first..first + length {
-    on_day = weighings.filter(weighing => weighing.day == day)
-    if on_day.is_empty() { continue }
-    grams += on_day.sum(weighing => weighing.grams) / on_day.size
+    of_day = weighings.filter(weighing => weighing.day == day)
+    if of_day.is_empty() { continue }
+    grams += of_day.sum(weighing => weighing.grams) / of_day.size
     day_numbers += day
     days_weighed += 1
   }
@@ -214,7 +214,7 @@ test "gain is that of a plain model, whatever is bought, sold or moved, in any t
     herd = play(15m * zone, edit rng).map(usable)
     for length in [1, 2, 7, 1 + rng.below(20)] {
       split = 1 + rng.below(days - 1)
-      reply = manager().get("/gain?days={length}&to={date_of(split + length - 1)}")
+      reply = manager().get("/gain?days={length}&to={date_of(began + split + length - 1)}")
       expect_gain(reply, "herd", herd, split, length)
       stays = herd.flat_map(weighings => weighings.group_by(weighing => weighing.stay).values())
       for paddock in 0..paddocks.size {
@@ -235,7 +235,7 @@ test "trading and moving cattle never looks like a loss, or like gain where none
     _ = play(15m * zone, edit rng)
     for split in 1..days {
       length = 1 + rng.below(14)
-      reply = manager().get("/gain?days={length}&to={date_of(split + length - 1)}")
+      reply = manager().get("/gain?days={length}&to={date_of(began + split + length - 1)}")
       expect reply.json_at("paddocks.2.kg_per_day") is "0.00" | "null"
       for path in ["herd", "paddocks.0", "paddocks.1"] {
         expect not reply.json_at("{path}.kg_per_day").starts_with("-")
@@ -246,8 +246,8 @@ test "trading and moving cattle never looks like a loss, or like gain where none
 
 // The slope of the least-squares line through the days' weights, in kg a day.
 fn slope_of(by_day: Map<Int, List<Weighing>>) -> F64 {
-  points = by_day.map((day, on_day) => {
-    (F64(day), F64(on_day.sum(weighing => weighing.grams)) / F64(1_000 * on_day.size))
+  points = by_day.map((day, of_day) => {
+    (F64(day), F64(of_day.sum(weighing => weighing.grams)) / F64(1_000 * of_day.size))
   })
 
   middle = points.sum(((day, _)) => day) / F64(points.size)
@@ -275,7 +275,7 @@ test "a sale date's line goes through just the weights from when the animal was 
 
       // The line's slope is in whole grams a day, and it's shown in tens of grams.
       expect (shown.at("kg_per_day").float() - slope_of(by_day)).abs() <= 0.0065
-      expect shown.at("weighed_on").text() == date_of(last)
+      expect shown.at("weighed_on").text() == date_of(began + last)
     }
   })
 }

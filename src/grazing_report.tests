@@ -4,8 +4,8 @@ import tasks
 import server/scenarios { Reply, wait }
 import ./roll { animals_per_read }
 import ./scenes {
-  add_paddock, add_platform_since, ago, column, december, manager, move, move_mob, sell,
-  TestCrossing, TestPlatform, undo, undo_discard, with_settings, worker,
+  add_paddock, add_platform_since, ago, column, daily, date_of, manager, move, move_mob, on_day,
+  sell, TestCrossing, TestPlatform, undo, undo_discard, with_settings, worker,
 }
 
 with scenarios
@@ -16,47 +16,41 @@ fn with_station(settings: [Str], scene: fn(Platforms)) {
   with_settings(settings, () => {
     platforms = ["north", "south", "east"].map(name => {
       add_paddock(name)
-      add_platform_since(name, december(1, 0))
+      add_platform_since(name, on_day(-90, 0))
     })
 
     scene(Platforms { north: platforms[0], south: platforms[1] })
   })
 }
 
-// Crossings at 06:00 on each day from `first` to `last`.
-fn daily(tag: Str, first: Int, last: Int, start_kg: F64, kg_per_day: F64) -> List<TestCrossing> {
-  List.filled_by(last - first + 1, day => {
-    TestCrossing { tag, at: december(first + day, 6), kg: start_kg + kg_per_day * F64(day) }
-  })
-}
-
 // Case 1, and what the other cases change in it.
 data Rotation {
-  moved_south: Moment = december(11, 0),
-  a_on_4th: F64 = 303.0,
-  light_on_11th: F64 = 0.0,
+  moved_south: Moment = on_day(-80, 0),
+  fourth_kg_of_a: F64 = 303.0,
+  kg_lost_at_muster: F64 = 0.0,
 }
 
 // Returns the reply to the sale.
 fn Rotation.post(self, platforms: Platforms) -> Reply {
-  move(["A", "B"], "north", december(1, 0))
+  move(["A", "B"], "north", on_day(-90, 0))
   expect move_mob("north", "south", @moved_south).status() == 201
-  expect move_mob("south", "north", december(21, 0)).status() == 201
+  expect move_mob("south", "north", on_day(-70, 0)).status() == 201
   for (tag, kg) in [("A", 300.0), ("B", 400.0)] {
-    var in_north = daily(tag, 1, 10, kg, 1.0) + daily(tag, 21, 25, kg + 16.0, 2.0)
-    var in_south = daily(tag, 11, 20, kg + 9.5, 0.5)
-    if tag == "A" { in_north[3].kg = @a_on_4th }
-    in_south[0].kg -= @light_on_11th
+    var in_north =
+      daily(tag, -90, -81, kg, 1.0, hour: 6) + daily(tag, -70, -66, kg + 16.0, 2.0, hour: 6)
+    var in_south = daily(tag, -80, -71, kg + 9.5, 0.5, hour: 6)
+    if tag == "A" { in_north[3].kg = @fourth_kg_of_a }
+    in_south[0].kg -= @kg_lost_at_muster
     platforms.north.send(in_north)
     platforms.south.send(in_south)
   }
 
-  sale = json.object().put("from", "north").put("left", "sold").put("at", december(26, 0))
+  sale = json.object().put("from", "north").put("left", "sold").put("at", on_day(-65, 0))
   worker().post("/moves", sale.finish())
 }
 
-fn ask(first: Int = 1, last: Int = 31, more: Str = "") -> Reply {
-  manager().get("/grazings?from=2026-12-{first.zero_pad(2)}&to=2026-12-{last.zero_pad(2)}{more}")
+fn ask(first: Int = -90, last: Int = -60, more: Str = "") -> Reply {
+  manager().get("/grazings?from={date_of(first)}&to={date_of(last)}{more}")
 }
 
 // These are in order of name.
@@ -64,9 +58,14 @@ const east = "paddocks.0"
 const north = "paddocks.1"
 const south = "paddocks.2"
 
-// A time at midnight in December is shortened to its day.
+// A time at midnight is shortened to its day's number.
 fn day_at(reply: Reply, path: Str) -> Text {
-  reply.json_at(path).replace(`"`, "").trim_prefix("2026-12-").trim_suffix("T00:00:00.000Z")
+  shown = reply.json_at(path).replace(`"`, "")
+  for day in -90..=0 {
+    if shown == "{on_day(day, 0)}" { return "{day}" }
+  }
+
+  shown
 }
 
 // Each grazing's `start`, `end` and `rest_days`.
@@ -90,11 +89,11 @@ test "case 1: a mob is rotated and then sold" {
   with_station([], platforms => {
     _ = Rotation {}.post(platforms)
     reply = ask()
-    expect reply.text_at("from") == "2026-12-01" and reply.text_at("to") == "2026-12-31"
+    expect reply.text_at("from") == date_of(-90) and reply.text_at("to") == date_of(-60)
     expect column(reply, "paddocks", "paddock") == ["east", "north", "south"]
     expect times(reply, east).is_empty()
-    expect times(reply, north) == ["01 to 11, rest null", "21 to 26, rest 10.0"]
-    expect times(reply, south) == ["11 to 21, rest null"]
+    expect times(reply, north) == ["-90 to -80, rest null", "-70 to -65, rest 10.0"]
+    expect times(reply, south) == ["-80 to -70, rest null"]
     expect figures(reply, east) == "0, 0.0, 0, null"
     expect figures(reply, north) == "2, 30.0, 2, 1.29"
     expect figures(reply, "{north}.grazings.0") == "2, 20.0, 2, 1.00"
@@ -106,11 +105,11 @@ test "case 1: a mob is rotated and then sold" {
 
 test "case 2: a spoiled weight, a sale and an animal that never crosses change no gain" {
   with_station([], platforms => {
-    _ = Rotation { a_on_4th: 700.0 }.post(platforms)
-    move(["C"], "north", december(1, 0))
-    platforms.north.send(daily("C", 1, 5, 500.0, 1.0))
-    sell(["C"], december(6, 0))
-    move(["D"], "north", december(8, 0))
+    _ = Rotation { fourth_kg_of_a: 700.0 }.post(platforms)
+    move(["C"], "north", on_day(-90, 0))
+    platforms.north.send(daily("C", -90, -86, 500.0, 1.0))
+    sell(["C"], on_day(-85, 0))
+    move(["D"], "north", on_day(-83, 0))
     expect figures(ask(), "{north}.grazings.0") == "4, 28.0, 3, 1.00"
     expect figures(ask(), south) == "3, 30.0, 2, 0.50"
   })
@@ -118,8 +117,8 @@ test "case 2: a spoiled weight, a sale and an animal that never crosses change n
 
 test "case 3: weights from the first 24 hours aren't used" {
   with_station([], platforms => {
-    _ = Rotation { light_on_11th: 10.0 }.post(platforms)
-    curve = worker().get("/animals/A/curve?from=2026-12-11&to=2026-12-11")
+    _ = Rotation { kg_lost_at_muster: 10.0 }.post(platforms)
+    curve = worker().get("/animals/A/curve?from={date_of(-80)}&to={date_of(-80)}")
     expect curve.json_at("days.0.kg") == "299.5"
     expect figures(ask(), south) == "2, 20.0, 2, 0.50"
   })
@@ -127,16 +126,16 @@ test "case 3: weights from the first 24 hours aren't used" {
 
 test "case 3: a weight at exactly 24 hours is" {
   with_station([], platforms => {
-    _ = Rotation { light_on_11th: 10.0, moved_south: december(10, 6) }.post(platforms)
+    _ = Rotation { kg_lost_at_muster: 10.0, moved_south: on_day(-81, 6) }.post(platforms)
     expect figures(ask(), south) == "2, 21.5, 2, 0.90"
   })
 }
 
-// A is in north from the 1st to the 11th, and is 6 kg heavier after the 6th.
+// A is in north from day -90 to day -80, and is 6 kg heavier after day -85.
 fn jump_in_weight(platforms: Platforms) {
-  move(["A"], "north", december(1, 0))
-  sell(["A"], december(11, 0))
-  platforms.north.send(daily("A", 1, 5, 300.0, 0.0) + daily("A", 7, 10, 306.0, 0.0))
+  move(["A"], "north", on_day(-90, 0))
+  sell(["A"], on_day(-80, 0))
+  platforms.north.send(daily("A", -90, -86) + daily("A", -84, -81, 306.0))
 }
 
 test "case 4: a crossing in another paddock cuts a spell, even with no weight" {
@@ -144,7 +143,7 @@ test "case 4: a crossing in another paddock cuts a spell, even with no weight" {
     jump_in_weight(platforms)
     expect figures(ask(), north) == "1, 10.0, 1, 1.20"
 
-    at = `"2026-12-06T06:00:00Z"`
+    at = json.encode(on_day(-85))
     report = `{"from":AT,"to":AT,"crossings":[{"tag":"A","at":AT,"kg":"ERR"}]}`.replace("AT", at)
     expect platforms.south.client.post("/reports", report).status() == 200
     expect figures(ask(), north) == "1, 10.0, 1, 0.00" and times(ask(), south).is_empty()
@@ -155,7 +154,7 @@ test "no weight is used from the very time of a crossing in another paddock" {
   with_station([], platforms => {
     jump_in_weight(platforms)
     for platform in [platforms.north, platforms.south] {
-      platform.send(daily("A", 6, 6, 303.0, 0.0))
+      platform.send(daily("A", -85, -85, 303.0))
     }
 
     expect figures(ask(), north) == "1, 10.0, 1, 0.00"
@@ -165,7 +164,7 @@ test "no weight is used from the very time of a crossing in another paddock" {
 test "a crossing on the paddock's other platform cuts nothing" {
   with_station([], platforms => {
     jump_in_weight(platforms)
-    add_platform_since("north", december(1, 0)).send(daily("A", 6, 6, 303.0, 0.0))
+    add_platform_since("north", on_day(-90, 0)).send(daily("A", -85, -85, 303.0))
     expect figures(ask(), north) == "1, 10.0, 1, 1.20"
   })
 }
@@ -173,55 +172,55 @@ test "a crossing on the paddock's other platform cuts nothing" {
 test "a gain never spans a move out, however short" {
   with_station([], platforms => {
     jump_in_weight(platforms)
-    move(["B"], "north", december(1, 0))  // so that the grazing goes on
-    move(["A"], "south", december(6, 0))
-    move(["A"], "north", december(6, 0) + 1s)
-    expect figures(ask(1, 10), "{north}.grazings.0") == "2, 20.0, 1, 0.00"
+    move(["B"], "north", on_day(-90, 0))  // so that the grazing goes on
+    move(["A"], "south", on_day(-85, 0))
+    move(["A"], "north", on_day(-85, 0) + 1s)
+    expect figures(ask(-90, -81), "{north}.grazings.0") == "2, 20.0, 1, 0.00"
   })
 }
 
 test "halves of three days aren't rounded, and an exact half goes to the even digit" {
   with_station([], platforms => {
-    move(["A"], "north", december(1, 0))
+    move(["A"], "north", on_day(-90, 0))
 
     // The halves are 16 / 3 days and 2 / 3 kg apart, which is 0.125 kg a day.
-    crossings = daily("A", 2, 4, 300.0, 0.0) + daily("A", 7, 8, 300.0, 0.0)
-    platforms.north.send(crossings + daily("A", 10, 10, 302.0, 0.0))
+    crossings = daily("A", -89, -87) + daily("A", -84, -83)
+    platforms.north.send(crossings + daily("A", -81, -81, 302.0))
     expect ask().json_at("{north}.kg_per_day") == "0.12"
   })
 }
 
 test "nor are halves of 17 days rounded" {
   with_station([], platforms => {
-    move(["A"], "north", december(1, 0))
+    move(["A"], "north", on_day(-90, 0))
 
     // The halves are 292 / 17 days and 36.5 / 17 kg apart, which is 0.125 kg a day.
-    crossings = daily("A", 2, 18, 300.0, 0.0) + daily("A", 19, 34, 302.0, 0.0)
-    platforms.north.send(crossings + daily("A", 38, 38, 304.5, 0.0))
-    expect manager().get("/grazings?from=2026-12-01").json_at("{north}.kg_per_day") == "0.12"
+    crossings = daily("A", -89, -73) + daily("A", -72, -57, 302.0)
+    platforms.north.send(crossings + daily("A", -53, -53, 304.5))
+    expect manager().get("/grazings?from={date_of(-90)}").json_at("{north}.kg_per_day") == "0.12"
   })
 }
 
 test "a spell may have a weight on every one of the most days that can be asked for" {
   with_station([], platforms => {
-    platforms.north.send(scenes.growing("A", 200.0, 0.5, max_days + 5, 0))
-    expect manager().get("/grazings?from=2026-03-01").json_at("{north}.kg_per_day") == "0.50"
+    platforms.north.send(daily("A", -(max_days + 5), 0, 200.0, 0.5, hour: 8))
+    expect manager().get("/grazings?from={date_of(-365)}").json_at("{north}.kg_per_day") == "0.50"
   })
 }
 
 test "case 5: a grazing keeps its true times, whatever the dates" {
   with_station([], platforms => {
     _ = Rotation {}.post(platforms)
-    across_the_move = ask(8, 12)
-    expect times(across_the_move, north) == ["01 to 11, rest null"]
+    across_the_move = ask(-83, -79)
+    expect times(across_the_move, north) == ["-90 to -80, rest null"]
     expect figures(across_the_move, "{north}.grazings.0") == "2, 6.0, 2, 1.00"
     expect figures(across_the_move, south) == "2, 4.0, 0, null"
 
-    expect times(ask(11, 20), north).is_empty()
+    expect times(ask(-80, -71), north).is_empty()
 
-    picked = ask(22, 31, "&paddock=north")
+    picked = ask(-69, -60, "&paddock=north")
     expect column(picked, "paddocks", "paddock") == ["north"]
-    expect times(picked, "paddocks.0") == ["21 to 26, rest 10.0"]
+    expect times(picked, "paddocks.0") == ["-70 to -65, rest 10.0"]
     expect figures(picked, "paddocks.0.grazings.0") == "2, 8.0, 2, 2.00"
   })
 }
@@ -229,7 +228,7 @@ test "case 5: a grazing keeps its true times, whatever the dates" {
 test "case 5: the dates are the station's" {
   with_station(["UTC_OFFSET_MINUTES=600"], platforms => {
     _ = Rotation {}.post(platforms)
-    reply = ask(8, 12)
+    reply = ask(-83, -79)
     expect reply.json_at("{north}.head_days") == "6.8"
     expect reply.json_at("{south}.head_days") == "3.2"
   })
@@ -239,16 +238,16 @@ test "case 6: late and undone moves correct the grazings" {
   with_station([], platforms => {
     sale = Rotation {}.post(platforms)
     before = ask().body
-    late = json.object().put("tags", ["E"]).put("to", "north").put("at", december(11, 0))
+    late = json.object().put("tags", ["E"]).put("to", "north").put("at", on_day(-80, 0))
     moved = worker().post("/moves", late.finish())
-    expect times(ask(), north) == ["01 to 26, rest null"]
+    expect times(ask(), north) == ["-90 to -65, rest null"]
     expect figures(ask(), "{north}.grazings.0") == "3, 45.0, 2, 1.29"
 
     undo(moved)
     expect ask().body == before
 
     undo(sale)
-    expect times(ask(), north) == ["01 to 11, rest null", "21 to null, rest 10.0"]
+    expect times(ask(), north) == ["-90 to -80, rest null", "-70 to null, rest 10.0"]
     expect figures(ask(), "{north}.grazings.1") == "2, 22.0, 2, 2.00"
   })
 }
@@ -256,10 +255,10 @@ test "case 6: late and undone moves correct the grazings" {
 // Some head are in north for four days. Half gain 1.5 kg a day, and the rest 0.5.
 fn graze_unevenly(platforms: Platforms, head: Int) {
   tags = List.filled_by(head, number => "T{number}")
-  move(tags, "north", december(1, 0))
-  sell(tags, december(5, 0))
+  move(tags, "north", on_day(-90, 0))
+  sell(tags, on_day(-86, 0))
   for number, tag in tags {
-    platforms.north.send(daily(tag, 2, 4, 300.0, if number % 2 == 0 { 1.5 } else { 0.5 }))
+    platforms.north.send(daily(tag, -89, -87, 300.0, if number % 2 == 0 { 1.5 } else { 0.5 }))
   }
 }
 
@@ -276,9 +275,9 @@ test "a margin counts spells and not animals, and a paddock's comes from all its
   with_station([], platforms => {
     graze_unevenly(platforms, 5)
     tags = List.filled_by(5, number => "T{number}")
-    move(tags, "north", december(6, 0))
-    for tag in tags { platforms.north.send(daily(tag, 7, 8, 303.0, 0.0)) }
-    reply = ask(1, 10)
+    move(tags, "north", on_day(-85, 0))
+    for tag in tags { platforms.north.send(daily(tag, -84, -83, 303.0)) }
+    reply = ask(-90, -81)
     expect figures(reply, "{north}.grazings.0") == "5, 20.0, 5, 1.10"
     expect figures(reply, "{north}.grazings.1") == "5, 25.0, 5, 0.00"
     expect figures(reply, north, margin: "0.43") == "5, 45.0, 5, 0.73"
@@ -289,7 +288,7 @@ test "case 8: who may ask, and for which dates and paddocks" {
   with_station([], platforms => {
     expect worker().get("/grazings").status() == 403
     expect platforms.north.client.get("/grazings").status() == 401
-    expect ask(2, 1).status() == 400
+    expect ask(-89, -90).status() == 400
     expect manager().get("/grazings?from=2025-12-30&to=2026-12-31").status() == 400
     expect manager().get("/grazings?from=2025-12-31&to=2026-12-31").status() == 200
     unknown = ask(more: "&paddock=west")
@@ -300,7 +299,7 @@ test "case 8: who may ask, and for which dates and paddocks" {
 
 test "the dates end on the station's today, and may be at the ends of the calendar" {
   with_station(["UTC_OFFSET_MINUTES=-600"], _ => {
-    move(["A"], "north", december(1, 0))
+    move(["A"], "north", on_day(-90, 0))
     expect manager().get("/grazings").text_at("to") == "2027-02-28"
     expect manager().get("/grazings?from=2027-02-01").text_at("to") == "2027-02-28"
     expect manager().get("/grazings?from=2027-03-01").status() == 400
@@ -312,13 +311,14 @@ test "the dates end on the station's today, and may be at the ends of the calend
 
 test "one mob leaving as another arrives is no break, but a second later is" {
   with_station([], _ => {
-    move(["A"], "north", december(1, 0))
-    move(["B"], "north", december(3, 0))
-    move(["A"], "south", december(3, 0))
-    sell(["B"], december(5, 0))
-    move(["A"], "north", december(5, 0) + 1s)
-    reply = ask(1, 6)
-    expect times(reply, north) == ["01 to 05, rest null", "05T00:00:01.000Z to null, rest 0.0"]
+    move(["A"], "north", on_day(-90, 0))
+    move(["B"], "north", on_day(-88, 0))
+    move(["A"], "south", on_day(-88, 0))
+    sell(["B"], on_day(-86, 0))
+    move(["A"], "north", on_day(-86, 0) + 1s)
+    reply = ask(-90, -85)
+    expect times(reply, north)
+      == ["-90 to -86, rest null", "{on_day(-86, 0) + 1s} to null, rest 0.0"]
     expect figures(reply, "{north}.grazings.0") == "2, 4.0, 0, null"
       and figures(reply, north) == "2, 6.0, 0, null"
   })
@@ -344,28 +344,28 @@ test "a weight that's a few minutes ahead counts from its time" {
 
 test "a move that's a few minutes ahead counts from its time" {
   with_station([], _ => {
-    move(["A"], "north", december(1, 0))
+    move(["A"], "north", on_day(-90, 0))
     move(["A"], "south", ago(-4m))
     early = manager().get("/grazings")
-    expect times(early, north) == ["01 to null, rest null"] and times(early, south).is_empty()
+    expect times(early, north) == ["-90 to null, rest null"] and times(early, south).is_empty()
 
     wait(5m)
     later = manager().get("/grazings")
-    expect times(later, north) == ["01 to 2027-03-01T09:04:00.000Z, rest null"]
-    expect times(later, south) == ["2027-03-01T09:04:00.000Z to null, rest null"]
+    expect times(later, north) == ["-90 to {ago(-4m)}, rest null"]
+    expect times(later, south) == ["{ago(-4m)} to null, rest null"]
   })
 }
 
 test "a reply goes by the books at one moment, while moves and reports come in" {
   with_station([], platforms => {
     tags = List.filled_by(2 * animals_per_read + 1, number => "T{number}")
-    move(tags, "north", december(1, 0))
-    platforms.north.send(tags.flat_map(tag => daily(tag, 2, 4, 300.0, 1.0)))
+    move(tags, "north", on_day(-90, 0))
+    platforms.north.send(tags.flat_map(tag => daily(tag, -89, -87, 300.0, 1.0)))
     simulate(only: [], () => {
       (reply, moved, _) = tasks.all(
-        () => ask(1, 10),
-        () => move_mob("north", "south", december(6, 0)),
-        () => platforms.north.send(tags.flat_map(tag => daily(tag, 5, 5, 303.0, 1.0))),
+        () => ask(-90, -81),
+        () => move_mob("north", "south", on_day(-85, 0)),
+        () => platforms.north.send(tags.flat_map(tag => daily(tag, -86, -86, 303.0, 1.0))),
       )
 
       expect moved.int_at("head") == 101
@@ -381,13 +381,13 @@ test "a discard that's posted or undone during a reply applies to all of the her
   is_undone = each(false, true)
   with_station([], platforms => {
     tags = List.filled_by(2 * animals_per_read + 1, number => "T{number}")
-    move(tags, "north", december(1, 0))
-    platforms.north.send(tags.flat_map(tag => daily(tag, 2, 4, 300.0, 1.0)))
-    (from, to) = (december(1, 0), december(5, 0))
+    move(tags, "north", on_day(-90, 0))
+    platforms.north.send(tags.flat_map(tag => daily(tag, -89, -87, 300.0, 1.0)))
+    (from, to) = (on_day(-90, 0), on_day(-86, 0))
     earlier = if is_undone { some(platforms.north.discard(from, to)) } else { none }
     simulate(only: [], () => {
       (reply, changed) = tasks.all(
-        () => ask(1, 10),
+        () => ask(-90, -81),
         () => if earlier is some(posted) {
           undo_discard(posted)
         } else {

@@ -5,8 +5,8 @@ import random
 import time
 import server/scenarios { Reply }
 import ./scenes {
-  add_paddock, add_platform, ago, manager, move, move_mob, sell, TestCrossing, with_settings,
-  worker,
+  add_paddock, add_platform, ago, date_of, manager, move, move_mob, on_day, sell, TestCrossing,
+  with_settings, worker,
 }
 
 with scenarios
@@ -23,13 +23,11 @@ const steps = days * steps_per_day
 
 type QuarterHours = Int where -48 <= it <= 56
 
-// Step 0 is the start of 2027-01-29 on the station.
-fn time_of(step: Int, offset: Duration) -> Moment {
-  ago(9h + 24h * 31) - offset + 24h / steps_per_day * step
-}
+// The month's own days and steps count from 0, and it begins on this day of the scene.
+const began = -31
 
-fn date_of(day: Int) -> Text {
-  time.format(time_of(day * steps_per_day, 0s)).first_bytes(10)
+fn time_of(step: Int, offset: Duration) -> Moment {
+  on_day(began, 0) - offset + 24h / steps_per_day * step
 }
 
 // One animal's step. `kg` is what its own paddock's platform sent, and `strayed` says that it
@@ -193,7 +191,7 @@ fn expect_figures(reply: Reply, path: Str, herd: [List<Step>], paddock: Int, fro
 }
 
 fn ask(first: Int, last: Int) -> Reply {
-  manager().get("/grazings?from={date_of(first)}&to={date_of(last)}")
+  manager().get("/grazings?from={date_of(began + first)}&to={date_of(began + last)}")
 }
 
 test "grazings and their figures are those of a plain model" (zone: QuarterHours, seed: u32) {

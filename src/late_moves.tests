@@ -3,39 +3,34 @@ import json
 import tasks
 import server/scenarios { Reply }
 import ./scenes {
-  add_paddock, add_platform_since, ago, column, december, manager, move, move_mob, sell,
-  TestCrossing, TestPlatform, undo, with_server, worker,
+  add_paddock, add_platform_since, ago, column, daily, date_of, manager, move, move_mob, on_day,
+  sell, TestCrossing, TestPlatform, undo, with_server, worker,
 }
 
 with scenarios
 
-const today = 91
-const drafted = december(20, 8)
-const mustered = december(20, 10)
+const drafted = on_day(-71, 8)
+const mustered = on_day(-71, 10)
 
 data Platforms { north: TestPlatform, south: TestPlatform, east: TestPlatform }
 
 fn watched_paddock(name: Str) -> TestPlatform {
   add_paddock(name)
-  platform = add_platform_since(name, december(1, 0))
-  expect platform.report(december(1, 0), ago(0s), []).status() == 200
+  platform = add_platform_since(name, on_day(-90, 0))
+  expect platform.report(on_day(-90, 0), ago(0s), []).status() == 200
   platform
 }
 
-fn weigh_daily(platform: TestPlatform, tags: [Text], first: Int, last: Int) {
-  platform.send(tags.flat_map(tag => List.filled_by(last - first + 1, index => {
-    TestCrossing { tag, at: december(first + index, 6), kg: F64(300 + first + index) }
-  })))
-}
-
-// A, B and C were weighed in north from 1 to 20 December.
+// A, B and C were weighed in north from day -90 to day -71.
 fn with_station(scene: fn(Platforms)) {
   with_server(() => {
     north = watched_paddock("north")
-    weigh_daily(north, ["A", "B", "C"], 1, 20)
+    north.send(["A", "B", "C"].flat_map(tag => daily(tag, -90, -71, 301.0, 1.0, hour: 6)))
     scene(Platforms { north, south: watched_paddock("south"), east: watched_paddock("east") })
   })
 }
+
+fn since_the_muster(tag: Str) -> List<TestCrossing> { daily(tag, -70, 0, 321.0, 1.0, hour: 6) }
 
 fn move_the_mob() -> Reply { move_mob("north", "south", mustered) }
 
@@ -59,7 +54,7 @@ test "a sale that's posted after the mob's move takes the animal off every list"
     expect move_the_mob().int_at("head") == 3
     sale = sell_a(drafted)
     expect sale.int_at("head") == 1
-    weigh_daily(platforms.south, ["B", "C"], 21, today)
+    for tag in ["B", "C"] { platforms.south.send(since_the_muster(tag)) }
     expect tags_at("/animals") == ["B", "C"] and tags_in("south") == ["B", "C"]
     expect has_left("A") and moves_of("A") == [sale.text_at("id")]
     expect tags_at("/overdue", "overdue").is_empty() and tags_at("/overdue", "unknown").is_empty()
@@ -73,7 +68,7 @@ test "undoing a sale gives the animal to the mob's move" {
     early_sale = if is_sale_first { some(sell_a(drafted)) } else { none }
     moved = move_the_mob()
     sale = early_sale else sell_a(drafted)
-    weigh_daily(platforms.south, ["B", "C"], 21, today)
+    for tag in ["B", "C"] { platforms.south.send(since_the_muster(tag)) }
     undo(sale)
     expect tags_in("south") == ["A", "B", "C"] and moves_of("A") == [moved.text_at("id")]
     expect tags_at("/overdue", "overdue") == ["A"]
@@ -84,10 +79,10 @@ test "a draft that's posted after the mob's move stays in its own paddock, which
   with_station(platforms => {
     _ = move_the_mob()
     move(["A"], "east", drafted)
-    weigh_daily(platforms.east, ["A"], 21, today)
-    weigh_daily(platforms.south, ["B", "C"], 21, today)
+    platforms.east.send(since_the_muster("A"))
+    for tag in ["B", "C"] { platforms.south.send(since_the_muster(tag)) }
     expect tags_in("east") == ["A"] and moves_of("A").size == 1
-    gain = manager().get("/gain?days=2&to=2026-12-24")
+    gain = manager().get("/gain?days=2&to={date_of(-67)}")
     expect column(gain, "paddocks", "paddock") == ["east", "north", "south"]
     expect [0, 1, 2].map(index => gain.int_at("paddocks.{index}.head")) == [1, 0, 2]
     expect gain.int_at("herd.head") == 3
@@ -97,7 +92,7 @@ test "a draft that's posted after the mob's move stays in its own paddock, which
 test "an animal that's put into the paddock late goes with each of the mob's moves" {
   with_station(_ => {
     _ = move_the_mob()
-    _ = move_mob("south", "east", december(22, 10))
+    _ = move_mob("south", "east", on_day(-69, 10))
     move(["D"], "north", drafted)
     expect tags_in("east") == ["A", "B", "C", "D"]
     expect ["A", "B", "C", "D"].map(tag => moves_of(tag).size) == [2, 2, 2, 3]
@@ -107,10 +102,10 @@ test "an animal that's put into the paddock late goes with each of the mob's mov
 test "an animal whose first crossing arrives late goes with the mob, until an earlier one does" {
   with_station(platforms => {
     moved = move_the_mob()
-    weigh_daily(platforms.north, ["E"], 19, 19)
+    platforms.north.send(daily("E", -72, -72))
     expect tags_in("south").has("E") and moves_of("E") == [moved.text_at("id")]
     expect worker().get("/animals/E").text_at("moves.0.by") == "will"
-    weigh_daily(platforms.east, ["E"], 18, 18)
+    platforms.east.send(daily("E", -73, -73))
     expect tags_in("east") == ["E"] and moves_of("E").is_empty()
   })
 }
@@ -173,7 +168,7 @@ test "the mob's move, a sale and a backlog that arrive at once give the same boo
       _ = tasks.map_index(3, task => match task {
         0 => expect move_the_mob().status() == 201
         1 => sell(["A"], drafted)
-        else => weigh_daily(platforms.north, ["E"], 19, 19)
+        else => platforms.north.send(daily("E", -72, -72))
       })
     })
 

@@ -1,27 +1,24 @@
 // Animals that a muster may have left behind.
 import server/scenarios { day, wait }
 import ./scenes {
-  add_paddock, add_platform_since, ago, column, manager, move, move_mob, TestCrossing, TestPlatform,
+  add_paddock, add_platform_since, column, daily, manager, move, move_mob, on_day, TestPlatform,
   with_server, worker,
 }
 
 with scenarios
 
-// An hour of a day in a month that runs on past its 31st. The scene begins at the first muster.
-fn on(date: Int, hour: Int) -> Moment { ago(24h * (20 - date) + 1h * (10 - hour)) }
-
-const mustered = on(20, 10)
-const now = on(38, 10)
+// The scene begins at the first muster.
+const mustered = on_day(0, 9)
+const now = on_day(18, 9)
 
 fn paddock_with_platform(name: Str) -> TestPlatform {
   add_paddock(name)
-  add_platform_since(name, on(1, 0))
+  add_platform_since(name, on_day(-19, 0))
 }
 
 // Those animals cross at 06:00 on each day of the span.
 fn watch(platform: TestPlatform, from: Moment, to: Moment, tags: [Text] = []) {
-  times = List.filled_by(38, days => on(1 + days, 6)).filter(at => from <= at <= to)
-  crossings = tags.flat_map(tag => times.map(at => TestCrossing { tag, at, kg: 300.0 }))
+  crossings = tags.flat_map(tag => daily(tag, -19, 18, hour: 6)).filter(one => from <= one.at <= to)
   expect platform.report(from, to, crossings).status() == 200
 }
 
@@ -41,7 +38,7 @@ data Platforms { north: TestPlatform, south: TestPlatform, east: TestPlatform }
 // A and B drank in north until the muster, and no platform has reported on the time since.
 fn before_muster() -> Platforms {
   north = paddock_with_platform("north")
-  watch(north, on(1, 0), mustered, ["A", "B"])
+  watch(north, on_day(-19, 0), mustered, ["A", "B"])
   Platforms { north, south: paddock_with_platform("south"), east: paddock_with_platform("east") }
 }
 
@@ -70,7 +67,7 @@ test "an animal that may have been left behind is unknown until that platform's 
 test "a sighting anywhere rules out the paddock that the mob left" {
   with_mob_in_south(platforms => {
     watch(platforms.east, mustered, now)
-    watch(each(platforms.south, platforms.east), on(21, 6), on(21, 6), ["A"])
+    watch(each(platforms.south, platforms.east), on_day(1, 6), on_day(1, 6), ["A"])
     expect listing() == "overdue in south"
   })
 }
@@ -82,10 +79,10 @@ test "so does a move that lists its tag, in place of the mob's or after it" {
     watch(platforms.south, mustered, now, ["B"])
     is_mustered = each(false, true)
     if is_mustered { muster("north", "south", mustered) }
-    move(["A", "B"], "south", if is_mustered { on(30, 10) } else { mustered })
+    move(["A", "B"], "south", if is_mustered { on_day(10, 9) } else { mustered })
     expect listing() == "overdue in south"
     expect worker().get("/overdue").text_at("overdue.0.watched.from")
-      == "{if is_mustered { on(30, 10) } else { on(20, 6) }}"
+      == "{if is_mustered { on_day(10, 9) } else { on_day(0, 6) }}"
   })
 }
 
@@ -93,7 +90,7 @@ test "a paddock that never had a platform holds nothing back" {
   with_server(() => {
     add_paddock("north")
     south = paddock_with_platform("south")
-    move(["A", "B"], "north", on(1, 0))
+    move(["A", "B"], "north", on_day(-19, 0))
     wait(18 * day)
     muster("north", "south", mustered)
     watch(south, mustered, now, ["B"])
@@ -117,9 +114,9 @@ test "each muster since it was last seen may have missed it" {
     Platforms { north, south, east } = before_muster()
     wait(18 * day)
     muster("north", "south", mustered)
-    muster("south", "east", on(21, 10))
-    watch(south, mustered, on(21, 10), ["B"])
-    watch(east, on(21, 10), now, ["B"])
+    muster("south", "east", on_day(1, 9))
+    watch(south, mustered, on_day(1, 9), ["B"])
+    watch(east, on_day(1, 9), now, ["B"])
     (first, second) = each((north, south), (south, north))
     watch(first, mustered, now)
     expect listing() == "unknown in east"
@@ -134,7 +131,7 @@ test "a mob that passes through the yards is still watched" {
     add_paddock("yards")
     wait(18 * day)
     muster("north", "yards", mustered)
-    muster("yards", "south", on(20, 16))
+    muster("yards", "south", on_day(0, 16))
     watch(south, mustered, now, ["B"])
     expect listing() == "unknown in south"
     watch(north, mustered, now)
@@ -146,12 +143,12 @@ test "another mob may take it along, which matters only if it goes to a platform
   with_mob_in_south(platforms => {
     add_paddock("yards")
     watch(platforms.north, mustered, now)
-    move(["C"], "north", on(20, 12))
-    muster("north", "yards", on(21, 10))
+    move(["C"], "north", on_day(0))
+    muster("north", "yards", on_day(1, 9))
     expect listing() == "overdue in south"
-    muster("yards", "east", on(21, 12))
+    muster("yards", "east", on_day(1))
     expect listing() == "unknown in south"
-    watch(platforms.east, on(21, 12), now, ["C"])
+    watch(platforms.east, on_day(1), now, ["C"])
     expect listing() == "overdue in south"
   })
 }

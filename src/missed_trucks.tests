@@ -2,7 +2,7 @@
 // owner's.
 import json
 import server/scenarios { Reply }
-import ./scenes { at_noon, column, move, on_day, undo, with_watched_paddocks, worker }
+import ./scenes { column, daily, move, on_day, undo, with_watched_paddocks, worker }
 
 with scenarios
 
@@ -19,9 +19,7 @@ fn listed(list: Str) -> List<Text> { column(worker().get("/overdue"), list, "tag
 
 test "case 5: a beast that missed the truck is unknown once it stops drinking" {
   with_watched_paddocks((north, _) => {
-    for (tag, last) in [("A", -6), ("B", -10), ("C", -1)] {
-      north.send(at_noon(tag, -30, last, 300.0))
-    }
+    for (tag, last) in [("A", -6), ("B", -10), ("C", -1)] { north.send(daily(tag, -30, last)) }
 
     expect sell_paddock("north", on_day(-10, 8)).int_at("head") == 3
     expect listed("overdue").is_empty() and listed("unknown") == ["A"]
@@ -44,12 +42,12 @@ test "case 5: a beast that missed the truck is unknown once it stops drinking" {
 
 test "case 6: a crossing that's dated a year early doesn't hide a live animal" {
   with_watched_paddocks((north, south) => {
-    north.send(at_noon("A", -20, -5, 300.0))
+    north.send(daily("A", -20, -5))
     move(["B"], "south", on_day(-60))
     expect sell_paddock("south", on_day(-30)).status() == 201
     expect listed("overdue") == ["A"]
 
-    south.send(at_noon("A", -370, -370, 300.0))
+    south.send(daily("A", -370, -370))
     expect listed("overdue").is_empty() and listed("unknown") == ["A"]
     expect worker().get("/overdue").text_at("unknown.0.paddock") == "north"
   })
@@ -57,7 +55,7 @@ test "case 6: a crossing that's dated a year early doesn't hide a live animal" {
 
 test "a sighting at exactly 24 hours counts, even if it's thrown out, and one just sooner doesn't" {
   with_watched_paddocks((north, _) => {
-    for tag in ["A", "B"] { north.send(at_noon(tag, -20, -5, 300.0)) }
+    for tag in ["A", "B"] { north.send(daily(tag, -20, -5)) }
     left = each("sold", "died")
     _ = post_as(left, "A", on_day(-6))
     _ = post_as(left, "B", on_day(-6) + 1us)

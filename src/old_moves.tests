@@ -5,7 +5,7 @@ import server/saved_state
 import server/saved_state_disk
 import server/scenarios { kill, run_command, start }
 import ./main
-import ./scenes { ago, column, move, move_mob, sell, tokens, worker }
+import ./scenes { ago, column, sell, tokens, worker }
 import ./state { Animal, database, MobMove, Paddock, PostedMove, State }
 
 with scenarios

@@ -1,7 +1,7 @@
 import server/scenarios { day, kill, start, wait }
 import ./scenes {
   add_paddock, add_platform, add_platform_since, ago, manager, move, move_mob, sell, TestCrossing,
-  TestPlatform, with_server, worker,
+  TestPlatform, with_server, with_settings, worker,
 }
 
 with scenarios
@@ -241,7 +241,7 @@ test "a new or returned animal is counted from when it arrived" {
 }
 
 test "the limit is a setting" {
-  scenes.with_settings(["OVERDUE_HOURS=24"], () => {
+  with_settings(["OVERDUE_HOURS=24"], () => {
     add_paddock("north")
     watch(add_platform("north"), 30, 0, [seen("A", 25), seen("B", 23)])
     expect listed("overdue") == ["A"]

@@ -3,7 +3,7 @@ import tasks
 import time
 import server/scenarios { Reply, kill, start }
 import ./scenes {
-  add_paddock, add_platform, ago, december, manager, TestCrossing, TestPlatform, with_server,
+  add_paddock, add_platform, ago, date_of, manager, on_day, TestCrossing, TestPlatform, with_server,
   worker,
 }
 
@@ -30,19 +30,19 @@ test "a crossing is a sighting, whatever its weight" {
   })
 }
 
-// A crosses once an hour, from 06:00 on 20 December, with each of those as its `kg`.
+// A crosses once an hour, from 06:00 on day -71, with each of those as its `kg`.
 fn report_weights(platform: TestPlatform, weights: [Text], tag: Str = `"A"`) -> Reply {
   crossings = List.filled_by(weights.size, index => {
-    "\{\"tag\":{tag},\"at\":\"{december(20, 6 + index)}\",\"kg\":{weights[index]}}"
+    "\{\"tag\":{tag},\"at\":\"{on_day(-71, 6 + index)}\",\"kg\":{weights[index]}}"
   })
 
-  span = "\"from\":\"{december(20, 0)}\",\"to\":\"{december(21, 0)}\""
+  span = "\"from\":\"{on_day(-71, 0)}\",\"to\":\"{on_day(-70, 0)}\""
   platform.client.post("/reports", "\{{span},\"crossings\":[{crossings.join(",")}]}")
 }
 
 // One field of each of those readings, as JSON.
 fn readings(field: Str) -> List<Text> {
-  curve = worker().get("/animals/A/curve?from=2026-12-20&to=2026-12-20")
+  curve = worker().get("/animals/A/curve?from={date_of(-71)}&to={date_of(-71)}")
   List.filled_by(curve.int_at("days.0.readings.size"), index => {
     curve.json_at("days.0.readings.{index}.{field}")
   })
@@ -54,7 +54,7 @@ test "a garbled weight is a sighting with no weight, and a number in quotes is t
     expect reply.status() == 200 and reply.int_at("saved") == 4
     expect readings("kg") == ["301.5", "null", "null", "null"]
     expect readings("verdict") == [`"unconfirmed"`, `"impossible"`, `"impossible"`, `"impossible"`]
-    expect last_seen("A") == december(20, 9)
+    expect last_seen("A") == on_day(-71, 9)
   })
 }
 
@@ -114,7 +114,7 @@ test "whatever JSON a kg is, the crossing is kept, with a weight only if it's on
   drawn = List.filled_by(18, _ => draw_weight(edit rng))
   with_server(() => {
     reply = report_weights(platform_in_north(), drawn.map(((sent, _)) => sent))
-    expect reply.status() == 200 and last_seen("A") == december(20, 23)
+    expect reply.status() == 200 and last_seen("A") == on_day(-71, 23)
     expect readings("kg") == drawn.map(((_, shown)) => shown)
   })
 }

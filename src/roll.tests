@@ -2,8 +2,8 @@
 import tasks
 import server/scenarios { Reply }
 import ./scenes {
-  at_noon, column, gain_until_yesterday, manager, move, move_mob, on_day, TestPlatform,
-  undo_discard, with_watched_paddocks, worker,
+  add_paddock, add_platform, column, daily, gain_until_yesterday, manager, move, move_mob, on_day,
+  TestPlatform, undo_discard, with_server, with_watched_paddocks, worker,
 }
 
 with scenarios
@@ -16,7 +16,7 @@ fn tags() -> List<Text> { List.filled_by(head, number => "T{number}") }
 // The herd has been weighed in north since day -16, and gains 1 kg a day.
 fn with_herd(scene: fn(TestPlatform)) {
   with_watched_paddocks((north, _) => {
-    north.send(tags().flat_map(tag => at_noon(tag, -16, -1, 300.0, 1.0)))
+    north.send(tags().flat_map(tag => daily(tag, -16, -1, 300.0, 1.0)))
     scene(north)
   })
 }
@@ -54,7 +54,7 @@ test "so does a discard that's posted or undone" {
 
 test "a first sighting that arrives during a gain doesn't bring in a weight from an empty animal" {
   with_herd(north => {
-    empty = tags().flat_map(tag => at_noon(tag, -18, -18, 288.0))
+    empty = tags().flat_map(tag => daily(tag, -18, -18, 288.0))
     (gain, _) =
       simulate(only: [], () => tasks.all(() => gain_until_yesterday(14), () => north.send(empty)))
     expect gain.json_at("herd.kg_per_day") == "1.00" and gain.int_at("herd.head") == head
@@ -62,11 +62,11 @@ test "a first sighting that arrives during a gain doesn't bring in a weight from
 }
 
 test "a backlog that arrives during GET /overdue makes no drinker overdue, and hides no other" {
-  scenes.with_server(() => {
-    scenes.add_paddock("north")
-    north = scenes.add_platform("north")
+  with_server(() => {
+    add_paddock("north")
+    north = add_platform("north")
     move(tags() + ["THIRSTY"], "north", on_day(-9))
-    backlog = tags().flat_map(tag => at_noon(tag, -8, -1, 300.0))
+    backlog = tags().flat_map(tag => daily(tag, -8, -1))
     (reply, _) = simulate(
       only: [],
       () => tasks.all(

@@ -1,5 +1,5 @@
 import server/scenarios
-import ./scenes { add_paddock, add_platform, ago, growing, manager, move, sell, with_server }
+import ./scenes { add_paddock, add_platform, ago, daily, manager, move, sell, with_server }
 
 with scenarios
 
@@ -7,14 +7,14 @@ test "each animal on the station has a likely date, or a reason that it has none
   with_server(() => {
     for name in ["north", "south"] { add_paddock(name) }
     north = add_platform("north")
-    var crossings = growing("A", 400.0, 1.0, 30, 0)
+    var crossings = daily("A", -30, 0, 400.0, 1.0, hour: 8)
     crossings[30].kg = 800.0  // A second animal on the platform doesn't make it ready.
     north.send(crossings)
-    north.send(growing("B", 440.0, 1.0, 30, 0))
-    north.send(growing("C", 400.0, -0.5, 30, 0))
-    north.send(growing("D", 200.0, 0.1, 30, 0))
-    north.send(growing("E", 400.0, 1.0, 5, 0))
-    north.send(growing("SOLD", 500.0, 1.0, 30, 1))
+    north.send(daily("B", -30, 0, 440.0, 1.0, hour: 8))
+    north.send(daily("C", -30, 0, 400.0, -0.5, hour: 8))
+    north.send(daily("D", -30, 0, 200.0, 0.1, hour: 8))
+    north.send(daily("E", -5, 0, 400.0, 1.0, hour: 8))
+    north.send(daily("SOLD", -30, -1, 500.0, 1.0, hour: 8))
     sell(["SOLD"], ago(2h))
     move(["F"], "south", ago(2h))
 

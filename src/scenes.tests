@@ -1,5 +1,6 @@
 // Helpers for tests that run the real server on a simulated network, disk and clock.
 import json { Json }
+import time
 import server/scenarios { Reply, TestClient, as_user }
 import ./main
 
@@ -13,6 +14,14 @@ pub fn with_settings(settings: [Str], scene: fn()) {
 }
 
 pub fn with_server(scene: fn()) { with_settings([], scene) }
+
+// Every scene begins at 09:00 UTC on 2027-03-01. This counts back from then.
+pub fn ago(length: Duration) -> Moment { Moment.from_seconds(1_803_891_600) - length }
+
+// An hour of a day in UTC. A scene begins on day 0, so day -1 is yesterday.
+pub fn on_day(day: Int, hour: Int = 12) -> Moment { ago(1h * (9 - hour) - 24h * day) }
+
+pub fn date_of(day: Int) -> Text { "{time.date(on_day(day))}" }
 
 pub fn manager() -> TestClient {
   as_user("meg").with_header("authorization", "Bearer [REDACTED]")
@@ -41,13 +50,21 @@ pub fn add_platform_since(paddock: Str, since: Moment?) -> TestPlatform {
   }
 }
 
-// Every scene begins at 09:00 UTC on 2027-03-01. This counts back from then.
-pub fn ago(time: Duration) -> Moment { Moment.from_seconds(1_803_891_600) - time }
-
-// An hour of a day in December 2026. Scenes begin on what would be its 91st.
-pub fn december(day: Int, hour: Int) -> Moment { ago(24h * (91 - day) + 1h * (9 - hour)) }
-
 pub data TestCrossing is Json { tag: Text, at: Moment, kg: F64 }
+
+// An animal's crossings at that hour, on the days from `first` to `last`.
+pub fn daily(
+  tag: Str,
+  first: Int,
+  last: Int,
+  start_kg: F64 = 300.0,
+  kg_per_day: F64 = 0.0,
+  hour: Int = 12,
+) -> List<TestCrossing> {
+  List.filled_by(last - first + 1, days => {
+    TestCrossing { tag, at: on_day(first + days, hour), kg: start_kg + kg_per_day * F64(days) }
+  })
+}
 
 pub fn TestPlatform.report(self, from: Moment, to: Moment, crossings: List<TestCrossing>) -> Reply {
   @client.post(
@@ -91,35 +108,6 @@ pub fn column(reply: Reply, list: Str, field: Str) -> List<Text> {
   List.filled_by(reply.int_at("{list}.size"), index => reply.text_at("{list}.{index}.{field}"))
 }
 
-// An animal's crossings at 08:00 UTC each day, from `first` days ago to `last` days ago.
-pub fn growing(
-  tag: Str,
-  start_kg: F64,
-  kg_per_day: F64,
-  first: Int,
-  last: Int,
-) -> List<TestCrossing> {
-  List.filled_by(first - last + 1, day => {
-    TestCrossing { tag, at: ago(24h * (first - day) + 1h), kg: start_kg + kg_per_day * F64(day) }
-  })
-}
-
-// An hour of a day, where day -1 is yesterday.
-pub fn on_day(day: Int, hour: Int = 12) -> Moment { ago(1h * (9 - hour) - 24h * day) }
-
-// An animal's crossings at noon on the days from `first` to `last`.
-pub fn at_noon(
-  tag: Str,
-  first: Int,
-  last: Int,
-  start_kg: F64,
-  kg_per_day: F64 = 0.0,
-) -> List<TestCrossing> {
-  List.filled_by(last - first + 1, days => {
-    TestCrossing { tag, at: on_day(first + days), kg: start_kg + kg_per_day * F64(days) }
-  })
-}
-
 // The scene is given north's platform and south's, which have watched since day -70.
 pub fn with_watched_paddocks(scene: fn(TestPlatform, TestPlatform)) {
   with_server(() => {
@@ -135,5 +123,5 @@ pub fn with_watched_paddocks(scene: fn(TestPlatform, TestPlatform)) {
 }
 
 pub fn gain_until_yesterday(days: Int = 7) -> Reply {
-  manager().get("/gain?days={days}&to=2027-02-28")
+  manager().get("/gain?days={days}&to={date_of(-1)}")
 }

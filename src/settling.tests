@@ -1,7 +1,7 @@
 // Cattle are empty after a muster or a purchase. The numbered cases are the owner's.
 import server/scenarios
 import ./scenes {
-  at_noon, column, gain_until_yesterday, manager, move, move_mob, on_day, undo,
+  column, daily, date_of, gain_until_yesterday, manager, move, move_mob, on_day, sell, undo,
   with_watched_paddocks, worker,
 }
 
@@ -9,9 +9,9 @@ with scenarios
 
 test "case 1: filling up after a muster isn't gain" {
   with_watched_paddocks((north, south) => {
-    north.send(at_noon("A", -30, -9, 300.0, 0.6))
+    north.send(daily("A", -30, -9, 300.0, 0.6))
     moved = move_mob("north", "south", on_day(-8, 8))
-    south.send(at_noon("A", -8, -8, 300.7) + at_noon("A", -7, -1, 313.8, 0.6))
+    south.send(daily("A", -8, -8, 300.7) + daily("A", -7, -1, 313.8, 0.6))
 
     gain = gain_until_yesterday()
     expect gain.json_at("herd.kg_per_day") == "0.60" and gain.int_at("herd.head") == 1
@@ -20,7 +20,7 @@ test "case 1: filling up after a muster isn't gain" {
     grazings = manager().get("/grazings")
     expect grazings.json_at("paddocks.{each(0, 1)}.kg_per_day") == "0.60"
 
-    curve = worker().get("/animals/A/curve?from=2027-02-21")
+    curve = worker().get("/animals/A/curve?from={date_of(-8)}")
     expect curve.json_at("days.0.kg") == "300.7"
     expect curve.text_at("days.0.readings.0.verdict") == "accepted"
 
@@ -32,7 +32,7 @@ test "case 1: filling up after a muster isn't gain" {
 test "case 2: nor is filling up after a purchase, even if that was never posted" {
   with_watched_paddocks((north, _) => {
     if each(true, false) { move(["A"], "north", on_day(-16, 8)) }
-    north.send(at_noon("A", -16, -16, 288.0) + at_noon("A", -15, -1, 300.0))
+    north.send(daily("A", -16, -16, 288.0) + daily("A", -15, -1, 300.0))
 
     sale = manager().get("/sale-dates?sale_kg=350")
     expect sale.text_at("animals.0.status") == "not_gaining"
@@ -45,7 +45,7 @@ test "case 2: a weight at exactly 24 hours counts, and one a second sooner doesn
   with_watched_paddocks((north, _) => {
     move(["A"], "north", on_day(-9))
     move(["B"], "north", on_day(-9) + 1s)
-    for tag in ["A", "B"] { north.send(at_noon(tag, -8, -1, 300.0)) }
+    for tag in ["A", "B"] { north.send(daily(tag, -8, -1, 300.0)) }
     expect gain_until_yesterday().int_at("herd.head") == 1
   })
 }
@@ -56,7 +56,7 @@ test "a mob that's moved daily has no gain or sale date" {
       move(["A"], if day % 2 == 0 { "north" } else { "south" }, on_day(day, 8))
     }
 
-    north.send(at_noon("A", -30, -1, 300.0, 1.0))
+    north.send(daily("A", -30, -1, 300.0, 1.0))
     expect gain_until_yesterday().json_at("herd.kg_per_day") == "null"
     expect column(manager().get("/sale-dates?sale_kg=350"), "animals", "status")
       == ["too_few_weights"]
@@ -65,10 +65,10 @@ test "a mob that's moved daily has no gain or sale date" {
 
 test "a posted sale neither cuts the 24 hours short nor begins another" {
   with_watched_paddocks((north, _) => {
-    for tag in ["A", "B"] { north.send(at_noon(tag, -8, -1, 300.0)) }
+    for tag in ["A", "B"] { north.send(daily(tag, -8, -1, 300.0)) }
     move(["A"], "north", on_day(-8, 8))
     move(["B"], "north", on_day(-20))
-    scenes.sell(["A", "B"], on_day(-8, 10))
+    sell(["A", "B"], on_day(-8, 10))
     expect gain_until_yesterday().int_at("herd.head") == 1
   })
 }

@@ -1,7 +1,7 @@
 // A few days of spoiled weights in a row. The numbered cases are the owner's.
 import server/scenarios
 import ./scenes {
-  at_noon, column, gain_until_yesterday, manager, TestCrossing, with_watched_paddocks, worker,
+  column, daily, gain_until_yesterday, manager, TestCrossing, with_watched_paddocks, worker,
 }
 
 with scenarios
@@ -12,7 +12,7 @@ fn verdicts() -> List<Text> {
 
 test "case 3: five days of heavy weights reach no gain or sale date" {
   with_watched_paddocks((north, _) => {
-    north.send(at_noon("A", -30, -6, 300.0) + at_noon("A", -5, -1, 336.0))
+    north.send(daily("A", -30, -6, 300.0) + daily("A", -5, -1, 336.0))
     expect verdicts() == List<Text>.filled(25, "accepted") + List<Text>.filled(5, "too_heavy")
     expect gain_until_yesterday().json_at("herd.kg_per_day") == "0.00"
     expect manager().get("/grazings").json_at("paddocks.0.kg_per_day") == "0.00"
@@ -25,14 +25,14 @@ fn every_third_day(crossings: [TestCrossing]) -> List<TestCrossing> {
 }
 
 fn amid_good_weeks(kg: F64) -> List<TestCrossing> {
-  at_noon("A", -60, -36, 300.0) + at_noon("A", -35, -28, kg) + at_noon("A", -27, -1, 300.0)
+  daily("A", -60, -36, 300.0) + daily("A", -35, -28, kg) + daily("A", -27, -1, 300.0)
 }
 
 test "case 4: wherever the run falls, just the good weights are accepted" {
   crossings = each(
-    at_noon("A", -30, -6, 300.0) + at_noon("A", -5, -1, 264.0),
-    at_noon("A", -30, -26, 336.0) + at_noon("A", -25, -1, 300.0),
-    every_third_day(at_noon("A", -31, -5, 300.0) + at_noon("A", -4, -1, 336.0)),
+    daily("A", -30, -6, 300.0) + daily("A", -5, -1, 264.0),
+    daily("A", -30, -26, 336.0) + daily("A", -25, -1, 300.0),
+    every_third_day(daily("A", -31, -5, 300.0) + daily("A", -4, -1, 336.0)),
     amid_good_weeks(360.0),
     amid_good_weeks(345.0),
   )
@@ -46,8 +46,8 @@ test "case 4: wherever the run falls, just the good weights are accepted" {
 
 test "case 4: real growth is still followed" {
   crossings = each(
-    at_noon("A", -30, -1, 100.0, 1.5),
-    at_noon("A", -40, -21, 300.0) + at_noon("A", -20, -1, 302.0, 2.0),
+    daily("A", -30, -1, 100.0, 1.5),
+    daily("A", -40, -21, 300.0) + daily("A", -20, -1, 302.0, 2.0),
   )
 
   with_watched_paddocks((north, _) => {
