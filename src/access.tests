@@ -8,8 +8,8 @@ import server/scenarios {
 import server/two_worlds
 import ./main
 import ./scenes {
-  add_paddock, add_platform, ago, daily, manager, move, TestCrossing, TestPlatform, with_server,
-  worker,
+  add_paddock, add_paddock_and_platform, add_platform, ago, daily, manager, move, TestCrossing,
+  TestPlatform, with_north, with_server, worker,
 }
 
 with scenarios
@@ -85,9 +85,7 @@ test "no key or token is logged or written to disk" {
 }
 
 test "a report that's under way when its platform is retired saves nothing" {
-  with_server(() => {
-    add_paddock("north")
-    platform = add_platform("north")
+  with_north(platform => {
     set_disk_fault(:slow(4s))  // The report signs in while the retirement is still being saved.
     statuses = tasks.map_index(2, task => {
       if task == 1 {
@@ -111,8 +109,7 @@ test "the server won't start if a worker's token would also make them a manager"
 }
 
 fn set_up_paddock(name: Str) -> Customer {
-  add_paddock(name)
-  platform = add_platform(name)
+  platform = add_paddock_and_platform(name)
   platform.send(daily(name, -15, 0, 300.0, 1.0, hour: 8))
   move([name], name, ago(5h))
   Customer { people: [manager(), worker(), platform.client] }

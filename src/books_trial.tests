@@ -5,7 +5,7 @@ import json
 import random
 import server/scenarios { Reply }
 import ./scenes {
-  add_paddock, add_platform, ago, column, manager, TestCrossing, TestPlatform, undo, with_server,
+  add_paddock_and_platform, ago, column, manager, TestCrossing, TestPlatform, undo, with_server,
   worker,
 }
 
@@ -66,8 +66,7 @@ fn draw(hour: Int, edit rng: random.Rng) -> Post {
 
 fn with_station(scene: fn(Map<Text, TestPlatform>)) {
   with_server(() => {
-    for name in paddocks { add_paddock(name) }
-    scene(Map.of(paddocks, name => (name, add_platform(name))))
+    scene(Map.of(paddocks, name => (name, add_paddock_and_platform(name))))
   })
 }
 
@@ -95,7 +94,7 @@ fn shown(tag: Str) -> Entry? {
 }
 
 // Each listed animal's tag and paddock, in order of tag.
-fn listed(path: Str, lists: [Str]) -> List<Text> {
+fn placed(path: Str, lists: [Str]) -> List<Text> {
   reply = manager().get(path)
   lists
     .flat_map(list => List.filled_by(reply.int_at("{list}.size"), index => {
@@ -107,9 +106,9 @@ fn listed(path: Str, lists: [Str]) -> List<Text> {
 fn expect_books(books: Map<Text, Entry>) {
   for tag in tags { expect shown(tag) == books.get(tag) }
   herd = tags.filter_map(tag => "{tag} {try books.get(tag)?.paddock}")
-  expect listed("/animals", ["animals"]) == herd
-  expect listed("/sale-dates?sale_kg=450", ["animals"]) == herd
-  expect listed("/overdue", ["overdue", "unknown"]) == herd
+  expect placed("/animals", ["animals"]) == herd
+  expect placed("/sale-dates?sale_kg=450", ["animals"]) == herd
+  expect placed("/overdue", ["overdue", "unknown"]) == herd
 }
 
 // A grazing starts when a paddock is stocked, and ends when it's emptied.

@@ -1,14 +1,12 @@
 import server/scenarios
 import ./scenes {
-  add_paddock, add_platform, ago, daily, TestCrossing, with_server, with_settings, worker,
+  add_paddock_and_platform, ago, daily, TestCrossing, with_north, with_settings, worker,
 }
 
 with scenarios
 
 test "a curve has each day's good weights, and says why the others were left out" {
-  with_server(() => {
-    add_paddock("north")
-    platform = add_platform("north")
+  with_north(platform => {
     platform.send(daily("A", -10, -1, 300.0, 1.0, hour: 8))
     platform.send([(4h, 612.0), (3h, 308.0), (2h, 310.0), (1h, -5.0)].map(((time, kg)) => {
       TestCrossing { tag: "A", at: ago(time), kg }
@@ -27,9 +25,7 @@ test "a curve has each day's good weights, and says why the others were left out
 }
 
 test "reports that are late, repeated or out of order give the same curve" {
-  with_server(() => {
-    add_paddock("north")
-    platform = add_platform("north")
+  with_north(platform => {
     var crossings = daily("A", -8, -1, 300.0, 1.0, hour: 8)
     crossings[7].kg = 590.0
     platform.send(crossings)
@@ -44,8 +40,7 @@ test "reports that are late, repeated or out of order give the same curve" {
 
 test "dates are the station's" {
   with_settings(["UTC_OFFSET_MINUTES=600"], () => {
-    add_paddock("north")
-    add_platform("north")
+    add_paddock_and_platform("north")
       .send([19h + 1s, 19h].map(time => TestCrossing { tag: "A", at: ago(time), kg: 300.0 }))
     curve = worker().get("/animals/A/curve")
     expect curve.text_at("days.0.date") == "2027-02-28"

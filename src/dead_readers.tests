@@ -4,26 +4,18 @@ import random
 import tasks
 import server/scenarios { kill, start }
 import ./scenes {
-  add_paddock, add_platform_since, ago, column, daily, move, on_day, TestCrossing, TestPlatform,
+  add_paddock_and_platform, ago, daily, listed, move, on_day, TestCrossing, TestPlatform,
   with_server, with_settings, worker,
 }
 
 with scenarios
 
-fn with_north(scene: fn(TestPlatform)) {
-  with_server(() => {
-    add_paddock("north")
-    scene(add_platform_since("north", on_day(-90, 0)))
-  })
-}
-
 fn crossing(tag: Str, at: Moment) -> TestCrossing { TestCrossing { tag, at, kg: 300.0 } }
-
-fn listed(list: Str) -> List<Text> { column(worker().get("/overdue"), list, "tag") }
 
 test "a mob is unknown while its platform reads no tags, however the reports arrive" {
   set_time_limit(120s)
-  with_north(north => {
+  with_server(() => {
+    north = add_paddock_and_platform("north", on_day(-90, 0))
     mob = List.filled_by(20, number => "COW-{number.zero_pad(2)}")
     crossings = List.filled_by(91, days => days - 90).flat_map(day => {
       List.filled_by(20, number => {
@@ -34,7 +26,7 @@ test "a mob is unknown while its platform reads no tags, however the reports arr
     if each(false, true) {
       expect north.report(on_day(-90, 0), ago(0s), crossings).int_at("without_tag") == 72 * 20
     } else {
-      expect north.report(on_day(-90, 0), ago(0s), []).status() == 200
+      north.watch(on_day(-90, 0), ago(0s))
       var rng = random.new(1), twice = crossings + crossings
       rng.shuffle(edit twice)
       for one in twice { north.send([one]) }
@@ -49,9 +41,10 @@ const noon = on_day(-70)
 
 // A was last seen on day -71. It's overdue unless north was offline at noon the next day.
 fn with_a_unseen(scene: fn(TestPlatform)) {
-  with_north(north => {
+  with_server(() => {
+    north = add_paddock_and_platform("north", on_day(-90, 0))
     crossings = daily("A", -90, -71, hour: 6) + daily("B", -90, -69, hour: 6)
-    expect north.report(on_day(-90, 0), on_day(-68, 0), crossings).status() == 200
+    north.watch(on_day(-90, 0), on_day(-68, 0), crossings)
     scene(north)
   })
 }
@@ -79,8 +72,7 @@ test "it takes ten crossings without a tag, and none with one among them" {
 
 test "a tag that's read just outside those ten, or by another platform, doesn't count" {
   with_a_unseen(north => {
-    add_paddock("south")
-    add_platform_since("south", on_day(-90, 0)).send([crossing("C", noon + 4m)])
+    add_paddock_and_platform("south", on_day(-90, 0)).send([crossing("C", noon + 4m)])
     north.send([crossing("B", noon - 1ms)] + untagged(10) + [crossing("B", noon + 9m + 1ms)])
     expect listed("overdue").is_empty() and listed("unknown").has("A")
   })
@@ -126,14 +118,11 @@ test "a platform is offline for just the hours that the rule gives, whatever has
   paddocks: List<Text> = ["north", "south"]
   with_settings(["OVERDUE_HOURS=1"], () => {
     platforms = paddocks.map(name => {
-      add_paddock(name)
+      platform = add_paddock_and_platform(name, time_of(0))
       for hour in 0..hours { move(["{name}-{hour}"], name, time_of(hour)) }
-      add_platform_since(name, time_of(0))
+      platform.watch(time_of(0), ago(0s))
+      platform
     })
-
-    for platform in platforms {
-      expect platform.report(time_of(0), ago(0s), []).status() == 200
-    }
 
     for step in 0..30 {
       which = rng.below(paddocks.size)

@@ -4,8 +4,8 @@ import json
 import random
 import server/scenarios
 import ./scenes {
-  add_paddock, add_platform, ago, manager, move, TestCrossing, TestPlatform, undo_discard,
-  with_settings, worker,
+  add_paddock, add_platform, ago, manager, move, QuarterHours, TestCrossing, TestPlatform,
+  undo_discard, with_zone, worker,
 }
 
 with scenarios
@@ -17,8 +17,6 @@ const platform_paddocks: List<Text> = ["north", "north", "south"]
 const turns = 120
 
 fn time_of(turn: Int) -> Moment { ago(6h * (turns - turn)) }
-
-type QuarterHours = Int where -48 <= it <= 56
 
 data Fault { platform: Int, from: Moment, to: Moment, is_undone: Bool }
 
@@ -59,7 +57,7 @@ fn set_up() -> List<TestPlatform> {
 }
 
 fn report(platform: TestPlatform, crossings: List<TestCrossing>) {
-  expect platform.report(time_of(0), time_of(turns), crossings).status() == 200
+  platform.watch(time_of(0), time_of(turns), crossings)
 }
 
 // Every answer about the herd. The curves leave out readings that have the verdict `hidden`.
@@ -81,9 +79,13 @@ fn answers(hidden: Str = "") -> List<Text> {
 }
 
 // The answers of a station where the crossings that these faults cover came without a weight.
-fn never_weighed(setting: Str, crossings: [List<TestCrossing>], faults: [Fault]) -> List<Text> {
+fn never_weighed(
+  zone: QuarterHours,
+  crossings: [List<TestCrossing>],
+  faults: [Fault],
+) -> List<Text> {
   var found = List<Text>()
-  with_settings([setting], () => {
+  with_zone(zone, () => {
     for number, platform in set_up() {
       report(platform, crossings[number].map(crossing => {
         is_covered = faults.any(fault => fault.covers(number, crossing.at))
@@ -103,13 +105,12 @@ test "a weight that's thrown out has no effect, until that's undone" (
 ) {
   set_time_limit(5m)
   var rng = random.new(seed)
-  setting = "UTC_OFFSET_MINUTES={15 * zone}"
   faults = List.filled_by(1 + rng.below(10), _ => draw_fault(edit rng))
   crossings = List.filled_by(3, platform => draw_crossings(platform, faults, edit rng))
-  with_all = never_weighed(setting, crossings, faults)
-  with_some = never_weighed(setting, crossings, faults.filter(fault => not fault.is_undone))
-  with_none = never_weighed(setting, crossings, [])
-  with_settings([setting], () => {
+  with_all = never_weighed(zone, crossings, faults)
+  with_some = never_weighed(zone, crossings, faults.filter(fault => not fault.is_undone))
+  with_none = never_weighed(zone, crossings, [])
+  with_zone(zone, () => {
     platforms = set_up()
     late = rng.below(3)
     for number, platform in platforms {

@@ -4,8 +4,9 @@ import tasks
 import time
 import server/scenarios { kill, Reply, start }
 import ./scenes {
-  add_paddock, add_platform_since, ago, column, daily, date_of, gain_until_yesterday, manager, move,
-  on_day, TestCrossing, TestPlatform, undo_discard, with_server, worker,
+  add_paddock, add_paddock_and_platform, add_platform, ago, column, daily, date_of,
+  gain_until_yesterday, manager, move, on_day, TestCrossing, TestPlatform, undo_discard, verdicts,
+  with_server, worker,
 }
 
 with scenarios
@@ -24,8 +25,7 @@ fn Fault.crossings(self) -> List<TestCrossing> {
 fn with_station(fault: Fault, scene: fn(TestPlatform, TestPlatform)) {
   with_server(() => {
     add_paddock("north")
-    (p, q) =
-      (add_platform_since("north", on_day(-20, 0)), add_platform_since("north", on_day(-20, 0)))
+    (p, q) = (add_platform("north", on_day(-20, 0)), add_platform("north", on_day(-20, 0)))
     move(["A"], "north", on_day(-20, 0))
     p.send(fault.crossings())
     scene(p, q)
@@ -33,7 +33,7 @@ fn with_station(fault: Fault, scene: fn(TestPlatform, TestPlatform)) {
 }
 
 // The ids that GET /platforms lists for P, which is 0, or for Q.
-fn listed(platform: Int) -> List<Text> {
+fn discard_ids(platform: Int) -> List<Text> {
   column(worker().get("/platforms"), "platforms.{platform}.discards", "id")
 }
 
@@ -48,9 +48,6 @@ fn all_days() -> List<Int> { List.filled_by(20, index => index - 20) }
 fn days_but(first: Int, last: Int) -> List<Int> {
   all_days().filter(day => not (first <= day <= last))
 }
-
-// The verdict on each day's first reading.
-fn verdicts() -> List<Text> { column(curve(), "days", "readings.0.verdict") }
 
 fn sale_dates() -> scenarios.Reply { manager().get("/sale-dates?sale_kg=400") }
 
@@ -69,14 +66,14 @@ fn discard_the_fault(platform: TestPlatform) -> scenarios.Reply {
 
 test "case 1: a faulty scale's readings are thrown out, and stay so after a restart" {
   with_station(Fault {}, (p, _) => {
-    expect verdicts() == List.filled(20, "accepted")
+    expect verdicts("A") == List.filled(20, "accepted")
     expect_figures("1.98", "1.53", 54)
 
     id = discard_the_fault(p).text_at("id")
     for _ in 0..2 {
       expect_curve_days(days_but(-7, -4))
       expect_figures("1.00", "1.00", 80)
-      expect listed(0) == [id] and listed(1).is_empty()
+      expect discard_ids(0) == [id] and discard_ids(1).is_empty()
       kill()
       start([])
     }
@@ -115,18 +112,18 @@ test "case 3: another platform's readings stay" {
 
 test "case 4: the weights that remain are judged afresh" {
   with_station(Fault { first: -20, last: -6, kg: 60 }, (p, _) => {
-    expect verdicts()[15..] == List.filled(5, "too_light")
+    expect verdicts("A")[15..] == List.filled(5, "too_light")
 
     expect p.discard(on_day(-20, 0), on_day(-5, 0)).status() == 201
     expect_curve_days(days_but(-20, -6))
-    expect verdicts() == List.filled(5, "accepted")
+    expect verdicts("A") == List.filled(5, "accepted")
     expect List.filled_by(5, index => curve().json_at("days.{index}.kg"))
       == ["315.0", "316.0", "317.0", "318.0", "319.0"]
     expect sale_dates().text_at("animals.0.status") == "too_few_weights"
 
     expect p.discard(on_day(-5, 0), on_day(-2, 0)).status() == 201
     expect_curve_days([-2, -1])
-    expect verdicts() == ["unconfirmed", "unconfirmed"]
+    expect verdicts("A") == ["unconfirmed", "unconfirmed"]
   })
 }
 
@@ -135,7 +132,7 @@ test "case 5: undoing a discard brings back the readings that no other covers" {
     at_first = curve().body
     short = p.discard(on_day(-6, 0), on_day(-5, 0))
     long = discard_the_fault(p)
-    expect listed(0) == [long.text_at("id"), short.text_at("id")]
+    expect discard_ids(0) == [long.text_at("id"), short.text_at("id")]
     expect_figures("1.00", "1.00", 80)
 
     expect undo_discard(long).status() == 204
@@ -143,14 +140,14 @@ test "case 5: undoing a discard brings back the readings that no other covers" {
     expect undo_discard(long).status() == 404
 
     expect undo_discard(short).status() == 204
-    expect curve().body == at_first and listed(0).is_empty()
+    expect curve().body == at_first and discard_ids(0).is_empty()
     expect_figures("1.98", "1.53", 54)
   })
 }
 
 test "case 6: a retired platform's readings can be thrown out, and a discard may cover none" {
   with_station(Fault {}, (p, q) => {
-    expect manager().post("/platforms/{p.id}/retire", "").status() == 200
+    p.retire()
     for platform in [p, q] {
       _ = discard_the_fault(platform)
       expect_figures("1.00", "1.00", 80)
@@ -180,7 +177,7 @@ test "case 7: a request that's refused changes nothing" {
     unset = p.discard(time.parse("1999-06-01T00:00:00Z") else panic("that's a time"), on_day(-3, 0))
     expect unset.status() == 400 and unset.text_at("error") == "unset_clock"
 
-    expect listed(0).is_empty() and listed(1) == [id]
+    expect discard_ids(0).is_empty() and discard_ids(1) == [id]
     expect_figures("1.98", "1.53", 54)
   })
 }
@@ -203,9 +200,7 @@ test "a discard covers readings that are sent again or late, and those with no w
 test "a crossing that's thrown out is still a sighting, and its platform still watched" {
   with_station(Fault {}, (p, q) => {
     p.send([TestCrossing { tag: "B", at: on_day(-6, 6), kg: 400.0 }])
-    for platform in [p, q] {
-      expect platform.report(on_day(-20, 0), ago(0s), []).status() == 200
-    }
+    for platform in [p, q] { platform.watch(on_day(-20, 0), ago(0s)) }
 
     paths = ["/overdue", "/animals", "/animals/A", "/animals/B"]
     before = paths.map(path => worker().get(path).body)
@@ -219,8 +214,7 @@ test "a crossing that's thrown out is still a sighting, and its platform still w
 
 test "a crossing in another paddock still cuts a spell once it's thrown out" {
   with_station(Fault {}, (_, _) => {
-    add_paddock("south")
-    south = add_platform_since("south", on_day(-20, 0))
+    south = add_paddock_and_platform("south", on_day(-20, 0))
     south.send([TestCrossing { tag: "A", at: on_day(-8, 18), kg: 312.0 }])
     _ = south.discard(on_day(-8, 0), on_day(-7, 0))
 
@@ -255,7 +249,7 @@ test "a discard's times may be from 2001 until five minutes ahead" {
     earliest = Moment.from_seconds(978_307_200)
     expect p.discard(earliest - 1us, on_day(-20, 0)).text_at("error") == "unset_clock"
     expect p.discard(on_day(-20, 0), ago(-6m)).text_at("error") == "future"
-    expect listed(0).is_empty()
+    expect discard_ids(0).is_empty()
     expect p.discard(earliest, ago(-5m)).status() == 201
   })
 }
@@ -281,7 +275,7 @@ test "of two managers who undo a discard at once, one is told that it's gone" {
   with_station(Fault {}, (p, _) => {
     (first, twin) = (discard_the_fault(p), discard_the_fault(p))
     statuses = simulate(only: [], () => tasks.map_index(2, _ => undo_discard(first).status()))
-    expect statuses.sorted() == [204, 404] and listed(0) == [twin.text_at("id")]
+    expect statuses.sorted() == [204, 404] and discard_ids(0) == [twin.text_at("id")]
     expect_curve_days(days_but(-7, -4))
   })
 }

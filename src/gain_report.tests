@@ -1,20 +1,13 @@
 import server/scenarios
 import ./scenes {
-  add_paddock, add_platform, ago, column, daily, gain_until_yesterday, manager, move, on_day, sell,
-  TestCrossing, TestPlatform, with_server, with_watched_paddocks, worker,
+  ago, daily, gain_until_yesterday, manager, move, on_day, sell, TestCrossing, verdicts,
+  with_two_paddocks, with_watched_paddocks,
 }
 
 with scenarios
 
-fn with_platforms(scene: fn(TestPlatform, TestPlatform)) {
-  with_server(() => {
-    for name in ["north", "south"] { add_paddock(name) }
-    scene(add_platform("north"), add_platform("south"))
-  })
-}
-
 test "selling the heaviest and buying a calf don't look like weight loss" {
-  with_platforms((north, _) => {
+  with_two_paddocks((north, _) => {
     north.send(daily("STEER", -13, 0, 300.0, 1.0, hour: 8))
     north.send(daily("HEAVY", -13, -7, 600.0, 1.0, hour: 8))
     sell(["HEAVY"], ago(24h * 7))
@@ -35,7 +28,7 @@ test "selling the heaviest and buying a calf don't look like weight loss" {
 }
 
 test "a spoiled weight doesn't reach the gain" {
-  with_platforms((north, _) => {
+  with_two_paddocks((north, _) => {
     var crossings = daily("A", -13, 0, 300.0, 0.5, hour: 8)
     crossings[2].kg = 150.0
     crossings[13].kg = 610.0
@@ -45,14 +38,14 @@ test "a spoiled weight doesn't reach the gain" {
 }
 
 test "a half step by an animal that seldom crosses doesn't look like weight loss" {
-  with_platforms((north, _) => {
+  with_two_paddocks((north, _) => {
     north.send(daily("A", -14, -12, 300.0, hour: 8) + daily("A", 0, 0, 250.0, hour: 8))
     expect manager().get("/gain?days=10").json_at("herd.kg_per_day") == "null"
   })
 }
 
 test "a paddock isn't credited with weight that was gained in another" {
-  with_platforms((north, south) => {
+  with_two_paddocks((north, south) => {
     north.send(daily("A", -13, -10, 300.0, 2.0, hour: 8))
     move(["A"], "south", ago(24h * 10))
     south.send(daily("A", -9, 0, 306.0, hour: 8))
@@ -69,8 +62,7 @@ test "case 7: 12.4 kg in 7.6 days is 1.63 kg a day" {
     move(["A"], "north", on_day(-30))
     north.send(daily("A", -14, -8, 306.0, 1.0) + daily("A", -7, -7, 325.0))
     north.send(daily("A", -4, -4, 328.0) + daily("A", -3, -1, 317.0, 1.0))
-    expect column(worker().get("/animals/A/curve"), "days", "readings.0.verdict")
-      == List.filled(12, "accepted")
+    expect verdicts("A") == List.filled(12, "accepted")
 
     for path in ["herd", "paddocks.0"] {
       expect gain_until_yesterday().json_at("{path}.kg_per_day") == "1.63"
@@ -96,7 +88,7 @@ test "a mean weight is rounded once, and an exact half goes to the even digit" {
 }
 
 test "periods at the ends of the calendar are answered or refused" {
-  with_platforms((north, _) => {
+  with_two_paddocks((north, _) => {
     north.send(daily("A", -13, 0, 300.0, 1.0, hour: 8))
     expect manager().get("/gain?to=9999-12-31").int_at("herd.head") == 0
     expect manager().get("/gain?to=0000-01-01").status() == 400

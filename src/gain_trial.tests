@@ -6,8 +6,8 @@ import random
 import time
 import server/scenarios { Reply }
 import ./scenes {
-  add_paddock, add_platform, ago, date_of, manager, move, move_mob, on_day, sell, TestCrossing,
-  TestPlatform, with_settings, worker,
+  add_paddock_and_platform, ago, date_of, manager, move, move_mob, on_day, QuarterHours, sell,
+  TestCrossing, TestPlatform, with_zone, worker,
 }
 import ./units { Kg, KgPerDay }
 
@@ -21,8 +21,6 @@ const days = 30
 
 // Cattle cross and are moved at these times of day, so some do both at once, and at midnight.
 const turns = [0s, 6h, 18h, 24h - 1s]
-
-type QuarterHours = Int where -48 <= it <= 56
 
 // `stay` goes up each time that the animal changes paddock.
 data Weighing { at: Moment, day: Int, grams: Int, paddock: Int, stay: Int, is_empty: Bool }
@@ -51,15 +49,13 @@ type Post =
 
 fn send(post: Post, platforms: [TestPlatform]) {
   match post {
-    :report(paddock, from, to, crossings) => {
-      expect platforms[paddock].report(from, to, crossings).status() == 200
-    }
+    :report(paddock, from, to, crossings) => { platforms[paddock].watch(from, to, crossings) }
     :named(tag, to, at) => move([tag], paddocks[to], at)
     :sale(tag, at) => sell([tag], at)
     :mob(from, to, at) => {
       // The mob may not be on the books yet, so it has a lead steer, who is never weighed.
       move(["LEAD"], paddocks[from], at)
-      expect move_mob(paddocks[from], paddocks[to], at).status() == 201
+      move_mob(paddocks[from], paddocks[to], at)
     }
   }
 }
@@ -94,8 +90,7 @@ fn trade_or_move(edit herd: List<Beast>, edit posts: List<Post>, at: Moment, edi
 // may be bought. Cattle are 4% light for a day after they come to a paddock. One weight in seven is
 // spoiled, and some are from a neighboring paddock's platform.
 fn play(offset: Duration, edit rng: random.Rng) -> List<Beast> {
-  for name in paddocks { add_paddock(name) }
-  platforms = paddocks.map(name => add_platform(name))
+  platforms = paddocks.map(name => add_paddock_and_platform(name))
   var herd = List.filled_by(head, number => Beast {
     tag: "B{number}",
     grams: 200_000 + 1_000 * rng.below(500),
@@ -209,7 +204,7 @@ test "gain is that of a plain model, whatever is bought, sold or moved, in any t
   seed: u32,
 ) {
   set_time_limit(5m)
-  with_settings(["UTC_OFFSET_MINUTES={15 * zone}"], () => {
+  with_zone(zone, () => {
     var rng = random.new(seed)
     herd = play(15m * zone, edit rng).map(usable)
     for length in [1, 2, 7, 1 + rng.below(20)] {
@@ -230,7 +225,7 @@ test "trading and moving cattle never looks like a loss, or like gain where none
   seed: u32,
 ) {
   set_time_limit(5m)
-  with_settings(["UTC_OFFSET_MINUTES={15 * zone}"], () => {
+  with_zone(zone, () => {
     var rng = random.new(seed)
     _ = play(15m * zone, edit rng)
     for split in 1..days {
@@ -259,7 +254,7 @@ test "a sale date's line goes through just the weights from when the animal was 
   seed: u32,
 ) {
   set_time_limit(5m)
-  with_settings(["UTC_OFFSET_MINUTES={15 * zone}"], () => {
+  with_zone(zone, () => {
     var rng = random.new(seed)
     herd = play(15m * zone, edit rng)
     today = (ago(0s) - midnight(0, 15m * zone)) / 24h

@@ -4,23 +4,14 @@ import tasks
 import server/scenarios { Reply, wait }
 import ./roll { animals_per_read }
 import ./scenes {
-  add_paddock, add_platform_since, ago, column, daily, date_of, manager, move, move_mob, on_day,
-  sell, TestCrossing, TestPlatform, undo, undo_discard, with_settings, worker,
+  add_platform, add_three_paddocks, ago, column, daily, date_of, manager, move, move_mob, on_day,
+  Platforms, sell, sell_mob, TestCrossing, undo, undo_discard, with_settings, worker,
 }
 
 with scenarios
 
-data Platforms { north: TestPlatform, south: TestPlatform }
-
 fn with_station(settings: [Str], scene: fn(Platforms)) {
-  with_settings(settings, () => {
-    platforms = ["north", "south", "east"].map(name => {
-      add_paddock(name)
-      add_platform_since(name, on_day(-90, 0))
-    })
-
-    scene(Platforms { north: platforms[0], south: platforms[1] })
-  })
+  with_settings(settings, () => scene(add_three_paddocks(on_day(-90, 0))))
 }
 
 // Case 1, and what the other cases change in it.
@@ -31,10 +22,10 @@ data Rotation {
 }
 
 // Returns the reply to the sale.
-fn Rotation.post(self, platforms: Platforms) -> Reply {
+fn Rotation.post(self, platforms: Platforms) -> ignorable Reply {
   move(["A", "B"], "north", on_day(-90, 0))
-  expect move_mob("north", "south", @moved_south).status() == 201
-  expect move_mob("south", "north", on_day(-70, 0)).status() == 201
+  move_mob("north", "south", @moved_south)
+  move_mob("south", "north", on_day(-70, 0))
   for (tag, kg) in [("A", 300.0), ("B", 400.0)] {
     var in_north =
       daily(tag, -90, -81, kg, 1.0, hour: 6) + daily(tag, -70, -66, kg + 16.0, 2.0, hour: 6)
@@ -45,8 +36,7 @@ fn Rotation.post(self, platforms: Platforms) -> Reply {
     platforms.south.send(in_south)
   }
 
-  sale = json.object().put("from", "north").put("left", "sold").put("at", on_day(-65, 0))
-  worker().post("/moves", sale.finish())
+  sell_mob("north", on_day(-65, 0))
 }
 
 fn ask(first: Int = -90, last: Int = -60, more: Str = "") -> Reply {
@@ -87,7 +77,7 @@ fn figures(reply: Reply, path: Str, margin: Str = "null") -> Text {
 
 test "case 1: a mob is rotated and then sold" {
   with_station([], platforms => {
-    _ = Rotation {}.post(platforms)
+    Rotation {}.post(platforms)
     reply = ask()
     expect reply.text_at("from") == date_of(-90) and reply.text_at("to") == date_of(-60)
     expect column(reply, "paddocks", "paddock") == ["east", "north", "south"]
@@ -105,7 +95,7 @@ test "case 1: a mob is rotated and then sold" {
 
 test "case 2: a spoiled weight, a sale and an animal that never crosses change no gain" {
   with_station([], platforms => {
-    _ = Rotation { fourth_kg_of_a: 700.0 }.post(platforms)
+    Rotation { fourth_kg_of_a: 700.0 }.post(platforms)
     move(["C"], "north", on_day(-90, 0))
     platforms.north.send(daily("C", -90, -86, 500.0, 1.0))
     sell(["C"], on_day(-85, 0))
@@ -117,7 +107,7 @@ test "case 2: a spoiled weight, a sale and an animal that never crosses change n
 
 test "case 3: weights from the first 24 hours aren't used" {
   with_station([], platforms => {
-    _ = Rotation { kg_lost_at_muster: 10.0 }.post(platforms)
+    Rotation { kg_lost_at_muster: 10.0 }.post(platforms)
     curve = worker().get("/animals/A/curve?from={date_of(-80)}&to={date_of(-80)}")
     expect curve.json_at("days.0.kg") == "299.5"
     expect figures(ask(), south) == "2, 20.0, 2, 0.50"
@@ -126,7 +116,7 @@ test "case 3: weights from the first 24 hours aren't used" {
 
 test "case 3: a weight at exactly 24 hours is" {
   with_station([], platforms => {
-    _ = Rotation { kg_lost_at_muster: 10.0, moved_south: on_day(-81, 6) }.post(platforms)
+    Rotation { kg_lost_at_muster: 10.0, moved_south: on_day(-81, 6) }.post(platforms)
     expect figures(ask(), south) == "2, 21.5, 2, 0.90"
   })
 }
@@ -164,7 +154,7 @@ test "no weight is used from the very time of a crossing in another paddock" {
 test "a crossing on the paddock's other platform cuts nothing" {
   with_station([], platforms => {
     jump_in_weight(platforms)
-    add_platform_since("north", on_day(-90, 0)).send(daily("A", -85, -85, 303.0))
+    add_platform("north", on_day(-90, 0)).send(daily("A", -85, -85, 303.0))
     expect figures(ask(), north) == "1, 10.0, 1, 1.20"
   })
 }
@@ -210,7 +200,7 @@ test "a spell may have a weight on every one of the most days that can be asked 
 
 test "case 5: a grazing keeps its true times, whatever the dates" {
   with_station([], platforms => {
-    _ = Rotation {}.post(platforms)
+    Rotation {}.post(platforms)
     across_the_move = ask(-83, -79)
     expect times(across_the_move, north) == ["-90 to -80, rest null"]
     expect figures(across_the_move, "{north}.grazings.0") == "2, 6.0, 2, 1.00"
@@ -227,7 +217,7 @@ test "case 5: a grazing keeps its true times, whatever the dates" {
 
 test "case 5: the dates are the station's" {
   with_station(["UTC_OFFSET_MINUTES=600"], platforms => {
-    _ = Rotation {}.post(platforms)
+    Rotation {}.post(platforms)
     reply = ask(-83, -79)
     expect reply.json_at("{north}.head_days") == "6.8"
     expect reply.json_at("{south}.head_days") == "3.2"
@@ -238,8 +228,7 @@ test "case 6: late and undone moves correct the grazings" {
   with_station([], platforms => {
     sale = Rotation {}.post(platforms)
     before = ask().body
-    late = json.object().put("tags", ["E"]).put("to", "north").put("at", on_day(-80, 0))
-    moved = worker().post("/moves", late.finish())
+    moved = move(["E"], "north", on_day(-80, 0))
     expect times(ask(), north) == ["-90 to -65, rest null"]
     expect figures(ask(), "{north}.grazings.0") == "3, 45.0, 2, 1.29"
 

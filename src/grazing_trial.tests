@@ -5,8 +5,8 @@ import random
 import time
 import server/scenarios { Reply }
 import ./scenes {
-  add_paddock, add_platform, ago, date_of, manager, move, move_mob, on_day, sell, TestCrossing,
-  with_settings, worker,
+  add_paddock_and_platform, ago, date_of, manager, move, move_mob, on_day, QuarterHours, sell,
+  TestCrossing, with_zone, worker,
 }
 
 with scenarios
@@ -20,8 +20,6 @@ const days = 30
 // Everything happens at these steps, so much of it ties, and every time is whole tenths of a day.
 const steps_per_day = 5
 const steps = days * steps_per_day
-
-type QuarterHours = Int where -48 <= it <= 56
 
 // The month's own days and steps count from 0, and it begins on this day of the scene.
 const began = -31
@@ -47,7 +45,7 @@ fn trade_or_move(edit herd: List<Beast>, at: Moment, edit rng: random.Rng) {
       herd[chosen].paddock = none
     }
     (3 | 4, some(from)) => {
-      expect move_mob(paddocks[from], paddocks[to], at).status() == 201
+      move_mob(paddocks[from], paddocks[to], at)
       for edit beast in herd {
         if beast.paddock == from { beast.paddock = to }
       }
@@ -59,8 +57,7 @@ fn trade_or_move(edit herd: List<Beast>, at: Moment, edit rng: random.Rng) {
 // Cattle are light for a day after a move, and heavier after they've strayed. One weight in ten is
 // spoiled. Most of the herd is there from the start, and is known only from crossing a platform.
 fn play(offset: Duration, edit rng: random.Rng) -> List<Beast> {
-  for name in paddocks { add_paddock(name) }
-  platforms = paddocks.map(name => add_platform(name))
+  platforms = paddocks.map(name => add_paddock_and_platform(name))
   var herd = List.filled_by(head, number => {
     Beast { tag: "B{number}", grams: 200_000 + 1_000 * rng.below(500) }
   })
@@ -100,9 +97,7 @@ fn play(offset: Duration, edit rng: random.Rng) -> List<Beast> {
     }
   }
 
-  for paddock, sent in crossings {
-    expect platforms[paddock].report(time_of(0, offset), ago(0s), sent).status() == 200
-  }
+  for paddock, sent in crossings { platforms[paddock].watch(time_of(0, offset), ago(0s), sent) }
 
   herd
 }
@@ -196,7 +191,7 @@ fn ask(first: Int, last: Int) -> Reply {
 
 test "grazings and their figures are those of a plain model" (zone: QuarterHours, seed: u32) {
   set_time_limit(5m)
-  with_settings(["UTC_OFFSET_MINUTES={15 * zone}"], () => {
+  with_zone(zone, () => {
     var rng = random.new(seed)
     offset = 15m * zone
     herd = play(offset, edit rng).map(beast => judged(beast, offset))
@@ -232,7 +227,7 @@ test "no time is lost or counted twice, and a poor paddock gets no credit for ot
   seed: u32,
 ) {
   set_time_limit(5m)
-  with_settings(["UTC_OFFSET_MINUTES={15 * zone}"], () => {
+  with_zone(zone, () => {
     var rng = random.new(seed), tenths = 0
     herd = play(15m * zone, edit rng)
     for number, paddock in json.parse(ask(0, days - 1).body).at("paddocks").items().list() {

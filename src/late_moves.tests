@@ -3,8 +3,8 @@ import json
 import tasks
 import server/scenarios { Reply }
 import ./scenes {
-  add_paddock, add_platform_since, ago, column, daily, date_of, manager, move, move_mob, on_day,
-  sell, TestCrossing, TestPlatform, undo, with_server, worker,
+  add_three_paddocks, ago, column, daily, date_of, listed, manager, move, move_mob, moves_of,
+  on_day, Platforms, sell, sell_mob, tags_in, TestCrossing, undo, with_server, worker,
 }
 
 with scenarios
@@ -12,52 +12,39 @@ with scenarios
 const drafted = on_day(-71, 8)
 const mustered = on_day(-71, 10)
 
-data Platforms { north: TestPlatform, south: TestPlatform, east: TestPlatform }
-
-fn watched_paddock(name: Str) -> TestPlatform {
-  add_paddock(name)
-  platform = add_platform_since(name, on_day(-90, 0))
-  expect platform.report(on_day(-90, 0), ago(0s), []).status() == 200
-  platform
-}
-
 // A, B and C were weighed in north from day -90 to day -71.
 fn with_station(scene: fn(Platforms)) {
   with_server(() => {
-    north = watched_paddock("north")
-    north.send(["A", "B", "C"].flat_map(tag => daily(tag, -90, -71, 301.0, 1.0, hour: 6)))
-    scene(Platforms { north, south: watched_paddock("south"), east: watched_paddock("east") })
+    platforms = add_three_paddocks(on_day(-90, 0))
+    for platform in [platforms.north, platforms.south, platforms.east] {
+      platform.watch(on_day(-90, 0), ago(0s))
+    }
+
+    for tag in ["A", "B", "C"] {
+      platforms.north.send(daily(tag, -90, -71, 301.0, 1.0, hour: 6))
+    }
+
+    scene(platforms)
   })
 }
 
 fn since_the_muster(tag: Str) -> List<TestCrossing> { daily(tag, -70, 0, 321.0, 1.0, hour: 6) }
 
-fn move_the_mob() -> Reply { move_mob("north", "south", mustered) }
+fn move_the_mob() -> ignorable Reply { move_mob("north", "south", mustered) }
 
-fn sell_a(at: Moment) -> Reply {
-  worker()
-    .post("/moves", json.object().put("tags", ["A"]).put("left", "sold").put("at", at).finish())
-}
-
-fn tags_at(path: Str, list: Str = "animals") -> List<Text> {
-  column(manager().get(path), list, "tag")
-}
-
-fn tags_in(paddock: Str) -> List<Text> { tags_at("/animals?paddock={paddock}") }
-
-fn moves_of(tag: Str) -> List<Text> { column(worker().get("/animals/{tag}"), "moves", "id") }
+fn tags_at(path: Str) -> List<Text> { column(manager().get(path), "animals", "tag") }
 
 fn has_left(tag: Str) -> Bool { worker().get("/animals/{tag}").json_at("paddock") == "null" }
 
 test "a sale that's posted after the mob's move takes the animal off every list" {
   with_station(platforms => {
     expect move_the_mob().int_at("head") == 3
-    sale = sell_a(drafted)
+    sale = sell(["A"], drafted)
     expect sale.int_at("head") == 1
     for tag in ["B", "C"] { platforms.south.send(since_the_muster(tag)) }
     expect tags_at("/animals") == ["B", "C"] and tags_in("south") == ["B", "C"]
     expect has_left("A") and moves_of("A") == [sale.text_at("id")]
-    expect tags_at("/overdue", "overdue").is_empty() and tags_at("/overdue", "unknown").is_empty()
+    expect listed("overdue").is_empty() and listed("unknown").is_empty()
     expect tags_at("/sale-dates?sale_kg=450") == ["B", "C"]
   })
 }
@@ -65,19 +52,19 @@ test "a sale that's posted after the mob's move takes the animal off every list"
 test "undoing a sale gives the animal to the mob's move" {
   is_sale_first = each(false, true)
   with_station(platforms => {
-    early_sale = if is_sale_first { some(sell_a(drafted)) } else { none }
+    early_sale = if is_sale_first { some(sell(["A"], drafted)) } else { none }
     moved = move_the_mob()
-    sale = early_sale else sell_a(drafted)
+    sale = early_sale else sell(["A"], drafted)
     for tag in ["B", "C"] { platforms.south.send(since_the_muster(tag)) }
     undo(sale)
     expect tags_in("south") == ["A", "B", "C"] and moves_of("A") == [moved.text_at("id")]
-    expect tags_at("/overdue", "overdue") == ["A"]
+    expect listed("overdue") == ["A"]
   })
 }
 
 test "a draft that's posted after the mob's move stays in its own paddock, which gets its gain" {
   with_station(platforms => {
-    _ = move_the_mob()
+    move_the_mob()
     move(["A"], "east", drafted)
     platforms.east.send(since_the_muster("A"))
     for tag in ["B", "C"] { platforms.south.send(since_the_muster(tag)) }
@@ -91,8 +78,8 @@ test "a draft that's posted after the mob's move stays in its own paddock, which
 
 test "an animal that's put into the paddock late goes with each of the mob's moves" {
   with_station(_ => {
-    _ = move_the_mob()
-    _ = move_mob("south", "east", on_day(-69, 10))
+    move_the_mob()
+    move_mob("south", "east", on_day(-69, 10))
     move(["D"], "north", drafted)
     expect tags_in("east") == ["A", "B", "C", "D"]
     expect ["A", "B", "C", "D"].map(tag => moves_of(tag).size) == [2, 2, 2, 3]
@@ -127,7 +114,10 @@ test "a move that turns out to take nobody can be undone, but not posted again" 
     expect tags_at("/animals").is_empty()
     undo(moved)
     expect tags_at("/animals").is_empty()
-    again = move_the_mob()
+    again = worker().post(
+      "/moves",
+      json.object().put("from", "north").put("to", "south").put("at", mustered).finish(),
+    )
     expect again.status() == 409 and again.text_at("error") == "empty_paddock"
   })
 }
@@ -144,8 +134,7 @@ test "a move that lists a tag takes it, even after a sale" {
 
 test "a sale of a whole paddock spares a draft that's posted late, and sells a late arrival" {
   with_station(_ => {
-    sale = json.object().put("from", "north").put("left", "sold").put("at", mustered)
-    expect worker().post("/moves", sale.finish()).int_at("head") == 3
+    expect sell_mob("north", mustered).int_at("head") == 3
     move(["A"], "east", drafted)
     move(["D"], "north", drafted)
     expect tags_at("/animals") == ["A"] and has_left("D")
@@ -154,8 +143,7 @@ test "a sale of a whole paddock spares a draft that's posted late, and sells a l
 
 test "a mistyped tag leaves no animal behind, though the mob was moved since" {
   with_station(_ => {
-    mistake = json.object().put("tags", ["TYPO"]).put("to", "north").put("at", drafted)
-    mistyped = worker().post("/moves", mistake.finish())
+    mistyped = move(["TYPO"], "north", drafted)
     expect move_the_mob().int_at("head") == 4
     undo(mistyped)
     expect worker().get("/animals/TYPO").status() == 404
@@ -166,8 +154,8 @@ test "the mob's move, a sale and a backlog that arrive at once give the same boo
   with_station(platforms => {
     simulate(only: [], () => {
       _ = tasks.map_index(3, task => match task {
-        0 => expect move_the_mob().status() == 201
-        1 => sell(["A"], drafted)
+        0 => { _ = move_the_mob() }
+        1 => { _ = sell(["A"], drafted) }
         else => platforms.north.send(daily("E", -72, -72))
       })
     })

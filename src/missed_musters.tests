@@ -1,8 +1,8 @@
 // Animals that a muster may have left behind.
 import server/scenarios { day, wait }
 import ./scenes {
-  add_paddock, add_platform_since, column, daily, manager, move, move_mob, on_day, TestPlatform,
-  with_server, worker,
+  add_paddock, add_paddock_and_platform, add_three_paddocks, column, daily, move, move_mob, on_day,
+  Platforms, TestPlatform, with_server, worker,
 }
 
 with scenarios
@@ -11,15 +11,10 @@ with scenarios
 const mustered = on_day(0, 9)
 const now = on_day(18, 9)
 
-fn paddock_with_platform(name: Str) -> TestPlatform {
-  add_paddock(name)
-  add_platform_since(name, on_day(-19, 0))
-}
-
 // Those animals cross at 06:00 on each day of the span.
 fn watch(platform: TestPlatform, from: Moment, to: Moment, tags: [Text] = []) {
   crossings = tags.flat_map(tag => daily(tag, -19, 18, hour: 6)).filter(one => from <= one.at <= to)
-  expect platform.report(from, to, crossings).status() == 200
+  platform.watch(from, to, crossings)
 }
 
 // The list that A is on, and its paddock there.
@@ -33,23 +28,19 @@ fn listing() -> Text {
   "neither"
 }
 
-data Platforms { north: TestPlatform, south: TestPlatform, east: TestPlatform }
-
 // A and B drank in north until the muster, and no platform has reported on the time since.
 fn before_muster() -> Platforms {
-  north = paddock_with_platform("north")
-  watch(north, on_day(-19, 0), mustered, ["A", "B"])
-  Platforms { north, south: paddock_with_platform("south"), east: paddock_with_platform("east") }
+  platforms = add_three_paddocks(on_day(-19, 0))
+  watch(platforms.north, on_day(-19, 0), mustered, ["A", "B"])
+  platforms
 }
-
-fn muster(from: Str, to: Str, at: Moment) { expect move_mob(from, to, at).status() == 201 }
 
 // The mob was moved south, where only B has been seen.
 fn with_mob_in_south(scene: fn(Platforms)) {
   with_server(() => {
     platforms = before_muster()
     wait(18 * day)
-    muster("north", "south", mustered)
+    move_mob("north", "south", mustered)
     watch(platforms.south, mustered, now, ["B"])
     scene(platforms)
   })
@@ -78,7 +69,7 @@ test "so does a move that lists its tag, in place of the mob's or after it" {
     wait(18 * day)
     watch(platforms.south, mustered, now, ["B"])
     is_mustered = each(false, true)
-    if is_mustered { muster("north", "south", mustered) }
+    if is_mustered { move_mob("north", "south", mustered) }
     move(["A", "B"], "south", if is_mustered { on_day(10, 9) } else { mustered })
     expect listing() == "overdue in south"
     expect worker().get("/overdue").text_at("overdue.0.watched.from")
@@ -89,10 +80,10 @@ test "so does a move that lists its tag, in place of the mob's or after it" {
 test "a paddock that never had a platform holds nothing back" {
   with_server(() => {
     add_paddock("north")
-    south = paddock_with_platform("south")
+    south = add_paddock_and_platform("south", on_day(-19, 0))
     move(["A", "B"], "north", on_day(-19, 0))
     wait(18 * day)
-    muster("north", "south", mustered)
+    move_mob("north", "south", mustered)
     watch(south, mustered, now, ["B"])
     expect listing() == "overdue in south"
   })
@@ -101,9 +92,9 @@ test "a paddock that never had a platform holds nothing back" {
 test "nor does one whose platform was retired as its reports ended" {
   with_server(() => {
     platforms = before_muster()
-    expect manager().post("/platforms/{platforms.north.id}/retire", "").status() == 200
+    platforms.north.retire()
     wait(18 * day)
-    muster("north", "south", mustered)
+    move_mob("north", "south", mustered)
     watch(platforms.south, mustered, now, ["B"])
     expect listing() == "overdue in south"
   })
@@ -113,8 +104,8 @@ test "each muster since it was last seen may have missed it" {
   with_server(() => {
     Platforms { north, south, east } = before_muster()
     wait(18 * day)
-    muster("north", "south", mustered)
-    muster("south", "east", on_day(1, 9))
+    move_mob("north", "south", mustered)
+    move_mob("south", "east", on_day(1, 9))
     watch(south, mustered, on_day(1, 9), ["B"])
     watch(east, on_day(1, 9), now, ["B"])
     (first, second) = each((north, south), (south, north))
@@ -130,8 +121,8 @@ test "a mob that passes through the yards is still watched" {
     Platforms { north, south, east: _ } = before_muster()
     add_paddock("yards")
     wait(18 * day)
-    muster("north", "yards", mustered)
-    muster("yards", "south", on_day(0, 16))
+    move_mob("north", "yards", mustered)
+    move_mob("yards", "south", on_day(0, 16))
     watch(south, mustered, now, ["B"])
     expect listing() == "unknown in south"
     watch(north, mustered, now)
@@ -144,9 +135,9 @@ test "another mob may take it along, which matters only if it goes to a platform
     add_paddock("yards")
     watch(platforms.north, mustered, now)
     move(["C"], "north", on_day(0))
-    muster("north", "yards", on_day(1, 9))
+    move_mob("north", "yards", on_day(1, 9))
     expect listing() == "overdue in south"
-    muster("yards", "east", on_day(1))
+    move_mob("yards", "east", on_day(1))
     expect listing() == "unknown in south"
     watch(platforms.east, on_day(1), now, ["C"])
     expect listing() == "overdue in south"

@@ -1,27 +1,17 @@
 // Animals that are seen after the books have them as sold or dead. The numbered cases are the
 // owner's.
-import json
-import server/scenarios { Reply }
-import ./scenes { column, daily, move, on_day, undo, with_watched_paddocks, worker }
+import server/scenarios
+import ./scenes {
+  daily, listed, move, on_day, post_as, sell, sell_mob, undo, with_watched_paddocks, worker,
+}
 
 with scenarios
-
-fn sell_paddock(name: Str, at: Moment) -> Reply {
-  worker()
-    .post("/moves", json.object().put("from", name).put("left", "sold").put("at", at).finish())
-}
-
-fn post_as(left: Str, tag: Text, at: Moment) -> Reply {
-  worker().post("/moves", json.object().put("tags", [tag]).put("left", left).put("at", at).finish())
-}
-
-fn listed(list: Str) -> List<Text> { column(worker().get("/overdue"), list, "tag") }
 
 test "case 5: a beast that missed the truck is unknown once it stops drinking" {
   with_watched_paddocks((north, _) => {
     for (tag, last) in [("A", -6), ("B", -10), ("C", -1)] { north.send(daily(tag, -30, last)) }
 
-    expect sell_paddock("north", on_day(-10, 8)).int_at("head") == 3
+    expect sell_mob("north", on_day(-10, 8)).int_at("head") == 3
     expect listed("overdue").is_empty() and listed("unknown") == ["A"]
 
     reply = worker().get("/overdue")
@@ -31,7 +21,7 @@ test "case 5: a beast that missed the truck is unknown once it stops drinking" {
       and reply.json_at("unknown.0.watched") == "null"
     expect worker().get("/animals").int_at("animals.size") == 0
 
-    sale = post_as("sold", "A", on_day(-6, 14))
+    sale = sell(["A"], on_day(-6, 14))
     expect listed("overdue").is_empty() and listed("unknown").is_empty()
 
     undo(sale)
@@ -44,7 +34,7 @@ test "case 6: a crossing that's dated a year early doesn't hide a live animal" {
   with_watched_paddocks((north, south) => {
     north.send(daily("A", -20, -5))
     move(["B"], "south", on_day(-60))
-    expect sell_paddock("south", on_day(-30)).status() == 201
+    sell_mob("south", on_day(-30))
     expect listed("overdue") == ["A"]
 
     south.send(daily("A", -370, -370))
@@ -57,8 +47,8 @@ test "a sighting at exactly 24 hours counts, even if it's thrown out, and one ju
   with_watched_paddocks((north, _) => {
     for tag in ["A", "B"] { north.send(daily(tag, -20, -5)) }
     left = each("sold", "died")
-    _ = post_as(left, "A", on_day(-6))
-    _ = post_as(left, "B", on_day(-6) + 1us)
+    post_as(left, ["A"], on_day(-6))
+    post_as(left, ["B"], on_day(-6) + 1us)
     expect north.discard(on_day(-20), on_day(-1)).status() == 201
     expect listed("overdue").is_empty() and listed("unknown") == ["A"]
   })

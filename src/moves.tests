@@ -1,6 +1,8 @@
 import tasks
 import server/scenarios
-import ./scenes { add_paddock, add_platform, ago, move, sell, TestCrossing, with_server, worker }
+import ./scenes {
+  add_paddock, add_platform, ago, move, sell, tags_in, TestCrossing, with_server, worker,
+}
 
 with scenarios
 
@@ -9,11 +11,6 @@ fn with_paddocks(scene: fn()) {
     for name in ["north", "south"] { add_paddock(name) }
     scene()
   })
-}
-
-fn tags_in(paddock: Str) -> List<Text> {
-  listed = worker().get("/animals?paddock={paddock}")
-  List.filled_by(listed.int_at("animals.size"), index => listed.text_at("animals.{index}.tag"))
 }
 
 test "moves count in the order that they happened, not the order that they were posted" {

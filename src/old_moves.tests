@@ -5,7 +5,7 @@ import server/saved_state
 import server/saved_state_disk
 import server/scenarios { kill, run_command, start }
 import ./main
-import ./scenes { ago, column, sell, tokens, worker }
+import ./scenes { ago, moves_of, sell, tags_in, tokens, worker }
 import ./state { Animal, database, MobMove, Paddock, PostedMove, State }
 
 with scenarios
@@ -56,12 +56,8 @@ fn with_old_moves(scene: fn()) {
   })
 }
 
-fn moves_of(tag: Str, field: Str = "id") -> List<Text> {
-  column(worker().get("/animals/{tag}"), "moves", field)
-}
-
 fn expect_corrected_books() {
-  expect column(worker().get("/animals?paddock=east"), "animals", "tag") == ["A", "C"]
+  expect tags_in("east") == ["A", "C"]
   expect moves_of("A") == ["01", "02", "03"] and moves_of("A", "by") == ["bo", "ann", "ann"]
   expect moves_of("B") == ["01", "04"] and moves_of("C") == ["05", "02", "03"]
   expect worker().get("/animals/TYPO").status() == 404

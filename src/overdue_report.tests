@@ -1,18 +1,16 @@
 import server/scenarios { day, kill, start, wait }
 import ./scenes {
-  add_paddock, add_platform, add_platform_since, ago, manager, move, move_mob, sell, TestCrossing,
-  TestPlatform, with_server, with_settings, worker,
+  add_paddock_and_platform, add_platform, ago, listed, move, move_mob, sell, TestCrossing,
+  TestPlatform, undo, with_server, with_settings, with_two_paddocks, worker,
 }
 
 with scenarios
 
 // A and B were both seen in the north 100 hours ago.
 fn with_herd(scene: fn(TestPlatform, TestPlatform)) {
-  with_server(() => {
-    for name in ["north", "south"] { add_paddock(name) }
-    north = add_platform("north")
+  with_two_paddocks((north, south) => {
     north.send([seen("A", 100), seen("B", 100)])
-    scene(north, add_platform("south"))
+    scene(north, south)
   })
 }
 
@@ -21,12 +19,7 @@ fn seen(tag: Str, hours_ago: Int) -> TestCrossing {
 }
 
 fn watch(platform: TestPlatform, from: Int, to: Int, crossings: List<TestCrossing> = []) {
-  expect platform.report(ago(1h * from), ago(1h * to), crossings).status() == 200
-}
-
-fn listed(list: Str) -> List<Text> {
-  reply = worker().get("/overdue")
-  List.filled_by(reply.int_at("{list}.size"), index => reply.text_at("{list}.{index}.tag"))
+  platform.watch(ago(1h * from), ago(1h * to), crossings)
 }
 
 test "an animal that stays away is overdue, and one whose weight was rejected isn't" {
@@ -62,7 +55,7 @@ test "a second trough's platform has to be watching too, until it's retired" {
     second = add_platform("north")
     watch(north, 100, 0)
     expect listed("overdue").is_empty()
-    expect manager().post("/platforms/{second.id}/retire", "").status() == 200
+    second.retire()
     expect listed("overdue").is_empty()
     wait(3 * day)
     watch(north, 0, -72)
@@ -72,9 +65,8 @@ test "a second trough's platform has to be watching too, until it's retired" {
 
 test "a platform is in service from its earliest report, though it was added later" {
   with_server(() => {
-    add_paddock("a")
-    watch(add_platform("a"), 20 * 24, 0)
-    second = add_platform_since("a", none)
+    watch(add_paddock_and_platform("a"), 20 * 24, 0)
+    second = add_platform("a", since: none)
     if each(true, false) {
       watch(second, 20 * 24, 5 * 24, List.filled_by(16, days => seen("X", 24 * (5 + days))))
     } else {
@@ -90,10 +82,10 @@ test "a platform is in service from its earliest report, though it was added lat
 test "a carted platform's backlog can be sent by a stand-in for it in the old paddock" {
   with_herd((north, _) => {
     move(["C"], "south", ago(100h))
-    expect manager().post("/platforms/{north.id}/retire", "").status() == 200
-    stand_in = add_platform_since("north", none)
+    north.retire()
+    stand_in = add_platform("north", since: none)
     watch(stand_in, 100, 0, [seen("A", 5), seen("NEW", 5)])
-    expect manager().post("/platforms/{stand_in.id}/retire", "").status() == 200
+    stand_in.retire()
     expect worker().get("/animals/NEW").text_at("paddock") == "north"
     expect listed("overdue").is_empty() and listed("unknown") == ["B", "C"]
   })
@@ -102,7 +94,7 @@ test "a carted platform's backlog can be sent by a stand-in for it in the old pa
 test "a new platform doesn't take an animal off the overdue list" {
   with_herd((north, _) => {
     watch(north, 100, 0)
-    watch(add_platform_since("north", none), 1, 0)
+    watch(add_platform("north", since: none), 1, 0)
     expect listed("overdue") == ["A", "B"]
   })
 }
@@ -130,9 +122,9 @@ test "a stray isn't overdue while the platform on either side of the fence is of
 // X is on the books in a, and the platforms in a, b and c haven't reported yet.
 fn with_three_paddocks(scene: fn(TestPlatform, TestPlatform, TestPlatform)) {
   with_server(() => {
-    for name in ["a", "b", "c"] { add_paddock(name) }
+    platforms = ["a", "b", "c"].map(name => add_paddock_and_platform(name))
     move(["X"], "a", ago(24h * 20))
-    scene(add_platform("a"), add_platform("b"), add_platform("c"))
+    scene(platforms[0], platforms[1], platforms[2])
   })
 }
 
@@ -174,7 +166,7 @@ test "a stray may have gone with the mob that it was among, unless that move is 
     move(["Y"], "b", ago(24h * 20))
     moved = move_mob("b", "c", ago(24h * 4))
     expect is_unknown("X")
-    expect worker().delete("/moves/{moved.text_at("id")}").status() == 204
+    undo(moved)
     expect listed("overdue").has("X")
   })
 }
@@ -242,8 +234,7 @@ test "a new or returned animal is counted from when it arrived" {
 
 test "the limit is a setting" {
   with_settings(["OVERDUE_HOURS=24"], () => {
-    add_paddock("north")
-    watch(add_platform("north"), 30, 0, [seen("A", 25), seen("B", 23)])
+    watch(add_paddock_and_platform("north"), 30, 0, [seen("A", 25), seen("B", 23)])
     expect listed("overdue") == ["A"]
   })
 }

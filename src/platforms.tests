@@ -1,5 +1,5 @@
 import server/scenarios { day, wait }
-import ./scenes { add_paddock, add_platform, ago, manager, with_server, worker }
+import ./scenes { add_paddock, add_platform, ago, manager, with_north, with_server, worker }
 
 with scenarios
 
@@ -43,12 +43,10 @@ test "retiring a platform again keeps the first time" {
 }
 
 test "the list shows how far each platform's reports have got" {
-  with_server(() => {
-    add_paddock("north")
-    platform = add_platform("north")
+  with_north(platform => {
     expect worker().get("/platforms").json_at("platforms.0.watched_until") == "null"
-    expect platform.report(ago(2h), ago(1h), []).status() == 200
-    expect platform.report(ago(9h), ago(8h), []).status() == 200
+    platform.watch(ago(2h), ago(1h))
+    platform.watch(ago(9h), ago(8h))
     expect worker().get("/platforms").text_at("platforms.0.watched_until") == "{ago(1h)}"
   })
 }

@@ -3,24 +3,17 @@ import tasks
 import time
 import server/scenarios { Reply, kill, start }
 import ./scenes {
-  add_paddock, add_platform, ago, date_of, manager, on_day, TestCrossing, TestPlatform, with_server,
-  worker,
+  ago, date_of, manager, on_day, TestCrossing, TestPlatform, with_north, with_two_paddocks, worker,
 }
 
 with scenarios
-
-fn platform_in_north() -> TestPlatform {
-  add_paddock("north")
-  add_platform("north")
-}
 
 fn last_seen(tag: Str) -> Moment? {
   time.parse(worker().get("/animals/{tag}").text_at("last_seen.at"))
 }
 
 test "a crossing is a sighting, whatever its weight" {
-  with_server(() => {
-    platform = platform_in_north()
+  with_north(platform => {
     for number, kg in ["312.25", "0", "-40", "9000", "1e300", "null"] {
       crossing = "\{\"tag\":\"982 {number}\",\"at\":\"{ago(1h)}\",\"kg\":{kg}}"
       body = "\{\"from\":\"{ago(2h)}\",\"to\":\"{ago(0s)}\",\"crossings\":[{crossing}]}"
@@ -49,8 +42,8 @@ fn readings(field: Str) -> List<Text> {
 }
 
 test "a garbled weight is a sighting with no weight, and a number in quotes is that number" {
-  with_server(() => {
-    reply = report_weights(platform_in_north(), [`"301.5"`, `"ERR"`, "true", "1e999"])
+  with_north(platform => {
+    reply = report_weights(platform, [`"301.5"`, `"ERR"`, "true", "1e999"])
     expect reply.status() == 200 and reply.int_at("saved") == 4
     expect readings("kg") == ["301.5", "null", "null", "null"]
     expect readings("verdict") == [`"unconfirmed"`, `"impossible"`, `"impossible"`, `"impossible"`]
@@ -112,16 +105,15 @@ test "whatever JSON a kg is, the crossing is kept, with a weight only if it's on
   set_time_limit(120s)
   var rng = random.new(seed)
   drawn = List.filled_by(18, _ => draw_weight(edit rng))
-  with_server(() => {
-    reply = report_weights(platform_in_north(), drawn.map(((sent, _)) => sent))
+  with_north(platform => {
+    reply = report_weights(platform, drawn.map(((sent, _)) => sent))
     expect reply.status() == 200 and last_seen("A") == on_day(-71, 23)
     expect readings("kg") == drawn.map(((_, shown)) => shown)
   })
 }
 
 test "a kg may repeat a name or be nested to any depth, which excuses no other fault" {
-  with_server(() => {
-    platform = platform_in_north()
+  with_north(platform => {
     for kg in [`{"a":1,"a":2}`, "[".repeat(20_000) + "]".repeat(20_000)] {
       for fault in [`,"kg":300`, `,"weight":300`] {
         expect report_weights(platform, [kg, "300{fault}"]).status() == 400
@@ -135,8 +127,7 @@ test "a kg may repeat a name or be nested to any depth, which excuses no other f
 }
 
 test "a tag that isn't text, or a body that isn't JSON, is refused whole" {
-  with_server(() => {
-    platform = platform_in_north()
+  with_north(platform => {
     for tag in ["982", "true", `["A"]`] {
       expect report_weights(platform, ["300"], tag).status() == 400
     }
@@ -152,16 +143,15 @@ test "a tag that isn't text, or a body that isn't JSON, is refused whole" {
 }
 
 test "a crossing with no tag doesn't hold up the others" {
-  with_server(() => {
+  with_north(platform => {
     crossings = ["", "??", "A"].map(tag => TestCrossing { tag, at: ago(1h), kg: 300.0 })
-    receipt = platform_in_north().report(ago(2h), ago(0s), crossings)
+    receipt = platform.report(ago(2h), ago(0s), crossings)
     expect receipt.body == `{"saved":1,"repeated":0,"without_tag":2}`
   })
 }
 
 test "a late report doesn't turn back the last sighting, and both survive a crash" {
-  with_server(() => {
-    platform = platform_in_north()
+  with_north(platform => {
     platform.send([TestCrossing { tag: "A", at: ago(1h), kg: 300.0 }])
     late = [TestCrossing { tag: "A", at: ago(30h), kg: 299.0 }]
     platform.send(late)
@@ -173,8 +163,7 @@ test "a late report doesn't turn back the last sighting, and both survive a cras
 }
 
 test "a report whose times can't be right is refused whole" {
-  with_server(() => {
-    platform = platform_in_north()
+  with_north(platform => {
     crossings = [TestCrossing { tag: "A", at: ago(1h), kg: 300.0 }]
     expect platform.report(ago(2h), ago(-1h), crossings).text_at("error") == "future"
     expect platform.report(Moment.epoch(), ago(0s), crossings).text_at("error") == "unset_clock"
@@ -185,11 +174,10 @@ test "a report whose times can't be right is refused whole" {
 }
 
 test "only a platform in service may report" {
-  with_server(() => {
-    platform = platform_in_north()
+  with_north(platform => {
     expect TestPlatform { id: "", client: manager() }.report(ago(1h), ago(0s), []).status() == 401
     expect platform.report(ago(1h), ago(0s), []).status() == 200
-    expect manager().post("/platforms/{platform.id}/retire", "").status() == 200
+    platform.retire()
     expect platform.report(ago(1h), ago(0s), []).status() == 401
   })
 }
@@ -201,8 +189,7 @@ fn report_hour(platform: TestPlatform, hour: Int) -> Reply {
 
 test "whatever fails, acknowledged crossings are kept, and retries save each one once" {
   set_time_limit(120s)
-  with_server(() => {
-    platform = platform_in_north()
+  with_north(platform => {
     replies = simulate(() => tasks.map_index(3, hour => report_hour(platform, hour)))
     for hour, reply in replies {
       retry = report_hour(platform, hour)
@@ -216,8 +203,7 @@ test "whatever fails, acknowledged crossings are kept, and retries save each one
 
 test "whatever fails, a platform never counts as having watched without its crossings" {
   set_time_limit(120s)
-  with_server(() => {
-    platform = platform_in_north()
+  with_north(platform => {
     platform.send([TestCrossing { tag: "A", at: ago(100h), kg: 300.0 }])
     drinks = [70h, 40h, 10h].map(time => TestCrossing { tag: "A", at: ago(time), kg: 300.0 })
     reply = simulate(() => platform.report(ago(100h), ago(0s), drinks))
@@ -237,10 +223,7 @@ type Crossed = List<(Bool, Turn)> where 1 <= it.size <= 16
 // at once. Both platforms may see an animal at the same time.
 test "the order of reports, and repeats of them, make no difference" (crossed: Crossed) {
   set_time_limit(120s)
-  with_server(() => {
-    north = platform_in_north()
-    add_paddock("south")
-    south = add_platform("south")
+  with_two_paddocks((north, south) => {
     reports = crossed.map(((is_north, turn)) => {
       kg = if turn % 5 == 0 { 600.0 } else if is_north { 300.0 + F64(turn) } else { 305.0 }
       (if is_north { north } else { south }, TestCrossing { tag: "A", at: ago(7h * turn), kg })

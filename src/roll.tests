@@ -2,8 +2,8 @@
 import tasks
 import server/scenarios { Reply }
 import ./scenes {
-  add_paddock, add_platform, column, daily, gain_until_yesterday, manager, move, move_mob, on_day,
-  TestPlatform, undo_discard, with_server, with_watched_paddocks, worker,
+  column, daily, gain_until_yesterday, manager, move, move_mob, on_day, TestPlatform, undo_discard,
+  with_north, with_watched_paddocks, worker,
 }
 
 with scenarios
@@ -62,16 +62,14 @@ test "a first sighting that arrives during a gain doesn't bring in a weight from
 }
 
 test "a backlog that arrives during GET /overdue makes no drinker overdue, and hides no other" {
-  with_server(() => {
-    add_paddock("north")
-    north = add_platform("north")
+  with_north(north => {
     move(tags() + ["THIRSTY"], "north", on_day(-9))
     backlog = tags().flat_map(tag => daily(tag, -8, -1))
     (reply, _) = simulate(
       only: [],
       () => tasks.all(
         () => worker().get("/overdue"),
-        () => expect north.report(on_day(-9), on_day(0, 0), backlog).status() == 200,
+        () => north.watch(on_day(-9), on_day(0, 0), backlog),
       ),
     )
 

@@ -1,12 +1,10 @@
 import server/scenarios
-import ./scenes { add_paddock, add_platform, ago, daily, manager, move, sell, with_server }
+import ./scenes { ago, daily, manager, move, sell, with_server, with_two_paddocks }
 
 with scenarios
 
 test "each animal on the station has a likely date, or a reason that it has none" {
-  with_server(() => {
-    for name in ["north", "south"] { add_paddock(name) }
-    north = add_platform("north")
+  with_two_paddocks((north, _) => {
     var crossings = daily("A", -30, 0, 400.0, 1.0, hour: 8)
     crossings[30].kg = 800.0  // A second animal on the platform doesn't make it ready.
     north.send(crossings)

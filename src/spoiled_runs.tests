@@ -1,19 +1,15 @@
 // A few days of spoiled weights in a row. The numbered cases are the owner's.
 import server/scenarios
 import ./scenes {
-  column, daily, gain_until_yesterday, manager, TestCrossing, with_watched_paddocks, worker,
+  daily, gain_until_yesterday, manager, TestCrossing, verdicts, with_watched_paddocks,
 }
 
 with scenarios
 
-fn verdicts() -> List<Text> {
-  column(worker().get("/animals/A/curve"), "days", "readings.0.verdict")
-}
-
 test "case 3: five days of heavy weights reach no gain or sale date" {
   with_watched_paddocks((north, _) => {
     north.send(daily("A", -30, -6, 300.0) + daily("A", -5, -1, 336.0))
-    expect verdicts() == List<Text>.filled(25, "accepted") + List<Text>.filled(5, "too_heavy")
+    expect verdicts("A") == List<Text>.filled(25, "accepted") + List<Text>.filled(5, "too_heavy")
     expect gain_until_yesterday().json_at("herd.kg_per_day") == "0.00"
     expect manager().get("/grazings").json_at("paddocks.0.kg_per_day") == "0.00"
     expect manager().get("/sale-dates?sale_kg=400").text_at("animals.0.status") == "not_gaining"
@@ -39,7 +35,7 @@ test "case 4: wherever the run falls, just the good weights are accepted" {
 
   with_watched_paddocks((north, _) => {
     north.send(crossings)
-    expect verdicts().map(verdict => verdict == "accepted")
+    expect verdicts("A").map(verdict => verdict == "accepted")
       == crossings.map(crossing => crossing.kg == 300.0)
   })
 }
@@ -52,6 +48,6 @@ test "case 4: real growth is still followed" {
 
   with_watched_paddocks((north, _) => {
     north.send(crossings)
-    expect verdicts() == List.filled(crossings.size, "accepted")
+    expect verdicts("A") == List.filled(crossings.size, "accepted")
   })
 }

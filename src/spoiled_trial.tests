@@ -2,14 +2,12 @@
 import random
 import server/scenarios
 import ./scenes {
-  add_paddock, add_platform, ago, manager, move, TestCrossing, with_settings, worker,
+  add_paddock, add_platform, ago, manager, move, QuarterHours, TestCrossing, with_zone, worker,
 }
 
 with scenarios
 
 const days = 45
-
-type QuarterHours = Int where -48 <= it <= 56
 
 // Each animal crosses four times a day, and its gut fill varies by 1% either way.
 fn good_crossings(tag: Str, edit rng: random.Rng) -> List<TestCrossing> {
@@ -55,7 +53,7 @@ fn answers(tags: [Text]) -> List<Text> {
 
 test "spoiled weights change no curve, gain or sale date" (zone: QuarterHours, seed: u32) {
   set_time_limit(5m)
-  with_settings(["UTC_OFFSET_MINUTES={15 * zone}"], () => {
+  with_zone(zone, () => {
     var rng = random.new(seed), good = List<TestCrossing>(), spoiled = List<TestCrossing>()
     for name in ["north", "south"] { add_paddock(name) }
     platform = add_platform("north")

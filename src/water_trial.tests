@@ -4,8 +4,8 @@
 import random
 import server/scenarios
 import ./scenes {
-  add_paddock, add_platform, add_platform_since, ago, move, move_mob, sell, TestCrossing,
-  TestPlatform, with_server, worker,
+  add_paddock, add_platform, ago, column, move, move_mob, sell, TestCrossing, TestPlatform,
+  with_server, worker,
 }
 
 with scenarios
@@ -139,8 +139,7 @@ fn play(edit rng: random.Rng) -> Station {
 fn send(post: Post, platforms: [TestPlatform]) {
   match post {
     :report(trough, round, crossings) => {
-      reply = platforms[trough].report(start_of(round), start_of(round + 1), crossings)
-      expect reply.status() == 200
+      platforms[trough].watch(start_of(round), start_of(round + 1), crossings)
     }
     :unread(trough, round) => platforms[trough].send(List.filled_by(13, hour => {
       TestCrossing { tag: "", at: start_of(round) + 1h * hour, kg: 300.0 }
@@ -150,7 +149,7 @@ fn send(post: Post, platforms: [TestPlatform]) {
     :mob(from, to, at) => {
       // A paddock that's empty on the books can't be mustered, so each mob has a lead steer.
       move(["LEAD-{at.seconds()}"], from, at - 1m)
-      expect move_mob(from, to, at).status() == 201
+      move_mob(from, to, at)
     }
   }
 }
@@ -168,10 +167,6 @@ fn was_all_watched(posts: [Post], since: Moment) -> Bool {
   false
 }
 
-fn tags_on(reply: scenarios.Reply, list: Str) -> List<Text> {
-  List.filled_by(reply.int_at("{list}.size"), index => reply.text_at("{list}.{index}.tag"))
-}
-
 test "a cow that drinks is never overdue, and one that's long unseen is always listed" (seed: u32) {
   set_time_limit(5m)
   var rng = random.new(seed)
@@ -180,12 +175,12 @@ test "a cow that drinks is never overdue, and one that's long unseen is always l
   with_server(() => {
     for name in paddocks { add_paddock(name) }
     platforms = trough_paddocks.map(name => {
-      if rng.below(2) == 0 { add_platform(name) } else { add_platform_since(name, none) }
+      if rng.below(2) == 0 { add_platform(name) } else { add_platform(name, since: none) }
     })
 
     for post in station.posts { send(post, platforms) }
     reply = worker().get("/overdue")
-    (overdue, unknown) = (tags_on(reply, "overdue"), tags_on(reply, "unknown"))
+    (overdue, unknown) = (column(reply, "overdue", "tag"), column(reply, "unknown", "tag"))
     for cow in station.cows {
       since = cow.unseen_since else continue
       times_listed = (overdue + unknown).count(tag => tag == cow.tag)
