@@ -1,4 +1,3 @@
-// The numbered cases are the owner's.
 import json
 import tasks
 import time
@@ -57,14 +56,14 @@ fn expect_figures(herd: Str, north: Str, sale_day: Int) {
   expect sale_dates().text_at("animals.0.likely_date") == date_of(sale_day)
 }
 
-// Case 1's discard.
+// This covers the days of the usual `Fault`.
 fn discard_the_fault(platform: TestPlatform) -> scenarios.Reply {
   reply = platform.discard(on_day(-7, 0), on_day(-3, 0))
   expect reply.status() == 201
   reply
 }
 
-test "case 1: a faulty scale's readings are thrown out, and stay so after a restart" {
+test "a faulty scale's readings are thrown out, and stay so after a restart" {
   with_station(Fault {}, (p, _) => {
     expect verdicts("A") == List.filled(20, "accepted")
     expect_figures("1.98", "1.53", 54)
@@ -80,7 +79,7 @@ test "case 1: a faulty scale's readings are thrown out, and stay so after a rest
   })
 }
 
-test "case 2: both ends are included" {
+test "a discard includes both of its ends" {
   with_station(Fault {}, (p, _) => {
     expect p.discard(on_day(-7, 6), on_day(-4, 6)).status() == 201
     expect_curve_days(days_but(-7, -4))
@@ -88,7 +87,7 @@ test "case 2: both ends are included" {
   })
 }
 
-test "case 2: nothing beyond the ends is included" {
+test "a discard includes nothing beyond its ends" {
   inset = each(1s, 1us)
   with_station(Fault {}, (p, _) => {
     expect p.discard(on_day(-7, 6) + inset, on_day(-5, 6) - inset).status() == 201
@@ -97,7 +96,7 @@ test "case 2: nothing beyond the ends is included" {
   })
 }
 
-test "case 3: another platform's readings stay" {
+test "a discard leaves another platform's readings" {
   with_station(Fault {}, (p, q) => {
     q.send([TestCrossing { tag: "A", at: on_day(-6, 18), kg: 314.0 }])
     expect curve().json_at("days.14.kg") == "320.0"
@@ -110,7 +109,7 @@ test "case 3: another platform's readings stay" {
   })
 }
 
-test "case 4: the weights that remain are judged afresh" {
+test "the weights that a discard leaves are judged afresh" {
   with_station(Fault { first: -20, last: -6, kg: 60 }, (p, _) => {
     expect verdicts("A")[15..] == List.filled(5, "too_light")
 
@@ -127,7 +126,7 @@ test "case 4: the weights that remain are judged afresh" {
   })
 }
 
-test "case 5: undoing a discard brings back the readings that no other covers" {
+test "undoing a discard brings back the readings that no other covers" {
   with_station(Fault {}, (p, _) => {
     at_first = curve().body
     short = p.discard(on_day(-6, 0), on_day(-5, 0))
@@ -145,7 +144,7 @@ test "case 5: undoing a discard brings back the readings that no other covers" {
   })
 }
 
-test "case 6: a retired platform's readings can be thrown out, and a discard may cover none" {
+test "a retired platform's readings can be thrown out, and a discard may cover none" {
   with_station(Fault {}, (p, q) => {
     p.retire()
     for platform in [p, q] {
@@ -155,7 +154,7 @@ test "case 6: a retired platform's readings can be thrown out, and a discard may
   })
 }
 
-test "case 7: a request that's refused changes nothing" {
+test "a discard or an undo that's refused changes nothing" {
   with_station(Fault {}, (p, q) => {
     path = "/platforms/{p.id}/discard"
     body = json.object().put("from", on_day(-7, 0)).put("to", on_day(-3, 0)).finish()

@@ -57,7 +57,7 @@ test "a paddock isn't credited with weight that was gained in another" {
   })
 }
 
-test "case 7: 12.4 kg in 7.6 days is 1.63 kg a day" {
+test "a gain is rounded only once, so 12.4 kg in 7.6 days is 1.63 kg a day" {
   with_watched_paddocks((north, _) => {
     move(["A"], "north", on_day(-30))
     north.send(daily("A", -14, -8, 306.0, 1.0) + daily("A", -7, -7, 325.0))

@@ -1,4 +1,3 @@
-// The numbered cases are the owner's.
 import json
 import tasks
 import server/scenarios { Reply, wait }
@@ -14,7 +13,7 @@ fn with_station(settings: [Str], scene: fn(Platforms)) {
   with_settings(settings, () => scene(add_three_paddocks(on_day(-90, 0))))
 }
 
-// Case 1, and what the other cases change in it.
+// A and B graze north, south and then north again, and are sold. The fields are what tests vary.
 data Rotation {
   moved_south: Moment = on_day(-80, 0),
   fourth_kg_of_a: F64 = 303.0,
@@ -75,7 +74,7 @@ fn figures(reply: Reply, path: Str, margin: Str = "null") -> Text {
     .join(", ")
 }
 
-test "case 1: a mob is rotated and then sold" {
+test "a mob that's rotated and then sold has a grazing for each stay, with its own figures" {
   with_station([], platforms => {
     Rotation {}.post(platforms)
     reply = ask()
@@ -93,7 +92,7 @@ test "case 1: a mob is rotated and then sold" {
   })
 }
 
-test "case 2: a spoiled weight, a sale and an animal that never crosses change no gain" {
+test "a spoiled weight, a sale and an animal that never crosses change no gain" {
   with_station([], platforms => {
     Rotation { fourth_kg_of_a: 700.0 }.post(platforms)
     move(["C"], "north", on_day(-90, 0))
@@ -105,7 +104,7 @@ test "case 2: a spoiled weight, a sale and an animal that never crosses change n
   })
 }
 
-test "case 3: weights from the first 24 hours aren't used" {
+test "a grazing doesn't use weights from the first 24 hours" {
   with_station([], platforms => {
     Rotation { kg_lost_at_muster: 10.0 }.post(platforms)
     curve = worker().get("/animals/A/curve?from={date_of(-80)}&to={date_of(-80)}")
@@ -114,7 +113,7 @@ test "case 3: weights from the first 24 hours aren't used" {
   })
 }
 
-test "case 3: a weight at exactly 24 hours is" {
+test "a grazing uses a weight from exactly 24 hours after the move" {
   with_station([], platforms => {
     Rotation { kg_lost_at_muster: 10.0, moved_south: on_day(-81, 6) }.post(platforms)
     expect figures(ask(), south) == "2, 21.5, 2, 0.90"
@@ -128,7 +127,7 @@ fn jump_in_weight(platforms: Platforms) {
   platforms.north.send(daily("A", -90, -86) + daily("A", -84, -81, 306.0))
 }
 
-test "case 4: a crossing in another paddock cuts a spell, even with no weight" {
+test "a crossing in another paddock cuts a spell, even with no weight" {
   with_station([], platforms => {
     jump_in_weight(platforms)
     expect figures(ask(), north) == "1, 10.0, 1, 1.20"
@@ -198,7 +197,7 @@ test "a spell may have a weight on every one of the most days that can be asked 
   })
 }
 
-test "case 5: a grazing keeps its true times, whatever the dates" {
+test "a grazing keeps its true times, whatever the dates" {
   with_station([], platforms => {
     Rotation {}.post(platforms)
     across_the_move = ask(-83, -79)
@@ -215,7 +214,7 @@ test "case 5: a grazing keeps its true times, whatever the dates" {
   })
 }
 
-test "case 5: the dates are the station's" {
+test "head days are cut at the station's midnights" {
   with_station(["UTC_OFFSET_MINUTES=600"], platforms => {
     Rotation {}.post(platforms)
     reply = ask(-83, -79)
@@ -224,7 +223,7 @@ test "case 5: the dates are the station's" {
   })
 }
 
-test "case 6: late and undone moves correct the grazings" {
+test "late and undone moves correct the grazings" {
   with_station([], platforms => {
     sale = Rotation {}.post(platforms)
     before = ask().body
@@ -251,7 +250,7 @@ fn graze_unevenly(platforms: Platforms, head: Int) {
   }
 }
 
-test "case 7: ten spells have a margin, and nine don't" {
+test "ten spells have a margin, and nine don't" {
   (head, expected, margin) =
     each((10, "10, 40.0, 10, 1.00", "0.32"), (9, "9, 36.0, 9, 1.06", "null"))
   with_station([], platforms => {
@@ -273,7 +272,7 @@ test "a margin counts spells and not animals, and a paddock's comes from all its
   })
 }
 
-test "case 8: who may ask, and for which dates and paddocks" {
+test "only a manager may ask, for up to 366 days, and for a paddock that exists" {
   with_station([], platforms => {
     expect worker().get("/grazings").status() == 403
     expect platforms.north.client.get("/grazings").status() == 401

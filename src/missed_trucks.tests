@@ -1,5 +1,4 @@
-// Animals that are seen after the books have them as sold or dead. The numbered cases are the
-// owner's.
+// Animals that are seen after the books have them as sold or dead.
 import server/scenarios
 import ./scenes {
   daily, listed, move, on_day, post_as, sell, sell_mob, undo, with_watched_paddocks, worker,
@@ -7,7 +6,7 @@ import ./scenes {
 
 with scenarios
 
-test "case 5: a beast that missed the truck is unknown once it stops drinking" {
+test "a beast that missed the truck is unknown once it stops drinking" {
   with_watched_paddocks((north, _) => {
     for (tag, last) in [("A", -6), ("B", -10), ("C", -1)] { north.send(daily(tag, -30, last)) }
 
@@ -30,7 +29,7 @@ test "case 5: a beast that missed the truck is unknown once it stops drinking" {
   })
 }
 
-test "case 6: a crossing that's dated a year early doesn't hide a live animal" {
+test "a crossing that's dated a year early doesn't hide a live animal" {
   with_watched_paddocks((north, south) => {
     north.send(daily("A", -20, -5))
     move(["B"], "south", on_day(-60))

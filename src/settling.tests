@@ -1,4 +1,4 @@
-// Cattle are empty after a muster or a purchase. The numbered cases are the owner's.
+// Cattle are empty after a muster or a purchase.
 import server/scenarios
 import ./scenes {
   column, daily, date_of, gain_until_yesterday, manager, move, move_mob, on_day, sell, undo,
@@ -7,7 +7,7 @@ import ./scenes {
 
 with scenarios
 
-test "case 1: filling up after a muster isn't gain" {
+test "filling up after a muster isn't gain" {
   with_watched_paddocks((north, south) => {
     north.send(daily("A", -30, -9, 300.0, 0.6))
     moved = move_mob("north", "south", on_day(-8, 8))
@@ -29,7 +29,7 @@ test "case 1: filling up after a muster isn't gain" {
   })
 }
 
-test "case 2: nor is filling up after a purchase, even if that was never posted" {
+test "filling up after a purchase isn't gain, even if that was never posted" {
   with_watched_paddocks((north, _) => {
     if each(true, false) { move(["A"], "north", on_day(-16, 8)) }
     north.send(daily("A", -16, -16, 288.0) + daily("A", -15, -1, 300.0))
@@ -41,7 +41,7 @@ test "case 2: nor is filling up after a purchase, even if that was never posted"
   })
 }
 
-test "case 2: a weight at exactly 24 hours counts, and one a second sooner doesn't" {
+test "a weight at exactly 24 hours counts, and one a second sooner doesn't" {
   with_watched_paddocks((north, _) => {
     move(["A"], "north", on_day(-9))
     move(["B"], "north", on_day(-9) + 1s)

@@ -1,4 +1,4 @@
-// A few days of spoiled weights in a row. The numbered cases are the owner's.
+// A few days of spoiled weights in a row.
 import server/scenarios
 import ./scenes {
   daily, gain_until_yesterday, manager, TestCrossing, verdicts, with_watched_paddocks,
@@ -6,7 +6,7 @@ import ./scenes {
 
 with scenarios
 
-test "case 3: five days of heavy weights reach no gain or sale date" {
+test "five days of heavy weights reach no gain or sale date" {
   with_watched_paddocks((north, _) => {
     north.send(daily("A", -30, -6, 300.0) + daily("A", -5, -1, 336.0))
     expect verdicts("A") == List<Text>.filled(25, "accepted") + List<Text>.filled(5, "too_heavy")
@@ -24,7 +24,7 @@ fn amid_good_weeks(kg: F64) -> List<TestCrossing> {
   daily("A", -60, -36, 300.0) + daily("A", -35, -28, kg) + daily("A", -27, -1, 300.0)
 }
 
-test "case 4: wherever the run falls, just the good weights are accepted" {
+test "wherever a run falls, just the good weights are accepted" {
   crossings = each(
     daily("A", -30, -6, 300.0) + daily("A", -5, -1, 264.0),
     daily("A", -30, -26, 336.0) + daily("A", -25, -1, 300.0),
@@ -40,7 +40,7 @@ test "case 4: wherever the run falls, just the good weights are accepted" {
   })
 }
 
-test "case 4: real growth is still followed" {
+test "fast or sudden growth isn't taken for a run" {
   crossings = each(
     daily("A", -30, -1, 100.0, 1.5),
     daily("A", -40, -21, 300.0) + daily("A", -20, -1, 302.0, 2.0),
