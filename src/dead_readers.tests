@@ -5,7 +5,7 @@ import tasks
 import server/scenarios { kill, start }
 import ./scenes {
   add_paddock_and_platform, ago, daily, listed, move, on_day, TestCrossing, TestPlatform,
-  with_server, with_settings, worker,
+  with_server, with_settings, with_watched_paddocks, worker,
 }
 
 with scenarios
@@ -75,6 +75,19 @@ test "a tag that's read just outside those ten, or by another platform, doesn't 
     add_paddock_and_platform("south", on_day(-90, 0)).send([crossing("C", noon + 4m)])
     north.send([crossing("B", noon - 1ms)] + untagged(10) + [crossing("B", noon + 9m + 1ms)])
     expect listed("overdue").is_empty() and listed("unknown").has("A")
+  })
+}
+
+test "an overdue animal becomes unknown if its reader turns out to have been dead all along" {
+  with_watched_paddocks((north, _) => {
+    north.send(daily("A", -20, -6) + [crossing("", on_day(-6, 13))])
+    expect listed("overdue") == ["A"]
+
+    north.send(List.filled_by(8, minutes => crossing("", on_day(-1) + 1m * minutes)))
+    expect listed("overdue") == ["A"]
+
+    north.send([crossing("", on_day(-1) + 8m)])
+    expect listed("overdue").is_empty() and listed("unknown") == ["A"]
   })
 }
 

@@ -5,7 +5,7 @@ import server/scenarios { kill, Reply, start }
 import ./scenes {
   add_paddock, add_paddock_and_platform, add_platform, ago, column, daily, date_of,
   gain_until_yesterday, manager, move, on_day, TestCrossing, TestPlatform, undo_discard, verdicts,
-  with_server, worker,
+  with_server, with_watched_paddocks, worker,
 }
 
 with scenarios
@@ -193,6 +193,22 @@ test "a discard covers readings that are sent again or late, and those with no w
 
     expect_curve_days(days_but(-7, -4))
     expect_figures("1.00", "1.00", 80)
+  })
+}
+
+test "a backlog that a stand-in sends for a retired platform needs a discard of its own" {
+  with_watched_paddocks((north, _) => {
+    north.send(daily("A", -20, -8, 300.0, 1.0) + daily("A", -3, -1, 317.0, 1.0))
+    north.retire()
+    _ = discard_the_fault(north)
+    expect gain_until_yesterday().json_at("herd.kg_per_day") == "1.00"
+
+    stand_in = add_platform("north", since: none)
+    stand_in.send(daily("A", -7, -4, 325.0, 1.0))
+    expect gain_until_yesterday().json_at("herd.kg_per_day") == "1.98"
+
+    _ = discard_the_fault(stand_in)
+    expect gain_until_yesterday().json_at("herd.kg_per_day") == "1.00"
   })
 }
 

@@ -1,7 +1,9 @@
+import json
 import tasks
 import server/scenarios
 import ./scenes {
-  add_paddock, add_platform, ago, move, sell, tags_in, TestCrossing, with_server, worker,
+  add_paddock, add_platform, ago, column, daily, listed, manager, move, moves_of, on_day, sell,
+  tags_in, TestCrossing, with_server, with_watched_paddocks, worker,
 }
 
 with scenarios
@@ -54,6 +56,46 @@ test "a mistaken move is undone, along with a mistyped tag" {
     expect worker().delete("/moves/{moved.text_at("id")}").status() == 204
     expect worker().delete("/moves/{moved.text_at("id")}").status() == 404
     expect tags_in("north") == ["A"] and worker().get("/animals/TYPO").status() == 404
+  })
+}
+
+test "two mobs can swap paddocks at one time only by way of a third" {
+  with_watched_paddocks((_, _) => {
+    add_paddock("lane")
+    move(["A"], "north", on_day(-30))
+    move(["B"], "south", on_day(-30))
+    direct = [("north", "south"), ("south", "north")].map(
+      ((from, to)) => scenes.move_mob(from, to, on_day(-5))
+    )
+    expect direct.map(moved => moved.int_at("head")) == [1, 2] and tags_in("north") == ["A", "B"]
+
+    for moved in direct { scenes.undo(moved) }
+    for (from, to) in [("north", "lane"), ("south", "north"), ("lane", "south")] {
+      expect scenes.move_mob(from, to, on_day(-5)).int_at("head") == 1
+    }
+
+    expect tags_in("south") == ["A"] and tags_in("north") == ["B"]
+    grazings = manager().get("/grazings")
+    expect column(grazings, "paddocks", "paddock") == ["lane", "north", "south"]
+    expect [0, 1, 2].map(index => grazings.int_at("paddocks.{index}.grazings.size")) == [0, 1, 1]
+  })
+}
+
+test "a death that's posted twice with one idempotency key is one move, which can be undone" {
+  with_watched_paddocks((north, _) => {
+    north.send(daily("A", -20, -6))
+    death = json.object().put("tags", ["A"]).put("left", "died").put("at", on_day(-5)).finish()
+    phone = worker().with_header("idempotency-key", "a-has-died")
+    (first, again) = (phone.post("/moves", death), phone.post("/moves", death))
+    expect first.status() == 201 and again.status() == 201 and again.body == first.body
+
+    expect worker().get("/animals/A").json_at("paddock") == "null"
+    expect moves_of("A", "left") == ["died"] and moves_of("A", "by") == ["will"]
+    expect worker().get("/animals/A/curve").int_at("days.size") == 15
+    expect listed("overdue").is_empty() and listed("unknown").is_empty()
+
+    scenes.undo(first)
+    expect listed("overdue") == ["A"]
   })
 }
 

@@ -1,7 +1,8 @@
 import server/scenarios { day, kill, start, wait }
 import ./scenes {
-  add_paddock_and_platform, add_platform, ago, listed, move, move_mob, sell, TestCrossing,
-  TestPlatform, undo, with_server, with_settings, with_two_paddocks, worker,
+  add_paddock_and_platform, add_platform, ago, daily, listed, move, move_mob, on_day, sell,
+  sell_mob, TestCrossing, TestPlatform, undo, with_server, with_settings, with_two_paddocks,
+  with_watched_paddocks, worker,
 }
 
 with scenarios
@@ -236,6 +237,18 @@ test "the limit is a setting" {
   with_settings(["OVERDUE_HOURS=24"], () => {
     watch(add_paddock_and_platform("north"), 30, 0, [seen("A", 25), seen("B", 23)])
     expect listed("overdue") == ["A"]
+  })
+}
+
+test "a list that takes several reads has the longest unseen first, and is then in order of tag" {
+  with_watched_paddocks((north, _) => {
+    tags = List.filled_by(120, number => "T{number.zero_pad(3)}")
+    for number, tag in tags { north.send(daily(tag, -20, -4 - number % 3)) }
+    in_order = [2, 1, 0].flat_map(first => List.filled_by(40, index => tags[first + 3 * index]))
+    expect listed("overdue") == in_order and listed("unknown").is_empty()
+
+    sell_mob("north", on_day(-10))
+    expect listed("overdue").is_empty() and listed("unknown") == in_order
   })
 }
 

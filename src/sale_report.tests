@@ -1,5 +1,8 @@
 import server/scenarios
-import ./scenes { ago, daily, manager, move, sell, with_server, with_two_paddocks }
+import ./scenes {
+  ago, column, daily, date_of, manager, move, on_day, sell, with_server, with_two_paddocks,
+  with_watched_paddocks,
+}
 
 with scenarios
 
@@ -27,6 +30,34 @@ test "each animal on the station has a likely date, or a reason that it has none
       and report.text_at("animals.0.weighed_on") == "2027-02-28"
     expect report.json_at("animals.2.kg_per_day") == "-0.50"
     expect manager().get("/sale-dates?sale_kg=450&paddock=south").int_at("animals.size") == 1
+  })
+}
+
+// The tags on the first two pages of two, after which there has to be no other.
+fn two_pages(more: Str) -> List<List<Text>> {
+  path = "/sale-dates?sale_kg=450&limit=2{more}"
+  first = manager().get(path)
+  second = manager().get("{path}&cursor={first.text_at("next")}")
+  expect second.json_at("next") == "null"
+  [first, second].map(page => {
+    for index in 0..page.int_at("animals.size") {
+      expect page.text_at("animals.{index}.status") == "on_track"
+      expect page.json_at("animals.{index}.kg") == "429.0"
+      expect page.json_at("animals.{index}.kg_per_day") == "1.00"
+      expect page.text_at("animals.{index}.likely_date") == date_of(20)
+    }
+
+    column(page, "animals", "tag")
+  })
+}
+
+test "a page skips animals that have left, or that are in another paddock" {
+  with_watched_paddocks((north, _) => {
+    for tag in ["A", "B", "C", "D", "E"] { north.send(daily(tag, -30, -1, 400.0, 1.0)) }
+    sell(["B"], on_day(-1, 14))
+    move(["D"], "south", on_day(-1, 14))
+    expect two_pages("") == [["A", "C"], ["D", "E"]]
+    expect two_pages("&paddock=north") == [["A", "C"], ["E"]]
   })
 }
 

@@ -1,7 +1,7 @@
 // A few days of spoiled weights in a row.
 import server/scenarios
 import ./scenes {
-  daily, gain_until_yesterday, manager, TestCrossing, verdicts, with_watched_paddocks,
+  daily, gain_until_yesterday, manager, on_day, TestCrossing, verdicts, with_watched_paddocks,
 }
 
 with scenarios
@@ -13,6 +13,18 @@ test "five days of heavy weights reach no gain or sale date" {
     expect gain_until_yesterday().json_at("herd.kg_per_day") == "0.00"
     expect manager().get("/grazings").json_at("paddocks.0.kg_per_day") == "0.00"
     expect manager().get("/sale-dates?sale_kg=400").text_at("animals.0.status") == "not_gaining"
+  })
+}
+
+test "a run is rejected though the weights are too noisy to be on a steady line" {
+  with_watched_paddocks((north, _) => {
+    north.send(List.filled_by(30, days => {
+      kg = (if days < 24 { 297 } else { 333 }) + 3 * (days % 3)
+      TestCrossing { tag: "A", at: on_day(days - 30), kg: F64(kg) }
+    }))
+
+    expect verdicts("A") == List<Text>.filled(24, "accepted") + List<Text>.filled(6, "too_heavy")
+    expect gain_until_yesterday(9).json_at("herd.kg_per_day") == "0.00"
   })
 }
 
