@@ -49,13 +49,17 @@ pub fn Books.moves(self, tag: Str) -> List<Entry> {
   @mob_moves.follow(@state.animals.get(tag)?.seen?.first, own)
 }
 
-pub fn Books.stays(self, tag: Str) -> List<Stay> { @stays_given(tag, @moves(tag)) }
+// What the books have on one animal.
+pub data Booked { moves: List<Entry>, stays: List<Stay> }
 
-// The same, for a caller that already has the animal's moves.
-pub fn Books.stays_given(self, tag: Str, moves: [Entry]) -> List<Stay> {
+pub fn Books.booked(self, tag: Str) -> Booked {
+  moves = @moves(tag)
   first_seen = @state.animals.get(tag)?.seen?.first
-  stays_of(first_seen, moves.map(move => Move { at: move.turn.0, to: move.to }))
+  stays = stays_of(first_seen, moves.map(move => Move { at: move.turn.0, to: move.to }))
+  Booked { moves, stays }
 }
+
+pub fn Books.stays(self, tag: Str) -> List<Stay> { @booked(tag).stays }
 
 // How many animals the books have in the paddock, after any moves at that very time. A change has
 // to be quick, so this takes a step for each animal and each mob's move, and never follows one

@@ -12,9 +12,9 @@ pub data Watch { service: Span, watched: List<Span>, reader_dead: List<Span> = [
 // be there only because a muster missed it, the paddock needn't have one in service.
 pub data Presence { during: Span, platforms: List<Watch>, needs_platform: Bool = true }
 
-// `overdue` has the span that shows it. `unknown` means that it's as long unseen, but may have
-// drunk while nothing was watching.
-pub type Standing = fine | overdue(Span) | unknown
+// The two lists for an animal that has been unseen for the limit. `overdue` has the span that shows
+// it. `unknown` means that it may have drunk while nothing was watching.
+pub type Standing = overdue(Span) | unknown
 
 // Whether the animal would have been seen, had it come to a platform at that moment.
 pub spec fn is_watched(presences: [Presence], moment: Moment) -> Bool {
@@ -55,16 +55,12 @@ pub spec fn shows_thirst(span: Span, unseen: Span, presences: [Presence], limit:
 pub fn standing(unseen: Span, presences: [Presence], limit: Duration) -> Standing {
   require limit > 0s
 
-  // No outage takes an animal off both lists.
-  claim (result is :fine) == (unseen.to - unseen.from < limit)
-
   // It's overdue exactly when there's a span that shows it.
   claim if result is :overdue(span) { shows_thirst(span, unseen, presences, limit) }
   claim if result is :unknown {
     every span: Span { not shows_thirst(span, unseen, presences, limit) }
   }
 
-  if unseen.length() < limit { return :fine }
   for span in gaps(blind_spans(unseen, presences), unseen) {
     if span.length() >= limit { return :overdue(span) }
   }

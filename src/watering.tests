@@ -12,7 +12,6 @@ fn among(platforms: List<Watch>) -> Standing {
 fn watching(watched: List<Span>) -> Watch { Watch { service: always, watched } }
 
 test "it takes the whole limit, unseen and watched" {
-  expect standing(hours(0, 47), [], 48h) == :fine
   expect among([watching([hours(10, 57)])]) == :unknown
   expect among([watching([hours(30, 58), hours(10, 30)])]) == :overdue(hours(10, 58))
 }

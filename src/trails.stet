@@ -1,0 +1,50 @@
+// Gathers the clues to where an unseen animal may be, for src/whereabouts.stet to follow.
+import ./books { Booked }
+import ./mobs { Entry }
+import ./state { State }
+import ./stays { stay_at }
+import ./whereabouts { Clue, is_in_order, News, Trail }
+
+// An animal may go back to any trough that it used in this time before it was last seen.
+const straying_remembered = 14 * 24h
+
+pub fn trail_of(state: State, tag: Str, booked: Booked, unseen_since: Moment) -> Trail {
+  claim is_in_order(result.clues) and result.start <= unseen_since
+
+  start = unseen_since - straying_remembered
+  Trail {
+    start,
+    first: stay_at(booked.stays, start)?.paddock,
+    clues: clues(state, booked.moves, tag, start),
+  }
+}
+
+// What has been heard of the animal since `start`. Moves at the same time are in the order posted,
+// and come before a sighting at that time, so that they never rule out the paddock where it drank.
+fn clues(state: State, booked: [Entry], tag: Str, start: Moment) -> List<Clue> {
+  claim is_in_order(result)
+
+  var moves = List<((Moment, Text), News)>()
+  for ((_, at, id), move) in state.moves.all().under(tag).from((tag, start)).to_list() {
+    moves.push(((at, id), if move.names_it { :named(move.to) } else { :with_mob(none, move.to) }))
+  }
+
+  taken = Set.of(booked.filter(move => move.turn.0 >= start).map(move => move.turn))
+  for (turn, mob) in state.mob_moves.all().from(start).to_list() {
+    news: News = if taken.has(turn) {
+      :with_mob(mob.from, mob.to)
+    } else {
+      :without_it(mob.from, mob.to)
+    }
+
+    moves.push((turn, news))
+  }
+
+  var found = moves.sorted_by(((key, _)) => key).map((((at, _), news)) => Clue { at, news })
+  for (_, at, id) in state.crossings.all().under(tag).from((tag, start)).keys() {
+    platform = state.platforms.get(id) else panic("platforms are never removed")
+    found.push(Clue { at, news: :seen_in(platform.paddock) })
+  }
+
+  found.sorted_by(clue => clue.at)
+}
