@@ -11,8 +11,10 @@ import ./spans { all_time }
 import ./state { Crossing, database, State }
 import ./tags { read_tag }
 import ./thrown_out { ThrownOut }
-import ./trend { JudgedDay, Reading, reach_days, Verdict }
+import ./trend { JudgedDay, reach_days }
 import ./units { grams_of, Kg, kg_of }
+import ./verdicts { verdict, Verdict }
+import ./visits { Reading }
 import ./weights
 
 pub fn add_routes(edit router: http.Router<Text>) { router.read("GET /animals/:tag/curve", show) }
@@ -90,7 +92,7 @@ fn view(day: JudgedDay) -> DayView {
     readings: day.readings.map(reading => ReadingView {
       at: reading.at,
       kg: reading.grams.map(grams => kg_of(grams)),
-      verdict: trend.verdict(reading.grams, day.trend),
+      verdict: verdict(reading.grams, day.trend),
     }),
   }
 }

@@ -1,8 +1,9 @@
 // Values for the tests of pure functions.
 import time { DayNumber }
 import ./spans { all_time }
-import ./trend { JudgedDay, Reading }
+import ./trend { JudgedDay }
 import ./units { Grams }
+import ./visits { Reading }
 import ./weights { daily_weights, DayWeight }
 
 // The weight of a day that had one reading, which was right on the trend.

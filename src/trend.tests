@@ -1,4 +1,5 @@
 import random
+import ./verdicts { verdict, Verdict }
 
 fn reading(day: DayNumber, hour: Int, grams: Int) -> Reading {
   Reading { at: Moment.epoch() + 24h * day + 1h * hour, day, grams: Grams.of(grams) }

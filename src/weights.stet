@@ -2,8 +2,10 @@
 import time { DayNumber }
 import ./spans { covers, gaps, include, is_in_order, Span }
 import ./stays { Stay }
-import ./trend { JudgedDay, Reading, verdict }
+import ./trend { JudgedDay }
 import ./units { Grams }
+import ./verdicts { verdict }
+import ./visits { Reading }
 
 spec fn accepted_among(readings: [Reading], trend: Grams?, times: [Span]) -> [Reading] {
   readings.filter(
