@@ -1,14 +1,11 @@
 // The record of when each platform's tag reader was dead. It's kept apart from the time that the
 // platform reported on, since a tag that arrives late may show that the reader worked after all.
 import server/store
-import ./spans { covers, Span }
+import ./spans { covers, Span, tick }
 
 // A reader was dead from the first to the last of this many crossings, or more, if it read no tag
 // in that time.
 const untagged_when_dead = 10
-
-// Moments are whole microseconds, so a span that begins this much after one just leaves it out.
-pub const tick = 1us
 
 pub type Readers {
   // The crossings without a readable tag, by platform and time.

@@ -5,9 +5,8 @@ import server/http { Request, Response, SignedIn }
 import server/verbs { Verbs }
 import ./access
 import ./calendar
-import ./readers { tick }
 import ./sightings { Sighting }
-import ./spans { all_time, Span }
+import ./spans { all_time, Span, tick }
 import ./state { Animal, Crossing, database, is_seen_since, State }
 import ./tags { read_tag, Tag }
 import ./units { Kg }

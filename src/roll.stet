@@ -5,8 +5,7 @@
 import server/http { Request }
 import ./calendar { Calendar }
 import ./curves
-import ./readers { tick }
-import ./spans { end_of_time, Span }
+import ./spans { end_of_time, Span, tick }
 import ./state { database, State }
 import ./stays { Stay }
 import ./thrown_out { ThrownOut }

@@ -8,6 +8,9 @@ pub const end_of_time = Moment.from_seconds(300_000_000_000)
 
 pub const all_time = Span { from: Moment.epoch(), to: end_of_time }
 
+// Moments are whole microseconds, so a span that begins this much after one just leaves it out.
+pub const tick = 1us
+
 pub fn Span.has(self, moment: Moment) -> Bool { @from <= moment < @to }
 
 pub fn Span.is_empty(self) -> Bool { @to <= @from }

@@ -1,9 +1,8 @@
 // What an animal gained while it stayed in one paddock. Each is compared only with itself.
 import big { Integer }
 import ./means
-import ./readers { tick }
 import ./sightings { Sighting }
-import ./spans { covers, gaps, Span }
+import ./spans { covers, gaps, Span, tick }
 import ./stays { Stay }
 import ./trend { JudgedDay }
 import ./units { KgPerDay }

@@ -1,7 +1,6 @@
 // Which readings are thrown out. This is worked out for each request and never saved, so it covers
 // reports that come late, and a discard that's undone leaves no trace.
-import ./readers { tick }
-import ./spans { all_time, covers, gaps, include, is_in_order, Span }
+import ./spans { all_time, covers, gaps, include, is_in_order, Span, tick }
 import ./state { State }
 
 // For each platform that has discards, the times that they leave.
