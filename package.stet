@@ -8,3 +8,5 @@ limits src/main.stet
   may edit ($DATA or data) including $MORE_DATA
   // The store ends a long read, so the weights of many animals are read a few animals at a time.
   only src/curves, src/roll may use src/curves.judged_days
+  // A saved weight is read only where the discards are applied to it.
+  only src/curves may use src/crossings.weighings_of

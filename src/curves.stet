@@ -7,8 +7,9 @@ import server/http { Request }
 import server/verbs { Verbs }
 import ./access { Worker }
 import ./calendar { Calendar }
-import ./spans { all_time }
-import ./state { Crossing, database, State }
+import ./crossings { Weighing, weighings_of }
+import ./spans { all_time, Span }
+import ./state { database, State }
 import ./tags { read_tag }
 import ./thrown_out { ThrownOut }
 import ./trend { JudgedDay, reach_days }
@@ -29,35 +30,32 @@ pub fn judged_days(
   first: Int,
   last: Int,
 ) -> List<JudgedDay> {
-  rows = state.crossings.all()
-    .from((tag, calendar.start_of(first - reach_days)))
-    .before((tag, calendar.start_of(last + reach_days + 1)))
+  around = Span {
+    from: calendar.start_of(first - reach_days),
+    to: calendar.start_of(last + reach_days + 1),
+  }
 
-  trend.judge(readings_in(rows.to_list(), thrown_out, calendar), first, last)
+  trend.judge(readings_in(weighings_of(state, tag, around), thrown_out, calendar), first, last)
 }
 
-// A crossing with its tag, time and platform.
-type CrossingRow = ((Text, Moment, Text), Crossing)
+fn readings_in(weighings: [Weighing], thrown_out: ThrownOut, calendar: Calendar) -> List<Reading> {
+  // There's one for each weighing that isn't thrown out, in the same order, and no other.
+  claim result
+    == weighings
+      .filter(weighing => not thrown_out.holds(weighing.platform, weighing.at))
+      .map(weighing => reading_of(weighing, calendar))
 
-// No other code reads a saved weight.
-fn readings_in(rows: [CrossingRow], thrown_out: ThrownOut, calendar: Calendar) -> List<Reading> {
-  // There's one for each crossing that isn't thrown out, in the same order, and no other.
-  claim result == rows
-    .filter(row => not thrown_out.holds(row.0.2, row.0.1))
-    .map(row => reading_of(row, calendar))
-
-  rows.filter_map(row => {
-    (_, at, platform) = row.0
-    if thrown_out.has(platform, at) { none } else { reading_of(row, calendar) }
+  weighings.filter_map(weighing => {
+    if thrown_out.has(weighing.platform, weighing.at) { return none }
+    reading_of(weighing, calendar)
   })
 }
 
-fn reading_of(row: CrossingRow, calendar: Calendar) -> Reading {
-  ((_, at, _), crossing) = row
+fn reading_of(weighing: Weighing, calendar: Calendar) -> Reading {
   Reading {
-    at,
-    day: calendar.day_of(at),
-    grams: if crossing.kg is some(kg) { grams_of(kg) } else { none },
+    at: weighing.at,
+    day: calendar.day_of(weighing.at),
+    grams: if weighing.kg is some(kg) { grams_of(kg) } else { none },
   }
 }
 

@@ -6,7 +6,7 @@ import server/http { Created, Reply, Request, Response }
 import server/verbs { Verbs }
 import ./access { Manager }
 import ./calendar
-import ./state { database, Discard, State }
+import ./state { database, Discard, DiscardKey, State }
 
 pub fn add_routes(edit router: http.Router<Text>) {
   router.write("POST /platforms/:id/discard", add)
@@ -56,9 +56,10 @@ fn undo(manager: Manager, request: Request, id: Str) -> Response {
 fn remove(edit state: State, id: Str) {
   // It removes just that discard's row, and touches nothing else.
   claim identical(state, State { ..old state, discards: state.discards })
-  claim every key: (Text, Moment, Text) {
+  claim every key: DiscardKey {
+    (_, _, its_id) = key
     state.discards.row(key)
-      == if succeeds and key.2 == id { none } else { (old state.discards).row(key) }
+      == if succeeds and its_id == id { none } else { (old state.discards).row(key) }
   }
 
   (key, _) = error.found(state.discards.find(it => it.id, id))

@@ -9,10 +9,10 @@ import server/verbs { Verbs }
 import ./access { Manager }
 import ./books { Books }
 import ./calendar { Calendar }
+import ./crossings { sightings_of }
 import ./grazings { History, Share, Tally }
 import ./paddocks
 import ./roll { Roll, Weighed }
-import ./sightings { Sighting }
 import ./spans { Span }
 import ./spells { spells_in }
 import ./state { database, PaddockName, State }
@@ -105,12 +105,7 @@ fn call_roll(state: State, only: Text?, period: Span) -> (Roll, Map<Text, Histor
 // One animal's shares, by paddock.
 fn shares_of(state: State, animal: Weighed, period: Span) -> Map<Text, List<Share>> {
   Weighed { tag, stays, days } = animal
-  sightings = state.crossings.all().from((tag, period.from)).before((tag, period.to)).map(row => {
-    (_, at, id) = row.key()
-    platform = state.platforms.get(id) else panic("platforms are never removed")
-    Sighting { at, paddock: platform.paddock }
-  })
-
+  sightings = sightings_of(state, tag, period)
   var shares = Map<Text, List<Share>>()
   for stay in stays {
     shares.get_or_insert(stay.paddock, []).push(Share {

@@ -7,7 +7,7 @@ import ./access
 import ./calendar
 import ./sightings { Sighting }
 import ./spans { all_time, Span, tick }
-import ./state { Animal, Crossing, database, is_seen_since, State }
+import ./state { Animal, Crossing, CrossingKey, database, is_seen_since, State }
 import ./tags { read_tag, Tag }
 import ./units { Kg }
 
@@ -102,9 +102,10 @@ fn save(edit state: State, platform_id: Str, report: Report) -> Receipt {
 
 // No crossing is changed, each new one is a sighting, and no animal's last sighting goes back.
 spec fn only_adds_sightings(before: State, after: State) -> Bool {
-  (every key: (Text, Moment, Text) {
+  (every key: CrossingKey {
+    (tag, at, _) = key
     after.crossings.row(key) == before.crossings.row(key)
-      or (before.crossings.row(key) is none and is_seen_since(after.animals.row(key.0), key.1))
+      or (before.crossings.row(key) is none and is_seen_since(after.animals.row(tag), at))
   })
     and every tag: Text {
       if before.animals.row(tag)?.seen is some(was) {
@@ -123,8 +124,9 @@ fn read_kg(value: json.RawJson) -> Kg? {
 // All the time around `at` in which the platform read no tag. It's empty if it read one just then.
 fn between_tags(state: State, platform_id: Str, at: Moment) -> Span {
   reads = state.crossings.all_by(it => it.platform_and_time).under(platform_id)
-  next = reads.from((platform_id, at)).limit(1).keys().first()?.1
-  previous = reads.through((platform_id, at)).reversed().limit(1).keys().first()?.1
+  next = reads.from((platform_id, at)).limit(1).keys().first().map(((_, time, _)) => time)
+  previous =
+    reads.through((platform_id, at)).reversed().limit(1).keys().first().map(((_, time, _)) => time)
   Span { from: (previous else all_time.from) + tick, to: next else all_time.to }
 }
 

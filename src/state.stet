@@ -37,6 +37,13 @@ PlatformIndexes is store.Indexes<Text, Platform> {
   }
 }
 
+// The tables' keys. Take one apart where it's read, and pass on a record. The tables and indexes
+// below spell these out, since even a new name there counts as a change to the saved data.
+pub type CrossingKey = (Text, Moment, Text)  // tag, time, platform's id
+pub type DiscardKey = (Text, Moment, Text)   // platform's id, `from`, discard's id
+pub type MoveKey = (Text, Moment, Text)      // tag, time, move's id
+pub type MobMoveKey = (Moment, Text)         // time, move's id
+
 // What a platform sent, good or bad. It has no weight if the platform gave none that can be stored.
 pub data Crossing { kg: Kg? }
 

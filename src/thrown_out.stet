@@ -1,7 +1,7 @@
 // Which readings are thrown out. This is worked out for each request and never saved, so it covers
 // reports that come late, and a discard that's undone leaves no trace.
 import ./spans { all_time, covers, gaps, include, is_in_order, Span, tick }
-import ./state { State }
+import ./state { DiscardKey, State }
 
 // For each platform that has discards, the times that they leave.
 pub type ThrownOut { kept: Map<Text, List<Span>> }
@@ -15,8 +15,11 @@ pub spec fn ThrownOut.holds(self, platform: Str, at: Moment) -> Bool {
 
 // Whether one of that platform's discards has that time, at either end or between them.
 spec fn is_discarded(state: State, platform: Str, at: Moment) -> Bool {
-  any key: (Text, Moment, Text) {
-    key.0 == platform and state.discards.row(key) is some(discard) and key.1 <= at <= discard.to
+  any key: DiscardKey {
+    (its_platform, from, _) = key
+    its_platform == platform
+      and state.discards.row(key) is some(discard)
+      and from <= at <= discard.to
   }
 }
 

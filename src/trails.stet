@@ -1,6 +1,8 @@
 // Gathers the clues to where an unseen animal may be, for src/whereabouts.stet to follow.
 import ./books { Booked }
+import ./crossings { sightings_of }
 import ./mobs { Entry }
+import ./spans { end_of_time, Span }
 import ./state { State }
 import ./stays { stay_at }
 import ./whereabouts { Clue, is_in_order, News, Trail }
@@ -41,9 +43,8 @@ fn clues(state: State, booked: [Entry], tag: Str, start: Moment) -> List<Clue> {
   }
 
   var found = moves.sorted_by(((key, _)) => key).map((((at, _), news)) => Clue { at, news })
-  for (_, at, id) in state.crossings.all().under(tag).from((tag, start)).keys() {
-    platform = state.platforms.get(id) else panic("platforms are never removed")
-    found.push(Clue { at, news: :seen_in(platform.paddock) })
+  for seen in take sightings_of(state, tag, Span { from: start, to: end_of_time }) {
+    found.push(Clue { at: seen.at, news: :seen_in(seen.paddock) })
   }
 
   found.sorted_by(clue => clue.at)
