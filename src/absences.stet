@@ -53,7 +53,7 @@ fn unseen_since(stays: [Stay], last_seen: Sighting?) -> Moment {
 
 // For an animal whose last move took it off the station, a sighting that shows that it stayed.
 fn seen_after_leaving(booked: Booked, last_seen: Sighting?) -> Sighting? {
-  (left_at, _) = (try booked.moves.last()).turn
+  left_at = (try booked.moves.last()).turn.at
   seen = try last_seen
   if seen.at - left_at >= time_to_leave { seen } else { none }
 }

@@ -6,6 +6,7 @@ import server/http { Request }
 import server/verbs { Verbs }
 import ./access { Worker }
 import ./books { Books }
+import ./mobs { Turn }
 import ./paddocks { HerdPage }
 import ./sightings { Sighting }
 import ./state { Animal, database }
@@ -50,7 +51,7 @@ fn show(_: Worker, request: Request, tag: Str) -> Details {
     animal = error.found(state.animals.get(known_tag))
     books = Books(state)
     moves = books.moves(known_tag).map(move => {
-      (at, id) = move.turn
+      Turn { at, id } = move.turn
       match move.to {
         :paddock(name) => MoveView { id, at, to: name, by: move.by }
         :left(departure) => MoveView { id, at, left: departure, by: move.by }

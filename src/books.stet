@@ -1,31 +1,39 @@
 // Where the animals are on paper. This is worked out for each request and never saved, so news that
 // comes late or is undone corrects it.
-import ./mobs { Entry, is_in, MobMoves, never_goes_back }
-import ./state { Animal, State }
+import ./mobs { Entry, is_in, MobMoves, never_goes_back, Turn }
+import ./sightings { Sighting }
+import ./state { MobMove, MobMoveKey, MoveKey, PostedMove, State }
 import ./stays { Move, Stay, stays_of }
 
 pub type Books { state: read State, mob_moves: MobMoves }
   claim every move: Entry { @mob_moves.has(move) == is_saved_for_paddock(@state, move) }
 
 spec fn is_saved_for_paddock(state: State, move: Entry) -> Bool {
-  state.mob_moves.row(move.turn) is some(saved)
+  state.mob_moves.row((move.turn.at, move.turn.id)) is some(saved)
     and move.from == saved.from
     and move.to == saved.to
     and move.by == saved.by
 }
 
 spec fn is_saved_for_animal(state: State, tag: Str, move: Entry) -> Bool {
-  state.moves.row((tag, move.turn.0, move.turn.1)) is some(saved)
+  state.moves.row((tag, move.turn.at, move.turn.id)) is some(saved)
     and move.to == saved.to
     and move.by == saved.by
 }
 
+fn mob_entry(key: MobMoveKey, move: MobMove) -> Entry {
+  (at, id) = key
+  Entry { turn: Turn { at, id }, from: move.from, to: move.to, by: move.by }
+}
+
+fn own_entry(key: MoveKey, move: PostedMove) -> Entry {
+  (_, at, id) = key
+  Entry { turn: Turn { at, id }, from: none, to: move.to, by: move.by }
+}
+
 // This reads every move of a whole paddock, so call it once, and not for each animal.
 pub fn Books.new(state: State) -> Books {
-  in_turn = state.mob_moves.all()
-    .to_list()
-    .map(((turn, move)) => Entry { turn, from: move.from, to: move.to, by: move.by })
-
+  in_turn = state.mob_moves.all().to_list().map(((key, move)) => mob_entry(key, move))
   Books { state, mob_moves: MobMoves(in_turn) }
 }
 
@@ -42,10 +50,7 @@ pub fn Books.moves(self, tag: Str) -> List<Entry> {
     }
   }
 
-  own = @state.moves.all().under(tag).to_list().map((((_, at, id), move)) => {
-    Entry { turn: (at, id), from: none, to: move.to, by: move.by }
-  })
-
+  own = @state.moves.all().under(tag).to_list().map(((key, move)) => own_entry(key, move))
   @mob_moves.follow(@state.animals.get(tag)?.seen?.first, own)
 }
 
@@ -55,7 +60,7 @@ pub data Booked { moves: List<Entry>, stays: List<Stay> }
 pub fn Books.booked(self, tag: Str) -> Booked {
   moves = @moves(tag)
   first_seen = @state.animals.get(tag)?.seen?.first
-  stays = stays_of(first_seen, moves.map(move => Move { at: move.turn.0, to: move.to }))
+  stays = stays_of(first_seen, moves.map(move => Move { at: move.turn.at, to: move.to }))
   Booked { moves, stays }
 }
 
@@ -65,34 +70,38 @@ pub fn Books.stays(self, tag: Str) -> List<Stay> { @booked(tag).stays }
 // to be quick, so this takes a step for each animal and each mob's move, and never follows one
 // animal through them all.
 pub fn head_in(state: State, paddock: Str, at: Moment) -> Int {
-  var entries = state.mob_moves.all()
-    .through(at)
-    .to_list()
-    .map(((turn, move)) => Entry { turn, from: move.from, to: move.to, by: move.by })
+  var moves = state.mob_moves.all().through(at).to_list().map(((key, move)) => mob_entry(key, move))
 
+  // Each animal is counted in by the last move that lists it, since nothing before that matters to
+  // where it is, or else by its first sighting.
+  var first_sightings = List<Sighting>()
   for row in state.animals.all() {
-    if last_placed(state, row.key(), row.value(), at) is some(entry) { entries.push(entry) }
+    if last_move_listing(state, row.key(), at) is some(move) {
+      moves.push(move)
+    } else if row.value().seen is some(seen) and seen.first.at <= at {
+      first_sightings.push(seen.first)
+    }
   }
 
-  entries.sort_by(entry => entry.turn)
-  var head = Map<Text, Int>()
-  for entry in entries {
-    taken = if entry.from is some(from) { head.swap_remove(from) else 0 } else { 1 }
-    if entry.to is :paddock(name) { head.get_or_insert(name, 0) += taken }
+  moves.sort_by(move => move.turn)
+  first_sightings.sort_by(seen => seen.at)
+  var head = Map<Text, Int>(), counted = 0
+  for move in moves {
+    // A first sighting counts before the moves at its very time.
+    while first_sightings.get(counted) is some(seen) and seen.at <= move.turn.at {
+      head.get_or_insert(seen.paddock, 0) += 1
+      counted += 1
+    }
+
+    taken = if move.from is some(from) { head.swap_remove(from) else 0 } else { 1 }
+    if move.to is :paddock(name) { head.get_or_insert(name, 0) += taken }
   }
 
-  head.get(paddock) else 0
+  (head.get(paddock) else 0) + first_sightings[counted..].count(seen => seen.paddock == paddock)
 }
 
-// The last move by then that lists the animal, since nothing before that matters to where it is.
-// Otherwise it's its first sighting, whose empty id puts it before the moves at its very time.
-fn last_placed(state: State, tag: Str, animal: Animal, at: Moment) -> Entry? {
-  listed = state.moves.all().under(tag).through((tag, at)).reversed().limit(1).to_list()
-  if listed.first() is some(((_, moved_at, id), move)) {
-    return Entry { turn: (moved_at, id), from: none, to: move.to, by: move.by }
-  }
-
-  seen = try animal.seen?.first
-  if seen.at > at { return none }
-  Entry { turn: (seen.at, ""), from: none, to: :paddock(seen.paddock), by: "" }
+fn last_move_listing(state: State, tag: Str, by: Moment) -> Entry? {
+  latest = state.moves.all().under(tag).through((tag, by)).reversed().limit(1).to_list()
+  (key, move) = try latest.first()
+  own_entry(key, move)
 }

@@ -3,7 +3,8 @@ import ./sightings { Sighting }
 import ./stays { Destination }
 
 // A move's time and id. Ids go up, so this puts moves at the same time in the order posted.
-pub type Turn = (Moment, Text)
+pub data Turn { at: Moment, id: Text }
+Turn is Ordered
 
 // A move in the books. It has no `from` if it takes its animals wherever they are.
 pub data Entry { turn: Turn, from: Text?, to: Destination, by: Text }
@@ -18,7 +19,7 @@ pub spec fn is_in_turn(moves: [Entry]) -> Bool {
 pub spec fn is_in(paddock: Str, turn: Turn, first_seen: Sighting?, moves: [Entry]) -> Bool {
   match moves.last_where(move => move.turn < turn) {
     some(last) => last.to is :paddock(name) and name == paddock
-    none => first_seen is some(seen) and seen.paddock == paddock and seen.at <= turn.0
+    none => first_seen is some(seen) and seen.paddock == paddock and seen.at <= turn.at
   }
 }
 
@@ -108,7 +109,7 @@ fn MobMoves.next_after(self, first_seen: Sighting?, taken: [Entry]) -> read Entr
   last = taken.last() else {
     seen = try first_seen
     moves = try @by_paddock.get(seen.paddock)
-    return moves.get(moves.partition_point(move => move.turn.0 < seen.at))
+    return moves.get(moves.partition_point(move => move.turn.at < seen.at))
   }
 
   :paddock(name) = last.to else return none

@@ -42,7 +42,7 @@ fn add(worker: Worker, request: Request, new: NewMove) -> Response {
     at = new.at else tx.now
     calendar.check_past("at", at, tx.now)
     to = destination(state, new)
-    turn = (at, tx.new_id())
+    turn = Turn { at, id: tx.new_id() }
     moved = match (new.tags, new.from) {
       (some(written), none) => {
         move_tags(edit state, turn, written, PostedMove { to, by: tx.user_id, names_it: true })
@@ -72,7 +72,7 @@ fn move_tags(edit state: State, turn: Turn, written: [Text], move: PostedMove) -
     mob.add(error.check_field("tags[{index}]", read_tag(text), "isn't a tag"))
   }
 
-  (at, id) = turn
+  Turn { at, id } = turn
   new_tags = mob.keys().filter(tag => not state.animals.has(tag))
   for tag in new_tags { state.animals.insert(tag, Animal {}) }
   for tag in mob { state.moves.insert((tag, at, id), move) }
@@ -81,21 +81,21 @@ fn move_tags(edit state: State, turn: Turn, written: [Text], move: PostedMove) -
 
 fn move_mob(edit state: State, turn: Turn, move: MobMove) -> Moved {
   paddocks.check_exists(state, "from", move.from)
-  (at, id) = turn
+  Turn { at, id } = turn
   head = books.head_in(state, move.from, at)
   if head == 0 {
     fail error.conflict("that paddock was empty", code: "empty_paddock")
   }
 
-  state.mob_moves.insert(turn, move)
+  state.mob_moves.insert((at, id), move)
   Moved { id, head, new_tags: [] }
 }
 
 fn undo(worker: Worker, request: Request, id: Str) -> Response {
   database.write(request, worker.caller, (state, _) => {
-    turns = state.mob_moves.all_with_key(it => it.id, id).keys()
-    if turns.is_empty() and not has_saved_animals(state, id) { fail error.not_found() }
-    for turn in turns { state.mob_moves.remove(turn) }
+    keys = state.mob_moves.all_with_key(it => it.id, id).keys()
+    if keys.is_empty() and not has_saved_animals(state, id) { fail error.not_found() }
+    for key in keys { state.mob_moves.remove(key) }
     remove_saved_animals(edit state, id)
     http.empty(204)
   })
@@ -108,7 +108,7 @@ fn remove_saved_animals(edit state: State, id: Str) {
     state.moves.remove(key)
 
     // A mistyped tag leaves no animal behind.
-    tag = key.0
+    (tag, _, _) = key
     if state.animals.get(tag)?.seen is none and state.moves.count_under(tag) == 0 {
       state.animals.remove(tag)
     }

@@ -1,7 +1,7 @@
 // Gathers the clues to where an unseen animal may be, for src/whereabouts.stet to follow.
 import ./books { Booked }
 import ./crossings { sightings_of }
-import ./mobs { Entry }
+import ./mobs { Entry, Turn }
 import ./spans { end_of_time, Span }
 import ./state { State }
 import ./stays { stay_at }
@@ -21,28 +21,33 @@ pub fn trail_of(state: State, tag: Str, booked: Booked, unseen_since: Moment) ->
   }
 }
 
+data MoveNews { turn: Turn, news: News }
+
 // What has been heard of the animal since `start`. Moves at the same time are in the order posted,
 // and come before a sighting at that time, so that they never rule out the paddock where it drank.
 fn clues(state: State, booked: [Entry], tag: Str, start: Moment) -> List<Clue> {
   claim is_in_order(result)
 
-  var moves = List<((Moment, Text), News)>()
+  var moves = List<MoveNews>()
   for ((_, at, id), move) in state.moves.all().under(tag).from((tag, start)).to_list() {
-    moves.push(((at, id), if move.names_it { :named(move.to) } else { :with_mob(none, move.to) }))
+    news: News = if move.names_it { :named(move.to) } else { :with_mob(none, move.to) }
+    moves.push(MoveNews { turn: Turn { at, id }, news })
   }
 
-  taken = Set.of(booked.filter(move => move.turn.0 >= start).map(move => move.turn))
-  for (turn, mob) in state.mob_moves.all().from(start).to_list() {
+  taken = Set.of(booked.filter(move => move.turn.at >= start).map(move => move.turn))
+  for ((at, id), mob) in state.mob_moves.all().from(start).to_list() {
+    turn = Turn { at, id }
     news: News = if taken.has(turn) {
       :with_mob(mob.from, mob.to)
     } else {
       :without_it(mob.from, mob.to)
     }
 
-    moves.push((turn, news))
+    moves.push(MoveNews { turn, news })
   }
 
-  var found = moves.sorted_by(((key, _)) => key).map((((at, _), news)) => Clue { at, news })
+  var found =
+    moves.sorted_by(move => move.turn).map(move => Clue { at: move.turn.at, news: move.news })
   for seen in take sightings_of(state, tag, Span { from: start, to: end_of_time }) {
     found.push(Clue { at: seen.at, news: :seen_in(seen.paddock) })
   }
