@@ -2,6 +2,7 @@
 // comes late or is undone corrects it.
 import ./mobs { Entry, is_in, MobMoves, never_goes_back, Turn }
 import ./sightings { Sighting }
+import ./spans { Span }
 import ./state { MobMove, MobMoveKey, MoveKey, PostedMove, State }
 import ./stays { Move, Stay, stays_of }
 
@@ -65,6 +66,13 @@ pub fn Books.booked(self, tag: Str) -> Booked {
 }
 
 pub fn Books.stays(self, tag: Str) -> List<Stay> { @booked(tag).stays }
+
+// The stays that matter to the animal's weights in that period.
+pub fn Books.stays_bearing_on(self, tag: Str, period: Span) -> List<Stay> {
+  var stays = @stays(tag)
+  stays.retain(stay => stay.bears_on(period))
+  stays
+}
 
 // How many animals the books have in the paddock, after any moves at that very time. A change has
 // to be quick, so this takes a step for each animal and each mob's move, and never follows one

@@ -47,16 +47,13 @@ fn show(_: Manager, request: Request, wanted: Wanted) -> Report {
   }
 
   (roll, names) = database.read(request, state => {
-    (call_roll(state, both, split_at), state.paddocks.all().keys())
+    (call_roll(state, calendar, both, split_at), state.paddocks.all().keys())
   })
 
   var gains = Gains { paddocks: Map.of(names, name => (name, Gain {})) }
-  roll.go_through(
-    request,
-    calendar,
-    (_, animal) => animal,
-    animal => gains.add(animal.days, animal.stays, stay_at(animal.stays, split_at), split),
-  )
+  roll.for_each(request, animal => {
+    gains.add(animal.days, animal.stays, stay_at(animal.stays, split_at), split)
+  })
 
   paddocks =
     gains.paddocks.map((paddock, gain) => PaddockView { paddock, gain: format.Flat(view(gain)) })
@@ -69,13 +66,13 @@ fn period(first: Int, days: Int) -> Period {
 }
 
 // The animals that have been seen on both sides of the split.
-fn call_roll(state: State, both_periods: Span, split_at: Moment) -> Roll {
+fn call_roll(state: State, calendar: Calendar, both_periods: Span, split_at: Moment) -> Roll {
   books = Books(state)
-  var roll = Roll(state, both_periods)
+  var roll = Roll(state, calendar, both_periods)
   for row in state.animals.all() {
     seen = row.value().seen else continue
     if seen.first.at < split_at <= seen.last.at {
-      roll.add(state, row.key(), books.stays(row.key()))
+      roll.add(state, row.key(), books.stays_bearing_on(row.key(), both_periods))
     }
   }
 

@@ -9,10 +9,10 @@ import server/verbs { Verbs }
 import ./access { Manager }
 import ./books { Books }
 import ./calendar { Calendar }
-import ./crossings { sightings_of }
 import ./grazings { History, Share, Tally }
 import ./paddocks
 import ./roll { Roll, Weighed }
+import ./sightings { Sighting }
 import ./spans { Span }
 import ./spells { spells_in }
 import ./state { database, PaddockName, State }
@@ -57,14 +57,13 @@ fn show(_: Manager, request: Request, wanted: Wanted) -> Report {
   period = Span { from: calendar.start_of(first), to: min(calendar.start_of(last + 1), now) }
   (roll, empty) = database.read(request, state => {
     if wanted.paddock is some(name) { paddocks.check_exists(state, "paddock", name) }
-    call_roll(state, wanted.paddock, period)
+    call_roll(state, calendar, wanted.paddock, period)
   })
 
   var histories = empty
-  roll.go_through(
+  roll.map_with_sightings(
     request,
-    calendar,
-    (state, animal) => shares_of(state, animal, period),
+    (animal, sightings) => shares_of(animal, sightings, period),
     by_paddock => {
       for paddock, shares in by_paddock { histories[paddock].add(shares) }
     },
@@ -79,14 +78,22 @@ fn show(_: Manager, request: Request, wanted: Wanted) -> Report {
 
 // The paddocks' grazings are from the same moment as the roll, so that a move that's posted
 // meanwhile can't leave a stay without its grazing.
-fn call_roll(state: State, only: Text?, period: Span) -> (Roll, Map<Text, History>) {
+fn call_roll(
+  state: State,
+  calendar: Calendar,
+  only: Text?,
+  period: Span,
+) -> (Roll, Map<Text, History>) {
   books = Books(state)
-  var roll = Roll(state, period), stays = Set<Stay>()
+  var roll = Roll(state, calendar, period), stays = Set<Stay>()
   for row in state.animals.all() {
     var in_period = List<Stay>()
     for stay in books.stays(row.key()) {
       if only is some(name) and stay.paddock != name { continue }
       stays.add(stay)
+
+      // Each stay on the roll counts the animal in its paddock's `head`, so it has to have time in
+      // the period. Spells go by their own stay alone, so no other stay's first 24 hours matter.
       if not stay.during.overlap(period).is_empty() { in_period.push(stay) }
     }
 
@@ -103,14 +110,12 @@ fn call_roll(state: State, only: Text?, period: Span) -> (Roll, Map<Text, Histor
 }
 
 // One animal's shares, by paddock.
-fn shares_of(state: State, animal: Weighed, period: Span) -> Map<Text, List<Share>> {
-  Weighed { tag, stays, days } = animal
-  sightings = sightings_of(state, tag, period)
+fn shares_of(animal: Weighed, sightings: [Sighting], period: Span) -> Map<Text, List<Share>> {
   var shares = Map<Text, List<Share>>()
-  for stay in stays {
+  for stay in animal.stays {
     shares.get_or_insert(stay.paddock, []).push(Share {
       during: stay.during.overlap(period),
-      spells: spells_in(stay, days, sightings, period),
+      spells: spells_in(stay, animal.days, sightings, period),
     })
   }
 

@@ -1,7 +1,7 @@
 import json
 import tasks
 import server/scenarios { Reply, wait }
-import ./roll { animals_per_read }
+import ./batches { animals_per_read }
 import ./scenes {
   add_platform, add_three_paddocks, ago, column, daily, date_of, manager, move, move_mob, on_day,
   Platforms, sell, sell_mob, TestCrossing, undo, undo_discard, with_settings, worker,

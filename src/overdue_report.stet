@@ -8,8 +8,8 @@ import server/http { Request }
 import server/verbs { Verbs }
 import ./access { Worker }
 import ./absences { absence_of }
+import ./batches { read_in_batches }
 import ./books { Books }
-import ./roll { animals_per_read }
 import ./sightings { Sighting }
 import ./spans { Span }
 import ./state { database, State }
@@ -37,15 +37,17 @@ fn list(_: Worker, request: Request) -> Report {
   (limit, now) = (1h * limit_hours, Clock.now())
   tags = database.read(request, state => absent_tags(state, limit, now))
 
-  // The store may end a long read. Each of these takes its animals afresh, so all that's known of
-  // one is from the same moment.
   var found = List<Unseen>()
-  for batch in tags.chunks(animals_per_read) {
-    found.append(database.read(request, state => {
+  read_in_batches(
+    request,
+    tags,
+    (state, batch) => {
+      // Each batch reads the books afresh, so all that's known of an animal is from one moment.
       books = Books(state)
       batch.filter_map(tag => look_into(state, books, tag, limit, now))
-    }))
-  }
+    },
+    animal => found.push(animal),
+  )
 
   request.compute(() => {
     longest_first = found.sorted_by(animal => -animal.hours_unseen)

@@ -1,6 +1,7 @@
 // Replies that take several reads, while the data changes.
 import tasks
 import server/scenarios { Reply }
+import ./batches { animals_per_read }
 import ./scenes {
   column, daily, gain_until_yesterday, manager, move, move_mob, on_day, TestPlatform, undo_discard,
   with_north, with_watched_paddocks, worker,

@@ -52,24 +52,18 @@ fn list(_: Manager, request: Request, wanted: Wanted, herd: HerdPage) -> Prospec
       if herd.includes(paddock) { some((copy tag, paddock)) } else { none }
     })
 
-    var roll = Roll(state, basis)
-    for (tag, _) in page.items { roll.add(state, tag, books.stays(tag)) }
+    var roll = Roll(state, calendar, basis)
+    for (tag, _) in page.items { roll.add(state, tag, books.stays_bearing_on(tag, basis)) }
     (roll, Map.of_pairs(page.items), page.next)
   })
 
-  var animals = List<Prospect>()
-  roll.go_through(
-    request,
-    calendar,
-    (_, animal) => {
-      (tag, paddock) = (animal.tag, paddock_of[animal.tag])
-      match forecast.growth_of(daily_weights(animal.days, animal.stays, all_time), today) {
-        some(growth) => prospect(tag, paddock, growth, sale, today)
-        none => Prospect { tag, paddock, status: :too_few_weights }
-      }
-    },
-    item => animals.push(item),
-  )
+  animals = roll.map(request, animal => {
+    (tag, paddock) = (animal.tag, paddock_of[animal.tag])
+    match forecast.growth_of(daily_weights(animal.days, animal.stays, all_time), today) {
+      some(growth) => prospect(tag, paddock, growth, sale, today)
+      none => Prospect { tag, paddock, status: :too_few_weights }
+    }
+  })
 
   Prospects { animals, next }
 }

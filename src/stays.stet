@@ -14,6 +14,12 @@ pub data Stay { paddock: Text, during: Span }
 // Cattle are empty after a muster or a purchase, so filling up again would look like gain.
 pub fn Stay.settling(self) -> Span { Span { from: @during.from, to: @during.from + 24h } }
 
+// Whether the stay matters to the weights in that period. One that was cut short may, by its first
+// 24 hours, though it ended before the period began.
+pub fn Stay.bears_on(self, period: Span) -> Bool {
+  @during.from < period.to and max(@during.to, @settling().to) > period.from
+}
+
 // `moves` are in order of time, and of several at the same time the last one counts. Until its
 // first move, an animal is where it was first seen.
 pub fn stays_of(first_seen: Sighting?, moves: [Move]) -> List<Stay> {

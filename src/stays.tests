@@ -13,6 +13,13 @@ test "a move to the same paddock, or one that's corrected at once, doesn't break
     == [Stay { paddock: "north", during: Span { from: at(1), to: end_of_time } }]
 }
 
+test "a short stay bears on a period until its first 24 hours are over" {
+  stay = Stay { paddock: "north", during: Span { from: at(1), to: at(2) } }
+  expect stay.bears_on(Span { from: at(24), to: at(48) })
+  expect not stay.bears_on(Span { from: at(25), to: at(48) })
+  expect not stay.bears_on(Span { from: at(0), to: at(1) })
+}
+
 test "an animal is where its latest move put it, or else where it was first seen" (
   first_seen: Hour?,
   posted: List<(Hour, Place)>,
