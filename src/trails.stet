@@ -46,11 +46,12 @@ fn clues(state: State, booked: [Entry], tag: Str, start: Moment) -> List<Clue> {
     moves.push(MoveNews { turn, news })
   }
 
-  var found =
-    moves.sorted_by(move => move.turn).map(move => Clue { at: move.turn.at, news: move.news })
+  moves.sort_by(move => move.turn)
+  var found = moves.map(move => Clue { at: move.turn.at, news: move.news })
   for seen in take sightings_of(state, tag, Span { from: start, to: end_of_time }) {
     found.push(Clue { at: seen.at, news: :seen_in(seen.paddock) })
   }
 
-  found.sorted_by(clue => clue.at)
+  found.sort_by(clue => clue.at)
+  found
 }
