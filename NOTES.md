@@ -59,7 +59,7 @@ Gain and sale dates
 
 Grazings
 - Each grazing that has some time within the dates is listed, with its true `start` and `end`. `end` is null while it goes on. `rest_days` is how long the paddock had been empty before it, or null for its first.
-- The figures cover only the time within the dates that has passed. A move whose `at` is a few minutes ahead neither starts nor ends a grazing until then.
+- The figures cover only the time within the dates that has passed, and dates that haven't come have no grazings. A move whose `at` is a few minutes ahead neither starts nor ends a grazing until then.
 - `head` includes animals that have since been sold. `head_days` includes those that were never weighed, and stays where the books have an animal even if it strays.
 - A spell's days with an accepted weight, within the dates, are split into an earlier and a later half, leaving out a middle one. Its change and its days are the differences between those halves' mean weights and mean dates. So it counts only if it has weights on two days or more.
 - `kg_per_day` is the spells' total change over their total days, or null with none. `margin` goes by how much the spells disagree, and is null with under ten.

@@ -1,7 +1,8 @@
 // Animals that are seen after the books have them as sold or dead.
 import server/scenarios
 import ./scenes {
-  daily, listed, move, on_day, post_as, sell, sell_mob, undo, with_watched_paddocks, worker,
+  daily, listed, manager, move, on_day, post_as, sell, sell_mob, tags_in, undo,
+  with_watched_paddocks, worker,
 }
 
 with scenarios
@@ -50,5 +51,17 @@ test "a sighting at exactly 24 hours counts, even if it's thrown out, and one ju
     post_as(left, ["B"], on_day(-6) + 1us)
     expect north.discard(on_day(-20), on_day(-1)).status() == 201
     expect listed("overdue").is_empty() and listed("unknown") == ["A"]
+  })
+}
+
+test "a misread tag that's posted as dead at the time of its crossing is on no list" {
+  with_watched_paddocks((north, _) => {
+    north.send(daily("MISREAD", -10, -10))
+    expect listed("overdue") == ["MISREAD"]
+
+    post_as("died", ["MISREAD"], on_day(-10))
+    expect listed("overdue").is_empty() and listed("unknown").is_empty()
+    expect tags_in("north").is_empty()
+    expect manager().get("/grazings").json_at("paddocks.0.head_days") == "0.0"
   })
 }

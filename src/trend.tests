@@ -300,7 +300,7 @@ fn Runs.mistakes(self) -> (Int, Int) {
   )
 }
 
-// README.md gives these figures.
+// The limits are what was measured, and README.md quotes two of them.
 test "in a noisy herd, few weights of a run are accepted, and few good ones are lost" {
   set_time_limit(120s)
   (runs, most_accepted, most_lost) = each(

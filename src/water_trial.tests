@@ -74,7 +74,7 @@ fn Station.miss_the_truck(edit self, at: Moment, edit rng: random.Rng) {
 }
 
 // A cow keeps to one trough in each paddock. It gets through a fence unseen only to a paddock where
-// it has been seen before, since nothing could tell the service of any other (NOTES.md). So one
+// it has been seen before, since nothing could tell the service of any other (README.md). So one
 // that was missed doesn't begin to stray until it's seen.
 fn Station.drink(edit self, round: Int, edit rng: random.Rng) {
   at = start_of(round) + 1h
