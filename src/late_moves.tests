@@ -20,10 +20,8 @@ fn with_station(scene: fn(Platforms)) {
       platform.watch(on_day(-90, 0), ago(0s))
     }
 
-    for tag in ["A", "B", "C"] {
-      platforms.north.send(daily(tag, -90, -71, 301.0, 1.0, hour: 6))
-    }
-
+    crossings = ["A", "B", "C"].flat_map(tag => daily(tag, -90, -71, 301.0, 1.0, hour: 6))
+    platforms.north.send(crossings)
     scene(platforms)
   })
 }
